@@ -1,0 +1,38 @@
+# Notes
+
+## Open questions
+- **May a manager correct a load once trainees have started?** The brief doesn't say. Here they can't, since the counts of examples could then no longer be compared. They close the exercise, copy it, and correct the copy.
+- **Should anyone be able to join?** They can, as a trainee. So a trainee could collect examples under a second account, which the manager would see in the results. To go by invitation alone, change share/joining.stet.
+
+## Rules that always hold
+
+### Who sees and does what
+- A **trainee** sees the open and closed exercises: each one's title, briefing and features. They run checklists in the open ones.
+- A trainee sees only their own checklists, and only the loads that were revealed to them. They aren't told how many loads there are, or how many they got wrong.
+- A **manager** writes the exercises, sees every load and verdict, and sees each trainee's versions and how many examples they needed. Managers share all the exercises. They invite and disable trainees.
+- An **admin** is a manager who also gives out roles.
+- Only a manager can change an exercise or its loads. Only a trainee can save a version, and only as themselves.
+- Someone who isn't signed in sees nothing.
+
+### How a checklist is judged
+- The first rule that matches a load decides it. A load that no rule matches is refused.
+- A run tries the checklist on every load of the exercise. It reveals exactly one load that the checklist gets wrong, or says that it passed if there's none.
+- If any load is wrongly accepted, the one that's revealed is wrongly accepted.
+
+### What can be relied on afterward
+- A version is never changed or removed, and a trainee's versions are numbered from 1 with no gaps.
+- Everyone in an exercise is judged on the same loads. Its loads and features change only while it's a draft, and it can't go back to being one once anyone has run a checklist.
+- No exercise is opened that can't be passed.
+- Nothing is run in an exercise that isn't open.
+
+## Other rules that you'd notice
+- A rule asks that a load has some features and lacks others, and matches if all of that is so. A rule that asks nothing matches every load. An empty checklist can be run, and refuses everything.
+- "Wrongly accepted" means that the checklist accepts a load that the manager would sort or refuse.
+- Among equally urgent mistakes, a load that the trainee has already seen is revealed again before a new one. After that, the load that was added first is.
+- "Examples needed" counts the different loads that were revealed to a trainee before their first pass. They may go on to look for a shorter checklist, which changes neither that count nor the pass.
+- Running the same checklist twice in a row is refused, and makes no version.
+- Two loads with the same features must have the same verdict, since no checklist could tell them apart.
+- A feature can't be removed while a load has it. Renaming one renames it on the loads.
+- Only a draft can be deleted. A closed exercise can still be read, and can be opened again.
+- An exercise has up to 12 features and 60 loads. A checklist has up to 60 rules, and a trainee has up to 200 versions in an exercise.
+- Edits that haven't been run stay in that browser until the trainee signs out. The manager doesn't see them.
