@@ -1,0 +1,82 @@
+// Loads, rules, and how a checklist of rules decides a load. The server judges with these, and the
+// page uses them to show what a checklist does with the loads that it knows.
+
+pub const max_features = 12
+pub const max_loads = 60
+
+// Any exercise can be passed with one rule for each load.
+pub const max_rules = max_loads
+
+pub table Verdict | label: Str {
+  accept          | "Accept"
+  sort            | "Sort"
+  refuse          | "Refuse"
+}
+
+// A form shows the message that follows each `where`.
+pub type Feature = Text
+  where not it.is_blank() and it.char_count() <= 30, "Name the feature in up to 30 characters."
+
+pub type Features = List<Feature>
+  where it.size <= max_features, "An exercise can have up to 12 features."
+
+pub type LoadName = Text
+  where not it.is_blank() and it.char_count() <= 80, "Name the load in up to 80 characters."
+
+pub type Reason = Text where it.char_count() <= 300, "Keep the reason to 300 characters."
+
+// A practice load, with the manager's verdict and their reason for it.
+pub data Load { name: LoadName, features: Features, verdict: Verdict, reason: Reason = "" }
+
+// Asks that a load has a feature, or that it doesn't.
+pub data Condition { feature: Feature, is_present: Bool }
+
+pub type Conditions = List<Condition>
+  where it.size <= max_features, "A rule can ask about up to 12 features."
+
+pub data Rule { conditions: Conditions, verdict: Verdict }
+
+pub type Checklist = List<Rule> where it.size <= max_rules, "A checklist can have up to 60 rules."
+
+pub fn Rule.matches(self, features: [Feature]) -> Bool {
+  claim result == every condition in @conditions {
+    if condition.is_present {
+      features.has(condition.feature)
+    } else {
+      not features.has(condition.feature)
+    }
+  }
+
+  @conditions.all(condition => features.has(condition.feature) == condition.is_present)
+}
+
+// Returns the position of the rule that decides a load with these features.
+pub fn deciding_rule(rules: [Rule], features: [Feature]) -> Size? {
+  claim (result is none) == every rule in rules { not rule.matches(features) }
+  claim if result is some(at) {
+    at < rules.size
+      and rules[at].matches(features)
+      and every earlier in 0..at { not rules[earlier].matches(features) }
+  }
+
+  rules.find_where(rule => rule.matches(features))
+}
+
+pub fn decide(rules: [Rule], features: [Feature]) -> Verdict {
+  // The first matching rule decides a load, and a load with no match is refused.
+  claim every at in 0..rules.size {
+    if rules[at].matches(features)
+        and every earlier in 0..at { not rules[earlier].matches(features) } {
+      result == rules[at].verdict
+    }
+  }
+
+  claim if every rule in rules { not rule.matches(features) } { result == :refuse }
+
+  // Nothing gets into the yard unless one of the trainee's own rules says that it may.
+  claim if result != :refuse {
+    any rule in rules { rule.matches(features) and rule.verdict == result }
+  }
+
+  if deciding_rule(rules, features) is some(at) { rules[at].verdict } else { :refuse }
+}
