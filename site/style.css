@@ -9,6 +9,13 @@
 .account { display: flex; align-items: center; gap: .5rem; color: inherit; text-decoration: none }
 .short-form { max-width: 30rem }
 .cards { display: grid; grid-template-columns: repeat(auto-fill, minmax(min(20rem, 100%), 1fr)); gap: 1rem; padding: 0; list-style: none }
+.back { display: inline-flex; align-items: center; gap: .35rem; width: fit-content; color: var(--muted-foreground); text-decoration: none }
+.back + header { margin-top: .5rem }
+.briefing { max-width: 46rem; white-space: pre-line }
+h1, h2, h3, .briefing { overflow-wrap: anywhere }
+
+/* Features and verdicts */
+.tag { display: inline-block; padding: .1rem .5rem; border: 1px solid var(--border); border-radius: 4px; background: var(--muted); font-weight: 500; overflow-wrap: anywhere }
 
 /* Signing in */
 .welcome { display: grid; grid-template-columns: repeat(auto-fit, minmax(min(20rem, 100%), 1fr)); gap: 2rem 4rem; align-items: center; align-content: center; min-height: 100dvh; max-width: 62rem; margin-inline: auto; padding: 1.5rem }

@@ -1,9 +1,16 @@
 import test_tabs { css }
-import server/scenarios
+import server/scenarios { TestClient }
 import ./account { joined, signed_in }
 import ./main { play }
 
 with scenarios
+
+// Returns a manager, and the id of an exercise that they've just started.
+pub fn new_draft() -> (TestClient, Text) {
+  manager = signed_in("admin")
+  id = manager.send(Server.exercises.create(Details { title: "Monday's loads" }))
+  (manager, id)
+}
 
 test "a manager starts an exercise, but not without a title" with test_tabs {
   play(() => {
@@ -14,6 +21,8 @@ test "a manager starts an exercise, but not without a title" with test_tabs {
     expect tab.is_visible("Enter a title of up to 80 characters.")
     tab.type("Title", "Monday's loads")
     tab.click("Create")
+    expect tab.texts(css("h1")) == ["Monday's loads"]
+    tab.visit("/")
     expect tab.texts(css(".exercise-card h2")) == ["Monday's loads"]
   })
 }
@@ -22,5 +31,21 @@ test "a trainee can't start an exercise" {
   play(() => {
     creating = Server.exercises.create(Details { title: "Mine" })
     expect joined("ann").send(creating) fails e and e.kind is :forbidden
+  })
+}
+
+test "a manager's edit doesn't overwrite another's until they say so" with test_tabs {
+  play(() => {
+    (manager, id) = new_draft()
+    tab = manager.open_tab("/manage/{id}")
+    tab.click("Edit")
+    tab.type("Title", "Mine")
+    theirs = Edit.of(Details { title: "Monday's loads" }, Details { title: "Theirs" })
+    _ = manager.send(Server.exercises.describe(id, theirs))
+    tab.click("Save")
+    expect manager.send(Server.exercises.setup(id)).details.title == "Theirs"
+    tab.click("Keep mine")
+    tab.click("Save")
+    expect tab.texts(css("h1")) == ["Mine"]
   })
 }

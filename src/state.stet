@@ -3,6 +3,7 @@
 import server/members
 import server/saved_state
 import server/store
+import ../share/gate { Features }
 import ./roles { Role }
 
 // A form shows the message that follows each `where`.
@@ -17,7 +18,7 @@ pub type Briefing = Text where it.char_count() <= 1_000, "Keep the briefing to 1
 // What a trainee reads before they start.
 pub data Details { title: Title, briefing: Briefing = "" }
 
-pub data Exercise { details: Details }
+pub data Exercise { details: Details, features: Features = [] }
 
 pub type State {
   // By user id. Show these to others, and not email addresses.

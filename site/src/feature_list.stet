@@ -1,0 +1,77 @@
+// An exercise's features, which a manager can change.
+import icons { Icon }
+import widgets/dialog
+import ../../share/gate { Feature }
+import ../../src/exercises { Setup }
+import ../../src/features
+import ./layout { Field }
+import ./tags { FeatureTag }
+
+pub view FeatureList(setup: Setup) {
+  var renaming: Feature? = none
+
+  <section class="stack features">
+    <hgroup>
+      <h2>"Features"</h2>
+      <p>"What can be seen from the gate. Trainees build their rules from these."</p>
+    </hgroup>
+    <ul tabindex="-1">
+      for feature in setup.features {
+        <li>
+          <FeatureTag feature={feature}/>
+          <button
+            class="ghost icon small end"
+            aria-label="Rename {feature}"
+            on.click={@renaming = feature}
+          >
+            <Icon name={icons.pencil}/>
+          </button>
+          <button
+            class="ghost icon small"
+            aria-label="Remove {feature}"
+            on.click={await Server.features.remove(setup.id, feature)}
+          >
+            <Icon name={icons.x}/>
+          </button>
+        </li>
+      }
+    </ul>
+    <NewFeatureForm exercise_id={setup.id}/>
+  </section>
+  if @renaming is some(feature) {
+    <RenameDialog exercise_id={setup.id} feature={feature} on.close={@renaming = none}/>
+  }
+}
+
+view NewFeatureForm(exercise_id: Text) {
+  <form
+    class="row"
+    on.submit={
+      await Server.features.add(exercise_id, form)
+      form.reset()
+    }
+  >
+    <div>
+      <input name="name" aria-label="New feature" placeholder="such as glass" autocomplete="off"/>
+    </div>
+    <button aria-label="Add feature">"Add"</button>
+  </form>
+}
+
+view RenameDialog(exercise_id: Text, feature: Feature, on.close) {
+  <dialog.Dialog aria-label="Rename a feature" on.close={on.close()}>
+    <form
+      on.submit={
+        await Server.features.rename(exercise_id, feature, form)
+        on.close()
+      }
+    >
+      <h2>"Rename “{feature}”"</h2>
+      <Field label="New name" name="name" value={feature} autofocus autocomplete="off"/>
+      <footer>
+        <button type="button" on.click={on.close()}>"Cancel"</button>
+        <button class="primary">"Rename"</button>
+      </footer>
+    </form>
+  </dialog.Dialog>
+}

@@ -1,0 +1,65 @@
+// The features by which an exercise's loads are described, and which its rules can ask about.
+import calls
+import unicode
+import server/backend { Staff }
+import ../share/gate { Feature, Features }
+import ./access
+import ./state { State }
+
+export mutation add(staff: Staff, edit db: State, exercise_id: Text, name: Feature) {
+  var exercise = access.exercise(db, staff, exercise_id)
+  feature = new_name(name, exercise.features)
+  exercise.features = Features.of(exercise.features + [feature])
+    else fail calls.invalid("An exercise can have up to {gate.max_features} features.")
+  db.exercises.put(exercise_id, exercise)
+}
+
+export mutation rename(
+  staff: Staff,
+  edit db: State,
+  exercise_id: Text,
+  feature: Feature,
+  name: Feature,
+) {
+  var exercise = access.exercise(db, staff, exercise_id)
+  check_known([feature], exercise.features)
+  renamed = new_name(name, exercise.features.filter(other => other != feature))
+  exercise.features = replaced(exercise.features, feature, renamed)
+  db.exercises.put(exercise_id, exercise)
+}
+
+export mutation remove(staff: Staff, edit db: State, exercise_id: Text, feature: Feature) {
+  var exercise = access.exercise(db, staff, exercise_id)
+  exercise.features = exercise.features.filter(other => other != feature)
+  db.exercises.put(exercise_id, exercise)
+}
+
+// Refuses a feature that the exercise doesn't have, as from a screen that's out of date.
+pub fn check_known(named: [Feature], known: [Feature]) {
+  if named.first_where(feature => not known.has(feature)) is some(unknown) {
+    fail calls.invalid("“{unknown}” is no longer one of this exercise's features.")
+  }
+}
+
+// Tidies a name that was typed, and refuses one that would read as one of the `others`.
+fn new_name(typed: Str, others: [Feature]) -> Feature {
+  name = Feature.of(unicode.trim(typed)) else fail calls.invalid("Name the feature.", field: "name")
+  key = unicode.name_key(name)
+  for other in others {
+    other_key = unicode.name_key(other)
+    if key == other_key {
+      fail calls.invalid("“{other}” is already a feature.", field: "name")
+    }
+
+    // A rule shows that a load lacks wood as "no wood".
+    if key == "no {other_key}" or other_key == "no {key}" {
+      fail calls.invalid("A rule can already ask that by using “{other}”.", field: "name")
+    }
+  }
+
+  name
+}
+
+fn replaced(features: Features, from: Feature, to: Feature) -> Features {
+  features.map(feature => if feature == from { copy to } else { copy feature })
+}

@@ -1,0 +1,48 @@
+import test_tabs { css }
+import server/scenarios
+import ./exercises { new_draft }
+import ./main { play }
+
+with scenarios
+
+test "a manager adds, renames and removes features" with test_tabs {
+  play(() => {
+    (manager, id) = new_draft()
+    tab = manager.open_tab("/manage/{id}")
+    tab.type("New feature", "\u{a0}")
+    tab.click("Add feature")
+    expect tab.is_visible("Name the feature in up to 30 characters.")
+    tab.type("New feature", " asbestos ")
+    tab.click("Add feature")
+    tab.click("Remove steel")
+    tab.click("Rename wood")
+    tab.type("New name", "timber")
+    tab.click("Rename")
+    expect tab.texts(css(".features .tag"))
+      == ["timber", "plaster", "missing paperwork", "asbestos"]
+  })
+}
+
+test "a feature can't read as another does" {
+  play(() => {
+    (manager, id) = new_draft()
+    refused = ["Wood ", "no wood"]
+    for name in refused {
+      expect manager.send(Server.features.add(id, name)) fails e and e.field == "name"
+      expect manager.send(Server.features.rename(id, "steel", name)) fails e and e.field == "name"
+    }
+
+    manager.send(Server.features.rename(id, "wood", "Wood"))
+    expect manager.send(Server.features.rename(id, "wood", "timber")) fails e
+      and e.message == "“wood” is no longer one of this exercise's features."
+  })
+}
+
+test "an exercise has up to 12 features" {
+  play(() => {
+    (manager, id) = new_draft()
+    for number in 5..=12 { manager.send(Server.features.add(id, "feature {number}")) }
+    expect manager.send(Server.features.add(id, "one more")) fails e
+      and e.message == "An exercise can have up to 12 features."
+  })
+}
