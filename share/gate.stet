@@ -1,5 +1,6 @@
 // Loads, rules, and how a checklist of rules decides a load. The server judges with these, and the
 // page uses them to show what a checklist does with the loads that it knows.
+import json { Json }
 
 pub const max_features = 12
 pub const max_loads = 60
@@ -27,6 +28,17 @@ pub type Reason = Text where it.char_count() <= 300, "Keep the reason to 300 cha
 
 // A practice load, with the manager's verdict and their reason for it.
 pub data Load { name: LoadName, features: Features, verdict: Verdict, reason: Reason = "" }
+
+// Whoever may see a load may see all of it, so don't add a field that's for managers alone.
+pub Load is Json
+
+// Whether the two have the same features and different verdicts, so that no checklist could get
+// both right.
+pub fn Load.contradicts(self, other: Load) -> Bool {
+  @verdict != other.verdict
+    and @features.all(feature => other.features.has(feature))
+    and other.features.all(feature => @features.has(feature))
+}
 
 // Asks that a load has a feature, or that it doesn't.
 pub data Condition { feature: Feature, is_present: Bool }

@@ -9,6 +9,10 @@
 .account { display: flex; align-items: center; gap: .5rem; color: inherit; text-decoration: none }
 .short-form { max-width: 30rem }
 .cards { display: grid; grid-template-columns: repeat(auto-fill, minmax(min(20rem, 100%), 1fr)); gap: 1rem; padding: 0; list-style: none }
+.stacked { display: grid; gap: .1rem }
+.with-aside { display: grid; gap: 2rem 2.5rem; align-items: start }
+@media (min-width: 60rem) { .with-aside { grid-template-columns: minmax(0, 1fr) 16rem } }
+section > header { display: flex; flex-wrap: wrap; align-items: start; justify-content: space-between; gap: .5rem 1rem }
 .back { display: inline-flex; align-items: center; gap: .35rem; width: fit-content; color: var(--muted-foreground); text-decoration: none }
 .back + header { margin-top: .5rem }
 .briefing { max-width: 46rem; white-space: pre-line }
@@ -16,6 +20,15 @@ h1, h2, h3, .briefing { overflow-wrap: anywhere }
 
 /* Features and verdicts */
 .tag { display: inline-block; padding: .1rem .5rem; border: 1px solid var(--border); border-radius: 4px; background: var(--muted); font-weight: 500; overflow-wrap: anywhere }
+.tags { display: inline-flex; flex-wrap: wrap; gap: .3rem }
+.verdict-accept { --ink: var(--success); --fill: var(--success-soft) }
+.verdict-sort { --ink: var(--warning); --fill: var(--warning-soft) }
+.verdict-refuse { --ink: var(--destructive); --fill: var(--destructive-soft) }
+.verdict { display: inline-flex; align-items: center; gap: .3rem; padding: .15rem .6rem .15rem .45rem; border-radius: 1rem; background: var(--fill); color: var(--ink); font-weight: 600; white-space: nowrap }
+.choices { display: flex; flex-wrap: wrap; gap: .4rem }
+.choice { display: inline-flex; align-items: center; gap: .4rem; margin: 0; padding: .4rem .7rem; border: 1px solid var(--border); border-radius: var(--radius); cursor: pointer }
+.choice:has(:checked) { border-color: var(--ink, var(--foreground)); background: var(--fill, var(--muted)); color: var(--ink, inherit) }
+.load-name { font-weight: 600; overflow-wrap: anywhere }
 
 /* Signing in */
 .welcome { display: grid; grid-template-columns: repeat(auto-fit, minmax(min(20rem, 100%), 1fr)); gap: 2rem 4rem; align-items: center; align-content: center; min-height: 100dvh; max-width: 62rem; margin-inline: auto; padding: 1.5rem }

@@ -2,6 +2,8 @@
 // test the user themselves.
 import calls
 import server/backend { Staff, User }
+import server/private_rows
+import ../share/gate { Load }
 import ./roles
 import ./state { Exercise, State }
 
@@ -13,4 +15,21 @@ pub fn exercises(db: State, user: User) -> List<(Text, Exercise)> {
 // Managers share all the exercises.
 pub fn exercise(db: State, _manager: Staff, id: Str) -> Exercise {
   db.exercises.get(id) else fail calls.not_found("That exercise isn't there any more.")
+}
+
+// ## Loads
+
+pub data SavedLoad { key id: Text, load: Load }
+
+// Returns an exercise's loads with their verdicts, oldest first. Only a manager has a `Staff`.
+pub fn loads(db: State, _manager: Staff, exercise_id: Str) -> List<SavedLoad> {
+  read_loads(db, exercise_id)
+}
+
+fn read_loads(db: State, exercise_id: Str) -> List<SavedLoad> {
+  reader = private_rows.read_as(state.managers)
+  db.loads.all().under(exercise_id).to_list().map(((key, stored)) => SavedLoad {
+    id: key.1,
+    load: stored.read(reader) else panic("every load belongs to the managers"),
+  })
 }

@@ -2,7 +2,7 @@
 import calls { Edit }
 import server/backend { Staff, Tx, User }
 import ../share/gate { Features }
-import ./access
+import ./access { SavedLoad }
 import ./state { Details, Exercise, State }
 
 pub data Summary { key id: Text, details: Details }
@@ -13,11 +13,16 @@ export query list(staff: Staff, db: State) -> List<Summary> {
 }
 
 // All that a manager has put in an exercise.
-pub data Setup { id: Text, details: Details, features: Features }
+pub data Setup { id: Text, details: Details, features: Features, loads: List<SavedLoad> }
 
 export query setup(staff: Staff, db: State, id: Text) -> Setup {
   exercise = access.exercise(db, staff, id)
-  Setup { id, details: exercise.details, features: exercise.features }
+  Setup {
+    id,
+    details: exercise.details,
+    features: exercise.features,
+    loads: access.loads(db, staff, id),
+  }
 }
 
 // A new exercise starts with these, which its manager can change.

@@ -2,7 +2,7 @@
 import calls
 import unicode
 import server/backend { Staff }
-import ../share/gate { Feature, Features }
+import ../share/gate { Feature, Features, Load }
 import ./access
 import ./state { State }
 
@@ -26,10 +26,20 @@ export mutation rename(
   renamed = new_name(name, exercise.features.filter(other => other != feature))
   exercise.features = replaced(exercise.features, feature, renamed)
   db.exercises.put(exercise_id, exercise)
+  for saved in access.loads(db, staff, exercise_id) {
+    features = replaced(saved.load.features, feature, renamed)
+    db.put_load(exercise_id, saved.id, Load { ..saved.load, features })
+  }
 }
 
 export mutation remove(staff: Staff, edit db: State, exercise_id: Text, feature: Feature) {
   var exercise = access.exercise(db, staff, exercise_id)
+  for saved in access.loads(db, staff, exercise_id) {
+    if saved.load.features.has(feature) {
+      fail calls.invalid("“{saved.load.name}” has “{feature}”. Take it off every load first.")
+    }
+  }
+
   exercise.features = exercise.features.filter(other => other != feature)
   db.exercises.put(exercise_id, exercise)
 }

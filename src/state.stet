@@ -1,9 +1,10 @@
 // What the server saves, and the rules that it follows. Rows are held in memory, and each change is
 // synced to a log on disk before the reply is sent.
 import server/members
+import server/private_rows { Private }
 import server/saved_state
 import server/store
-import ../share/gate { Features }
+import ../share/gate { Features, Load }
 import ./roles { Role }
 
 // A form shows the message that follows each `where`.
@@ -24,9 +25,19 @@ pub type State {
   // By user id. Show these to others, and not email addresses.
   pub names: store.Table<Text, UserName> = store.Table(),
   pub exercises: store.Table<Text, Exercise> = store.Table(),  // by id
+
+  // By exercise and id. They all belong to `managers`.
+  pub loads: store.Table<(Text, Text), Private<Load>> = store.Table(),
 }
 
 pub State is store.Tables
+
+// The owner of every load. It can't be mistaken for a user's id.
+pub const managers = "managers"
+
+pub fn State.put_load(edit self, exercise_id: Str, id: Str, take load: Load) {
+  @loads.put((exercise_id, id), Private(managers, load))
+}
 
 pub const database = saved_state.Database<State>.new()
 
@@ -49,15 +60,18 @@ pub State is saved_state.Stored {
   // This runs after every change, whichever mutation, job or sign-up made it. If a rule is broken,
   // nothing is saved.
   fn rules(before: State, after: State, edit tx: saved_state.Tx) {
-    State { names, exercises } = after
+    State { names, exercises, loads } = after
     is_manager = roles.is_manager(tx.role)
 
     only_own_name = names.all_changes(before.names, (member_id, _, _) => member_id == tx.user_id)
     tx.guard_rule("only a manager can set someone else's name", only_own_name or is_manager)
 
     same_exercises = exercises.all_changes(before.exercises, (_, _, _) => false)
-    kept_managers =
-      tx.keeps_rule("only a manager can change an exercise", is_manager or same_exercises)
+      and loads.all_changes(before.loads, (_, _, _) => false)
+    kept_managers = tx.keeps_rule(
+      "only a manager can change an exercise or its loads",
+      is_manager or same_exercises,
+    )
     proved require kept_managers
   }
 }

@@ -4,6 +4,7 @@ import ../../src/exercises
 import ./details_forms { DetailsDialog }
 import ./feature_list { FeatureList }
 import ./layout { BackLink, Shell }
+import ./load_table { LoadTable }
 
 view ManageScreen(id: Text) at "/manage/{id}" in Shell {
   live setup = await Server.exercises.setup(id)
@@ -18,7 +19,10 @@ view ManageScreen(id: Text) at "/manage/{id}" in Shell {
     </hgroup>
     <button on.click={@is_describing = true}><Icon name={icons.pencil}/>"Edit"</button>
   </header>
-  <FeatureList setup={@setup}/>
+  <div class="with-aside">
+    <LoadTable setup={@setup}/>
+    <FeatureList setup={@setup}/>
+  </div>
   if @is_describing {
     <DetailsDialog setup={@setup} on.close={@is_describing = false}/>
   }

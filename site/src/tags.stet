@@ -1,4 +1,27 @@
 // How features and verdicts look, wherever they're shown.
-import ../../share/gate { Feature }
+import icons { Icon }
+import ../../share/gate { Feature, Verdict }
 
 pub view FeatureTag(feature: Feature) { <span class="tag">{feature}</span> }
+
+pub view FeatureTags(features: [Feature]) {
+  <span class="tags">
+    for feature in features { <FeatureTag feature={feature}/> }
+    if features.is_empty() { <span class="muted">"Nothing to note"</span> }
+  </span>
+}
+
+pub view VerdictBadge(verdict: Verdict) {
+  <span class="verdict verdict-{verdict.name}">
+    <VerdictIcon verdict={verdict}/>{verdict.label}
+  </span>
+}
+
+// Each verdict has a shape as well as a color.
+pub view VerdictIcon(verdict: Verdict) {
+  match verdict {
+    :accept => <Icon name={icons.circle_arrow_up}/>
+    :sort => <Icon name={icons.split}/>
+    :refuse => <Icon name={icons.ban}/>
+  }
+}

@@ -1,0 +1,88 @@
+// The dialogs in which a manager describes a load and gives it a verdict.
+import editing { Draft }
+import widgets/dialog
+import ../../share/gate { Feature, Load, Verdict }
+import ../../src/access { SavedLoad }
+import ../../src/exercises { Setup }
+import ../../src/loads
+import ./layout { Field }
+import ./tags { VerdictIcon }
+
+pub view NewLoadDialog(setup: Setup, on.close) {
+  var draft = Draft<Load>.blank()
+
+  <dialog.Dialog aria-label="New load" on.close={on.close()}>
+    <form
+      edits={edit @draft}
+      key={setup.id}
+      on.submit={
+        await Server.loads.add(setup.id, form)
+        on.close()
+      }
+    >
+      <h2>"New load"</h2>
+      <LoadFields load={edit @draft} features={setup.features} on.cancel={on.close()}/>
+    </form>
+  </dialog.Dialog>
+}
+
+pub view EditLoadDialog(setup: Setup, saved: SavedLoad, on.close) {
+  var draft = Draft.of(saved.load)
+
+  <dialog.Dialog aria-label="Edit a load" on.close={on.close()}>
+    <form
+      edits={edit @draft}
+      key={saved.id}
+      on.submit={
+        await Server.loads.update(setup.id, saved.id, form)
+        on.close()
+      }
+    >
+      <h2>"Edit a load"</h2>
+      <LoadFields load={edit @draft} features={setup.features} on.cancel={on.close()}/>
+    </form>
+  </dialog.Dialog>
+}
+
+view LoadFields(edit load: Draft<Load>, features: [Feature], on.cancel) {
+  <Field
+    label="Name"
+    value={edit @load.name}
+    placeholder="such as Kitchen strip-out"
+    required
+    autofocus
+    autocomplete="off"
+  />
+  <fieldset>
+    <legend>"What's in it?"</legend>
+    <div class="choices">
+      for feature in features {
+        <label class="choice">
+          <input type="checkbox" value={feature} checked={edit @load.features}/>
+          {feature}
+        </label>
+      }
+    </div>
+  </fieldset>
+  <fieldset>
+    <legend>"Your verdict"</legend>
+    <div class="choices">
+      for verdict in Verdict.all {
+        <label class="choice verdict-{verdict.name}">
+          <input type="radio" value={verdict.name} checked={edit @load.verdict}/>
+          <VerdictIcon verdict={verdict}/>
+          {verdict.label}
+        </label>
+      }
+    </div>
+  </fieldset>
+  <label>
+    "Reason"
+    <textarea aria-label="Reason" value={edit @load.reason}></textarea>
+    <small>"Optional. A trainee reads this only once the load is revealed to them."</small>
+  </label>
+  <footer>
+    <button type="button" on.click={on.cancel()}>"Cancel"</button>
+    <button class="primary">"Save"</button>
+  </footer>
+}

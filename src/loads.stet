@@ -1,0 +1,56 @@
+// The practice loads of an exercise, with the verdicts that only managers may see.
+import calls { Edit, Seen }
+import server/backend { Staff, Tx }
+import ../share/gate { Load }
+import ./access { SavedLoad }
+import ./features
+import ./state { State }
+
+// allow(mass-assignment): a manager sets every field of a load.
+export mutation add(staff: Staff, edit db: State, edit tx: Tx, exercise_id: Text, load: Load) {
+  exercise = access.exercise(db, staff, exercise_id)
+  others = access.loads(db, staff, exercise_id)
+  if others.size >= gate.max_loads {
+    fail calls.invalid("An exercise can have up to {gate.max_loads} loads.")
+  }
+
+  db.put_load(exercise_id, tx.new_id(), checked(load, exercise, others))
+}
+
+// allow(mass-assignment): a manager sets every field of a load.
+export mutation update(
+  staff: Staff,
+  edit db: State,
+  exercise_id: Text,
+  id: Text,
+  change: Edit<Load>,
+) -> Load {
+  exercise = access.exercise(db, staff, exercise_id)
+  all = access.loads(db, staff, exercise_id)
+  saved =
+    all.first_where(it => it.id == id) else fail calls.not_found("That load has been removed.")
+  load = checked(change.over(saved.load), exercise, all.filter(other => other.id != id))
+  db.put_load(exercise_id, id, load)
+  load
+}
+
+// allow(mass-assignment): the load that was seen is only compared.
+export mutation remove(staff: Staff, edit db: State, exercise_id: Text, seen: Seen<SavedLoad>) {
+  _ = access.exercise(db, staff, exercise_id)
+  id = seen.value.id
+  saved = access.loads(db, staff, exercise_id).first_where(it => it.id == id) else return
+  seen.check_unchanged(saved)
+  db.loads.remove((exercise_id, id))
+}
+
+// Returns the load with its features in the exercise's order, or refuses one that doesn't fit in.
+fn checked(load: Load, exercise: state.Exercise, others: [SavedLoad]) -> Load {
+  features.check_known(load.features, exercise.features)
+  if others.first_where(other => other.load.contradicts(load)) is some(twin) {
+    fail calls.invalid(
+      "“{twin.load.name}” has the same features and another verdict, so no checklist could get both right. Add a feature that tells them apart."
+    )
+  }
+
+  Load { ..load, features: exercise.features.filter(feature => load.features.has(feature)) }
+}
