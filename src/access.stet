@@ -3,9 +3,8 @@
 import calls
 import server/backend { Staff, User }
 import server/private_rows
-import ../share/gate { Load }
 import ./roles
-import ./state { Exercise, State }
+import ./state { Exercise, SavedLoad, State }
 
 // Returns the exercises that the user may see, by id, with the newest first.
 pub fn exercises(db: State, user: User) -> List<(Text, Exercise)> {
@@ -17,19 +16,19 @@ pub fn exercise(db: State, _manager: Staff, id: Str) -> Exercise {
   db.exercises.get(id) else fail calls.not_found("That exercise isn't there any more.")
 }
 
-// ## Loads
+// Returns an exercise whose loads and features may still change.
+pub fn draft(db: State, manager: Staff, id: Str) -> Exercise {
+  found = exercise(db, manager, id)
+  if found.stage != :draft {
+    fail calls.invalid("This exercise has been opened, so it has to stay as it is.")
+  }
 
-pub data SavedLoad { key id: Text, load: Load }
+  found
+}
+
+// ## Loads
 
 // Returns an exercise's loads with their verdicts, oldest first. Only a manager has a `Staff`.
 pub fn loads(db: State, _manager: Staff, exercise_id: Str) -> List<SavedLoad> {
-  read_loads(db, exercise_id)
-}
-
-fn read_loads(db: State, exercise_id: Str) -> List<SavedLoad> {
-  reader = private_rows.read_as(state.managers)
-  db.loads.all().under(exercise_id).to_list().map(((key, stored)) => SavedLoad {
-    id: key.1,
-    load: stored.read(reader) else panic("every load belongs to the managers"),
-  })
+  db.loads_in(exercise_id, private_rows.read_as(state.managers))
 }

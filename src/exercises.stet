@@ -2,8 +2,8 @@
 import calls { Edit }
 import server/backend { Staff, Tx, User }
 import ../share/gate { Features }
-import ./access { SavedLoad }
-import ./state { Details, Exercise, State }
+import ./access
+import ./state { Details, Exercise, SavedLoad, Stage, State }
 
 pub data Summary { key id: Text, details: Details }
 
@@ -13,13 +13,22 @@ export query list(staff: Staff, db: State) -> List<Summary> {
 }
 
 // All that a manager has put in an exercise.
-pub data Setup { id: Text, details: Details, features: Features, loads: List<SavedLoad> }
+pub data Setup {
+  id: Text,
+  details: Details,
+  stage: Stage,
+  moves: Int,
+  features: Features,
+  loads: List<SavedLoad>,
+}
 
 export query setup(staff: Staff, db: State, id: Text) -> Setup {
   exercise = access.exercise(db, staff, id)
   Setup {
     id,
     details: exercise.details,
+    stage: exercise.stage,
+    moves: exercise.moves,
     features: exercise.features,
     loads: access.loads(db, staff, id),
   }

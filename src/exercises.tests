@@ -38,7 +38,8 @@ test "a manager's edit doesn't overwrite another's until they say so" with test_
   play(() => {
     (manager, id) = new_draft()
     tab = manager.open_tab("/manage/{id}")
-    tab.click("Edit")
+    tab.click("More")
+    tab.click("Edit title and briefing")
     tab.type("Title", "Mine")
     theirs = Edit.of(Details { title: "Monday's loads" }, Details { title: "Theirs" })
     _ = manager.send(Server.exercises.describe(id, theirs))

@@ -7,7 +7,7 @@ import ./access
 import ./state { State }
 
 export mutation add(staff: Staff, edit db: State, exercise_id: Text, name: Feature) {
-  var exercise = access.exercise(db, staff, exercise_id)
+  var exercise = access.draft(db, staff, exercise_id)
   feature = new_name(name, exercise.features)
   exercise.features = Features.of(exercise.features + [feature])
     else fail calls.invalid("An exercise can have up to {gate.max_features} features.")
@@ -21,7 +21,7 @@ export mutation rename(
   feature: Feature,
   name: Feature,
 ) {
-  var exercise = access.exercise(db, staff, exercise_id)
+  var exercise = access.draft(db, staff, exercise_id)
   check_known([feature], exercise.features)
   renamed = new_name(name, exercise.features.filter(other => other != feature))
   exercise.features = replaced(exercise.features, feature, renamed)
@@ -33,7 +33,7 @@ export mutation rename(
 }
 
 export mutation remove(staff: Staff, edit db: State, exercise_id: Text, feature: Feature) {
-  var exercise = access.exercise(db, staff, exercise_id)
+  var exercise = access.draft(db, staff, exercise_id)
   for saved in access.loads(db, staff, exercise_id) {
     if saved.load.features.has(feature) {
       fail calls.invalid("“{saved.load.name}” has “{feature}”. Take it off every load first.")

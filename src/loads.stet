@@ -2,13 +2,13 @@
 import calls { Edit, Seen }
 import server/backend { Staff, Tx }
 import ../share/gate { Load }
-import ./access { SavedLoad }
+import ./access
 import ./features
-import ./state { State }
+import ./state { SavedLoad, State }
 
 // allow(mass-assignment): a manager sets every field of a load.
 export mutation add(staff: Staff, edit db: State, edit tx: Tx, exercise_id: Text, load: Load) {
-  exercise = access.exercise(db, staff, exercise_id)
+  exercise = access.draft(db, staff, exercise_id)
   others = access.loads(db, staff, exercise_id)
   if others.size >= gate.max_loads {
     fail calls.invalid("An exercise can have up to {gate.max_loads} loads.")
@@ -25,7 +25,7 @@ export mutation update(
   id: Text,
   change: Edit<Load>,
 ) -> Load {
-  exercise = access.exercise(db, staff, exercise_id)
+  exercise = access.draft(db, staff, exercise_id)
   all = access.loads(db, staff, exercise_id)
   saved =
     all.first_where(it => it.id == id) else fail calls.not_found("That load has been removed.")
@@ -36,7 +36,7 @@ export mutation update(
 
 // allow(mass-assignment): the load that was seen is only compared.
 export mutation remove(staff: Staff, edit db: State, exercise_id: Text, seen: Seen<SavedLoad>) {
-  _ = access.exercise(db, staff, exercise_id)
+  _ = access.draft(db, staff, exercise_id)
   id = seen.value.id
   saved = access.loads(db, staff, exercise_id).first_where(it => it.id == id) else return
   seen.check_unchanged(saved)

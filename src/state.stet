@@ -1,10 +1,11 @@
 // What the server saves, and the rules that it follows. Rows are held in memory, and each change is
 // synced to a log on disk before the reply is sent.
 import server/members
-import server/private_rows { Private }
+import server/private_rows { Private, Reader }
 import server/saved_state
 import server/store
 import ../share/gate { Features, Load }
+import ../share/passing
 import ./roles { Role }
 
 // A form shows the message that follows each `where`.
@@ -19,7 +20,16 @@ pub type Briefing = Text where it.char_count() <= 1_000, "Keep the briefing to 1
 // What a trainee reads before they start.
 pub data Details { title: Title, briefing: Briefing = "" }
 
-pub data Exercise { details: Details, features: Features = [] }
+// Trainees can't see a draft, and can only read an exercise that's closed.
+pub type Stage = draft | open | closed
+
+// `moves` counts its changes of stage, so that a late Close can't undo a newer Reopen.
+pub data Exercise {
+  details: Details,
+  features: Features = [],
+  stage: Stage = :draft,
+  moves: Int = 0,
+}
 
 pub type State {
   // By user id. Show these to others, and not email addresses.
@@ -34,6 +44,20 @@ pub State is store.Tables
 
 // The owner of every load. It can't be mistaken for a user's id.
 pub const managers = "managers"
+
+pub data SavedLoad { key id: Text, load: Load }
+
+// Returns an exercise's loads, oldest first. It takes a Reader for `managers`.
+pub fn State.loads_in(self, exercise_id: Str, reader: Reader) -> List<SavedLoad> {
+  @loads.all().under(exercise_id).to_list().map(((key, stored)) => SavedLoad {
+    id: key.1,
+    load: stored.read(reader) else panic("every load belongs to the managers"),
+  })
+}
+
+fn State.stage_of(self, exercise_id: Str) -> Stage {
+  @exercises.get(exercise_id)?.stage else :draft
+}
 
 pub fn State.put_load(edit self, exercise_id: Str, id: Str, take load: Load) {
   @loads.put((exercise_id, id), Private(managers, load))
@@ -73,5 +97,27 @@ pub State is saved_state.Stored {
       is_manager or same_exercises,
     )
     proved require kept_managers
+
+    loads_are_fixed =
+      loads.all_changes(before.loads, (key, _, _) => before.stage_of(key.0) == :draft)
+    features_are_fixed = exercises.all_changes(before.exercises, (_, was, now) => {
+      previous = was else return true
+      previous.stage == :draft or now?.features == previous.features
+    })
+
+    kept_fixed = tx.keeps_rule(
+      "only a draft's loads and features can change",
+      loads_are_fixed and features_are_fixed,
+    )
+    proved require kept_fixed
+
+    reader = private_rows.read_as(managers)
+    is_fair = exercises.all_changes(before.exercises, (id, _, now) => {
+      exercise = now else return true
+      exercise.stage == :draft
+        or passing.can_be_passed(exercise.features, after.loads_in(id, reader).map(it => it.load))
+    })
+
+    tx.guard_rule("no exercise is opened that can't be passed", is_fair)
   }
 }

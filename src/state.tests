@@ -2,10 +2,25 @@
 // would notice if a rule were weakened or removed.
 import ../share/gate { load }
 
+// There's one exercise at each stage, with the stage's name for its id, and each has one load.
+fn sample_state() -> State {
+  var db = State {}
+  for stage in Stage.all {
+    db.exercises.put(stage.name, exercise_at(stage))
+    db.put_load(stage.name, "1", load("Fence", ["wood"], :sort))
+  }
+
+  db
+}
+
+fn exercise_at(stage: Stage) -> Exercise {
+  Exercise { details: Details { title: "Monday" }, features: ["wood"], stage }
+}
+
 // Returns whether the rules let someone make this edit. Mo is a manager, and the rest are trainees.
 fn is_allowed(user_id: Str, make_edit: fn(edit State)) -> Bool {
   role: Role = if user_id == "mo" { :manager } else { :trainee }
-  before = State {}
+  before = sample_state()
   var after = copy before, tx = saved_state.fake_tx(user_id, Moment.epoch(), role.rank())
   make_edit(edit after)
   saved_state.run_rules(before, after, edit tx)
@@ -23,4 +38,23 @@ test "only a manager can change an exercise or its loads" {
   expect not is_allowed("ann", db => db.exercises.put("new", exercise))
   expect is_allowed("mo", db => db.put_load("draft", "2", load("Bricks", [], :accept)))
   expect not is_allowed("ann", db => db.put_load("draft", "2", load("Bricks", [], :accept)))
+}
+
+test "only a draft's loads and features can change" {
+  stage = each(Stage.all)
+  (id, may_change) = (stage.name, stage == :draft)
+  expect is_allowed("mo", db => db.put_load(id, "2", load("Bricks", [], :accept))) == may_change
+  expect is_allowed("mo", db => db.loads.remove((id, "1"))) == may_change
+  expect is_allowed("mo", db => db.exercises.remove(id)) == may_change
+
+  with_glass = Exercise { ..exercise_at(stage), features: ["wood", "glass"] }
+  expect is_allowed("mo", db => db.exercises.put(id, with_glass)) == may_change
+}
+
+test "no exercise is opened that can't be passed" {
+  verdict = each(gate.Verdict.sort, gate.Verdict.accept)
+  expect (verdict == :sort) == is_allowed("mo", db => {
+    db.put_load("draft", "2", load("Shed", ["wood"], verdict))
+    db.exercises.put("draft", exercise_at(:open))
+  })
 }

@@ -19,28 +19,34 @@ pub view FeatureList(setup: Setup) {
       for feature in setup.features {
         <li>
           <FeatureTag feature={feature}/>
-          <button
-            class="ghost icon small end"
-            aria-label="Rename {feature}"
-            on.click={@renaming = feature}
-          >
-            <Icon name={icons.pencil}/>
-          </button>
-          <button
-            class="ghost icon small"
-            aria-label="Remove {feature}"
-            on.click={await Server.features.remove(setup.id, feature)}
-          >
-            <Icon name={icons.x}/>
-          </button>
+          if setup.stage == :draft {
+            <FeatureButtons
+              exercise_id={setup.id}
+              feature={feature}
+              on.rename={@renaming = feature}
+            />
+          }
         </li>
       }
     </ul>
-    <NewFeatureForm exercise_id={setup.id}/>
+    if setup.stage == :draft { <NewFeatureForm exercise_id={setup.id}/> }
   </section>
   if @renaming is some(feature) {
     <RenameDialog exercise_id={setup.id} feature={feature} on.close={@renaming = none}/>
   }
+}
+
+view FeatureButtons(exercise_id: Text, feature: Feature, on.rename) {
+  <button class="ghost icon small end" aria-label="Rename {feature}" on.click={on.rename()}>
+    <Icon name={icons.pencil}/>
+  </button>
+  <button
+    class="ghost icon small"
+    aria-label="Remove {feature}"
+    on.click={await Server.features.remove(exercise_id, feature)}
+  >
+    <Icon name={icons.x}/>
+  </button>
 }
 
 view NewFeatureForm(exercise_id: Text) {
@@ -60,6 +66,7 @@ view NewFeatureForm(exercise_id: Text) {
 
 view RenameDialog(exercise_id: Text, feature: Feature, on.close) {
   <dialog.Dialog aria-label="Rename a feature" on.close={on.close()}>
+    // allow(unchecked-edit): the call has the old name, and is refused if that has changed.
     <form
       on.submit={
         await Server.features.rename(exercise_id, feature, form)

@@ -2,9 +2,9 @@
 import editing { Draft }
 import widgets/dialog
 import ../../share/gate { Feature, Load, Verdict }
-import ../../src/access { SavedLoad }
 import ../../src/exercises { Setup }
 import ../../src/loads
+import ../../src/state { SavedLoad }
 import ./layout { Field }
 import ./tags { VerdictIcon }
 

@@ -5,9 +5,9 @@ import icons { Icon }
 import extra/data_table
 import widgets/dialog
 import ../../share/gate { Verdict }
-import ../../src/access { SavedLoad }
 import ../../src/exercises { Setup }
 import ../../src/loads
+import ../../src/state { SavedLoad }
 import ./load_dialogs { EditLoadDialog, NewLoadDialog }
 import ./tags { FeatureTags, VerdictBadge }
 
@@ -35,7 +35,7 @@ pub view LoadTable(setup: Setup) {
     data_table.column("features", "Features", sortable: false, cell_class: "wrap"),
     data_table.column("verdict", "Verdict"),
     data_table.actions_column("Actions", width: 96),
-  ]
+  ].filter(column => setup.stage == :draft or not column.is_actions)
   live table = data_table.table(@rows, row => row.id, @columns, data_table.Query { page_size: 100 })
 
   <section class="stack">
@@ -44,7 +44,9 @@ pub view LoadTable(setup: Setup) {
         <h2>"Practice loads"</h2>
         <p>{tally(setup.loads)}</p>
       </hgroup>
-      <button on.click={@is_adding = true}><Icon name={icons.plus}/>"Add a load"</button>
+      if setup.stage == :draft {
+        <button on.click={@is_adding = true}><Icon name={icons.plus}/>"Add a load"</button>
+      }
     </header>
     <data_table.Table table={@table} label="Practice loads" empty="There are no loads yet.">
       view cell(row, field) {

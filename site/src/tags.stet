@@ -1,6 +1,7 @@
-// How features and verdicts look, wherever they're shown.
+// How features, verdicts and stages look, wherever they're shown.
 import icons { Icon }
 import ../../share/gate { Feature, Verdict }
+import ../../src/state { Stage }
 
 pub view FeatureTag(feature: Feature) { <span class="tag">{feature}</span> }
 
@@ -23,5 +24,13 @@ pub view VerdictIcon(verdict: Verdict) {
     :accept => <Icon name={icons.circle_arrow_up}/>
     :sort => <Icon name={icons.split}/>
     :refuse => <Icon name={icons.ban}/>
+  }
+}
+
+pub view StageBadge(stage: Stage) {
+  match stage {
+    :draft => <span class="badge stage">"Draft"</span>
+    :open => <span class="badge stage hue-1">"Open"</span>
+    :closed => <span class="badge stage">"Closed"</span>
   }
 }

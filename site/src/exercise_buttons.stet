@@ -1,0 +1,59 @@
+// What a manager can do to an exercise as a whole, at the top of its screen.
+import calls
+import icons { Icon }
+import router
+import widgets/dialog
+import widgets/menus { Menu, MenuItem }
+import ../../src/exercises { Setup }
+import ../../src/stages
+import ./details_forms { DetailsDialog }
+
+pub view ExerciseButtons(setup: Setup) {
+  live decision = calls.deciding_on(setup)
+  var is_describing = false
+
+  action open() {
+    skip if running
+
+    detail = "Once a trainee has run a checklist, its loads and features can't be changed."
+    if await dialog.confirm("Open this exercise to trainees?", detail, accept: "Open it") {
+      await Server.stages.move(@decision.seen, :open)
+    }
+  }
+
+  action delete() {
+    skip if running
+
+    question = "Delete “{setup.details.title}” and its loads?"
+    if await dialog.confirm(question, accept: "Delete", is_destructive: true) {
+      await Server.stages.delete(@decision.seen)
+      router.push("/")
+    }
+  }
+
+  <div class="row">
+    match setup.stage {
+      :draft => <button class="primary" on.click={open()}>"Open to trainees"</button>
+      :open => <button on.click={await Server.stages.move(@decision.seen, :closed)}>
+        "Close exercise"
+      </button>
+      :closed => <button on.click={await Server.stages.move(@decision.seen, :open)}>
+        "Reopen"
+      </button>
+    }
+    <Menu aria-label="More" class="icon">
+      view label() { <Icon name={icons.ellipsis}/> }
+      <MenuItem on.click={@is_describing = true}>"Edit title and briefing"</MenuItem>
+      if setup.stage == :draft {
+        <MenuItem on.click={delete()}>"Delete draft"</MenuItem>
+      } else {
+        <MenuItem on.click={await Server.stages.move(@decision.seen, :draft)}>
+          "Back to draft"
+        </MenuItem>
+      }
+    </Menu>
+  </div>
+  if @is_describing {
+    <DetailsDialog setup={setup} on.close={@is_describing = false}/>
+  }
+}

@@ -1,0 +1,37 @@
+// Opening an exercise to trainees, closing it, and deleting a draft. Each is decided on the whole
+// exercise as the manager saw it.
+import calls { Seen }
+import server/backend { Staff }
+import ./access
+import ./exercises { Setup }
+import ./state { Stage, State }
+
+// allow(mass-assignment): the setup that was seen is only compared.
+export mutation move(staff: Staff, edit db: State, seen: Seen<Setup>, stage: Stage) {
+  id = seen.value.id
+  current = exercises.setup(staff, db, id)
+  seen.check_unchanged(current)
+  if stage == current.stage { return }
+  if current.stage == :draft and stage == :closed {
+    fail calls.invalid("A draft hasn't been opened, so it can't be closed.")
+  }
+
+  if current.loads.is_empty() {
+    fail calls.invalid("Add a load before you open the exercise.")
+  }
+
+  var exercise = access.exercise(db, staff, id)
+  exercise.stage = stage
+  exercise.moves += 1
+  db.exercises.put(id, exercise)
+}
+
+// allow(mass-assignment): the setup that was seen is only compared.
+export mutation delete(staff: Staff, edit db: State, seen: Seen<Setup>) {
+  id = seen.value.id
+  if not db.exercises.has(id) { return }
+  _ = access.draft(db, staff, id)
+  seen.check_unchanged(exercises.setup(staff, db, id))
+  _ = db.loads.remove_range(:under(id))
+  db.exercises.remove(id)
+}
