@@ -1,8 +1,9 @@
 // What managers do to an exercise as a whole.
 import calls { Edit }
 import server/backend { Staff, Tx, User }
-import ../share/gate { Features }
+import ../share/gate { Features, Load }
 import ./access
+import ./sample
 import ./state { Details, Exercise, SavedLoad, Stage, State }
 
 pub data Summary { key id: Text, details: Details }
@@ -38,8 +39,30 @@ export query setup(staff: Staff, db: State, id: Text) -> Setup {
 const usual_features: Features = ["wood", "plaster", "steel", "missing paperwork"]
 
 export mutation create(_: Staff, edit db: State, edit tx: Tx, details: Details) -> Text {
+  add_draft(edit db, edit tx, Exercise { details, features: usual_features }, [])
+}
+
+export mutation create_sample(_: Staff, edit db: State, edit tx: Tx) -> Text {
+  add_draft(edit db, edit tx, sample.exercise(), sample.loads())
+}
+
+// A copy is how a manager corrects an exercise that trainees have started.
+export mutation duplicate(staff: Staff, edit db: State, edit tx: Tx, id: Text) -> Text {
+  original = access.exercise(db, staff, id)
+  title = state.Title.of("{original.details.title} (copy)") else original.details.title
+  exercise = Exercise {
+    details: Details { ..original.details, title },
+    features: original.features,
+  }
+
+  loads = access.loads(db, staff, id).map(saved => saved.load)
+  add_draft(edit db, edit tx, exercise, loads)
+}
+
+fn add_draft(edit db: State, edit tx: Tx, take exercise: Exercise, loads: [Load]) -> Text {
   id = tx.new_id()
-  db.exercises.insert(id, Exercise { details, features: usual_features })
+  db.exercises.insert(id, exercise)
+  for load in loads { db.put_load(id, tx.new_id(), load) }
   id
 }
 

@@ -2,6 +2,7 @@ import test_tabs { css }
 import server/scenarios { TestClient }
 import ./account { joined, signed_in }
 import ./main { play }
+import ./stages { open_exercise }
 
 with scenarios
 
@@ -48,5 +49,32 @@ test "a manager's edit doesn't overwrite another's until they say so" with test_
     tab.click("Keep mine")
     tab.click("Save")
     expect tab.texts(css("h1")) == ["Mine"]
+  })
+}
+
+test "the sample comes as a draft that's ready to open" with test_tabs {
+  play(() => {
+    tab = signed_in("admin").open_tab("/")
+    tab.click("Add the sample")
+    expect tab.is_visible("5 to accept, 6 to sort, 7 to refuse")
+    tab.click("Open to trainees")
+    tab.click("Open it")
+    expect tab.texts(css(".stage")) == ["Open"]
+  })
+}
+
+test "a copy is a draft with the same loads in the same order" with test_tabs {
+  play(() => {
+    (manager, id) = open_exercise()
+    tab = manager.open_tab("/manage/{id}")
+    tab.click("More")
+    tab.click("Copy to a new draft")
+    expect tab.texts(css("h1")) == ["Monday's loads (copy)"]
+    expect tab.texts(css(".stage")) == ["Draft"]
+    expect tab.texts(css(".load-name")) == ["Bricks", "Fence", "Ceiling", "Stud wall", "Stray skip"]
+
+    tab.click("Remove Fence")
+    tab.click("Remove")
+    expect manager.send(Server.exercises.setup(id)).loads.size == 5
   })
 }

@@ -21,6 +21,13 @@ pub view ExerciseButtons(setup: Setup) {
     }
   }
 
+  action duplicate() {
+    skip if running
+
+    id = await Server.exercises.duplicate(setup.id)
+    router.push("/manage/{id}")
+  }
+
   action delete() {
     skip if running
 
@@ -44,6 +51,7 @@ pub view ExerciseButtons(setup: Setup) {
     <Menu aria-label="More" class="icon">
       view label() { <Icon name={icons.ellipsis}/> }
       <MenuItem on.click={@is_describing = true}>"Edit title and briefing"</MenuItem>
+      <MenuItem on.click={duplicate()}>"Copy to a new draft"</MenuItem>
       if setup.stage == :draft {
         <MenuItem on.click={delete()}>"Delete draft"</MenuItem>
       } else {

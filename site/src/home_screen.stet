@@ -1,5 +1,6 @@
 // The first screen, which lists the exercises.
 import icons { Icon }
+import router
 import ../../src/account
 import ../../src/exercises
 import ./details_forms { NewExerciseDialog }
@@ -18,10 +19,21 @@ view ManagerHome() {
 
   <header>
     <h1>"Exercises"</h1>
-    <button class="primary" on.click={@is_creating = true}>
-      <Icon name={icons.plus}/>
-      "New exercise"
-    </button>
+    <div class="row">
+      <button
+        class="ghost"
+        on.click={
+          id = await Server.exercises.create_sample()
+          router.push("/manage/{id}")
+        }
+      >
+        "Add the sample"
+      </button>
+      <button class="primary" on.click={@is_creating = true}>
+        <Icon name={icons.plus}/>
+        "New exercise"
+      </button>
+    </div>
   </header>
   <ul class="cards">
     for summary in @summaries else [] {
