@@ -3,6 +3,9 @@
 import calls
 import server/backend { Staff, User }
 import server/private_rows
+import ../share/gate { Load, Rule }
+import ../share/judging
+import ../share/progress { Version }
 import ./roles
 import ./state { Exercise, SavedLoad, State }
 
@@ -26,9 +29,40 @@ pub fn draft(db: State, manager: Staff, id: Str) -> Exercise {
   found
 }
 
+// To a trainee, a draft looks like an exercise that doesn't exist.
+pub fn exercise_to_practice(db: State, role: Int, id: Str) -> Exercise {
+  if roles.is_manager(role) {
+    fail calls.forbidden("That screen is for trainees. Managers have their own for each exercise.")
+  }
+
+  if db.exercises.get(id) is some(found) and found.stage != :draft { return found }
+  fail calls.not_found("That exercise isn't open.")
+}
+
 // ## Loads
 
 // Returns an exercise's loads with their verdicts, oldest first. Only a manager has a `Staff`.
 pub fn loads(db: State, _manager: Staff, exercise_id: Str) -> List<SavedLoad> {
   db.loads_in(exercise_id, private_rows.read_as(state.managers))
+}
+
+// Runs a checklist over every load, and lets out only the one that's to be revealed. This is the
+// only way for a load to reach a trainee.
+pub fn judge(db: State, exercise_id: Str, rules: [Rule], seen: [Load]) -> Load? {
+  all = db.loads_in(exercise_id, private_rows.read_as(state.managers))
+  judging.load_to_reveal(rules, all.map(saved => saved.load), seen)
+}
+
+// ## Versions
+
+// Returns a trainee's versions in an exercise, oldest first.
+pub fn versions(db: State, user: User, exercise_id: Str, trainee_id: Str) -> List<Version> {
+  // Only they and the managers, whose ranks start at 1, can read them.
+  claim succeeds == (user.id == trainee_id or user.role >= 1)
+
+  if user.id != trainee_id and not roles.is_manager(user.role) { fail calls.not_found() }
+  reader = private_rows.read_as(trainee_id)
+  db.versions.all().under((exercise_id, trainee_id)).values().map(stored => {
+    stored.read(reader) else panic("a version belongs to the trainee in its key")
+  })
 }

@@ -4,6 +4,8 @@ import server/two_worlds
 import ./account { joined, signed_in }
 import ./main { play }
 import ./people { invited }
+import ./practice { passing_rules }
+import ./stages { open_exercise }
 
 // This fails if a user can see or change what's another's, or use what's only for staff. It finds
 // each export by itself, so keep it when you replace the example. If the app is meant to share
@@ -13,6 +15,7 @@ test "each route keeps users apart" with scenarios {
   access_test.run(play, set_up_users, [
     :shared("/_calls/account/join"),
     :shared("/_calls/reset/*"),
+    :shared_input("/_calls/practice/*", "id"),  // Every trainee may practice on an open exercise.
   ])
 }
 
@@ -45,6 +48,8 @@ fn set_up_users(name: Str) -> Customer {
   expect signed_out.post("/_calls/sign_out", "").status() == 204
   ((clerk, _), (leaver, leaver_id)) =
     (invited("clerk-{name}", :manager), invited("left-{name}", :manager))
+  (_, id) = open_exercise()
+  user.send(Server.practice.run(id, passing_rules()))
   Customer {
     people: [user],
     staff: [copy admin, copy clerk],  // They may see every user's data.

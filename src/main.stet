@@ -17,8 +17,13 @@ import ./people
 import ./routes
 import ./state { database }
 
-// Only these can look inside a saved load.
-claim never uses private_rows.read_as except [access.loads, state.State.rules]
+// Only these can look inside a saved load or version.
+claim never uses private_rows.read_as except [
+  access.loads,
+  access.judge,
+  access.versions,
+  state.State.rules,
+]
 
 fn main() {
   system.private_file_modes()  // so that this machine's other users can't read what it saves

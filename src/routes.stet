@@ -7,6 +7,7 @@ import ./exercises
 import ./features
 import ./loads
 import ./people
+import ./practice
 import ./reset
 import ./stages
 import ./state { database }
@@ -25,6 +26,7 @@ pub fn add(edit router: backend.Router) {
   features.add_routes(edit router)
   loads.add_routes(edit router)
   people.add_routes(edit router)
+  practice.add_routes(edit router)
   reset.add_routes(edit router)
   stages.add_routes(edit router)
   backend.add_sign_out(edit router, database)

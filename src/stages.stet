@@ -16,6 +16,10 @@ export mutation move(staff: Staff, edit db: State, seen: Seen<Setup>, stage: Sta
     fail calls.invalid("A draft hasn't been opened, so it can't be closed.")
   }
 
+  if stage == :draft and db.is_started(id) {
+    fail calls.invalid("A trainee has started, so it can't be a draft again. Copy it instead.")
+  }
+
   if current.loads.is_empty() {
     fail calls.invalid("Add a load before you open the exercise.")
   }

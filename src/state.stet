@@ -6,6 +6,7 @@ import server/saved_state
 import server/store
 import ../share/gate { Features, Load }
 import ../share/passing
+import ../share/progress { Version }
 import ./roles { Role }
 
 // A form shows the message that follows each `where`.
@@ -38,6 +39,9 @@ pub type State {
 
   // By exercise and id. They all belong to `managers`.
   pub loads: store.Table<(Text, Text), Private<Load>> = store.Table(),
+
+  // By exercise, trainee and number. Each belongs to its trainee.
+  pub versions: store.Table<(Text, Text, Int), Private<Version>> = store.Table(),
 }
 
 pub State is store.Tables
@@ -54,6 +58,9 @@ pub fn State.loads_in(self, exercise_id: Str, reader: Reader) -> List<SavedLoad>
     load: stored.read(reader) else panic("every load belongs to the managers"),
   })
 }
+
+// Whether anyone has run a checklist in this exercise.
+pub fn State.is_started(self, exercise_id: Str) -> Bool { @versions.count_under(exercise_id) > 0 }
 
 fn State.stage_of(self, exercise_id: Str) -> Stage {
   @exercises.get(exercise_id)?.stage else :draft
@@ -84,7 +91,7 @@ pub State is saved_state.Stored {
   // This runs after every change, whichever mutation, job or sign-up made it. If a rule is broken,
   // nothing is saved.
   fn rules(before: State, after: State, edit tx: saved_state.Tx) {
-    State { names, exercises, loads } = after
+    State { names, exercises, loads, versions } = after
     is_manager = roles.is_manager(tx.role)
 
     only_own_name = names.all_changes(before.names, (member_id, _, _) => member_id == tx.user_id)
@@ -119,5 +126,36 @@ pub State is saved_state.Stored {
     })
 
     tx.guard_rule("no exercise is opened that can't be passed", is_fair)
+
+    stays_opened = exercises.all_changes(before.exercises, (id, _, now) => {
+      now?.stage is some(:open | :closed)
+        or before.stage_of(id) == :draft
+        or not after.is_started(id)
+    })
+
+    kept_opened =
+      tx.keeps_rule("an exercise that's been started is never a draft again", stays_opened)
+    proved require kept_opened
+
+    kept_history = tx.keeps_rule(
+      "a version is never changed or removed",
+      versions.all_old_rows(before.versions, _ => false),
+    )
+    proved require kept_history
+
+    only_own_runs = versions.all_changes(before.versions, (key, _, now) => {
+      (exercise_id, trainee_id, number) = key
+      not is_manager
+        and trainee_id == tx.user_id
+        and now?.owner == trainee_id
+        and before.stage_of(exercise_id) == :open
+        and number == before.versions.count_under((exercise_id, trainee_id)) + 1
+    })
+
+    kept_own_runs = tx.keeps_rule(
+      "a trainee saves only their own next version, in an open exercise",
+      only_own_runs,
+    )
+    proved require kept_own_runs
   }
 }

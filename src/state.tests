@@ -1,8 +1,9 @@
 // These tests break each rule in `State.rules` on purpose. The mutations never do, so nothing else
 // would notice if a rule were weakened or removed.
-import ../share/gate { load }
+import ../share/gate { load, rule }
 
 // There's one exercise at each stage, with the stage's name for its id, and each has one load.
+// Ann has run one checklist in the open one.
 fn sample_state() -> State {
   var db = State {}
   for stage in Stage.all {
@@ -10,7 +11,13 @@ fn sample_state() -> State {
     db.put_load(stage.name, "1", load("Fence", ["wood"], :sort))
   }
 
+  db.versions.put(("open", "ann", 1), version_of("ann"))
   db
+}
+
+fn version_of(trainee_id: Str, rules: gate.Checklist = []) -> Private<Version> {
+  revealed = load("Fence", ["wood"], :sort)
+  Private(trainee_id, Version { rules, revealed, run_at: Moment.epoch() })
 }
 
 fn exercise_at(stage: Stage) -> Exercise {
@@ -57,4 +64,27 @@ test "no exercise is opened that can't be passed" {
     db.put_load("draft", "2", load("Shed", ["wood"], verdict))
     db.exercises.put("draft", exercise_at(:open))
   })
+}
+
+test "an exercise that's been started is never a draft again" {
+  expect is_allowed("mo", db => db.exercises.put("closed", exercise_at(:draft)))
+  expect not is_allowed("mo", db => db.exercises.put("open", exercise_at(:draft)))
+}
+
+test "a version is never changed or removed" {
+  who = each("ann", "mo")
+  key = ("open", "ann", 1)
+  expect not is_allowed(who, db => db.versions.remove(key))
+  expect not is_allowed(who, db => db.versions.put(key, version_of("ann", [rule([], :refuse)])))
+}
+
+test "a trainee saves only their own next version, in an open exercise" {
+  expect is_allowed("ann", db => db.versions.put(("open", "ann", 2), version_of("ann")))
+  expect not is_allowed("ann", db => db.versions.put(("open", "ann", 3), version_of("ann")))
+  expect not is_allowed("ann", db => db.versions.put(("open", "ann", 2), version_of("bo")))
+  expect not is_allowed("bo", db => db.versions.put(("open", "ann", 2), version_of("ann")))
+  expect not is_allowed("mo", db => db.versions.put(("open", "mo", 1), version_of("mo")))
+
+  id = each("draft", "closed", "missing")
+  expect not is_allowed("ann", db => db.versions.put((id, "ann", 1), version_of("ann")))
 }

@@ -1,0 +1,52 @@
+// A trainee's versions in one exercise, and the figures that are worked out from them.
+import json { Json }
+import ./gate { Checklist, Load }
+
+pub const max_versions = 200
+
+// A checklist as it was run. `revealed` is a load that it got wrong, or none if it passed.
+pub data Version { rules: Checklist, revealed: Load?, run_at: Moment }
+
+// Whoever may see a version may see all of it.
+pub Version is Json
+
+pub fn Version.has_passed(self) -> Bool { @revealed is none }
+
+// Returns each load that these versions revealed, once, in the order that they first came up.
+pub fn examples(versions: [Version]) -> List<Load> {
+  claim every load: Load {
+    result.has(load) == any version in versions { version.revealed == load }
+  }
+
+  claim every later in 0..result.size {
+    every earlier in 0..later { result[earlier] != result[later] }
+  }
+
+  var found = List<Load>()
+  for version in versions {
+    if version.revealed is some(load) and not found.has(load) { found.push(load) }
+  }
+
+  found
+}
+
+pub type Status = not_started | working | passed
+
+// `examples` stops counting at the first pass, and `shortest` is the fewest rules that have passed.
+pub data Standing { status: Status, versions: Int, examples: Int, shortest: Int? }
+
+pub fn standing(versions: [Version]) -> Standing {
+  first_pass = versions.find_where(version => version.has_passed())
+  Standing {
+    status: if versions.is_empty() {
+      :not_started
+    } else if first_pass is none {
+      :working
+    } else {
+      :passed
+    },
+    versions: versions.size,
+    examples: examples(versions[..(first_pass else versions.size)]).size,
+    shortest: versions.filter(it => it.has_passed()).map(it => Int(it.rules.size)).min(),
+  }
+}

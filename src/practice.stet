@@ -1,0 +1,65 @@
+// What a trainee does: reads an exercise, and runs a checklist over its loads.
+import calls
+import server/backend { Tx, User }
+import server/private_rows { Private }
+import ../share/gate { Checklist, Feature, Features }
+import ../share/progress { Version }
+import ./access
+import ./features
+import ./state { Details, State }
+
+// All that a trainee knows of an exercise. The only loads in it are those in their own versions.
+pub data Sheet {
+  id: Text,
+  details: Details,
+  features: Features,
+  is_open: Bool,
+  versions: List<Version>,
+}
+
+export query sheet(user: User, db: State, id: Text) -> Sheet {
+  exercise = access.exercise_to_practice(db, user.role, id)
+  Sheet {
+    id,
+    details: exercise.details,
+    features: exercise.features,
+    is_open: exercise.stage == :open,
+    versions: access.versions(db, user, id, user.id),
+  }
+}
+
+// Saves the checklist as the trainee's next version, along with the load that it reveals.
+// allow(mass-assignment): a trainee sets every field of their own rules.
+export mutation run(user: User, edit db: State, edit tx: Tx, id: Text, rules: Checklist) {
+  exercise = access.exercise_to_practice(db, tx.role, id)
+  if exercise.stage != :open { fail calls.invalid("The manager has closed this exercise.") }
+  check_rules(rules, exercise.features)
+
+  earlier = access.versions(db, user, id, user.id)
+  if earlier.last()?.rules == rules {
+    fail calls.invalid(
+      "You've just run this checklist, as version {earlier.size}. Change something first."
+    )
+  }
+
+  if earlier.size >= progress.max_versions {
+    fail calls.invalid(
+      "You've used all {progress.max_versions} runs. Talk it over with the manager."
+    )
+  }
+
+  revealed = access.judge(db, id, rules, seen: progress.examples(earlier))
+  number = db.versions.count_under((id, tx.user_id)) + 1
+  version = Version { rules, revealed, run_at: tx.now }
+  db.versions.insert((id, tx.user_id, number), Private(tx.user_id, version))
+}
+
+fn check_rules(rules: Checklist, known: [Feature]) {
+  for at, rule in rules {
+    asked = rule.conditions.map(condition => condition.feature)
+    features.check_known(asked, known)
+    if Set.of(asked).size < asked.size {
+      fail calls.invalid("Rule {at + 1} asks about the same feature twice.")
+    }
+  }
+}
