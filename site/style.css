@@ -30,6 +30,27 @@ h1, h2, h3, .briefing { overflow-wrap: anywhere }
 .choice:has(:checked) { border-color: var(--ink, var(--foreground)); background: var(--fill, var(--muted)); color: var(--ink, inherit) }
 .load-name { font-weight: 600; overflow-wrap: anywhere }
 
+/* Writing a checklist */
+.workbench { display: grid; gap: 2rem 2.5rem; align-items: start }
+@media (min-width: 60rem) { .workbench { grid-template-columns: minmax(0, 1fr) 24rem } }
+.editor { display: grid; gap: .5rem; outline: 0 }
+.rule-fields { display: grid; grid-template-columns: auto 3.4rem minmax(0, 1fr) auto auto; align-items: center; gap: .5rem; flex: 1; min-width: 0 }
+.rule-fields select { width: 6.2rem; border-color: var(--ink); background-color: var(--fill); color: var(--ink); font-weight: 600 }
+.rule-number { display: inline-grid; place-items: center; flex: none; width: 1.5rem; height: 1.5rem; border-radius: 4px; background: var(--foreground); color: var(--background); font-size: .85em; font-weight: 700 }
+.rule-if { color: var(--muted-foreground); white-space: nowrap }
+.add-rule { padding-block: .6rem; border: 1px dashed var(--input) }
+.fallback { max-width: none; display: flex; align-items: center; justify-content: space-between; margin: 0; padding: .6rem .75rem; border-radius: var(--radius); background: var(--muted); color: var(--muted-foreground) }
+
+/* The result of a run, drawn as a weighbridge ticket */
+.ticket { overflow: hidden; border: 1px solid var(--border); border-radius: var(--radius); background: var(--card); outline: 0 }
+.ticket-body { display: grid; gap: .65rem; padding: 1.1rem 1.25rem 1.25rem }
+.ticket-body > * { margin: 0 }
+.ticket h2 { font-size: 1.3rem }
+.ticket blockquote { padding: .1rem 0 .1rem .75rem; border-inline-start: 3px solid var(--ring); color: inherit; overflow-wrap: anywhere }
+.verdicts { display: grid; grid-template-columns: 1fr 1fr; gap: 1rem; padding-top: .75rem; border-top: 1px dashed var(--input) }
+.verdicts > div { display: grid; gap: .25rem; align-content: start }
+.verdicts dd { margin: 0 }
+
 /* Signing in */
 .welcome { display: grid; grid-template-columns: repeat(auto-fit, minmax(min(20rem, 100%), 1fr)); gap: 2rem 4rem; align-items: center; align-content: center; min-height: 100dvh; max-width: 62rem; margin-inline: auto; padding: 1.5rem }
 .welcome h1 { font-size: 2.5rem; line-height: 1.1 }

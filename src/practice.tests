@@ -24,7 +24,7 @@ pub fn try_rules(trainee: TestClient, id: Str, rules: List<Rule>) -> Text? {
   versions_of(trainee, id).last()?.revealed?.name
 }
 
-fn versions_of(trainee: TestClient, id: Str) -> List<Version> {
+pub fn versions_of(trainee: TestClient, id: Str) -> List<Version> {
   trainee.send(Server.practice.sheet(id)).versions
 }
 

@@ -1,0 +1,103 @@
+// Where a checklist is written. Its caller keeps the lines, and is told of each change.
+import icons { Icon }
+import text_search
+import extra/sortable { Sortable }
+import widgets/combobox { MultiSelect, Option }
+import ../../share/gate { Condition, Feature, Rule, Verdict }
+import ./lines { Line, unasked, words_for }
+import ./tags { VerdictBadge }
+
+pub view ChecklistEditor(lines: List<Line>, features: [Feature], on.change: List<Line>) {
+  fn add() {
+    id = Random.below(1 << 50)
+    on.change(lines + [Line { id, rule: Rule { conditions: [], verdict: :sort } }])
+  }
+
+  fn put(changed: Line) {
+    on.change(lines.map(line => if line.id == changed.id { copy changed } else { copy line }))
+  }
+
+  fn move(dropped: sortable.Move<Int>) {
+    var moved = copy lines
+    dropped.apply(edit moved, line => line.id)
+    on.change(moved)
+  }
+
+  <div class="editor" tabindex="-1">
+    <Sortable
+      items={lines}
+      id={line => line.id}
+      name={line => "rule {number_of(line, lines)}"}
+      label="Rules"
+      by_handle_only={true}
+      on.move={move(value)}
+    >
+      view row(line) {
+        <RuleFields
+          number={number_of(line, lines)}
+          rule={line.rule}
+          features={features}
+          on.change={put(Line { id: line.id, rule: value })}
+          on.remove={on.change(lines.filter(other => other.id != line.id))}
+        />
+      }
+    </Sortable>
+    <button class="add-rule ghost" disabled={lines.size >= gate.max_rules} on.click={add()}>
+      <Icon name={icons.plus}/>
+      "Add a rule"
+    </button>
+    <p class="fallback">"If no rule matches" <VerdictBadge verdict={:refuse}/></p>
+  </div>
+}
+
+fn number_of(line: Line, lines: [Line]) -> Int {
+  (lines.find_where(other => other.id == line.id) else lines.size) + 1
+}
+
+view RuleFields(number: Int, rule: Rule, features: [Feature], on.change: Rule, on.remove) {
+  <div class="rule-fields">
+    <span class="rule-number">{number}</span>
+    <span class="rule-if">
+      if rule.conditions.is_empty() { "For" } else { "If it has" }
+    </span>
+    <ConditionPicker number={number} rule={rule} features={features} on.change={on.change(value)}/>
+    <select
+      class="verdict-{rule.verdict.name}"
+      aria-label="Verdict of rule {number}"
+      value={rule.verdict}
+      on.change={on.change(Rule { ..rule, verdict: value })}
+    >
+      for verdict in Verdict.all { <option value={verdict.name}>{verdict.label}</option> }
+    </select>
+    <button class="ghost icon small" aria-label="Remove rule {number}" on.click={on.remove()}>
+      <Icon name={icons.trash_2}/>
+    </button>
+  </div>
+}
+
+view ConditionPicker(number: Int, rule: Rule, features: [Feature], on.change: Rule) {
+  var search = ""
+  live offered = unasked(rule, features).filter(it => text_search.contains(words_for(it), @search))
+
+  fn choose(chosen: [Option]) {
+    known = rule.conditions + unasked(rule, features)
+    picked = chosen.filter_map(option => known.first_where(it => words_for(it) == option.value))
+    conditions = gate.Conditions.of(picked) else return
+    on.change(Rule { ..rule, conditions })
+  }
+
+  <div class="rule-conditions">
+    <MultiSelect
+      aria-label="Features of rule {number}"
+      placeholder={if rule.conditions.is_empty() { "any load, or pick features…" } else { "and…" }}
+      chosen={rule.conditions.map(option_for)}
+      options={@offered.map(option_for)}
+      on.search={@search = value}
+      on.change={choose(value)}
+    />
+  </div>
+}
+
+fn option_for(condition: Condition) -> Option {
+  Option { value: words_for(condition), label: words_for(condition) }
+}

@@ -1,0 +1,90 @@
+// What came of a trainee's latest run.
+import ../../share/gate { Load, Rule }
+import ../../share/judging
+import ../../share/progress { Version }
+import ./tags { FeatureTags, VerdictBadge }
+
+pub view ResultPanel(versions: [Version]) {
+  <section id="result" class="ticket" tabindex="-1" aria-label="Latest result">
+    if versions.last() is some(version) {
+      if version.revealed is some(load) {
+        <Mistake load={load} rules={version.rules} heading={heading(load, versions)}/>
+      } else {
+        <Pass version={version} number={versions.size}/>
+      }
+    } else {
+      <div class="ticket-body">
+        <h2>"The first truck is waiting"</h2>
+        <p>
+          "Write a rule or two, and run them. They're tried on every one of the manager's practice loads, and you're shown one that they get wrong."
+        </p>
+        <p class="muted">"See how few examples you need before nothing is wrong."</p>
+      </div>
+    }
+  </section>
+}
+
+fn heading(load: Load, versions: [Version]) -> Text {
+  is_repeat = versions.count(version => version.revealed == load) > 1
+  "Version {versions.size} · {if is_repeat { "a load you've seen before" } else { "a new example" }}"
+}
+
+pub view Mistake(load: Load, rules: [Rule], heading: Str) {
+  live is_accepted = judging.outcome(rules, load) == :wrongly_accepted
+
+  <div class="ticket-body">
+    <p class="row">
+      <span class="badge {if @is_accepted { "danger" } else { "warning" }}">
+        {mistake_name(rules, load)}
+      </span>
+      <span class="muted">{heading}</span>
+    </p>
+    <h2>{load.name}</h2>
+    <FeatureTags features={load.features}/>
+    <dl class="verdicts">
+      <div>
+        <dt>"The checklist"</dt>
+        <dd><VerdictBadge verdict={gate.decide(rules, load.features)}/></dd>
+        <dd class="muted">{decided_by(rules, load)}</dd>
+      </div>
+      <div>
+        <dt>"The manager"</dt>
+        <dd><VerdictBadge verdict={load.verdict}/></dd>
+      </div>
+    </dl>
+    if not load.reason.is_blank() { <blockquote>{load.reason}</blockquote> }
+  </div>
+}
+
+view Pass(version: Version, number: Int) {
+  <div class="ticket-body">
+    <p class="row">
+      <span class="badge success">"Passed"</span>
+      <span class="muted">"Version {number}"</span>
+    </p>
+    <h2>"Every load handled right"</h2>
+    <p>
+      "Your checklist agrees with the manager on all of the practice loads, using {version.rules.size.with_noun("rule", "rules")}."
+    </p>
+    <p class="muted">
+      "You can look for a shorter one. That costs you neither the pass nor any examples."
+    </p>
+  </div>
+}
+
+// What a checklist did with a load that it got wrong.
+pub fn mistake_name(rules: [Rule], load: Load) -> Str {
+  match gate.decide(rules, load.features) {
+    :accept => "Wrongly accepted"
+    :sort => "Wrongly sorted"
+    :refuse => "Wrongly refused"
+  }
+}
+
+pub fn decided_by(rules: [Rule], load: Load) -> Text {
+  if gate.deciding_rule(rules, load.features) is some(at) {
+    "by rule {at + 1}"
+  } else {
+    "as no rule matches"
+  }
+}

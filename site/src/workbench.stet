@@ -1,0 +1,59 @@
+// A trainee's checklist, beside what their runs have shown them.
+import icons { Icon }
+import json { Json }
+import storage
+import ../../src/practice { Sheet }
+import ./checklist_editor { ChecklistEditor }
+import ./lines { Line, lines_of, rules_of }
+import ./result_panel { ResultPanel }
+
+// Edits that haven't been run. With none, the editor shows the latest version.
+data Unrun { lines: List<Line>? = none }
+
+Unrun is Json
+
+pub view Workbench(sheet: Sheet) {
+  live unrun = storage.slot("checklist {sheet.id}", Unrun {})
+  live latest = sheet.versions.last()?.rules
+  live lines = @unrun.value.lines else lines_of(@latest else [])
+  live is_new = @latest != rules_of(@lines)
+
+  action run() {
+    skip if running
+
+    sent = copy @lines
+    await Server.practice.run(sheet.id, rules_of(sent))
+
+    // Anything that was edited while the run was on its way stays.
+    if @unrun.value.lines == sent { @unrun.set(Unrun {}) }
+    Window.focus("result")
+  }
+
+  <div class="workbench">
+    <section class="stack">
+      <hgroup>
+        <h2>"Your checklist"</h2>
+        <p>"It's read from the top, and the first rule that matches decides the load."</p>
+      </hgroup>
+      <ChecklistEditor
+        lines={@lines}
+        features={sheet.features}
+        on.change={@unrun.set(Unrun { lines: value })}
+      />
+      <div class="row">
+        <button class="primary" disabled={not @is_new or run.running} on.click={run()}>
+          <Icon name={icons.play}/>
+          "Run the checklist"
+        </button>
+        if not @is_new {
+          <span class="muted">
+            "This is version {sheet.versions.size}. Change it to run again."
+          </span>
+        } else if @latest is not none {
+          <button class="ghost" on.click={@unrun.set(Unrun {})}>"Discard edits"</button>
+        }
+      </div>
+    </section>
+    <ResultPanel versions={sheet.versions}/>
+  </div>
+}

@@ -1,0 +1,100 @@
+// What a trainee does and sees through the page.
+import test_tabs { BrowserTab, css, role }
+import server/scenarios { wait }
+import ../share/gate { rule }
+import ./account { joined }
+import ./main { play }
+import ./practice { try_rules, versions_of }
+import ./stages { move_to, open_exercise }
+
+with scenarios, test_tabs
+
+pub fn add_rule(tab: BrowserTab, asked: [Str], verdict: Str) {
+  tab.click("Add a rule")
+  number = tab.count(css(".rule-fields"))
+  for words in asked {
+    tab.type("Features of rule {number}", words)
+    tab.click(role(:option, words))
+  }
+
+  tab.type("Verdict of rule {number}", verdict)
+}
+
+test "a trainee writes rules, is shown a mistake, and mends them until they pass" {
+  play(() => {
+    (_, id) = open_exercise()
+    tab = joined("ann").open_tab("/exercises/{id}")
+    add_rule(tab, ["wood", "no plaster"], "Sort")
+    add_rule(tab, ["no missing paperwork"], "Accept")
+    tab.click("Run the checklist")
+    expect tab.texts(css("#result .badge")) == ["Wrongly accepted"]
+    expect tab.texts(css("#result h2")) == ["Ceiling"]
+    expect tab.texts(css("#result .tag")) == ["plaster"]
+    expect tab.texts(css("#result dd")) == ["Accept", "by rule 2", "Refuse"]
+    expect tab.is_visible("Gypsum spoils the batch.")
+      and tab.is_visible("Version 1 · a new example")
+    expect tab.is_disabled("Run the checklist")
+
+    // The new rule comes too late to help, until it's moved up.
+    add_rule(tab, ["plaster"], "Refuse")
+    tab.click("Run the checklist")
+    expect tab.is_visible("Version 2 · a load you've seen before")
+    tab.press_in("Move rule 3", "space")
+    tab.press("up")
+    tab.press("space")
+    tab.click("Run the checklist")
+    expect tab.texts(css("#result h2")) == ["Every load handled right"]
+  })
+}
+
+test "an empty checklist refuses a load because no rule matches" {
+  play(() => {
+    (_, id) = open_exercise()
+    tab = joined("ann").open_tab("/exercises/{id}")
+    tab.click("Run the checklist")
+    expect tab.texts(css("#result .badge")) == ["Wrongly refused"]
+    expect tab.texts(css("#result dd")) == ["Refuse", "as no rule matches", "Accept"]
+  })
+}
+
+test "edits last through a reload and another device's run, until they're discarded" {
+  play(() => {
+    ((_, id), ann) = (open_exercise(), joined("ann"))
+    tab = ann.open_tab("/exercises/{id}")
+    add_rule(tab, ["steel"], "Accept")
+    add_rule(tab, ["wood"], "Sort")
+    tab.click("Remove rule 1")
+    tab.reload()
+    _ = try_rules(ann, id, [rule(["plaster"], :accept)])
+    wait(5s)
+    expect tab.texts(css(".editor .chip")) == ["wood ×"]
+      and tab.texts(css("#result h2")) == ["Ceiling"]
+    tab.click("Discard edits")
+    expect tab.texts(css(".editor .chip")) == ["plaster ×"]
+  })
+}
+
+test "a press of Run makes one version, whatever the network does" {
+  play(() => {
+    ((_, id), ann) = (open_exercise(), joined("ann"))
+    tab = ann.open_tab("/exercises/{id}")
+    add_rule(tab, [], "Accept")
+    tab.set_network(each(:lost_request(1), :lost_reply(1), :repeat(5s)))
+    tab.click("Run the checklist")
+    wait(45s)
+    expect versions_of(ann, id).size == 1 and tab.texts(css("#result h2")) == ["Fence"]
+  })
+}
+
+test "a trainee whose run arrives after the exercise has closed is told so" {
+  play(() => {
+    ((manager, id), ann) = (open_exercise(), joined("ann"))
+    tab = ann.open_tab("/exercises/{id}")
+    tab.set_network(:late_request(5s))
+    tab.click("Run the checklist")
+    move_to(manager, id, :closed)
+    wait(20s)
+    expect tab.is_visible("The manager has closed this exercise, so nothing more can be run.")
+    expect not tab.is_visible("Run the checklist") and versions_of(ann, id).is_empty()
+  })
+}
