@@ -92,3 +92,18 @@ pub fn decide(rules: [Rule], features: [Feature]) -> Verdict {
 
   if deciding_rule(rules, features) is some(at) { rules[at].verdict } else { :refuse }
 }
+
+// Returns the position of an earlier rule that takes every load that the one `at` would match.
+pub fn shadowed_by(rules: [Rule], at: Size) -> Size? {
+  require at < rules.size
+
+  // The editor never says that a rule is useless when it could decide a load.
+  claim if result is some(earlier) {
+    earlier < at and every features: List<Feature> {
+      if rules[at].matches(features) { rules[earlier].matches(features) }
+    }
+  }
+
+  asked = rules[at].conditions
+  rules[..at].find_where(earlier => earlier.conditions.all(condition => asked.has(condition)))
+}

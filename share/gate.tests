@@ -29,3 +29,13 @@ test "a rule matches only if all that it asks is so" {
   expect not wood_alone.matches(["wood", "steel"]) and not wood_alone.matches([])
   expect rule([], :accept).matches([]) and rule([], :accept).matches(["wood"])
 }
+
+test "a rule is shadowed by an earlier one that asks no more than it does" {
+  rules = [
+    rule(["wood", "steel"], :sort),
+    rule(["wood"], :refuse),
+    rule(["plaster", "wood"], :sort),
+    rule(["no wood"], :accept),
+  ]
+  expect List.filled_by(4, at => shadowed_by(rules, at)) == [none, none, some(1), none]
+}

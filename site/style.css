@@ -38,6 +38,8 @@ h1, h2, h3, .briefing { overflow-wrap: anywhere }
 .rule-fields select { width: 6.2rem; border-color: var(--ink); background-color: var(--fill); color: var(--ink); font-weight: 600 }
 .rule-number { display: inline-grid; place-items: center; flex: none; width: 1.5rem; height: 1.5rem; border-radius: 4px; background: var(--foreground); color: var(--background); font-size: .85em; font-weight: 700 }
 .rule-if { color: var(--muted-foreground); white-space: nowrap }
+.rule-hint { grid-column: 3 / -1; display: flex; align-items: center; gap: .35rem; margin: 0; color: var(--warning) }
+.feature-key { display: flex; flex-wrap: wrap; align-items: baseline; gap: .3rem .6rem; max-width: none; margin: 0 0 .25rem }
 .add-rule { padding-block: .6rem; border: 1px dashed var(--input) }
 .fallback { max-width: none; display: flex; align-items: center; justify-content: space-between; margin: 0; padding: .6rem .75rem; border-radius: var(--radius); background: var(--muted); color: var(--muted-foreground) }
 

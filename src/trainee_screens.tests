@@ -98,3 +98,35 @@ test "a trainee whose run arrives after the exercise has closed is told so" {
     expect not tab.is_visible("Run the checklist") and versions_of(ann, id).is_empty()
   })
 }
+
+test "the loads that a trainee has seen are checked against their edits, with no run" {
+  play(() => {
+    ((_, id), ann) = (open_exercise(), joined("ann"))
+    _ = try_rules(ann, id, [])
+    _ = try_rules(ann, id, [rule(["plaster"], :accept)])
+    _ = try_rules(ann, id, [rule([], :accept)])
+    tab = ann.open_tab("/exercises/{id}")
+    expect tab.texts(css(".example .load-name")) == ["Ceiling", "Bricks"]
+    expect tab.texts(css(".example .verdict")) == ["Refuse", "Accept"]
+    expect tab.texts(css(".example .check")) == ["Wrongly accepted, by rule 1", "Right, by rule 1"]
+    expect tab.is_visible("As it stands, the checklist gets 1 of 2 right.")
+
+    tab.type("Features of rule 1", "no pl")
+    tab.click(role(:option, "no plaster"))
+    expect tab.texts(css(".example .check")) == ["Right, as no rule matches", "Right, by rule 1"]
+    expect tab.is_visible("As it stands, the checklist gets 2 of 2 right.")
+    expect versions_of(ann, id).size == 3
+  })
+}
+
+test "a trainee is warned of a rule that's never reached" {
+  play(() => {
+    (_, id) = open_exercise()
+    tab = joined("ann").open_tab("/exercises/{id}")
+    add_rule(tab, ["steel"], "Accept")
+    add_rule(tab, ["wood"], "Sort")
+    add_rule(tab, ["plaster", "wood"], "Refuse")
+    expect tab.texts(css(".rule-hint"))
+      == ["Rule 3 is never reached, since rule 2 takes its loads first."]
+  })
+}

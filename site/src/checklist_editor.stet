@@ -4,8 +4,8 @@ import text_search
 import extra/sortable { Sortable }
 import widgets/combobox { MultiSelect, Option }
 import ../../share/gate { Condition, Feature, Rule, Verdict }
-import ./lines { Line, unasked, words_for }
-import ./tags { VerdictBadge }
+import ./lines { Line, rules_of, unasked, words_for }
+import ./tags { FeatureTags, VerdictBadge }
 
 pub view ChecklistEditor(lines: List<Line>, features: [Feature], on.change: List<Line>) {
   fn add() {
@@ -24,19 +24,24 @@ pub view ChecklistEditor(lines: List<Line>, features: [Feature], on.change: List
   }
 
   <div class="editor" tabindex="-1">
+    <p class="feature-key">
+      <span class="muted">"Look out for"</span><FeatureTags features={features}/>
+    </p>
     <Sortable
       items={lines}
       id={line => line.id}
-      name={line => "rule {number_of(line, lines)}"}
+      name={line => "rule {(position_of(line, lines) else lines.size) + 1}"}
       label="Rules"
       by_handle_only={true}
       on.move={move(value)}
     >
       view row(line) {
+        at = position_of(line, lines) else return
         <RuleFields
-          number={number_of(line, lines)}
+          number={at + 1}
           rule={line.rule}
           features={features}
+          shadowed_by={gate.shadowed_by(rules_of(lines), at)}
           on.change={put(Line { id: line.id, rule: value })}
           on.remove={on.change(lines.filter(other => other.id != line.id))}
         />
@@ -50,11 +55,16 @@ pub view ChecklistEditor(lines: List<Line>, features: [Feature], on.change: List
   </div>
 }
 
-fn number_of(line: Line, lines: [Line]) -> Int {
-  (lines.find_where(other => other.id == line.id) else lines.size) + 1
-}
+fn position_of(line: Line, lines: [Line]) -> Size? { lines.find_where(it => it.id == line.id) }
 
-view RuleFields(number: Int, rule: Rule, features: [Feature], on.change: Rule, on.remove) {
+view RuleFields(
+  number: Int,
+  rule: Rule,
+  features: [Feature],
+  shadowed_by: Size?,
+  on.change: Rule,
+  on.remove,
+) {
   <div class="rule-fields">
     <span class="rule-number">{number}</span>
     <span class="rule-if">
@@ -72,6 +82,12 @@ view RuleFields(number: Int, rule: Rule, features: [Feature], on.change: Rule, o
     <button class="ghost icon small" aria-label="Remove rule {number}" on.click={on.remove()}>
       <Icon name={icons.trash_2}/>
     </button>
+    if shadowed_by is some(earlier) {
+      <p class="rule-hint">
+        <Icon name={icons.triangle_alert}/>
+        "Rule {number} is never reached, since rule {earlier + 1} takes its loads first."
+      </p>
+    }
   </div>
 }
 

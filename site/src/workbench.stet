@@ -2,8 +2,10 @@
 import icons { Icon }
 import json { Json }
 import storage
+import ../../share/progress
 import ../../src/practice { Sheet }
 import ./checklist_editor { ChecklistEditor }
+import ./example_list { ExampleList }
 import ./lines { Line, lines_of, rules_of }
 import ./result_panel { ResultPanel }
 
@@ -17,6 +19,7 @@ pub view Workbench(sheet: Sheet) {
   live latest = sheet.versions.last()?.rules
   live lines = @unrun.value.lines else lines_of(@latest else [])
   live is_new = @latest != rules_of(@lines)
+  live examples = progress.examples(sheet.versions).reversed()
 
   action run() {
     skip if running
@@ -56,4 +59,7 @@ pub view Workbench(sheet: Sheet) {
     </section>
     <ResultPanel versions={sheet.versions}/>
   </div>
+  if not @examples.is_empty() {
+    <ExampleList heading="Loads you've been shown" loads={@examples} rules={rules_of(@lines)}/>
+  }
 }
