@@ -20,6 +20,7 @@ h1, h2, h3, .briefing { overflow-wrap: anywhere }
 
 /* Features and verdicts */
 .tag { display: inline-block; padding: .1rem .5rem; border: 1px solid var(--border); border-radius: 4px; background: var(--muted); font-weight: 500; overflow-wrap: anywhere }
+.tag.absent { border: 1px dashed var(--input); background: none }
 .tags { display: inline-flex; flex-wrap: wrap; gap: .3rem }
 .verdict-accept { --ink: var(--success); --fill: var(--success-soft) }
 .verdict-sort { --ink: var(--warning); --fill: var(--warning-soft) }
@@ -52,6 +53,18 @@ h1, h2, h3, .briefing { overflow-wrap: anywhere }
 .verdicts { display: grid; grid-template-columns: 1fr 1fr; gap: 1rem; padding-top: .75rem; border-top: 1px dashed var(--input) }
 .verdicts > div { display: grid; gap: .25rem; align-content: start }
 .verdicts dd { margin: 0 }
+
+/* Versions */
+.history-panes { display: grid; gap: 1rem 2rem; align-items: start }
+.history [role=tablist] { max-height: 30rem; overflow: auto }
+.history [role=tab] { justify-content: space-between; gap: .75rem; flex: none }
+.history [role=tabpanel] { display: grid; gap: 1.25rem; justify-items: start; padding: 0 }
+.version-detail { display: grid; gap: 1.5rem 2.5rem; align-items: start; width: 100% }
+@media (min-width: 48rem) { .history-panes { grid-template-columns: 15rem minmax(0, 1fr) } }
+@media (min-width: 72rem) { .version-detail { grid-template-columns: minmax(0, 1fr) 24rem } }
+.rule-list { margin: 0; padding: 0; list-style: none }
+.rule-list li { display: flex; align-items: center; gap: .6rem; max-width: none; margin: 0; padding-block: .45rem; border-top: 1px solid var(--border) }
+.rule-list .tags { flex: 1 }
 
 /* Signing in */
 .welcome { display: grid; grid-template-columns: repeat(auto-fit, minmax(min(20rem, 100%), 1fr)); gap: 2rem 4rem; align-items: center; align-content: center; min-height: 100dvh; max-width: 62rem; margin-inline: auto; padding: 1.5rem }

@@ -4,7 +4,7 @@ import server/scenarios { wait }
 import ../share/gate { rule }
 import ./account { joined }
 import ./main { play }
-import ./practice { try_rules, versions_of }
+import ./practice { passing_rules, try_rules, versions_of }
 import ./stages { move_to, open_exercise }
 
 with scenarios, test_tabs
@@ -38,7 +38,7 @@ test "a trainee writes rules, is shown a mistake, and mends them until they pass
     // The new rule comes too late to help, until it's moved up.
     add_rule(tab, ["plaster"], "Refuse")
     tab.click("Run the checklist")
-    expect tab.is_visible("Version 2 · a load you've seen before")
+    expect tab.is_visible("Version 2 · seen before")
     tab.press_in("Move rule 3", "space")
     tab.press("up")
     tab.press("space")
@@ -128,5 +128,38 @@ test "a trainee is warned of a rule that's never reached" {
     add_rule(tab, ["plaster", "wood"], "Refuse")
     expect tab.texts(css(".rule-hint"))
       == ["Rule 3 is never reached, since rule 2 takes its loads first."]
+  })
+}
+
+test "a trainee reads their figures and an old version, and goes on from it" {
+  play(() => {
+    ((_, id), ann) = (open_exercise(), joined("ann"))
+    _ = try_rules(ann, id, [rule(["plaster"], :accept)])
+    _ = try_rules(ann, id, [rule(["wood", "no steel"], :sort), rule([], :accept)])
+    _ = try_rules(ann, id, [])
+    tab = ann.open_tab("/exercises/{id}")
+    expect tab.texts(css(".stats > div")) == ["Examples so far 2", "Versions 3"]
+
+    _ = try_rules(ann, id, passing_rules())
+    _ = try_rules(ann, id, [rule([], :accept)])
+    _ = try_rules(ann, id, [rule(["no plaster"], :accept)])
+    wait(5s)
+    expect tab.texts(css(".standing")) == ["Passed"]
+    expect tab.texts(css(".stats > div"))
+      == ["Examples needed 2", "Versions 6", "Shortest pass 4 rules"]
+    expect tab.texts(css("[role=tab] .badge")) == [
+      "Wrongly accepted", "Wrongly accepted", "Passed", "Wrongly refused", "Wrongly accepted",
+      "Wrongly accepted",
+    ]
+
+    tab.click(css("[role=tab]", showing: "Version 2"))
+    expect tab.texts(css(".rule-list .tags")) == ["wood no steel", "Any load", "If no rule matches"]
+    expect tab.texts(css(".rule-list .verdict")) == ["Sort", "Accept", "Refuse"]
+    expect tab.texts(css(".history .ticket h2")) == ["Ceiling"]
+    expect tab.is_visible("Version 2 · seen before")
+    expect tab.texts(css(".changes del")).join(" ").contains("plaster")
+    expect tab.texts(css(".changes ins")).join(" ").contains("no steel")
+    tab.click("Put this version in the editor")
+    expect tab.texts(css(".editor .chip")) == ["wood ×", "no steel ×"]
   })
 }

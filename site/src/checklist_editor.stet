@@ -23,7 +23,7 @@ pub view ChecklistEditor(lines: List<Line>, features: [Feature], on.change: List
     on.change(moved)
   }
 
-  <div class="editor" tabindex="-1">
+  <div id="editor" class="editor" tabindex="-1">
     <p class="feature-key">
       <span class="muted">"Look out for"</span><FeatureTags features={features}/>
     </p>

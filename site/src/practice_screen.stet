@@ -1,22 +1,56 @@
 // A trainee's screen for one exercise.
+import json { Json }
+import storage
+import ../../share/progress
 import ../../src/practice
 import ./layout { BackLink, Shell }
+import ./lines { Line, lines_of }
+import ./standing_figures { StandingFigures, StatusBadge }
+import ./version_history { VersionHistory }
 import ./workbench { Workbench }
+
+// Edits that haven't been run, which are kept on the device.
+data Unrun { lines: List<Line>? = none }
+
+Unrun is Json
 
 view PracticeScreen(id: Text) at "/exercises/{id}" in Shell {
   live sheet = await Server.practice.sheet(id)
+  live standing = progress.standing(@sheet.versions)
+  live unrun = storage.slot("checklist {id}", Unrun {})
 
   <title>{@sheet.details.title}</title>
   <BackLink href="/">"Exercises"</BackLink>
-  <header>
+  <header class="with-figures">
     <hgroup>
-      <h1>{@sheet.details.title}</h1>
+      <div class="row"><h1>{@sheet.details.title}</h1><StatusBadge status={@standing.status}/></div>
       <p class="briefing">{@sheet.details.briefing}</p>
     </hgroup>
+    <StandingFigures standing={@standing}/>
   </header>
   if @sheet.is_open {
-    <Workbench key={id} sheet={@sheet}/>
+    <Workbench
+      sheet={@sheet}
+      edits={@unrun.value.lines}
+      on.edit={@unrun.set(Unrun { lines: value })}
+    />
   } else {
     <p class="alert">"The manager has closed this exercise, so nothing more can be run."</p>
+  }
+  if not @sheet.versions.is_empty() {
+    <VersionHistory heading="Your versions" versions={@sheet.versions}>
+      view more(version) {
+        if @sheet.is_open {
+          <button
+            on.click={
+              @unrun.set(Unrun { lines: lines_of(version.rules) })
+              Window.focus("editor")
+            }
+          >
+            "Put this version in the editor"
+          </button>
+        }
+      }
+    </VersionHistory>
   }
 }

@@ -8,7 +8,7 @@ pub view ResultPanel(versions: [Version]) {
   <section id="result" class="ticket" tabindex="-1" aria-label="Latest result">
     if versions.last() is some(version) {
       if version.revealed is some(load) {
-        <Mistake load={load} rules={version.rules} heading={heading(load, versions)}/>
+        <Mistake load={load} rules={version.rules} heading={reveal_heading(versions)}/>
       } else {
         <Pass version={version} number={versions.size}/>
       }
@@ -24,19 +24,32 @@ pub view ResultPanel(versions: [Version]) {
   </section>
 }
 
-fn heading(load: Load, versions: [Version]) -> Text {
-  is_repeat = versions.count(version => version.revealed == load) > 1
-  "Version {versions.size} · {if is_repeat { "a load you've seen before" } else { "a new example" }}"
+// Says whether the last of these versions cost a new example.
+pub fn reveal_heading(versions: [Version]) -> Text {
+  is_repeat = versions.count(version => version.revealed == versions.last()?.revealed) > 1
+  "Version {versions.size} · {if is_repeat { "seen before" } else { "a new example" }}"
+}
+
+pub view OutcomeBadge(version: Version) {
+  if version.revealed is some(load) {
+    <MistakeBadge load={load} rules={version.rules}/>
+  } else {
+    <span class="badge success">"Passed"</span>
+  }
+}
+
+view MistakeBadge(load: Load, rules: [Rule]) {
+  live is_urgent = judging.outcome(rules, load) == :wrongly_accepted
+
+  <span class="badge" class.danger={@is_urgent} class.warning={not @is_urgent}>
+    {mistake_name(rules, load)}
+  </span>
 }
 
 pub view Mistake(load: Load, rules: [Rule], heading: Str) {
-  live is_accepted = judging.outcome(rules, load) == :wrongly_accepted
-
   <div class="ticket-body">
     <p class="row">
-      <span class="badge {if @is_accepted { "danger" } else { "warning" }}">
-        {mistake_name(rules, load)}
-      </span>
+      <MistakeBadge load={load} rules={rules}/>
       <span class="muted">{heading}</span>
     </p>
     <h2>{load.name}</h2>
@@ -59,7 +72,7 @@ pub view Mistake(load: Load, rules: [Rule], heading: Str) {
 view Pass(version: Version, number: Int) {
   <div class="ticket-body">
     <p class="row">
-      <span class="badge success">"Passed"</span>
+      <OutcomeBadge version={version}/>
       <span class="muted">"Version {number}"</span>
     </p>
     <h2>"Every load handled right"</h2>

@@ -1,7 +1,5 @@
 // A trainee's checklist, beside what their runs have shown them.
 import icons { Icon }
-import json { Json }
-import storage
 import ../../share/progress
 import ../../src/practice { Sheet }
 import ./checklist_editor { ChecklistEditor }
@@ -9,15 +7,10 @@ import ./example_list { ExampleList }
 import ./lines { Line, lines_of, rules_of }
 import ./result_panel { ResultPanel }
 
-// Edits that haven't been run. With none, the editor shows the latest version.
-data Unrun { lines: List<Line>? = none }
-
-Unrun is Json
-
-pub view Workbench(sheet: Sheet) {
-  live unrun = storage.slot("checklist {sheet.id}", Unrun {})
+// `edits` is what hasn't been run yet. With none, the editor shows the latest version.
+pub view Workbench(sheet: Sheet, edits: List<Line>?, on.edit: List<Line>?) {
   live latest = sheet.versions.last()?.rules
-  live lines = @unrun.value.lines else lines_of(@latest else [])
+  live lines = edits else lines_of(@latest else [])
   live is_new = @latest != rules_of(@lines)
   live examples = progress.examples(sheet.versions).reversed()
 
@@ -28,7 +21,7 @@ pub view Workbench(sheet: Sheet) {
     await Server.practice.run(sheet.id, rules_of(sent))
 
     // Anything that was edited while the run was on its way stays.
-    if @unrun.value.lines == sent { @unrun.set(Unrun {}) }
+    if @lines == sent { await on.edit(none) }
     Window.focus("result")
   }
 
@@ -38,11 +31,7 @@ pub view Workbench(sheet: Sheet) {
         <h2>"Your checklist"</h2>
         <p>"It's read from the top, and the first rule that matches decides the load."</p>
       </hgroup>
-      <ChecklistEditor
-        lines={@lines}
-        features={sheet.features}
-        on.change={@unrun.set(Unrun { lines: value })}
-      />
+      <ChecklistEditor lines={@lines} features={sheet.features} on.change={on.edit(value)}/>
       <div class="row">
         <button class="primary" disabled={not @is_new or run.running} on.click={run()}>
           <Icon name={icons.play}/>
@@ -53,7 +42,7 @@ pub view Workbench(sheet: Sheet) {
             "This is version {sheet.versions.size}. Change it to run again."
           </span>
         } else if @latest is not none {
-          <button class="ghost" on.click={@unrun.set(Unrun {})}>"Discard edits"</button>
+          <button class="ghost" on.click={on.edit(none)}>"Discard edits"</button>
         }
       </div>
     </section>
