@@ -3,12 +3,14 @@
 /* High-visibility orange on concrete. Green, amber and red are kept for the three verdicts. */
 @palette { color: #ea6a0a; gray: warm; buttons: ink }
 
-:root { --radius: 6px }
+:root {
+  --radius: 6px;
+  --stripes: repeating-linear-gradient(-45deg, #f58220 0 .6rem, #26221e .6rem 1.2rem);
+}
 
 .shell > header .brand svg { color: var(--primary-text) }
 .account { display: flex; align-items: center; gap: .5rem; color: inherit; text-decoration: none }
 .short-form { max-width: 30rem }
-.cards { display: grid; grid-template-columns: repeat(auto-fill, minmax(min(20rem, 100%), 1fr)); gap: 1rem; padding: 0; list-style: none }
 .stacked { display: grid; gap: .1rem }
 .with-aside { display: grid; gap: 2rem 2.5rem; align-items: start }
 @media (min-width: 60rem) { .with-aside { grid-template-columns: minmax(0, 1fr) 16rem } }

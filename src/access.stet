@@ -11,7 +11,10 @@ import ./state { Exercise, SavedLoad, State }
 
 // Returns the exercises that the user may see, by id, with the newest first.
 pub fn exercises(db: State, user: User) -> List<(Text, Exercise)> {
-  if roles.is_manager(user.role) { db.exercises.all().reversed().to_list() } else { [] }
+  claim every listed in result { listed.1.stage != :draft or user.role >= 1 }
+
+  all = db.exercises.all().reversed().to_list()
+  all.filter(((_, exercise)) => exercise.stage != :draft or roles.is_manager(user.role))
 }
 
 // Managers share all the exercises.
@@ -65,4 +68,10 @@ pub fn versions(db: State, user: User, exercise_id: Str, trainee_id: Str) -> Lis
   db.versions.all().under((exercise_id, trainee_id)).values().map(stored => {
     stored.read(reader) else panic("a version belongs to the trainee in its key")
   })
+}
+
+// Returns the ids of those who have run a checklist in an exercise.
+pub fn starters(db: State, user: User, exercise_id: Str) -> List<Text> {
+  roles.check_at_least(user.role, :manager)
+  db.versions.all().under(exercise_id).keys().filter(key => key.2 == 1).map(key => key.1)
 }

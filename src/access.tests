@@ -5,14 +5,15 @@ import ./account { joined, signed_in }
 import ./main { play }
 import ./people { invited }
 import ./practice { passing_rules }
-import ./stages { open_exercise }
+import ./stages { move_to, open_exercise }
+import ./home
 
 // This fails if a user can see or change what's another's, or use what's only for staff. It finds
 // each export by itself, so keep it when you replace the example. If the app is meant to share
 // something, list that here.
 test "each route keeps users apart" with scenarios {
   set_time_limit(5m)
-  access_test.run(play, set_up_users, [
+  access_test.run(play_with_exercise, set_up_users, [
     :shared("/_calls/account/join"),
     :shared("/_calls/reset/*"),
     :shared_input("/_calls/practice/*", "id"),  // Every trainee may practice on an open exercise.
@@ -35,6 +36,14 @@ test "only staff can tell what a member's email address is" with scenarios {
   })
 }
 
+// Both users work on the same exercise, as trainees at one yard do.
+fn play_with_exercise(scene: fn()) {
+  play(() => {
+    _ = open_exercise()
+    scene()
+  })
+}
+
 // List what a lower role may use after `except`, so that a route that's added later is refused too.
 const only_for_admins = """
   /_calls/people/* except /_calls/people/list /_calls/people/invite /_calls/people/withdraw
@@ -48,7 +57,9 @@ fn set_up_users(name: Str) -> Customer {
   expect signed_out.post("/_calls/sign_out", "").status() == 204
   ((clerk, _), (leaver, leaver_id)) =
     (invited("clerk-{name}", :manager), invited("left-{name}", :manager))
-  (_, id) = open_exercise()
+  id = copy user.send(Server.home.cards())[0].id
+  move_to(admin, id, :closed)
+  move_to(admin, id, :open)
   user.send(Server.practice.run(id, passing_rules()))
   Customer {
     people: [user],

@@ -1,17 +1,10 @@
 // What managers do to an exercise as a whole.
 import calls { Edit }
-import server/backend { Staff, Tx, User }
+import server/backend { Staff, Tx }
 import ../share/gate { Features, Load }
 import ./access
 import ./sample
 import ./state { Details, Exercise, SavedLoad, Stage, State }
-
-pub data Summary { key id: Text, details: Details }
-
-export query list(staff: Staff, db: State) -> List<Summary> {
-  access.exercises(db, User.of_staff(staff))
-    .map(((id, exercise)) => Summary { id, details: exercise.details })
-}
 
 // All that a manager has put in an exercise.
 pub data Setup {

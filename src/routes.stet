@@ -5,6 +5,7 @@ import ./account
 import ./account_mail
 import ./exercises
 import ./features
+import ./home
 import ./loads
 import ./people
 import ./practice
@@ -24,6 +25,7 @@ pub fn add(edit router: backend.Router) {
   account.add_routes(edit router)
   exercises.add_routes(edit router)
   features.add_routes(edit router)
+  home.add_routes(edit router)
   loads.add_routes(edit router)
   people.add_routes(edit router)
   practice.add_routes(edit router)

@@ -6,6 +6,7 @@ import ./exercises { new_draft }
 import ./main { play }
 import ./loads
 import ./features
+import ./home
 
 with scenarios
 
@@ -57,7 +58,7 @@ test "a manager opens an exercise, closes it, and takes it back to a draft" with
     tab.click("More")
     tab.click("Delete draft")
     tab.click("Delete")
-    expect tab.address() == "/" and manager.send(Server.exercises.list()).is_empty()
+    expect tab.address() == "/" and manager.send(Server.home.cards()).is_empty()
   })
 }
 

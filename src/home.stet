@@ -1,0 +1,37 @@
+// The list of exercises on the first screen.
+import server/backend { User }
+import ../share/progress { Standing }
+import ./access
+import ./roles
+import ./state { Details, Stage, State }
+
+pub data Turnout { loads: Int, started: Int, passed: Int }
+
+// A trainee is told how they're doing, and a manager how everyone is.
+pub type Summary = own(Standing) | turnout(Turnout)
+
+pub data Card { key id: Text, details: Details, stage: Stage, summary: Summary }
+
+// Gives the newest first, with those that are closed at the end.
+export query cards(user: User, db: State) -> List<Card> {
+  listed = access.exercises(db, user).map(((id, exercise)) => Card {
+    id,
+    details: exercise.details,
+    stage: exercise.stage,
+    summary: summary(db, user, id),
+  })
+
+  listed.sorted_by(card => card.stage == :closed)
+}
+
+fn summary(db: State, user: User, id: Str) -> Summary {
+  if not roles.is_manager(user.role) {
+    return :own(progress.standing(access.versions(db, user, id, user.id)))
+  }
+
+  started = access.starters(db, user, id)
+  passed = started.count(
+    trainee_id => access.versions(db, user, id, trainee_id).any(it => it.has_passed())
+  )
+  :turnout(Turnout { loads: db.loads.count_under(id), started: started.size, passed })
+}
