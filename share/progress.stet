@@ -1,6 +1,7 @@
 // A trainee's versions in one exercise, and the figures that are worked out from them.
 import json { Json }
 import ./gate { Checklist, Load }
+import ./judging { Outcome }
 
 pub const max_versions = 200
 
@@ -11,6 +12,11 @@ pub data Version { rules: Checklist, revealed: Load?, run_at: Moment }
 pub Version is Json
 
 pub fn Version.has_passed(self) -> Bool { @revealed is none }
+
+// A wrongly accepted load is revealed first, so this is the worst that the checklist did.
+pub fn Version.outcome(self) -> Outcome {
+  if @revealed is some(load) { judging.outcome(@rules, load) } else { :right }
+}
 
 // Returns each load that these versions revealed, once, in the order that they first came up.
 pub fn examples(versions: [Version]) -> List<Load> {

@@ -10,6 +10,7 @@ import ./loads
 import ./people
 import ./practice
 import ./reset
+import ./results
 import ./stages
 import ./state { database }
 
@@ -30,6 +31,7 @@ pub fn add(edit router: backend.Router) {
   people.add_routes(edit router)
   practice.add_routes(edit router)
   reset.add_routes(edit router)
+  results.add_routes(edit router)
   stages.add_routes(edit router)
   backend.add_sign_out(edit router, database)
   router.background(() => account_mail.send_codes(database))

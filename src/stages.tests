@@ -48,6 +48,7 @@ test "a manager opens an exercise, closes it, and takes it back to a draft" with
     expect tab.is_visible("1 to accept, 1 to sort, 3 to refuse")
     tab.click("Open to trainees")
     tab.click("Open it")
+    tab.click("Loads")
     expect tab.texts(css(".stage")) == ["Open"] and not tab.is_visible("Add a load")
     tab.click("Close exercise")
     expect tab.texts(css(".stage")) == ["Closed"]

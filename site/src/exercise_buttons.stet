@@ -8,7 +8,7 @@ import ../../src/exercises { Setup }
 import ../../src/stages
 import ./details_forms { DetailsDialog }
 
-pub view ExerciseButtons(setup: Setup) {
+pub view ExerciseButtons(setup: Setup, is_started: Bool) {
   live decision = calls.deciding_on(setup)
   var is_describing = false
 
@@ -54,7 +54,7 @@ pub view ExerciseButtons(setup: Setup) {
       <MenuItem on.click={duplicate()}>"Copy to a new draft"</MenuItem>
       if setup.stage == :draft {
         <MenuItem on.click={delete()}>"Delete draft"</MenuItem>
-      } else {
+      } else if not is_started {
         <MenuItem on.click={await Server.stages.move(@decision.seen, :draft)}>
           "Back to draft"
         </MenuItem>

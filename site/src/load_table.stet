@@ -7,35 +7,41 @@ import widgets/dialog
 import ../../share/gate { Verdict }
 import ../../src/exercises { Setup }
 import ../../src/loads
+import ../../src/results { TraineeResult }
 import ../../src/state { SavedLoad }
 import ./load_dialogs { EditLoadDialog, NewLoadDialog }
 import ./tags { FeatureTags, VerdictBadge }
 
 // What the table sorts and searches a load by.
-data LoadRow { id: Text, name: Text, features: Text, verdict: Verdict }
+data LoadRow { id: Text, name: Text, features: Text, verdict: Verdict, reveals: Int }
 
 LoadRow is fields.Fields
 
-fn LoadRow.new(saved: SavedLoad) -> LoadRow {
+fn LoadRow.new(saved: SavedLoad, trainees: [TraineeResult]) -> LoadRow {
   load = saved.load
   LoadRow {
     id: saved.id,
     name: load.name,
     features: load.features.join(" "),
     verdict: load.verdict,
+    reveals: trainees.count(trainee => trainee.examples.has(saved.id)),
   }
 }
 
-pub view LoadTable(setup: Setup) {
+pub view LoadTable(setup: Setup, trainees: [TraineeResult]) {
   var is_adding = false
   var editing_id: Text? = none
-  live rows = setup.loads.map(saved => LoadRow(saved))
+  live rows = setup.loads.map(saved => LoadRow(saved, trainees))
   live columns = [
     data_table.column("name", "Load", cell_class: "wrap"),
     data_table.column("features", "Features", sortable: false, cell_class: "wrap"),
     data_table.column("verdict", "Verdict"),
-    data_table.actions_column("Actions", width: 96),
-  ].filter(column => setup.stage == :draft or not column.is_actions)
+    if setup.stage == :draft {
+      data_table.actions_column("Actions", width: 96)
+    } else {
+      data_table.column("reveals", "Trainees shown it", cell_class: "reveals-cell")
+    },
+  ]
   live table = data_table.table(@rows, row => row.id, @columns, data_table.Query { page_size: 100 })
 
   <section class="stack">
@@ -58,6 +64,7 @@ pub view LoadTable(setup: Setup) {
           </div>
           "features" => <FeatureTags features={saved.load.features}/>
           "verdict" => <VerdictBadge verdict={saved.load.verdict}/>
+          "reveals" => "{row.reveals}"
           else => <LoadButtons exercise_id={setup.id} saved={saved} on.edit={@editing_id = row.id}/>
         }
       }

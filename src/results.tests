@@ -1,0 +1,81 @@
+import test_tabs { css, role }
+import server/scenarios { TestClient, wait }
+import ../share/gate { rule }
+import ./account { joined }
+import ./main { play }
+import ./people { invited }
+import ./practice { passing_rules, try_rules }
+import ./stages { move_to, open_exercise }
+import ./exercises
+
+with scenarios
+
+// Ann sees Ceiling twice and Bricks once, and passes. Bo has seen Bricks, and Cy hasn't started.
+fn busy_exercise() -> (TestClient, Text) {
+  (manager, id) = open_exercise()
+  (bo, ann, _) = (joined("bo"), joined("ann"), joined("cy"))
+  _ = try_rules(bo, id, [])
+  _ = try_rules(ann, id, [rule(["plaster"], :accept)])
+  _ = try_rules(ann, id, [rule([], :accept)])
+  _ = try_rules(ann, id, [])
+  _ = try_rules(ann, id, passing_rules())
+  (manager, id)
+}
+
+test "a manager sees how each trainee is doing, and which loads catch them out" with test_tabs {
+  play(() => {
+    (manager, id) = busy_exercise()
+    tab = manager.open_tab("/manage/{id}")
+    expect tab.texts(css("tbody .row-link")) == ["ann", "bo", "cy"]
+    expect tab.texts(css("tbody .standing")) == ["Passed", "Working on it", "Not started"]
+    expect tab.texts(css("tbody .examples-cell")) == ["2", "1 so far", ""]
+    expect tab.texts(css("tbody .versions-cell")) == ["4", "1", ""]
+    expect tab.texts(css("tbody .shortest-cell")) == ["4", "", ""]
+    marks = ["wrongly_accepted", "other_mistake", "right"]
+    expect marks.map(name => tab.count(css("tbody .mark-{name}"))) == [2, 2, 1]
+
+    tab.click(role(:tab, "Loads"))
+    expect tab.texts(css("tbody .load-name"))[..3] == ["Bricks", "Fence", "Ceiling"]
+    expect tab.texts(css("tbody .reveals-cell")) == ["2", "0", "1", "0", "0"]
+  })
+}
+
+test "the results follow a trainee's runs as they happen" with test_tabs {
+  play(() => {
+    ((manager, id), ann) = (open_exercise(), joined("ann"))
+    tab = manager.open_tab("/manage/{id}")
+    _ = try_rules(ann, id, passing_rules())
+    wait(5s)
+    expect tab.texts(css("tbody .standing")) == ["Passed"]
+    expect tab.texts(css("tbody .examples-cell")) == ["0"]
+  })
+}
+
+test "someone who has left is listed only if they had started" {
+  play(() => {
+    (manager, id) = open_exercise()
+    ((ann, ann_id), (_, bo_id)) = (invited("ann"), invited("bo"))
+    _ = try_rules(ann, id, [])
+    for gone in [ann_id, bo_id] { manager.send(Server.people.set_disabled(gone, true)) }
+    expect manager.send(Server.results.of_exercise(id)).map(it => it.name) == ["ann"]
+  })
+}
+
+test "an exercise that's been started can't go back to a draft" with test_tabs {
+  play(() => {
+    (manager, id) = busy_exercise()
+    tab = manager.open_tab("/manage/{id}")
+    tab.click("More")
+    expect tab.is_visible("Copy to a new draft") and not tab.is_visible("Back to draft")
+    expect move_to(manager, id, :draft) fails e and e.message.ends_with("Copy it instead.")
+  })
+}
+
+test "a trainee can't read the results, even their own, or the loads" {
+  play(() => {
+    ((_, id), (ann, ann_id)) = (open_exercise(), invited("ann"))
+    expect ann.send(Server.results.of_exercise(id)) fails e and e.kind is :forbidden
+    expect ann.send(Server.results.of_trainee(id, ann_id)) fails e and e.kind is :forbidden
+    expect ann.send(Server.exercises.setup(id)) fails e and e.kind is :forbidden
+  })
+}
