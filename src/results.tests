@@ -79,3 +79,24 @@ test "a trainee can't read the results, even their own, or the loads" {
     expect ann.send(Server.exercises.setup(id)) fails e and e.kind is :forbidden
   })
 }
+
+test "a manager reads each of a trainee's versions, with all that it got wrong" with test_tabs {
+  play(() => {
+    (manager, id) = busy_exercise()
+    tab = manager.open_tab("/manage/{id}")
+    tab.click("ann")
+    expect tab.texts(css(".stats > div"))
+      == ["Examples needed 2", "Versions 4", "Shortest pass 4 rules"]
+    expect tab.texts(css(".rule-list .verdict")) == ["Refuse", "Refuse", "Sort", "Accept", "Refuse"]
+    expect tab.is_visible("Right on 5 of 5 loads")
+
+    tab.click(css("[role=tab]", showing: "Version 3"))
+    expect tab.texts(css(".ticket h2")) == ["Bricks"]
+    expect tab.is_visible("Right on 3 of 5 loads")
+    expect tab.texts(css(".example .load-name")) == ["Bricks", "Fence"]
+
+    tab.back()
+    tab.click("cy")
+    expect tab.is_visible("cy hasn't run a checklist in this exercise.")
+  })
+}

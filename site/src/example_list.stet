@@ -1,4 +1,4 @@
-// Loads whose verdicts are known, each with what the checklist in the editor would do to it.
+// Loads whose verdicts are known, each with what a checklist does to it.
 import icons { Icon }
 import ../../share/gate { Load, Rule }
 import ./result_panel { decided_by, mistake_name }
@@ -12,10 +12,14 @@ pub view ExampleList(heading: Str, loads: [Load], rules: [Rule]) {
       <h2>{heading}</h2>
       <p role="status">"As it stands, the checklist gets {@right} of {loads.size} right."</p>
     </hgroup>
-    <ul>
-      for at, load in loads key at { <ExampleCard load={load} rules={rules}/> }
-    </ul>
+    <ExampleCards loads={loads} rules={rules}/>
   </section>
+}
+
+pub view ExampleCards(loads: [Load], rules: [Rule]) {
+  <ul>
+    for at, load in loads key at { <ExampleCard load={load} rules={rules}/> }
+  </ul>
 }
 
 view ExampleCard(load: Load, rules: [Rule]) {
