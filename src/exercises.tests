@@ -2,7 +2,8 @@ import test_tabs { css }
 import server/scenarios { TestClient }
 import ./account { joined, signed_in }
 import ./main { play }
-import ./stages { open_exercise }
+import ./stages { open_exercise, small_draft }
+import ./trainee_screens { add_rule }
 
 with scenarios
 
@@ -76,5 +77,19 @@ test "a copy is a draft with the same loads in the same order" with test_tabs {
     tab.click("Remove Fence")
     tab.click("Remove")
     expect manager.send(Server.exercises.setup(id)).loads.size == 5
+  })
+}
+
+test "a manager tries a checklist on a draft, and sees what a trainee would" with test_tabs {
+  play(() => {
+    (manager, id) = small_draft()
+    tab = manager.open_tab("/manage/{id}")
+    tab.click("Try it")
+    expect tab.texts(css("#result h2")) == ["Bricks"]
+    add_rule(tab, ["plaster"], "Accept")
+    tab.click("Loads")
+    tab.click("Try it")
+    expect tab.texts(css("#result h2")) == ["Ceiling"]
+    expect tab.is_visible("As it stands, the checklist gets 1 of 5 right.")
   })
 }

@@ -5,13 +5,16 @@ import ../../src/results
 import ./exercise_buttons { ExerciseButtons }
 import ./feature_list { FeatureList }
 import ./layout { BackLink, Shell }
+import ./lines { Line }
 import ./load_table { LoadTable }
 import ./results_table { ResultsTable }
 import ./tags { StageBadge }
+import ./try_out { TryOut }
 
 table Section | label: Str {
   trainees    | "Trainees"
   loads       | "Loads"
+  try_out     | "Try it"
 }
 
 view ManageScreen(id: Text, edit tab: Section? = none) at "/manage/{id}" in Shell {
@@ -19,6 +22,7 @@ view ManageScreen(id: Text, edit tab: Section? = none) at "/manage/{id}" in Shel
   live trainees = await Server.results.of_exercise(id)
   live sections = Section.all.filter(it => it != :trainees or @setup.stage != :draft)
   live section = @sections.first_where(it => it == @tab) else @sections[0]
+  var trial_lines = List<Line>()  // It's kept here so that it lasts while the loads are edited.
 
   <title>{@setup.details.title}</title>
   <BackLink href="/">"Exercises"</BackLink>
@@ -45,6 +49,7 @@ view ManageScreen(id: Text, edit tab: Section? = none) at "/manage/{id}" in Shel
         <LoadTable setup={@setup} trainees={@trainees}/>
         <FeatureList setup={@setup}/>
       </div>
+      :try_out => <TryOut setup={@setup} lines={edit @trial_lines}/>
     }
   </tabs.Panel>
 }

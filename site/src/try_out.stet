@@ -1,0 +1,40 @@
+// Lets a manager see an exercise as a trainee would. It all runs in the page, and nothing is saved.
+import ../../share/judging
+import ../../src/exercises { Setup }
+import ./checklist_editor { ChecklistEditor }
+import ./example_list { ExampleList }
+import ./lines { Line, rules_of }
+import ./result_panel { Mistake }
+
+pub view TryOut(setup: Setup, edit lines: List<Line>) {
+  live rules = rules_of(@lines)
+  live loads = setup.loads.map(saved => saved.load)
+
+  <div class="workbench">
+    <section class="stack">
+      <hgroup>
+        <h2>"Try a checklist"</h2>
+        <p>"See what a trainee would be shown for it. Nothing here is saved."</p>
+      </hgroup>
+      <ChecklistEditor lines={@lines} features={setup.features} on.change={@lines = value}/>
+    </section>
+    <div id="result" class="ticket">
+      if judging.load_to_reveal(@rules, @loads, []) is some(load) {
+        <Mistake load={load} rules={@rules} heading="Shown on a first run"/>
+      } else {
+        <div class="ticket-body">
+          <h2>
+            if @loads.is_empty() {
+              "There are no loads to try it on"
+            } else {
+              "This checklist would pass"
+            }
+          </h2>
+        </div>
+      }
+    </div>
+  </div>
+  if not @loads.is_empty() {
+    <ExampleList heading="All the loads" loads={@loads} rules={@rules}/>
+  }
+}
