@@ -31,6 +31,7 @@ test "a trainee writes rules, is shown a mistake, and mends them until they pass
     expect tab.texts(css("#result h2")) == ["Ceiling"]
     expect tab.texts(css("#result .tag")) == ["plaster"]
     expect tab.texts(css("#result dd")) == ["Accept", "by rule 2", "Refuse"]
+    expect tab.count(css(".gate.raised .lit.verdict-accept")) == 1
     expect tab.is_visible("Gypsum spoils the batch.")
       and tab.is_visible("Version 1 · a new example")
     expect tab.is_disabled("Run the checklist")
@@ -54,6 +55,7 @@ test "an empty checklist refuses a load because no rule matches" {
     tab.click("Run the checklist")
     expect tab.texts(css("#result .badge")) == ["Wrongly refused"]
     expect tab.texts(css("#result dd")) == ["Refuse", "as no rule matches", "Accept"]
+    expect tab.count(css(".gate:not(.raised) .lit.verdict-refuse")) == 1
   })
 }
 

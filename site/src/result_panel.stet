@@ -1,11 +1,13 @@
 // What came of a trainee's latest run.
-import ../../share/gate { Load, Rule }
+import ../../share/gate { Load, Rule, Verdict }
 import ../../share/judging
 import ../../share/progress { Version }
+import ./gate_drawing { GateDrawing }
 import ./tags { FeatureTags, VerdictBadge }
 
 pub view ResultPanel(versions: [Version]) {
   <section id="result" class="ticket" tabindex="-1" aria-label="Latest result">
+    <GateDrawing verdict={versions.last().map(version => at_the_gate(version))}/>
     if versions.last() is some(version) {
       if version.revealed is some(load) {
         <Mistake load={load} rules={version.rules} heading={reveal_heading(versions)}/>
@@ -22,6 +24,11 @@ pub view ResultPanel(versions: [Version]) {
       </div>
     }
   </section>
+}
+
+// What the checklist did with the load that it got wrong. A pass lifts the barrier.
+fn at_the_gate(version: Version) -> Verdict {
+  if version.revealed is some(load) { gate.decide(version.rules, load.features) } else { :accept }
 }
 
 // Says whether the last of these versions cost a new example.

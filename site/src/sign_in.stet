@@ -2,12 +2,14 @@
 import calls
 import ../../share/joining { anyone_may_join }
 import ../../src/account
+import ./gate_drawing { GateDrawing }
 import ./layout { Field }
 
 // The first thing that a visitor sees.
 pub view Welcome() {
   <main class="welcome">
     <div class="stack">
+      <div class="ticket"><GateDrawing verdict={none}/></div>
       <h1>"Write the Gate Rules"</h1>
       <p>"Which loads of rubble go to the crusher, which get sorted first, and which go home?"</p>
       <p class="muted">
