@@ -65,9 +65,6 @@ h1, h2, h3, .briefing { overflow-wrap: anywhere }
 @media (min-width: 48rem) { .history-panes { grid-template-columns: 15rem minmax(0, 1fr) } }
 @media (min-width: 72rem) { .version-detail { grid-template-columns: minmax(0, 1fr) 24rem } }
 .all-mistakes { width: 100% }
-.rule-list { margin: 0; padding: 0; list-style: none }
-.rule-list li { display: flex; align-items: center; gap: .6rem; max-width: none; margin: 0; padding-block: .45rem; border-top: 1px solid var(--border) }
-.rule-list .tags { flex: 1 }
 
 /* Signing in */
 .welcome { display: grid; grid-template-columns: repeat(auto-fit, minmax(min(20rem, 100%), 1fr)); gap: 2rem 4rem; align-items: center; align-content: center; min-height: 100dvh; max-width: 62rem; margin-inline: auto; padding: 1.5rem }

@@ -45,6 +45,7 @@ test "a trainee writes rules, is shown a mistake, and mends them until they pass
     tab.press("space")
     tab.click("Run the checklist")
     expect tab.texts(css("#result h2")) == ["Every load handled right"]
+    expect tab.texts(css(".rule-list small")) == ["Moved"]
   })
 }
 
@@ -155,12 +156,13 @@ test "a trainee reads their figures and an old version, and goes on from it" {
     ]
 
     tab.click(css("[role=tab]", showing: "Version 2"))
-    expect tab.texts(css(".rule-list .tags")) == ["wood no steel", "Any load", "If no rule matches"]
-    expect tab.texts(css(".rule-list .verdict")) == ["Sort", "Accept", "Refuse"]
+    expect tab.texts(css(".rule-list .tags"))
+      == ["plaster", "wood no steel", "Any load", "If no rule matches"]
+    expect tab.texts(css(".rule-list .verdict")) == ["Accept", "Sort", "Accept", "Refuse"]
+    expect tab.texts(css(".rule-list .rule-number")) == ["–", "1", "2"]
+    expect tab.texts(css(".rule-list small")) == ["Removed", "New", "New"]
     expect tab.texts(css(".history .ticket h2")) == ["Ceiling"]
     expect tab.is_visible("Version 2 · seen before")
-    expect tab.texts(css(".changes del")).join(" ").contains("plaster")
-    expect tab.texts(css(".changes ins")).join(" ").contains("no steel")
     tab.click("Put this version in the editor")
     expect tab.texts(css(".editor .chip")) == ["wood ×", "no steel ×"]
   })

@@ -18,11 +18,6 @@ pub fn words_for(condition: Condition) -> Text {
   if condition.is_present { condition.feature } else { "no {condition.feature}" }
 }
 
-pub fn sentence_for(rule: Rule) -> Text {
-  if rule.conditions.is_empty() { return "For any load: {rule.verdict.name}" }
-  "If it has {rule.conditions.map(words_for).join(" and ")}: {rule.verdict.name}"
-}
-
 // What a rule could still ask. It asks about each feature only once.
 pub fn unasked(rule: Rule, features: [Feature]) -> List<Condition> {
   left = features.filter(feature => not rule.conditions.any(asked => asked.feature == feature))

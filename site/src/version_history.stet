@@ -1,13 +1,9 @@
 // A trainee's versions, as they and the manager see them.
-import extra/diff_view
-import extra/prose_diff
 import widgets/relative_time { RelativeTime }
 import widgets/tabs
-import ../../share/gate { Rule }
 import ../../share/progress { Version }
-import ./lines { sentence_for, words_for }
 import ./result_panel { Mistake, OutcomeBadge, reveal_heading }
-import ./tags { VerdictBadge }
+import ./rule_list { RuleList }
 
 // `more` draws whatever else the caller has for the version that's open.
 pub view VersionHistory(heading: Str, versions: [Version], more: view(Version)) {
@@ -42,7 +38,7 @@ pub view VersionHistory(heading: Str, versions: [Version], more: view(Version)) 
   </section>
 }
 
-// Shows the last of the versions `so_far`.
+// Shows the last of the versions `so_far`. The first is compared with itself, so nothing is marked.
 view VersionDetail(so_far: [Version]) {
   version = so_far.last() else return
 
@@ -52,15 +48,7 @@ view VersionDetail(so_far: [Version]) {
         <h3>"Version {so_far.size}"</h3>
         <p>"Run " <RelativeTime at={version.run_at} is_past={true}/></p>
       </hgroup>
-      <RuleList rules={version.rules}/>
-      if so_far.size > 1 {
-        <h4>"Changes since version {so_far.size - 1}"</h4>
-        <diff_view.Prose
-          class="changes"
-          before={paragraphs(so_far[so_far.size - 2].rules)}
-          after={paragraphs(version.rules)}
-        />
-      }
+      <RuleList rules={version.rules} earlier={so_far[max(so_far.size - 2, 0)].rules}/>
     </div>
     if version.revealed is some(load) {
       <div class="ticket">
@@ -68,28 +56,4 @@ view VersionDetail(so_far: [Version]) {
       </div>
     }
   </div>
-}
-
-view RuleList(rules: [Rule]) {
-  <ol class="rule-list">
-    for at, rule in rules key at {
-      <li>
-        <span class="rule-number">{at + 1}</span>
-        <span class="tags">
-          for condition in rule.conditions key condition.feature {
-            <span class="tag" class.absent={not condition.is_present}>{words_for(condition)}</span>
-          }
-          if rule.conditions.is_empty() { "Any load" }
-        </span>
-        <VerdictBadge verdict={rule.verdict}/>
-      </li>
-    }
-    <li class="muted">
-      <span class="tags">"If no rule matches"</span><VerdictBadge verdict={:refuse}/>
-    </li>
-  </ol>
-}
-
-fn paragraphs(rules: [Rule]) -> List<prose_diff.Paragraph> {
-  prose_diff.from_text(rules.map(sentence_for).join("\n"))
 }
