@@ -8,9 +8,12 @@
   --stripes: repeating-linear-gradient(-45deg, #f58220 0 .6rem, #26221e .6rem 1.2rem);
 }
 
-.shell > header .brand svg { color: var(--primary-text) }
+.shell > header .brand svg { background: #f58220; color: #26221e }
 .account { display: flex; align-items: center; gap: .5rem; color: inherit; text-decoration: none }
 .short-form { max-width: 30rem }
+.with-figures { align-items: end; justify-content: space-between; gap: 1rem 2.5rem }
+.with-figures .stats { display: flex; gap: 1.75rem; white-space: nowrap }
+.with-figures .stats > div { padding: 0; border: 0 }
 .stacked { display: grid; gap: .1rem }
 .with-aside { display: grid; gap: 2rem 2.5rem; align-items: start }
 @media (min-width: 60rem) { .with-aside { grid-template-columns: minmax(0, 1fr) 16rem } }
@@ -36,6 +39,9 @@ h1, h2, h3, .briefing { overflow-wrap: anywhere }
 /* Writing a checklist */
 .workbench { display: grid; gap: 2rem 2.5rem; align-items: start }
 @media (min-width: 60rem) { .workbench { grid-template-columns: minmax(0, 1fr) 24rem } }
+.workbench { padding-bottom: .75rem }
+#result, #editor { scroll-margin-block: 5rem }
+.editor ul:not(:has(li)) { display: none }
 .editor { display: grid; gap: .5rem; outline: 0 }
 .rule-fields { display: grid; grid-template-columns: auto 3.4rem minmax(0, 1fr) auto auto; align-items: center; gap: .5rem; flex: 1; min-width: 0 }
 .rule-fields select { width: 6.2rem; border-color: var(--ink); background-color: var(--fill); color: var(--ink); font-weight: 600 }
@@ -43,12 +49,20 @@ h1, h2, h3, .briefing { overflow-wrap: anywhere }
 .rule-if { color: var(--muted-foreground); white-space: nowrap }
 .rule-hint { grid-column: 3 / -1; display: flex; align-items: center; gap: .35rem; margin: 0; color: var(--warning) }
 .feature-key { display: flex; flex-wrap: wrap; align-items: baseline; gap: .3rem .6rem; max-width: none; margin: 0 0 .25rem }
+@media (max-width: 40rem) {
+  .rule-fields { grid-template-columns: auto minmax(0, 1fr) auto; gap: .35rem .5rem; padding-bottom: .35rem }
+  .rule-conditions { grid-area: 2 / 1 / auto / -1 }
+  .rule-fields select { grid-area: 3 / 1 / auto / -1; width: 100% }
+  .rule-hint { grid-column: 1 / -1 }
+}
+/* Each feature is offered beside its opposite. */
+.rule-conditions [role=listbox]:has([role=option]) { display: grid; grid-template-columns: 1fr 1fr }
 .add-rule { padding-block: .6rem; border: 1px dashed var(--input) }
 .fallback { max-width: none; display: flex; align-items: center; justify-content: space-between; margin: 0; padding: .6rem .75rem; border-radius: var(--radius); background: var(--muted); color: var(--muted-foreground) }
 
 /* The result of a run, drawn as a weighbridge ticket */
-.ticket { overflow: hidden; border: 1px solid var(--border); border-radius: var(--radius); background: var(--card); outline: 0 }
-.ticket-body { display: grid; gap: .65rem; padding: 1.1rem 1.25rem 1.25rem }
+.ticket { display: block; overflow: hidden; border: 1px solid var(--border); border-radius: var(--radius); background: var(--card); outline: 0 }
+.ticket-body { display: grid; margin: 0; gap: .65rem; padding: 1.1rem 1.25rem 1.25rem }
 .ticket-body > * { margin: 0 }
 .ticket h2 { font-size: 1.3rem }
 .ticket blockquote { padding: .1rem 0 .1rem .75rem; border-inline-start: 3px solid var(--ring); color: inherit; overflow-wrap: anywhere }

@@ -55,7 +55,7 @@ test "an empty checklist refuses a load because no rule matches" {
     tab = joined("ann").open_tab("/exercises/{id}")
     tab.click("Run the checklist")
     expect tab.texts(css("#result .badge")) == ["Wrongly refused"]
-    expect tab.texts(css("#result dd")) == ["Refuse", "as no rule matches", "Accept"]
+    expect tab.texts(css("#result dd")) == ["Refuse", "with no match", "Accept"]
     expect tab.count(css(".gate:not(.raised) .lit.verdict-refuse")) == 1
   })
 }
@@ -116,7 +116,7 @@ test "the loads that a trainee has seen are checked against their edits, with no
 
     tab.type("Features of rule 1", "no pl")
     tab.click(role(:option, "no plaster"))
-    expect tab.texts(css(".example .check")) == ["Right, as no rule matches", "Right, by rule 1"]
+    expect tab.texts(css(".example .check")) == ["Right, with no match", "Right, by rule 1"]
     expect tab.is_visible("As it stands, the checklist gets 2 of 2 right.")
     expect versions_of(ann, id).size == 3
   })
@@ -165,5 +165,16 @@ test "a trainee reads their figures and an old version, and goes on from it" {
     expect tab.is_visible("Version 2 · seen before")
     tab.click("Put this version in the editor")
     expect tab.texts(css(".editor .chip")) == ["wood ×", "no steel ×"]
+  })
+}
+
+test "the editor has room for its features on a phone" {
+  play(() => {
+    ((_, id), ann) = (open_exercise(), joined("ann"))
+    _ = try_rules(ann, id, [rule(["no missing paperwork", "wood"], :accept)])
+    tab = ann.open_tab("/exercises/{id}")
+    tab.resize(360, 800)
+    expect not tab.overflows_horizontally(css("html"))
+    expect tab.bounding_box(css(".rule-conditions")).width > 240.0
   })
 }

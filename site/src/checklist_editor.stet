@@ -9,8 +9,9 @@ import ./tags { FeatureTags, VerdictBadge }
 
 pub view ChecklistEditor(lines: List<Line>, features: [Feature], on.change: List<Line>) {
   fn add() {
-    id = Random.below(1 << 50)
+    (id, number) = (Random.below(1 << 50), lines.size + 1)
     on.change(lines + [Line { id, rule: Rule { conditions: [], verdict: :sort } }])
+    Window.focus("features-{number}")
   }
 
   fn put(changed: Line) {
@@ -104,6 +105,7 @@ view ConditionPicker(number: Int, rule: Rule, features: [Feature], on.change: Ru
 
   <div class="rule-conditions">
     <MultiSelect
+      id="features-{number}"
       aria-label="Features of rule {number}"
       placeholder={if rule.conditions.is_empty() { "any load, or pick features…" } else { "and…" }}
       chosen={rule.conditions.map(option_for)}

@@ -28,7 +28,7 @@ view ExampleCard(load: Load, rules: [Rule]) {
   <li class="example" class.wrong={not @is_right}>
     <div class="row">
       <span class="load-name">{load.name}</span>
-      <span class="end"><VerdictBadge verdict={load.verdict}/></span>
+      <span class="end" title="The manager's verdict"><VerdictBadge verdict={load.verdict}/></span>
     </div>
     <FeatureTags features={load.features}/>
     if not load.reason.is_blank() { <p class="muted">{load.reason}</p> }

@@ -11,5 +11,5 @@
 .exercise-card a::after { content: ""; position: absolute; inset: 0 }
 
 .excerpt { display: -webkit-box; -webkit-box-orient: vertical; -webkit-line-clamp: 3; overflow: hidden; margin: 0; overflow-wrap: anywhere }
-footer { margin-top: auto; padding-top: .4rem }
+footer { justify-content: start; margin-top: auto; padding-top: .4rem }
 .summary { color: var(--muted-foreground) }

@@ -21,6 +21,5 @@ pub fn words_for(condition: Condition) -> Text {
 // What a rule could still ask. It asks about each feature only once.
 pub fn unasked(rule: Rule, features: [Feature]) -> List<Condition> {
   left = features.filter(feature => not rule.conditions.any(asked => asked.feature == feature))
-  left.map(feature => Condition { feature, is_present: true })
-    + left.map(feature => Condition { feature, is_present: false })
+  left.flat_map(feature => [true, false].map(is_present => Condition { feature, is_present }))
 }

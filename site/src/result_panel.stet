@@ -7,7 +7,9 @@ import ./tags { FeatureTags, VerdictBadge }
 
 pub view ResultPanel(versions: [Version]) {
   <section id="result" class="ticket" tabindex="-1" aria-label="Latest result">
-    <GateDrawing verdict={versions.last().map(version => at_the_gate(version))}/>
+    <GateDrawing
+      verdict={if versions.last() is some(version) { at_the_gate(version) } else { none }}
+    />
     if versions.last() is some(version) {
       if version.revealed is some(load) {
         <Mistake load={load} rules={version.rules} heading={reveal_heading(versions)}/>
@@ -105,6 +107,6 @@ pub fn decided_by(rules: [Rule], load: Load) -> Text {
   if gate.deciding_rule(rules, load.features) is some(at) {
     "by rule {at + 1}"
   } else {
-    "as no rule matches"
+    "with no match"
   }
 }

@@ -72,6 +72,7 @@ pub view ResultsTable(exercise_id: Text, trainees: [TraineeResult]) {
 
 // One mark for each version, oldest first.
 view Trail(outcomes: [Outcome]) {
+  if outcomes.is_empty() { return }
   <span class="trail" role="img" aria-label={outcomes.map(it => Text(describe(it))).join(", ")}>
     for at, outcome in outcomes key at {
       <i class="mark-{outcome.name}" title="Version {at + 1}: {describe(outcome)}"></i>

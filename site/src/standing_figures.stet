@@ -2,6 +2,7 @@
 import ../../share/progress { Standing, Status }
 
 pub view StandingFigures(standing: Standing) {
+  if standing.status == :not_started { return }
   <dl class="stats">
     <div>
       <dt>
