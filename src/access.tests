@@ -1,16 +1,20 @@
+import calls { Edit, Seen }
 import server/access_test { Customer }
-import server/scenarios { anonymous }
+import server/request_search
+import server/scenarios { TestClient, anonymous }
 import server/two_worlds
+import ../share/gate { load, rule }
 import ./account { joined, signed_in }
 import ./main { play }
 import ./people { invited }
-import ./practice { passing_rules }
-import ./stages { move_to, open_exercise }
+import ./practice { passing_rules, try_rules }
+import ./stages { move_to, open_exercise, small_draft }
 import ./home
+import ./loads
+import ./exercises
 
 // This fails if a user can see or change what's another's, or use what's only for staff. It finds
-// each export by itself, so keep it when you replace the example. If the app is meant to share
-// something, list that here.
+// each export by itself.
 test "each route keeps users apart" with scenarios {
   set_time_limit(5m)
   access_test.run(play_with_exercise, set_up_users, [
@@ -20,9 +24,8 @@ test "each route keeps users apart" with scenarios {
   ])
 }
 
-// The test above lets a `:shared` route send anything. This one plays a scene twice, changing only
-// a secret, and fails if any route then sends an outsider something different. Copy it for each
-// thing that your app hides, such as a private title or a bid.
+// The test above lets a `:shared` route send anything. The next three each play a scene twice,
+// changing only a secret, and fail if any route then sends an outsider something different.
 test "only staff can tell what a member's email address is" with scenarios {
   set_time_limit(5m)
   two_worlds.run(play, worlds => {
@@ -34,6 +37,43 @@ test "only staff can tell what a member's email address is" with scenarios {
       () => admin.post_call(Server.people.invite("Ann", "amy@example.com", :trainee)),
     )
   })
+}
+
+test "a trainee can't tell what's in a load that hasn't been revealed to them" with scenarios {
+  set_time_limit(5m)
+  two_worlds.run(play, worlds => {
+    ((manager, id), ann) = (small_draft(), joined("ann"))
+
+    // Ann's first mistakes come earlier in the list, so this one stays hidden.
+    _ = worlds.secretly_either(
+      owner: manager,
+      outsiders: [copy ann, anonymous()],
+      () => manager.post_call(Server.loads.add(id, load("Beams", ["steel"], :sort))),
+      () => manager.post_call(Server.loads.add(id, load("Barn", ["steel", "wood"], :refuse))),
+    )
+
+    move_to(manager, id, :open)
+    expect try_rules(ann, id, [rule([], :accept)]) == "Fence"
+  })
+}
+
+test "a trainee can't tell what another has run, or was shown" with scenarios {
+  set_time_limit(5m)
+  two_worlds.run(play, worlds => {
+    ((_, id), ann, bo) = (open_exercise(), joined("ann"), joined("bo"))
+    _ = worlds.secretly(
+      owner: ann,
+      outsiders: [copy bo, anonymous()],
+      () => ann.post_call(Server.practice.run(id, [rule(["plaster"], :accept)])),
+    )
+
+    _ = try_rules(bo, id, [rule([], :accept)])
+  })
+}
+
+test "no request panics or breaks a rule" (seed: request_search.Seed) with scenarios {
+  set_time_limit(5m)
+  request_search.run(play_with_exercise, seed, set_up_users, requests: 300)
 }
 
 // Both users work on the same exercise, as trainees at one yard do.
@@ -61,6 +101,7 @@ fn set_up_users(name: Str) -> Customer {
   move_to(admin, id, :closed)
   move_to(admin, id, :open)
   user.send(Server.practice.run(id, passing_rules()))
+  edit_a_copy(admin, id, name)
   Customer {
     people: [user],
     staff: [copy admin, copy clerk],  // They may see every user's data.
@@ -71,4 +112,13 @@ fn set_up_users(name: Str) -> Customer {
     refused: [(signed_out, "/_calls/account/my_name"), (clerk, only_for_admins)],
     leavers: [(leaver, admin.new_call(Server.people.set_disabled(leaver_id, true)))],
   }
+}
+
+// Gives the searches a draft to work on, and calls that they can copy.
+fn edit_a_copy(manager: TestClient, original_id: Str, name: Str) {
+  id = manager.send(Server.exercises.duplicate(original_id))
+  saved = manager.send(Server.exercises.setup(id)).loads
+  change = Edit.of(saved[0].load, load("Bricks for {name}", [], :accept))
+  _ = manager.send(Server.loads.update(id, saved[0].id, change))
+  manager.send(Server.loads.remove(id, Seen.of(saved[1])))
 }

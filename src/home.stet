@@ -24,7 +24,7 @@ export query cards(user: User, db: State) -> List<Card> {
   listed.sorted_by(card => card.stage == :closed)
 }
 
-fn summary(db: State, user: User, id: Str) -> Summary {
+pub fn summary(db: State, user: User, id: Str) -> Summary {
   if not roles.is_manager(user.role) {
     return :own(progress.standing(access.versions(db, user, id, user.id)))
   }
