@@ -42,6 +42,16 @@ pub type Status = not_started | working | passed
 pub data Standing { status: Status, versions: Int, examples: Int, shortest: Int? }
 
 pub fn standing(versions: [Version]) -> Standing {
+  claim (result.status == :passed) == any version in versions { version.revealed is none }
+
+  // Whatever comes after the first pass, the count is that of the loads revealed before it.
+  claim every at in 0..versions.size {
+    if versions[at].revealed is none
+        and every earlier in 0..at { versions[earlier].revealed is not none } {
+      result.examples == examples(versions[..at]).size
+    }
+  }
+
   first_pass = versions.find_where(version => version.has_passed())
   Standing {
     status: if versions.is_empty() {

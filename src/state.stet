@@ -5,6 +5,7 @@ import server/private_rows { Private, Reader }
 import server/saved_state
 import server/store
 import ../share/gate { Features, Load }
+import ../share/judging
 import ../share/passing
 import ../share/progress { Version }
 import ./roles { Role }
@@ -91,6 +92,7 @@ pub State is saved_state.Stored {
   // This runs after every change, whichever mutation, job or sign-up made it. If a rule is broken,
   // nothing is saved.
   fn rules(before: State, after: State, edit tx: saved_state.Tx) {
+    // A new table won't compile until it's listed here.
     State { names, exercises, loads, versions } = after
     is_manager = roles.is_manager(tx.role)
 
@@ -105,36 +107,16 @@ pub State is saved_state.Stored {
     )
     proved require kept_managers
 
-    loads_are_fixed =
-      loads.all_changes(before.loads, (key, _, _) => before.stage_of(key.0) == :draft)
-    features_are_fixed = exercises.all_changes(before.exercises, (_, was, now) => {
-      previous = was else return true
-      previous.stage == :draft or now?.features == previous.features
-    })
-
     kept_fixed = tx.keeps_rule(
       "only a draft's loads and features can change",
-      loads_are_fixed and features_are_fixed,
+      only_drafts_change(before, after),
     )
     proved require kept_fixed
 
-    reader = private_rows.read_as(managers)
-    is_fair = exercises.all_changes(before.exercises, (id, _, now) => {
-      exercise = now else return true
-      exercise.stage == :draft
-        or passing.can_be_passed(exercise.features, after.loads_in(id, reader).map(it => it.load))
-    })
-
-    tx.guard_rule("no exercise is opened that can't be passed", is_fair)
-
-    stays_opened = exercises.all_changes(before.exercises, (id, _, now) => {
-      now?.stage is some(:open | :closed)
-        or before.stage_of(id) == :draft
-        or not after.is_started(id)
-    })
-
-    kept_opened =
-      tx.keeps_rule("an exercise that's been started is never a draft again", stays_opened)
+    kept_opened = tx.keeps_rule(
+      "an exercise that's been started is never a draft again",
+      stays_opened(before, after),
+    )
     proved require kept_opened
 
     kept_history = tx.keeps_rule(
@@ -143,19 +125,56 @@ pub State is saved_state.Stored {
     )
     proved require kept_history
 
-    only_own_runs = versions.all_changes(before.versions, (key, _, now) => {
-      (exercise_id, trainee_id, number) = key
-      not is_manager
-        and trainee_id == tx.user_id
-        and now?.owner == trainee_id
-        and before.stage_of(exercise_id) == :open
-        and number == before.versions.count_under((exercise_id, trainee_id)) + 1
-    })
-
     kept_own_runs = tx.keeps_rule(
       "a trainee saves only their own next version, in an open exercise",
-      only_own_runs,
+      only_own_runs(before, after, tx.user_id, is_manager),
     )
     proved require kept_own_runs
+
+    tx.guard_rule("no exercise is opened that can't be passed", all_can_be_passed(before, after))
+    tx.guard_rule("a version reveals a load that it should", all_are_judged_fairly(before, after))
   }
+}
+
+fn only_drafts_change(before: State, after: State) -> Bool {
+  after.loads.all_changes(before.loads, (key, _, _) => before.stage_of(key.0) == :draft)
+    and after.exercises.all_changes(before.exercises, (_, was, now) => {
+      previous = was else return true
+      previous.stage == :draft or now?.features == previous.features
+    })
+}
+
+fn stays_opened(before: State, after: State) -> Bool {
+  after.exercises.all_changes(before.exercises, (id, _, now) => {
+    now?.stage is some(:open | :closed) or before.stage_of(id) == :draft or not after.is_started(id)
+  })
+}
+
+fn only_own_runs(before: State, after: State, user_id: Str, is_manager: Bool) -> Bool {
+  after.versions.all_changes(before.versions, (key, _, now) => {
+    (exercise_id, trainee_id, number) = key
+    not is_manager
+      and trainee_id == user_id
+      and now?.owner == trainee_id
+      and before.stage_of(exercise_id) == :open
+      and number == before.versions.count_under((exercise_id, trainee_id)) + 1
+  })
+}
+
+fn all_can_be_passed(before: State, after: State) -> Bool {
+  after.exercises.all_changes(before.exercises, (id, _, now) => {
+    exercise = now else return true
+    loads = after.loads_in(id, private_rows.read_as(managers)).map(saved => saved.load)
+    exercise.stage == :draft or passing.can_be_passed(exercise.features, loads)
+  })
+}
+
+// Any of the most urgent mistakes would be revealed to someone who had seen it before.
+fn all_are_judged_fairly(before: State, after: State) -> Bool {
+  after.versions.all_changes(before.versions, (key, _, now) => {
+    stored = now else return true
+    version = stored.read(private_rows.read_as(stored.owner)) else return false
+    loads = after.loads_in(key.0, private_rows.read_as(managers)).map(saved => saved.load)
+    version.revealed == judging.load_to_reveal(version.rules, loads, progress.examples([version]))
+  })
 }

@@ -88,3 +88,16 @@ test "a trainee saves only their own next version, in an open exercise" {
   id = each("draft", "closed", "missing")
   expect not is_allowed("ann", db => db.versions.put((id, "ann", 1), version_of("ann")))
 }
+
+test "a version reveals a load that it should" {
+  (fence, sorting) = (load("Fence", ["wood"], :sort), [rule([], :sort)])
+  expect may_reveal([], fence) and may_reveal(sorting, none)
+  expect not may_reveal([], none)
+  expect not may_reveal(sorting, fence)
+  expect not may_reveal([], load("Another exercise's", ["wood"], :sort))
+}
+
+fn may_reveal(rules: [gate.Rule], revealed: Load?) -> Bool {
+  version = Version { rules, revealed, run_at: Moment.epoch() }
+  is_allowed("ann", db => db.versions.put(("open", "ann", 2), Private("ann", version)))
+}
