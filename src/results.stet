@@ -1,17 +1,19 @@
 // What managers see of the trainees' work.
 import calls
 import server/backend { Request, Staff, User }
+import server/members { Member }
 import ../share/judging { Outcome }
 import ../share/progress { Standing, Version }
 import ./access
 import ./account
 import ./roles
-import ./state { database, State }
+import ./state { database, SavedLoad, State }
 
 // `trail` has what came of each version, and `examples` the ids of the loads that were revealed.
 pub data TraineeResult {
   key id: Text,
   name: Text,
+  email: Text,
   standing: Standing,
   trail: List<Outcome>,
   examples: List<Text>,
@@ -20,33 +22,30 @@ pub data TraineeResult {
 
 // Lists everyone who has started the exercise, and every other trainee who can sign in.
 export query of_exercise(staff: Staff, request: Request, id: Text) -> List<TraineeResult> {
-  roster = trainee_ids()
-  database.read(request, db => results(db, staff, id, roster))
-}
-
-fn results(db: State, staff: Staff, id: Str, roster: [Text]) -> List<TraineeResult> {
-  manager = User.of_staff(staff)
-  loads = access.loads(db, staff, id)
-  starters = access.starters(db, manager, id)
-  (starters + roster.filter(other => not starters.has(other))).map(trainee_id => {
-    versions = access.versions(db, manager, id, trainee_id)
-    examples = progress.examples(versions)
-    TraineeResult {
-      id: trainee_id,
-      name: account.name_of(db, trainee_id),
-      standing: progress.standing(versions),
-      trail: versions.map(version => version.outcome()),
-      examples: loads.filter(saved => examples.has(saved.load)).map(saved => saved.id),
-      last_run: versions.last()?.run_at,
-    }
+  everyone = database.members().list().items
+  database.read(request, db => {
+    manager = User.of_staff(staff)
+    (loads, starters) = (access.loads(db, staff, id), access.starters(db, manager, id))
+    listed = everyone.filter(member => starters.has(member.id) or is_active_trainee(member))
+    listed.map(member => result_of(db, member, access.versions(db, manager, id, member.id), loads))
   })
 }
 
-fn trainee_ids() -> List<Text> {
-  everyone = database.members().list().items
-  everyone
-    .filter(it => not (roles.is_manager(it.role) or it.disabled or it.invited))
-    .map(it => it.id)
+fn is_active_trainee(member: Member) -> Bool {
+  not (roles.is_manager(member.role) or member.disabled or member.invited)
+}
+
+fn result_of(db: State, member: Member, versions: [Version], loads: [SavedLoad]) -> TraineeResult {
+  examples = progress.examples(versions)
+  TraineeResult {
+    id: member.id,
+    name: account.name_of(db, member.id),
+    email: member.name,
+    standing: progress.standing(versions),
+    trail: versions.map(version => version.outcome()),
+    examples: loads.filter(saved => examples.has(saved.load)).map(saved => saved.id),
+    last_run: versions.last()?.run_at,
+  }
 }
 
 pub data TraineeWork { name: Text, versions: List<Version> }

@@ -27,6 +27,7 @@ test "a manager sees how each trainee is doing, and which loads catch them out" 
     (manager, id) = busy_exercise()
     tab = manager.open_tab("/manage/{id}")
     expect tab.texts(css("tbody .row-link")) == ["ann", "bo", "cy"]
+    expect tab.texts(css("tbody small")) == ["ann@example.com", "bo@example.com", "cy@example.com"]
     expect tab.texts(css("tbody .standing")) == ["Passed", "Working on it", "Not started"]
     expect tab.texts(css("tbody .examples-cell")) == ["2", "1 so far", ""]
     expect tab.texts(css("tbody .versions-cell")) == ["4", "1", ""]

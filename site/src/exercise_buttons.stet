@@ -4,6 +4,7 @@ import icons { Icon }
 import router
 import widgets/dialog
 import widgets/menus { Menu, MenuItem }
+import widgets/toasts
 import ../../src/exercises { Setup }
 import ../../src/stages
 import ./details_forms { DetailsDialog }
@@ -25,6 +26,7 @@ pub view ExerciseButtons(setup: Setup, is_started: Bool) {
     skip if running
 
     id = await Server.exercises.duplicate(setup.id)
+    toasts.show("You're now in the copy. Trainees won't see it until you open it.")
     router.push("/manage/{id}")
   }
 

@@ -11,6 +11,7 @@ import ./standing_figures { StatusBadge }
 data TraineeRow {
   id: Text,
   name: Text,
+  email: Text,
   status: Status,
   examples: Int?,
   versions: Int?,
@@ -26,6 +27,7 @@ fn TraineeRow.new(trainee: TraineeResult) -> TraineeRow {
   TraineeRow {
     id: trainee.id,
     name: trainee.name,
+    email: trainee.email,
     status: standing.status,
     examples: if has_started { standing.examples } else { none },
     versions: if has_started { standing.versions } else { none },
@@ -50,7 +52,10 @@ pub view ResultsTable(exercise_id: Text, trainees: [TraineeResult]) {
   <data_table.Table table={@table} label="Trainees" empty="No trainee has joined yet.">
     view cell(row, field) {
       match field {
-        "name" => <a class="row-link" href="/manage/{exercise_id}/trainees/{row.id}">{row.name}</a>
+        "name" => <div class="stacked">
+          <a class="row-link" href="/manage/{exercise_id}/trainees/{row.id}">{row.name}</a>
+          <small class="muted">{row.email}</small>
+        </div>
         "status" => <StatusBadge status={row.status}/>
         "examples" => {
           "{@table.cell_text(row, field)}"
