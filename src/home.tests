@@ -21,13 +21,14 @@ test "a trainee's list has no drafts and only their own figures, and a manager's
       (open_exercise(), open_exercise(), open_exercise(), small_draft())
     for trainee in [copy ann, copy bo, copy cy] { _ = try_rules(trainee, first, []) }
     _ = try_rules(ann, first, passing_rules())
+    _ = try_rules(ann, first, [])  // This doesn't take her pass away.
     _ = try_rules(bo, closed, [])
     move_to(manager, closed, :closed)
 
     tab = ann.open_tab("/")
     expect tab.texts(css(".exercise-card .badge"))
       == ["Not started", "Passed", "Not started", "Closed"]
-    expect tab.texts(css(".summary")) == ["1 example needed · 2 versions"]
+    expect tab.texts(css(".summary")) == ["1 example needed · 3 versions"]
     expect bo.open_tab("/").texts(css(".summary"))
       == ["1 example so far · 1 version", "1 example so far · 1 version"]
 

@@ -18,7 +18,9 @@ fn busy_exercise() -> (TestClient, Text) {
   _ = try_rules(ann, id, [rule(["plaster"], :accept)])
   _ = try_rules(ann, id, [rule([], :accept)])
   _ = try_rules(ann, id, [])
+  wait(3h)
   _ = try_rules(ann, id, passing_rules())
+  wait(10m)
   (manager, id)
 }
 
@@ -32,6 +34,7 @@ test "a manager sees how each trainee is doing, and which loads catch them out" 
     expect tab.texts(css("tbody .examples-cell")) == ["2", "1 so far", ""]
     expect tab.texts(css("tbody .versions-cell")) == ["4", "1", ""]
     expect tab.texts(css("tbody .shortest-cell")) == ["4", "", ""]
+    expect tab.texts(css("tbody time")) == ["10 minutes ago", "3 hours ago"]
     marks = ["wrongly_accepted", "other_mistake", "right"]
     expect marks.map(name => tab.count(css("tbody .mark-{name}"))) == [2, 2, 1]
 

@@ -178,3 +178,42 @@ test "the editor has room for its features on a phone" {
     expect tab.bounding_box(css(".rule-conditions")).width > 240.0
   })
 }
+
+test "a wrongly sorted load is named so, and a pass says how many rules it took" {
+  play(() => {
+    ((_, id), ann) = (open_exercise(), joined("ann"))
+    _ = try_rules(ann, id, [rule([], :sort)])
+    tab = ann.open_tab("/exercises/{id}")
+    expect tab.texts(css("#result .badge")) == ["Wrongly sorted"]
+    expect tab.count(css(".gate.raised .lit.verdict-sort")) == 1
+    _ = try_rules(ann, id, passing_rules())
+    wait(5s)
+    expect tab.has_text(css("#result"), "using 4 rules.")
+  })
+}
+
+test "an edit that's made while a run is on its way stays in the editor" {
+  play(() => {
+    ((_, id), ann) = (open_exercise(), joined("ann"))
+    tab = ann.open_tab("/exercises/{id}")
+    add_rule(tab, ["wood"], "Sort")
+    tab.set_network(:late_request(5s))
+    tab.click("Run the checklist")
+    add_rule(tab, ["steel"], "Accept")
+    wait(20s)
+    expect versions_of(ann, id).map(it => it.rules.size) == [1]
+    expect tab.texts(css(".editor .chip")) == ["wood ×", "steel ×"]
+  })
+}
+
+test "once its edits have been run, the editor follows another device's versions" {
+  play(() => {
+    ((_, id), ann) = (open_exercise(), joined("ann"))
+    tab = ann.open_tab("/exercises/{id}")
+    add_rule(tab, ["wood"], "Sort")
+    tab.click("Run the checklist")
+    _ = try_rules(ann, id, [rule(["plaster"], :accept)])
+    wait(5s)
+    expect tab.texts(css(".editor .chip")) == ["plaster ×"]
+  })
+}

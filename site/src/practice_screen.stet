@@ -19,6 +19,11 @@ view PracticeScreen(id: Text) at "/exercises/{id}" in Shell {
   live standing = progress.standing(@sheet.versions)
   live unrun = storage.slot("checklist {id}", Unrun {})
 
+  // Anything that was edited while the run was on its way stays.
+  fn forget(ran: List<Line>) {
+    @unrun.change(it => if it.lines == ran { it.lines = none })
+  }
+
   <title>{@sheet.details.title}</title>
   <BackLink href="/">"Exercises"</BackLink>
   <header class="with-figures">
@@ -33,6 +38,7 @@ view PracticeScreen(id: Text) at "/exercises/{id}" in Shell {
       sheet={@sheet}
       edits={@unrun.value.lines}
       on.edit={@unrun.set(Unrun { lines: value })}
+      on.ran={forget(value)}
     />
   } else {
     <p class="alert">"The manager has closed this exercise, so nothing more can be run."</p>

@@ -8,7 +8,7 @@ import ./lines { Line, lines_of, rules_of }
 import ./result_panel { ResultPanel }
 
 // `edits` is what hasn't been run yet. With none, the editor shows the latest version.
-pub view Workbench(sheet: Sheet, edits: List<Line>?, on.edit: List<Line>?) {
+pub view Workbench(sheet: Sheet, edits: List<Line>?, on.edit: List<Line>?, on.ran: List<Line>) {
   live latest = sheet.versions.last()?.rules
   live lines = edits else lines_of(@latest else [])
   live is_new = @latest != rules_of(@lines)
@@ -19,9 +19,7 @@ pub view Workbench(sheet: Sheet, edits: List<Line>?, on.edit: List<Line>?) {
 
     sent = copy @lines
     await Server.practice.run(sheet.id, rules_of(sent))
-
-    // Anything that was edited while the run was on its way stays.
-    if @lines == sent { await on.edit(none) }
+    await on.ran(sent)
     Window.focus("result")
   }
 
