@@ -33,6 +33,9 @@
 - Running the same checklist twice in a row is refused, and makes no version.
 - Two loads with the same features must have the same verdict, since no checklist could tell them apart.
 - A feature can't be removed while a load has it. Renaming one renames it on the loads.
+- An exercise needs at least one load to be opened. Its title and briefing can be edited at any stage.
+- A manager can try a checklist on any exercise. That saves nothing, and isn't in the results.
+- The results list everyone who has started, even if they've since left, and every other trainee who can sign in.
 - Only a draft can be deleted. A closed exercise can still be read, and can be opened again.
 - An exercise has up to 12 features and 60 loads. A checklist has up to 60 rules, and a trainee has up to 200 versions in an exercise.
 - Edits that haven't been run stay in that browser until the trainee signs out. The manager doesn't see them.
