@@ -34,6 +34,8 @@ h1, h2, h3, .briefing { overflow-wrap: anywhere }
 .choices { display: flex; flex-wrap: wrap; gap: .4rem }
 .choice { display: inline-flex; align-items: center; gap: .4rem; margin: 0; padding: .4rem .7rem; border: 1px solid var(--border); border-radius: var(--radius); cursor: pointer }
 .choice:has(:checked) { border-color: var(--ink, var(--foreground)); background: var(--fill, var(--muted)); color: var(--ink, inherit) }
+.load-buttons { display: inline-flex; gap: .15rem }
+.load-buttons button { margin: 0 }
 .load-name { font-weight: 600; overflow-wrap: anywhere }
 
 /* Writing a checklist */

@@ -91,22 +91,24 @@ fn tally(all: [SavedLoad]) -> Text {
 view LoadButtons(exercise_id: Text, saved: SavedLoad, on.edit) {
   live decision = calls.deciding_on(saved)
 
-  <button class="ghost icon small" aria-label="Edit {saved.load.name}" on.click={on.edit()}>
-    <Icon name={icons.pencil}/>
-  </button>
-  <button
-    class="ghost icon small"
-    aria-label="Remove {saved.load.name}"
-    on.click={
-      if await dialog.confirm(
-        "Remove “{saved.load.name}”?",
-        accept: "Remove",
-        is_destructive: true,
-      ) {
-        await Server.loads.remove(exercise_id, @decision.seen)
+  <span class="load-buttons">
+    <button class="ghost icon small" aria-label="Edit {saved.load.name}" on.click={on.edit()}>
+      <Icon name={icons.pencil}/>
+    </button>
+    <button
+      class="ghost icon small"
+      aria-label="Remove {saved.load.name}"
+      on.click={
+        if await dialog.confirm(
+          "Remove “{saved.load.name}”?",
+          accept: "Remove",
+          is_destructive: true,
+        ) {
+          await Server.loads.remove(exercise_id, @decision.seen)
+        }
       }
-    }
-  >
-    <Icon name={icons.trash_2}/>
-  </button>
+    >
+      <Icon name={icons.trash_2}/>
+    </button>
+  </span>
 }
