@@ -4,6 +4,9 @@ import ./gate { Load, Rule, decide }
 pub type Outcome = right | wrongly_accepted | other_mistake
 
 pub fn outcome(rules: [Rule], load: Load) -> Outcome {
+  claim (result == :right) == not is_mishandled(rules, load)
+  claim (result == :wrongly_accepted) == is_wrongly_accepted(rules, load)
+
   given = decide(rules, load.features)
   if given == load.verdict {
     :right
@@ -14,12 +17,18 @@ pub fn outcome(rules: [Rule], load: Load) -> Outcome {
   }
 }
 
-spec fn is_mishandled(rules: [Rule], load: Load) -> Bool {
+// The claims use these in place of `outcome`, so that a slip there can't change them too.
+pub spec fn is_mishandled(rules: [Rule], load: Load) -> Bool {
   decide(rules, load.features) != load.verdict
 }
 
-spec fn is_wrongly_accepted(rules: [Rule], load: Load) -> Bool {
+pub spec fn is_wrongly_accepted(rules: [Rule], load: Load) -> Bool {
   decide(rules, load.features) == :accept and load.verdict != :accept
+}
+
+spec fn is_as_urgent(rules: [Rule], load: Load, mistake: Load) -> Bool {
+  is_mishandled(rules, load)
+    and is_wrongly_accepted(rules, load) == is_wrongly_accepted(rules, mistake)
 }
 
 // Returns the load to reveal, or none if the checklist passes. `seen` has those that the trainee
@@ -37,9 +46,16 @@ pub fn load_to_reveal(rules: [Rule], loads: [Load], seen: [Load]) -> Load? {
 
   // Nobody is charged for a new example when one that they've seen would make the same point.
   claim every load in loads {
-    if result is some(shown) and seen.has(load) and outcome(rules, load) == outcome(rules, shown) {
+    if result is some(shown) and seen.has(load) and is_as_urgent(rules, load, shown) {
       seen.has(shown)
     }
+  }
+
+  // Any tie that's left goes to the load that was added first.
+  claim if result is some(shown) {
+    shown == loads.first_where(load => {
+      is_as_urgent(rules, load, shown) and seen.has(load) == seen.has(shown)
+    })
   }
 
   first_with(:wrongly_accepted, rules, loads, seen)

@@ -15,6 +15,10 @@ pub fn Version.has_passed(self) -> Bool { @revealed is none }
 
 // A wrongly accepted load is revealed first, so this is the worst that the checklist did.
 pub fn Version.outcome(self) -> Outcome {
+  claim (result == :wrongly_accepted)
+    == (@revealed is some(load) and judging.is_wrongly_accepted(@rules, load))
+  claim (result == :right) == not (@revealed is some(load) and judging.is_mishandled(@rules, load))
+
   if @revealed is some(load) { judging.outcome(@rules, load) } else { :right }
 }
 
