@@ -32,6 +32,8 @@ pub fn examples(versions: [Version]) -> List<Load> {
     every earlier in 0..later { result[earlier] != result[later] }
   }
 
+  claim result.size <= versions.count(version => version.revealed is not none)
+
   var found = List<Load>()
   for version in versions {
     if version.revealed is some(load) and not found.has(load) { found.push(load) }
@@ -47,6 +49,13 @@ pub data Standing { status: Status, versions: Int, examples: Int, shortest: Int?
 
 pub fn standing(versions: [Version]) -> Standing {
   claim (result.status == :passed) == any version in versions { version.revealed is none }
+  claim (result.status == :not_started) == versions.is_empty()
+  claim result.versions == versions.size
+
+  // Until they pass, every load that they've been shown counts.
+  claim if every version in versions { version.revealed is not none } {
+    result.examples == examples(versions).size
+  }
 
   // Whatever comes after the first pass, the count is that of the loads revealed before it.
   claim every at in 0..versions.size {
@@ -55,6 +64,18 @@ pub fn standing(versions: [Version]) -> Standing {
       result.examples == examples(versions[..at]).size
     }
   }
+
+  // The shortest is the size of a checklist that passed, and none that passed is shorter.
+  claim if result.shortest is some(size) {
+    any version in versions { version.revealed is none and version.rules.size == size }
+  }
+
+  claim every version in versions {
+    if version.revealed is none { result.shortest is some(size) and size <= version.rules.size }
+  }
+
+  // Nobody is charged for more examples than they've had runs that failed.
+  claim result.examples <= versions.count(version => version.revealed is not none)
 
   first_pass = versions.find_where(version => version.has_passed())
   Standing {
