@@ -52,6 +52,13 @@ pub fn loads(db: State, _manager: Staff, exercise_id: Str) -> List<SavedLoad> {
 // Runs a checklist over every load, and lets out only the one that's to be revealed. This is the
 // only way for a load to reach a trainee.
 pub fn judge(db: State, exercise_id: Str, rules: [Rule], seen: [Load]) -> Load? {
+  // The store's rule about versions is proved from this.
+  claim result == judging.load_to_reveal(
+    rules,
+    db.loads_in(exercise_id, private_rows.read_as(state.managers)).map(saved => saved.load),
+    seen,
+  )
+
   all = db.loads_in(exercise_id, private_rows.read_as(state.managers))
   judging.load_to_reveal(rules, all.map(saved => saved.load), seen)
 }
@@ -64,10 +71,7 @@ pub fn versions(db: State, user: User, exercise_id: Str, trainee_id: Str) -> Lis
   claim succeeds == (user.id == trainee_id or user.role >= 1)
 
   if user.id != trainee_id and not roles.is_manager(user.role) { fail calls.not_found() }
-  reader = private_rows.read_as(trainee_id)
-  db.versions.all().under((exercise_id, trainee_id)).values().map(stored => {
-    stored.read(reader) else panic("a version belongs to the trainee in its key")
-  })
+  db.versions_in(exercise_id, private_rows.read_as(trainee_id))
 }
 
 // Returns the ids of those who have run a checklist in an exercise.

@@ -35,7 +35,7 @@ export mutation run(user: User, edit db: State, edit tx: Tx, id: Text, rules: Ch
   if exercise.stage != :open { fail calls.invalid("The manager has closed this exercise.") }
   check_rules(rules, exercise.features)
 
-  earlier = access.versions(db, user, id, user.id)
+  earlier = access.versions(db, user, id, tx.user_id)
   if earlier.last()?.rules == rules {
     fail calls.invalid(
       "You've just run this checklist, as version {earlier.size}. Change something first."

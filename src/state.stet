@@ -60,6 +60,15 @@ pub fn State.loads_in(self, exercise_id: Str, reader: Reader) -> List<SavedLoad>
   })
 }
 
+// Returns the versions that the reader's owner has run in an exercise, oldest first. It gets each
+// by its number, since a proof can't tell that a walk is unaffected by other trainees' rows.
+pub fn State.versions_in(self, exercise_id: Str, reader: Reader) -> List<Version> {
+  List.filled_by(@versions.count_under((exercise_id, reader.owner)), at => {
+    stored = @versions.get((exercise_id, reader.owner, at + 1)) else panic("versions have no gaps")
+    stored.read(reader) else panic("a version belongs to the trainee in its key")
+  })
+}
+
 // Whether anyone has run a checklist in this exercise.
 pub fn State.is_started(self, exercise_id: Str) -> Bool { @versions.count_under(exercise_id) > 0 }
 
@@ -131,8 +140,13 @@ pub State is saved_state.Stored {
     )
     proved require kept_own_runs
 
+    kept_fair = tx.keeps_rule(
+      "a version reveals the load that it should",
+      all_are_judged_fairly(before, after),
+    )
+    proved require kept_fair
+
     tx.guard_rule("no exercise is opened that can't be passed", all_can_be_passed(before, after))
-    tx.guard_rule("a version reveals a load that it should", all_are_judged_fairly(before, after))
   }
 }
 
@@ -169,12 +183,14 @@ fn all_can_be_passed(before: State, after: State) -> Bool {
   })
 }
 
-// Any of the most urgent mistakes would be revealed to someone who had seen it before.
+// A new version holds just what the judge picks, given all that its trainee has been shown so far.
 fn all_are_judged_fairly(before: State, after: State) -> Bool {
   after.versions.all_changes(before.versions, (key, _, now) => {
     stored = now else return true
-    version = stored.read(private_rows.read_as(stored.owner)) else return false
-    loads = after.loads_in(key.0, private_rows.read_as(managers)).map(saved => saved.load)
-    version.revealed == judging.load_to_reveal(version.rules, loads, progress.examples([version]))
+    trainee = private_rows.read_as(key.1)
+    version = stored.read(trainee) else return false
+    loads = before.loads_in(key.0, private_rows.read_as(managers)).map(saved => saved.load)
+    seen = progress.examples(before.versions_in(key.0, trainee))
+    version.revealed == judging.load_to_reveal(version.rules, loads, seen)
   })
 }

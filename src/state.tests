@@ -15,8 +15,11 @@ fn sample_state() -> State {
   db
 }
 
-fn version_of(trainee_id: Str, rules: gate.Checklist = []) -> Private<Version> {
-  revealed = load("Fence", ["wood"], :sort)
+fn version_of(
+  trainee_id: Str,
+  rules: gate.Checklist = [],
+  revealed: Load = load("Fence", ["wood"], :sort),
+) -> Private<Version> {
   Private(trainee_id, Version { rules, revealed, run_at: Moment.epoch() })
 }
 
@@ -26,8 +29,11 @@ fn exercise_at(stage: Stage) -> Exercise {
 
 // Returns whether the rules let someone make this edit. Mo is a manager, and the rest are trainees.
 fn is_allowed(user_id: Str, make_edit: fn(edit State)) -> Bool {
+  is_allowed_on(sample_state(), user_id, make_edit)
+}
+
+fn is_allowed_on(before: State, user_id: Str, make_edit: fn(edit State)) -> Bool {
   role: Role = if user_id == "mo" { :manager } else { :trainee }
-  before = sample_state()
   var after = copy before, tx = saved_state.fake_tx(user_id, Moment.epoch(), role.rank())
   make_edit(edit after)
   saved_state.run_rules(before, after, edit tx)
@@ -100,4 +106,19 @@ test "a version reveals a load that it should" {
 fn may_reveal(rules: [gate.Rule], revealed: Load?) -> Bool {
   version = Version { rules, revealed, run_at: Moment.epoch() }
   is_allowed("ann", db => db.versions.put(("open", "ann", 2), Private("ann", version)))
+}
+
+// Ann was shown the Fence. Bo was shown the Bricks, which were added before it.
+test "a version reveals a load that its trainee has seen before a new one, and then the oldest" {
+  (bricks, fence) = (load("Bricks", [], :accept), load("Fence", ["wood"], :sort))
+  var before = sample_state()
+  before.put_load("open", "0", bricks)
+  before.put_load("open", "2", load("Shed", ["wood"], :sort))
+  before.versions.put(("open", "bo", 1), version_of("bo", revealed: bricks))
+
+  (who, number, due) = each(("ann", 2, "Fence"), ("bo", 2, "Bricks"), ("cy", 1, "Bricks"))
+  revealed = each(bricks, fence, load("Shed", ["wood"], :sort))
+  expect (revealed.name == due) == is_allowed_on(before, who, db => {
+    db.versions.put(("open", who, number), version_of(who, revealed: revealed))
+  })
 }
