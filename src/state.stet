@@ -54,6 +54,17 @@ pub data SavedLoad { key id: Text, load: Load }
 
 // Returns an exercise's loads, oldest first. It takes a Reader for `managers`.
 pub fn State.loads_in(self, exercise_id: Str, reader: Reader) -> List<SavedLoad> {
+  // The code and the rules both read through this, so it has to give every load, and no other.
+  claim every id: Text {
+    if @loads.row((exercise_id, id)) is some(stored) {
+      any saved in result { saved.id == id and stored.read(reader) == saved.load }
+    }
+  }
+
+  claim every saved in result {
+    @loads.row((exercise_id, saved.id)) is some(stored) and stored.read(reader) == saved.load
+  }
+
   @loads.all().under(exercise_id).to_list().map(((key, stored)) => SavedLoad {
     id: key.1,
     load: stored.read(reader) else panic("every load belongs to the managers"),
@@ -63,6 +74,12 @@ pub fn State.loads_in(self, exercise_id: Str, reader: Reader) -> List<SavedLoad>
 // Returns the versions that the reader's owner has run in an exercise, oldest first. It gets each
 // by its number, since a proof can't tell that a walk is unaffected by other trainees' rows.
 pub fn State.versions_in(self, exercise_id: Str, reader: Reader) -> List<Version> {
+  claim result.size == @versions.count_in(:under((exercise_id, reader.owner)))
+  claim every at, version in result {
+    @versions.row((exercise_id, reader.owner, at + 1)) is some(stored)
+      and stored.read(reader) == version
+  }
+
   List.filled_by(@versions.count_under((exercise_id, reader.owner)), at => {
     stored = @versions.get((exercise_id, reader.owner, at + 1)) else panic("versions have no gaps")
     stored.read(reader) else panic("a version belongs to the trainee in its key")
