@@ -14,6 +14,8 @@ pub data Card { key id: Text, details: Details, stage: Stage, summary: Summary }
 
 // Gives the newest first, with those that are closed at the end.
 export query cards(user: User, db: State) -> List<Card> {
+  claim succeeds
+
   listed = access.exercises(db, user).map(((id, exercise)) => Card {
     id,
     details: exercise.details,
@@ -25,6 +27,8 @@ export query cards(user: User, db: State) -> List<Card> {
 }
 
 pub fn summary(db: State, user: User, id: Str) -> Summary {
+  claim succeeds
+
   if not roles.is_manager(user.role) {
     return :own(progress.standing(access.versions(db, user, id, user.id)))
   }

@@ -14,6 +14,7 @@ import server/private_rows
 import server/saved_state
 import ./access
 import ./people
+import ./practice
 import ./routes
 import ./secrecy  // so that its claims are proved
 import ./state { database }
@@ -25,6 +26,9 @@ claim never uses private_rows.read_as except [
   access.versions,
   state.State.rules,
 ]
+
+// Judging lets a load out, so a trainee gets it only from a run, which is saved and counted.
+claim never uses access.judge except [practice.run]
 
 fn main() {
   system.private_file_modes()  // so that this machine's other users can't read what it saves

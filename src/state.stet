@@ -77,7 +77,8 @@ pub fn State.versions_in(self, exercise_id: Str, reader: Reader) -> List<Version
   claim result.size == @versions.count_in(:under((exercise_id, reader.owner)))
   claim every at, version in result {
     @versions.row((exercise_id, reader.owner, at + 1)) is some(stored)
-      and stored.read(reader) == version
+      and stored.read(reader) is some(saved)
+      and identical(saved, version)
   }
 
   List.filled_by(@versions.count_under((exercise_id, reader.owner)), at => {
