@@ -70,8 +70,6 @@ pub fn cards_are_the_same(edit db: State, user: User, difference: Difference) ->
         and home.summary(db, user, id) returns second {
       identical(first, second)
     }
-  } by {
-    summary_is_the_same(original, db, user, id)
   }
 
   proof_only(identical(before, after))
@@ -87,14 +85,6 @@ spec fn have_same_versions(one: State, other: State, trainee_id: Str) -> Bool {
           other.versions.row((id, trainee_id, number)),
         )
       }
-  }
-}
-
-proof fn summary_is_the_same(one: State, other: State, user: User, id: Text) {
-  require user.role < 1, have_same_versions(one, other, user.id)
-  claim if home.summary(one, user, id) returns first
-      and home.summary(other, user, id) returns second {
-    identical(first, second)
   }
 }
 
@@ -151,24 +141,6 @@ pub fn run_tells_only_its_load(
   // The functions above cover refusals.
   first = sheet_after_run(edit one, user, edit tx, id, rules) catch _ { return proof_only(true) }
   second = sheet_after_run(edit other, user, edit tx, id, rules) catch _ { return proof_only(true) }
-
-  // The earlier versions agree, and so does each part of the new one.
-  spec count = db.versions.count_in(:under((id, user.id)))
-  prove first.versions.size == count + 1 and second.versions.size == count + 1
-  prove every at in 0..count {
-    identical(one.versions.row((id, user.id, at + 1)), other.versions.row((id, user.id, at + 1)))
-  }
-
-  prove every at in 0..count { identical(first.versions[at], second.versions[at]) }
-  prove identical(first.versions[count].rules, second.versions[count].rules)
-  prove identical(first.versions[count].run_at, second.versions[count].run_at)
-  prove if difference is :version(_, _) {
-    identical(first.versions[count].revealed, second.versions[count].revealed)
-  }
-
-  prove if identical(first.versions[count].revealed, second.versions[count].revealed) {
-    identical(first.versions, second.versions)
-  }
 
   proof_only(
     identical(first, second)
