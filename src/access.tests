@@ -24,8 +24,8 @@ test "each route keeps users apart" with scenarios {
   ])
 }
 
-// The test above lets a `:shared` route send anything. The next three each play a scene twice,
-// changing only a secret, and fail if any route then sends an outsider something different.
+// The test above lets a `:shared` route send anything. Those that follow each play a scene
+// twice, changing only a secret, and fail if any route then sends an outsider something different.
 test "only staff can tell what a member's email address is" with scenarios {
   set_time_limit(5m)
   two_worlds.run(play, worlds => {
@@ -52,8 +52,46 @@ test "a trainee can't tell what's in a load that hasn't been revealed to them" w
       () => manager.post_call(Server.loads.add(id, load("Barn", ["steel", "wood"], :refuse))),
     )
 
+    guess_at_a_load(manager, ann, id)
     move_to(manager, id, :open)
     expect try_rules(ann, id, [rule([], :accept)]) == "Fence"
+  })
+}
+
+test "a trainee can't tell how many loads there are, or how many they got wrong" with scenarios {
+  set_time_limit(5m)
+  two_worlds.run(play, worlds => {
+    ((manager, id), ann) = (small_draft(), joined("ann"))
+
+    // Each of Ann's checklists that fails gets some of these wrong, and some right.
+    _ = worlds.secretly(owner: manager, outsiders: [copy ann, anonymous()], () => {
+      _ = manager.post_call(Server.loads.add(id, load("Beams", ["steel"], :accept)))
+      _ = manager.post_call(Server.loads.add(id, load("Barn", ["steel", "wood"], :sort)))
+      manager.post_call(Server.loads.add(id, load("Lath", ["steel", "plaster"], :refuse)))
+    })
+
+    guess_at_a_load(manager, ann, id)
+    move_to(manager, id, :open)
+    expect try_rules(ann, id, []) == "Bricks"
+    expect try_rules(ann, id, []) fails e and e.kind is :invalid
+    expect try_rules(ann, id, [rule(["glass"], :sort)]) fails e and e.kind is :invalid
+    expect try_rules(ann, id, [rule([], :accept)]) == "Fence"
+    expect try_rules(ann, id, passing_rules()) is none
+  })
+}
+
+test "a trainee can't tell that there's a draft" with scenarios {
+  set_time_limit(5m)
+  two_worlds.run(play, worlds => {
+    ((manager, id), ann) = (open_exercise(), joined("ann"))
+    created = worlds.secretly(
+      owner: manager,
+      outsiders: [copy ann, anonymous()],
+      () => manager.post_call(Server.exercises.create_sample()),
+    )
+
+    guess_at_a_load(manager, ann, id)
+    expect try_rules(ann, created.text_at(""), []) fails e and e.kind is :not_found
   })
 }
 
@@ -61,14 +99,30 @@ test "a trainee can't tell what another has run, or was shown" with scenarios {
   set_time_limit(5m)
   two_worlds.run(play, worlds => {
     ((_, id), ann, bo) = (open_exercise(), joined("ann"), joined("bo"))
-    _ = worlds.secretly(
-      owner: ann,
-      outsiders: [copy bo, anonymous()],
-      () => ann.post_call(Server.practice.run(id, [rule(["plaster"], :accept)])),
-    )
+    (_, second_id) = open_exercise()
+    expect try_rules(bo, id, []) == "Bricks"
 
-    _ = try_rules(bo, id, [rule([], :accept)])
+    // Ann is shown loads that Bo never is, passes, and starts an exercise that he hasn't.
+    _ = worlds.secretly(owner: ann, outsiders: [copy bo, anonymous()], () => {
+      _ = ann.post_call(Server.practice.run(second_id, []))
+      _ = ann.post_call(Server.practice.run(id, [rule(["missing paperwork"], :accept)]))
+      _ = ann.post_call(Server.practice.run(id, passing_rules()))
+      ann.post_call(Server.practice.run(id, [rule(["plaster"], :accept)]))
+    })
+
+    expect try_rules(bo, id, [rule([], :accept)]) == "Fence"
+    expect try_rules(bo, id, passing_rules()) is none
   })
+}
+
+// An edit names what it replaces, so it could confirm a guess. two_worlds can't make one up.
+fn guess_at_a_load(manager: TestClient, trainee: TestClient, id: Str) {
+  load_id = copy manager.send(Server.exercises.setup(id)).loads[0].id
+  guess = Edit.of(load("Beams", ["steel"], :sort), load("Beams", ["steel"], :accept))
+  for outsider in [copy trainee, anonymous()] {
+    expect outsider.send(Server.loads.update(id, load_id, guess)) fails e
+      and e.kind is (:forbidden | :signed_out)
+  }
 }
 
 test "no request panics or breaks a rule" (seed: request_search.Seed) with scenarios {
