@@ -1,0 +1,116 @@
+// Browsers that are shared, and screens that are left open.
+import test_tabs { BrowserTab, css, open_tab }
+import server/scenarios { move_clock, wait }
+import ../share/gate { rule }
+import ./account { joined, sign_in_by_form }
+import ./main { play }
+import ./people { invited }
+import ./practice { try_rules, versions_of }
+import ./stages { move_to, open_exercise }
+import ./trainee_screens { add_rule }
+
+with scenarios, test_tabs
+
+// Ann signs in, is shown the Ceiling, and then writes a rule about steel that she doesn't run.
+fn left_by_ann(id: Str) -> BrowserTab {
+  tab = open_tab("/exercises/{id}")
+  sign_in_by_form(tab, "ann", "a-password")
+  add_rule(tab, ["plaster"], "Accept")
+  tab.click("Run the checklist")
+  add_rule(tab, ["steel"], "Sort")
+  expect tab.texts(css(".editor .chip")) == ["plaster ×", "steel ×"]
+  expect tab.texts(css("#result h2")) == ["Ceiling"]
+  tab
+}
+
+fn expect_fresh_start(tab: BrowserTab, name: Str) {
+  expect tab.has_text(css(".account"), name) and tab.is_visible("The first truck is waiting")
+  expect tab.count(css(".rule-fields")) == 0 and not tab.screen().contains("Ceiling")
+}
+
+test "signing out erases the edits that weren't run, so the next trainee sees none" {
+  play(() => {
+    ((_, id), _, bo) = (open_exercise(), joined("ann"), joined("bo"))
+    tab = left_by_ann(id)
+    other_tab = open_tab("/exercises/{id}")
+    expect other_tab.texts(css(".editor .chip")) == ["plaster ×", "steel ×"]
+    expect tab.stored_keys(:local) == ["checklist {id}"]
+    tab.click("Sign out")
+    expect tab.stored_keys(:local).is_empty()
+    sign_in_by_form(tab, "bo", "a-password")
+    tab.visit("/exercises/{id}")
+    expect_fresh_start(tab, "bo")
+    expect not other_tab.is_visible("Ceiling") and not other_tab.is_visible(css(".editor .chip"))
+    tab.click("Run the checklist")
+    expect versions_of(bo, id).map(it => it.rules.size) == [0]
+
+    tab.click("Sign out")
+    sign_in_by_form(tab, "ann", "a-password")
+    tab.visit("/exercises/{id}")
+    expect tab.texts(css(".editor .chip")) == ["plaster ×"]
+  })
+}
+
+test "if a session ends by itself, the next trainee to sign in sees none of its work" {
+  play(() => {
+    ((manager, id), (_, ann_id), bo) = (open_exercise(), invited("ann"), joined("bo"))
+    tab = left_by_ann(id)
+    manager.send(Server.people.set_disabled(ann_id, true))
+    wait(1m)
+    expect tab.is_visible("Your session has ended.") and not tab.is_visible("Ceiling")
+    if each(false, true) { tab.reload() }  // Bo signs in over her screen, or on a new one.
+    sign_in_by_form(tab, "bo", "a-password")
+    expect_fresh_start(tab, "bo")
+    tab.click("Run the checklist")
+    expect versions_of(bo, id).map(it => it.rules.size) == [0]
+  })
+}
+
+test "a screen that's left open for five days keeps its edits, and still follows and runs" {
+  set_time_limit(10m)
+  play(() => {
+    ((manager, id), ann) = (open_exercise(), joined("ann"))
+    tab = left_by_ann(id)
+
+    // In a jump, the page's timers all run while the server's clock stands still. If the page is
+    // polling then, it asks three queries every 2 seconds, and the simulation takes over 1,000 such
+    // requests for a loop. Jumps of ten minutes stay under that.
+    wait(24h * 5, jumps: 720)
+    expect tab.texts(css("h1")) == ["Monday's loads"]
+    expect tab.texts(css(".editor .chip")) == ["plaster ×", "steel ×"]
+    expect tab.texts(css("time")) == ["5 days ago"]
+    tab.click("Run the checklist")
+    expect versions_of(ann, id).map(it => it.rules.size) == [1, 2]
+    move_to(manager, id, :closed)
+    wait(5s)
+    expect tab.is_visible("The manager has closed this exercise, so nothing more can be run.")
+  })
+}
+
+test "after a month the screen hides its work until its trainee signs in again" {
+  play(() => {
+    ((_, id), _) = (open_exercise(), joined("ann"))
+    tab = left_by_ann(id)
+    move_clock(24h * 31)
+    wait(1m)
+    expect tab.is_visible("Your session has ended.") and not tab.is_visible("Ceiling")
+    sign_in_by_form(tab, "ann", "a-password")
+    expect tab.texts(css(".editor .chip")) == ["plaster ×", "steel ×"]
+  })
+}
+
+test "a trainee's browser never receives a hidden load, or another trainee's work" {
+  play(() => {
+    ((manager, id), _, bo) = (open_exercise(), joined("ann"), joined("bo"))
+    tab = left_by_ann(id)
+    home = open_tab("/")
+    expect try_rules(bo, id, [rule(["missing paperwork"], :accept)]) == "Stray skip"
+    move_to(manager, id, :closed)
+    wait(5s)
+    expect home.texts(css(".stage")) == ["Closed"]
+
+    received = tab.received_text()
+    expect received.contains("Ceiling")
+    expect not ["Bricks", "Fence", "Stud wall", "Stray skip"].any(name => received.contains(name))
+  })
+}
