@@ -1,6 +1,6 @@
 // Browsers that are shared, and screens that are left open.
 import test_tabs { BrowserTab, css, open_tab }
-import server/scenarios { move_clock, wait }
+import server/scenarios { checkpoint, move_clock, wait }
 import ../share/gate { rule }
 import ./account { joined, sign_in_by_form }
 import ./main { play }
@@ -96,6 +96,25 @@ test "after a month the screen hides its work until its trainee signs in again" 
     expect tab.is_visible("Your session has ended.") and not tab.is_visible("Ceiling")
     sign_in_by_form(tab, "ann", "a-password")
     expect tab.texts(css(".editor .chip")) == ["plaster ×", "steel ×"]
+  })
+}
+
+test "a screen whose session has ended stops asking, and follows again after a sign-in" {
+  play(() => {
+    ((manager, id), (_, ann_id)) = (open_exercise(), invited("ann"))
+    tab = left_by_ann(id)
+    manager.send(Server.people.set_disabled(ann_id, true))
+    wait(2m)
+    since = checkpoint()
+    wait(5m)
+    expect not since.was_logged("status 401")
+
+    // She signs in over this screen, or in another tab.
+    manager.send(Server.people.set_disabled(ann_id, false))
+    sign_in_by_form(if each(false, true) { open_tab("/") } else { tab }, "ann", "a-password")
+    move_to(manager, id, :closed)
+    wait(5s)
+    expect tab.is_visible("The manager has closed this exercise, so nothing more can be run.")
   })
 }
 

@@ -32,7 +32,12 @@ pub view Shell(children: view()) in Layout {
   live is_manager = await Server.account.is_manager()
   live section = router.segments().first() else ""
 
-  task live { await Server.follow_changes() }
+  // Otherwise a screen that's been left would be refused every 2 seconds, for as long as it's open.
+  task live {
+    run while not Server.session_ended
+
+    await Server.follow_changes()
+  }
 
   <div class="shell">
     <header>
