@@ -66,6 +66,20 @@ test "if a session ends by itself, the next trainee to sign in sees none of its 
   })
 }
 
+test "a screen whose session has ended doesn't come back for someone who signs in beside it" {
+  play(() => {
+    ((manager, id), (_, ann_id), _) = (open_exercise(), invited("ann"), joined("bo"))
+    left = left_by_ann(id)
+    manager.send(Server.people.set_disabled(ann_id, true))
+    wait(1m)
+    beside = open_tab("/exercises/{id}")
+    sign_in_by_form(beside, "bo", "a-password")
+    wait(1m)
+    expect_fresh_start(beside, "bo")
+    expect not left.is_visible("Ceiling") and not left.is_visible(css(".editor .chip"))
+  })
+}
+
 test "a screen that's left open for five days keeps its edits, and still follows and runs" {
   set_time_limit(10m)
   play(() => {
