@@ -1,0 +1,188 @@
+// Plays generated exercises on the server and on a plain model. The model is written from SPEC.md
+// and NOTES.md, and uses none of the server's functions, so keep it that way.
+import server/scenarios { TestClient, kill, start }
+import ../share/gate { Condition, Load, Rule, Verdict }
+import ../share/judging { Outcome }
+import ../share/progress { Standing }
+import ./account { joined }
+import ./exercises { new_draft }
+import ./home { Turnout }
+import ./main { play }
+import ./practice { versions_of }
+import ./results
+import ./stages { move_to }
+import ./loads
+
+// With only two features, loads and rules often overlap.
+data Truck { wood: Bool, steel: Bool }
+
+// None doesn't ask about that feature.
+data PlainRule { wood: Bool?, steel: Bool?, verdict: Verdict }
+
+// The manager's verdict for each kind of truck, and the loads in the order that they're added.
+data Yard { verdicts: (Verdict, Verdict, Verdict, Verdict), trucks: Trucks }
+
+type Trucks = List<Truck> where 1 <= it.size <= 7
+type PlainRules = List<PlainRule> where it.size <= 3
+
+fn Yard.verdict(self, truck: Truck) -> Verdict {
+  match (truck.wood, truck.steel) {
+    (false, false) => @verdicts.0
+    (false, true) => @verdicts.1
+    (true, false) => @verdicts.2
+    (true, true) => @verdicts.3
+  }
+}
+
+fn Yard.mark(self, rules: [PlainRule], at: Int) -> Outcome {
+  truck = @trucks[at]
+  var given = Verdict.refuse
+  for rule in rules.reversed() {
+    if rule.wood != (not truck.wood) and rule.steel != (not truck.steel) { given = rule.verdict }
+  }
+
+  if given == @verdict(truck) { return :right }
+  if given == :accept { :wrongly_accepted } else { :other_mistake }
+}
+
+// `shown` is the position of the load that was revealed.
+data Run { rules: List<PlainRule>, shown: Int?, mark: Outcome }
+
+fn Yard.run(self, rules: [PlainRule], earlier: [Run]) -> Run {
+  wrong = List.filled_by(@trucks.size, at => Int(at)).filter(at => @mark(rules, at) != :right)
+  shown = wrong.min_by(at => {
+    (@mark(rules, at) != :wrongly_accepted, not earlier.any(run => run.shown == at), at)
+  })
+
+  Run { rules, shown, mark: shown.map(at => @mark(rules, at)) else :right }
+}
+
+fn plain_standing(runs: [Run]) -> Standing {
+  var examples = Set<Int>(), shortest: Int? = none
+  for run in runs {
+    if run.shown is some(at) {
+      if shortest is none { examples.add(at) }
+    } else {
+      shortest = min(shortest else run.rules.size, run.rules.size)
+    }
+  }
+
+  Standing {
+    status: if shortest is not none {
+      :passed
+    } else if runs.is_empty() {
+      :not_started
+    } else {
+      :working
+    },
+    versions: runs.size,
+    examples: examples.size,
+    shortest,
+  }
+}
+
+// Rules that are drawn at random seldom pass. These do, with up to three more that aren't reached.
+fn Yard.solution(self, spare: [PlainRule]) -> List<PlainRule> {
+  each_kind = [true, false].flat_map(wood => [true, false].map(steel => {
+    PlainRule { wood, steel, verdict: @verdict(Truck { wood, steel }) }
+  }))
+
+  each_kind + spare
+}
+
+// ## The same on the server
+
+fn Yard.load(self, at: Int) -> Load {
+  truck = @trucks[at]
+  var features = List<gate.Feature>()
+  if truck.wood { features.push("wood") }
+  if truck.steel { features.push("steel") }
+
+  // The names run backward, so that their order isn't the order of adding.
+  Load { name: "Load {9 - at}", features, verdict: @verdict(truck) }
+}
+
+fn real_rules(rules: [PlainRule]) -> gate.Checklist {
+  rules.map(rule => {
+    var conditions = List<Condition>()
+    if rule.wood is some(is_present) { conditions.push(Condition { feature: "wood", is_present }) }
+    if rule.steel is some(is_present) {
+      conditions.push(Condition { feature: "steel", is_present })
+    }
+
+    Rule { conditions, verdict: rule.verdict }
+  })
+}
+
+type Trainee = ann | bo
+
+type Step =
+  | try_rules(Trainee, PlainRules)
+  | try_one_rule(Trainee, PlainRule)
+  | pass(Trainee, spare: PlainRules)
+  | close_or_reopen
+  | crash
+
+type Steps = List<Step> where it.size <= 24
+
+test "the server agrees with a plain model of the rules" (yard: Yard, steps: Steps) with scenarios {
+  set_time_limit(3m)
+  play(() => {
+    ((manager, id), trainees) = (new_draft(), Trainee.all.map(it => joined(it.name)))
+    for at in 0..yard.trucks.size { manager.send(Server.loads.add(id, yard.load(at))) }
+    move_to(manager, id, :open)
+
+    var runs = List.filled(2, List<Run>()), is_open = true
+    for step in steps {
+      (who, rules): (Int, List<PlainRule>) = match step {
+        :try_rules(who, rules) => (Int(who), rules)
+        :try_one_rule(who, rule) => (Int(who), [rule])
+        :pass(who, spare) => (Int(who), yard.solution(spare))
+        :close_or_reopen => {
+          is_open = not is_open
+          move_to(manager, id, if is_open { :open } else { :closed })
+          continue
+        }
+        :crash => {
+          kill()
+          start([])
+          continue
+        }
+      }
+
+      may_run = is_open and runs[who].last()?.rules != rules
+      reply = trainees[who].post_call(Server.practice.run(id, real_rules(rules)))
+      expect reply.status() == if may_run { 200 } else { 400 }
+      if may_run { runs[who].push(yard.run(rules, runs[who])) }
+    }
+
+    for who, trainee in trainees { expect_own_view(trainee, id, yard, runs[who]) }
+    expect_managers_view(manager, id, yard, runs)
+  })
+}
+
+fn expect_own_view(trainee: TestClient, id: Str, yard: Yard, runs: [Run]) {
+  expect versions_of(trainee, id).map(it => (it.rules, it.revealed))
+    == runs.map(run => (real_rules(run.rules), run.shown.map(at => yard.load(at))))
+  expect trainee.send(Server.home.cards())[0].summary == :own(plain_standing(runs))
+}
+
+fn expect_managers_view(manager: TestClient, id: Str, yard: Yard, all_runs: [List<Run>]) {
+  (saved, results) =
+    (manager.send(Server.exercises.setup(id)).loads, manager.send(Server.results.of_exercise(id)))
+  expect results.map(it => it.name) == ["ann", "bo"]
+  for who, runs in all_runs {
+    expect results[who].standing == plain_standing(runs)
+    expect results[who].trail == runs.map(run => run.mark)
+    shown = runs.filter_map(run => run.shown)
+    expect Set.of(results[who].examples) == Set.of(shown.map(at => saved[at].id))
+    work = manager.send(Server.results.of_trainee(id, results[who].id))
+    expect work.versions.map(it => it.rules) == runs.map(run => real_rules(run.rules))
+  }
+
+  expect manager.send(Server.home.cards())[0].summary == :turnout(Turnout {
+    loads: yard.trucks.size,
+    started: all_runs.count(runs => not runs.is_empty()),
+    passed: all_runs.count(runs => runs.any(run => run.shown is none)),
+  })
+}
