@@ -12,6 +12,11 @@ import ./state { Exercise, SavedLoad, State }
 // Returns the exercises that the user may see, by id, with the newest first.
 pub fn exercises(db: State, user: User) -> List<(Text, Exercise)> {
   claim every listed in result { listed.1.stage != :draft or user.role >= 1 }
+  claim every id: Text {
+    if db.exercises.row(id) is some(saved) and (saved.stage != :draft or user.role >= 1) {
+      any listed in result { listed.0 == id and listed.1 == saved }
+    }
+  }
 
   all = db.exercises.all().reversed().to_list()
   all.filter(((_, exercise)) => exercise.stage != :draft or roles.is_manager(user.role))
@@ -34,6 +39,9 @@ pub fn draft(db: State, manager: Staff, id: Str) -> Exercise {
 
 // To a trainee, a draft looks like an exercise that doesn't exist.
 pub fn exercise_to_practice(db: State, role: Int, id: Str) -> Exercise {
+  claim succeeds == (role < 1 and db.exercises.row(id)?.stage is some(:open | :closed))
+  claim if succeeds { db.exercises.row(id) == result }
+
   if roles.is_manager(role) {
     fail calls.forbidden("That screen is for trainees. Managers have their own for each exercise.")
   }

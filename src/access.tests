@@ -1,7 +1,7 @@
 import calls { Edit, Seen }
 import server/access_test { Customer }
 import server/request_search
-import server/scenarios { TestClient, anonymous }
+import server/scenarios { TestClient, anonymous, served_routes }
 import server/two_worlds
 import ../share/gate { load, rule }
 import ./account { joined, signed_in }
@@ -24,8 +24,32 @@ test "each route keeps users apart" with scenarios {
   ])
 }
 
-// The test above lets a `:shared` route send anything. Those that follow each play a scene
-// twice, changing only a secret, and fail if any route then sends an outsider something different.
+// A new export has to be listed here on purpose. If a trainee can call it and it reads loads or
+// versions, give it a claim in secrecy.stet too.
+test "visitors and trainees are let into just these exports" with scenarios {
+  play(() => {
+    for_anyone: List<Text> = [
+      "account/join", "account/sign_in", "reset/send_link", "reset/set_password",
+    ]
+    for_trainees: List<Text> = [
+      "account/change_password", "account/is_admin", "account/is_manager", "account/my_name",
+      "home/cards", "practice/run", "practice/sheet",
+    ]
+    expect exports_open_to(anonymous()) == for_anyone
+    expect exports_open_to(joined("ann")) == (for_anyone + for_trainees).sorted()
+  })
+}
+
+// The library's own calls, such as /_calls/live, have no file in their path.
+fn exports_open_to(client: TestClient) -> List<Text> {
+  names =
+    served_routes().filter_map(((_, path)) => path.strip_prefix("/_calls/").map(it => Text(it)))
+  exports = names.filter(name => name.has('/'))
+  exports.filter(name => client.post("/_calls/{name}", "\{}").status() is not (401 | 403)).sorted()
+}
+
+// The first test lets a `:shared` route send anything. Those that follow each play a scene twice,
+// changing only a secret, and fail if any route then sends an outsider something different.
 test "only staff can tell what a member's email address is" with scenarios {
   set_time_limit(5m)
   two_worlds.run(play, worlds => {
