@@ -12,19 +12,41 @@ An admin makes other people managers, under People. Any admin can demote or disa
 
 ## What's proved
 
+**Judging** (share/gate.stet, judging.stet and passing.stet)
 - The first matching rule decides a load, and a load with no match is refused.
-- The judge passes a checklist just when it gets every load right. Otherwise it picks a load that the checklist gets wrong, and a wrongly accepted one if there is any. It prefers one that's been seen to a new one that's as urgent.
+- The judge passes a checklist just when it gets every load right. Otherwise it picks a load that the checklist gets wrong, and a wrongly accepted one if there is any. Among those that are as urgent, it prefers one that's been seen, and then the first in its list. That the list is in the order of adding is only tested.
+- A load is marked right just when the checklist gives the manager's verdict, and wrongly accepted just when the checklist accepts it and the manager doesn't. A version gets the mark of the load that it revealed.
 - If an exercise's loads are within the limits, use only its features and don't contradict one another, some checklist within the limits passes.
-- "Examples needed" counts each load in the versions before the first pass once, and no others.
 - When a rule is found to be never reached, an earlier rule does match all its loads.
-- No call can break these: only a manager changes an exercise or its loads, and the loads and features only in a draft; an exercise that's been started is never a draft again; a trainee saves only their own next version, in an open exercise; and no version is changed or removed.
-- What a trainee is sent for an exercise's screen, and the figures on their first screen, don't depend on the table of loads. The function that reads versions refuses all but their author and the managers. The compiler checks that only it, two others in src/access.stet and the store's rules can look inside a saved load or version.
 
-Two rules are checked on every save, and not proved: that an exercise which is opened meets the conditions for being passed, and that a version holds a most urgent mistake, or none just when it passes.
+**A trainee's figures** (share/progress.stet)
+- The examples are the different loads that were revealed before the first pass, or all of them until there is one. The status, the count of versions and the shortest pass are right too. Putting these beside the right name in the manager's results is only tested.
+
+**Saved data** (src/state.stet). No call can break these, and each is checked on every save as well:
+- Only a manager changes an exercise or its loads, and the loads and features only in a draft. An exercise that's been started is never a draft again.
+- A trainee saves only their own next version, in an open exercise. No version is changed or removed.
+- A version reveals just the load that the judge picks from all of the exercise's loads, given all that its trainee's earlier versions revealed.
+
+A run that's accepted is saved just as it was sent. That a valid run is accepted is only tested.
+
+**What a trainee is sent** (src/secrecy.stet and access.stet)
+- Their first screen, an exercise's screen and a run's refusal are the same whatever the loads are, and whatever other trainees have run.
+- After a run, the exercise's screen depends on the loads only through the one that was revealed, and on other trainees not at all. So it doesn't say how many loads there are, or how many were wrong.
+- They're given every open and closed exercise, and no draft. The function that reads versions refuses all but their author and the managers.
+- The compiler checks that only three functions in src/access.stet and the store's rules can look inside a saved load or version, and that only a run can call the judge.
+
+Those claims compare the replies of `home.cards`, `practice.sheet` and `practice.run`, which are the only exports for trainees that read loads or versions. They say nothing of how long a reply takes, or of a call that panics. All the proofs take the server library's word for who is calling and for how rows are stored.
+
+## What's checked on every save, and not proved
+
+An exercise that's opened meets the conditions for being passed. Only a manager sets someone else's name.
 
 ## What's only tested
 
-Everything that the page draws, and all of accounts and roles. That a run is given the right loads as already seen, and that ties go to the oldest. That a trainee is sent nothing else of a hidden load or of another trainee's work: each is played in two worlds, and every reply is compared. The manager's results, the wording of refusals, stale screens, races, lost replies, crashes and restarts. test/largest.py runs the largest allowed exercise through the built server.
+- **The whole game,** against a plain model in src/model.tests: which runs are accepted, which load each reveals, and the manager's results.
+- **That no other route leaks.** Scenes are played in two worlds that differ in a hidden load, the number of loads, a draft or another trainee's runs, and every reply is compared. Another test lists the exports that visitors and trainees can call.
+- **Everything that the page draws.** That includes a second trainee signing in on the same browser, a screen that's left open for five days, and a session that ends under one.
+- Accounts and roles, the wording of refusals, stale screens, races, lost replies, crashes and restarts. test/largest.py runs the largest allowed exercise through the built server.
 
 ## Where things are
 
