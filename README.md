@@ -32,7 +32,7 @@ A run that's accepted is saved just as it was sent. That a valid run is accepted
 **What a trainee is sent** (src/secrecy.stet and access.stet)
 - Their first screen, an exercise's screen and a run's refusal are the same whatever the loads are, and whatever other trainees have run.
 - After a run, the exercise's screen depends on the loads only through the one that was revealed, and on other trainees not at all. So it doesn't say how many loads there are, or how many were wrong.
-- They're given every open and closed exercise, and no draft. The function that reads versions refuses all but their author and the managers.
+- The functions that pick a trainee's exercises give every open and closed one, and no draft. The function that reads versions refuses all but their author and the managers.
 - The compiler checks that only three functions in src/access.stet and the store's rules can look inside a saved load or version, and that only a run can call the judge.
 
 Those claims compare the replies of `home.cards`, `practice.sheet` and `practice.run`, which are the only exports for trainees that read loads or versions. They say nothing of how long a reply takes, or of a call that panics. All the proofs take the server library's word for who is calling and for how rows are stored.
