@@ -93,3 +93,20 @@ test "a manager tries a checklist on a draft, and sees what a trainee would" wit
     expect tab.is_visible("As it stands, the checklist gets 1 of 5 right.")
   })
 }
+
+test "a trial checklist isn't judged by a feature that has since been renamed" with test_tabs {
+  play(() => {
+    (manager, id) = small_draft()
+    tab = manager.open_tab("/manage/{id}")
+    tab.click("Try it")
+    add_rule(tab, ["no wood", "no plaster", "no missing paperwork"], "Accept")
+    tab.click("Loads")
+    tab.click("Rename wood")
+    tab.type("New name", "timber")
+    tab.click("Rename")
+    tab.click("Try it")
+    expect tab.texts(css("#result h2")) == ["This checklist can't be run"]
+    expect tab.is_visible("“wood” is no longer one of this exercise's features.")
+    expect tab.count(css(".example")) == 0
+  })
+}
