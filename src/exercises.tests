@@ -1,8 +1,11 @@
 import test_tabs { css }
-import server/scenarios { TestClient }
+import server/scenarios { TestClient, wait }
+import ../share/gate { Verdict, rule }
 import ./account { joined, signed_in }
+import ./features { FeatureChange }
 import ./main { play }
-import ./stages { open_exercise, small_draft }
+import ./practice { try_rules }
+import ./stages { move_to, open_exercise, small_draft }
 import ./trainee_screens { add_rule }
 
 with scenarios
@@ -108,5 +111,35 @@ test "a trial checklist isn't judged by a feature that has since been renamed" w
     expect tab.texts(css("#result h2")) == ["This checklist can't be run"]
     expect tab.is_visible("“wood” is no longer one of this exercise's features.")
     expect tab.count(css(".example")) == 0
+  })
+}
+
+test "Try it says what a trainee's first run does, however the features change" with test_tabs {
+  set_time_limit(5m)
+  play(() => {
+    ((manager, id), ann) = (small_draft(), joined("ann"))
+    (asked, change) = (each("wood", "no wood", "steel", "no steel"), each(FeatureChange.all))
+    tab = manager.open_tab("/manage/{id}?tab=try_out")
+    var rules = List<gate.Rule>()
+    plan: List<(Str, Verdict)> = [
+      ("plaster", :refuse),
+      ("missing paperwork", :refuse),
+      (asked, :sort),
+      ("no steel", :accept),
+    ]
+    for (words, verdict) in plan {
+      add_rule(tab, [words], verdict.label)
+      rules.push(rule([words], verdict))
+    }
+
+    change.make(manager, id)
+    move_to(manager, id, :open)
+    wait(5s)
+    revealed = try_rules(ann, id, rules) catch refusal {
+      expect tab.has_text(css("#result"), refusal.message) and tab.count(css(".example")) == 0
+      return
+    }
+
+    expect tab.texts(css("#result h2")) == [revealed else "This checklist would pass"]
   })
 }
