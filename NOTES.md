@@ -34,7 +34,7 @@
 - Two loads with the same features must have the same verdict, since no checklist could tell them apart.
 - A feature can't be removed while a load has it. Renaming one renames it on the loads.
 - An exercise needs at least one load to be opened. Its title and briefing can be edited at any stage.
-- A manager can try a checklist on any exercise. That saves nothing, and isn't in the results.
+- A manager can try a checklist on any exercise. That saves nothing, and isn't in the results. A checklist that asks about a feature that's been renamed or removed isn't judged, for them or for a trainee, until that's taken out.
 - The results list everyone who has started, even if they've since left, and every other trainee who can sign in.
 - Only a draft can be deleted. A closed exercise can still be read, and can be opened again.
 - An exercise has up to 12 features and 60 loads. A checklist has up to 60 rules, and a trainee has up to 200 versions in an exercise.

@@ -107,3 +107,22 @@ pub fn shadowed_by(rules: [Rule], at: Size) -> Size? {
   asked = rules[at].conditions
   rules[..at].find_where(earlier => earlier.conditions.all(condition => asked.has(condition)))
 }
+
+// Returns why a checklist can't be run in an exercise with these features, or none if it can.
+pub fn objection(rules: [Rule], known: [Feature]) -> Text? {
+  for at, rule in rules {
+    asked = rule.conditions.map(condition => condition.feature)
+    if unknown_feature(asked, known) is some(message) { return message }
+    if Set.of(asked).size < asked.size {
+      return "Rule {at + 1} asks about the same feature twice."
+    }
+  }
+
+  none
+}
+
+// Returns a message about a feature that the exercise doesn't have, as after a renaming.
+pub fn unknown_feature(named: [Feature], known: [Feature]) -> Text? {
+  unknown = try named.first_where(feature => not known.has(feature))
+  "“{unknown}” is no longer one of this exercise's features."
+}

@@ -46,9 +46,7 @@ export mutation remove(staff: Staff, edit db: State, exercise_id: Text, feature:
 
 // Refuses a feature that the exercise doesn't have, as from a screen that's out of date.
 pub fn check_known(named: [Feature], known: [Feature]) {
-  if named.first_where(feature => not known.has(feature)) is some(unknown) {
-    fail calls.invalid("“{unknown}” is no longer one of this exercise's features.")
-  }
+  if gate.unknown_feature(named, known) is some(message) { fail calls.invalid(message) }
 }
 
 // Tidies a name that was typed, and refuses one that would read as one of the `others`.

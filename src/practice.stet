@@ -2,10 +2,9 @@
 import calls
 import server/backend { Tx, User }
 import server/private_rows { Private }
-import ../share/gate { Checklist, Feature, Features }
+import ../share/gate { Checklist, Features }
 import ../share/progress { Version }
 import ./access
-import ./features
 import ./state { Details, State }
 
 // All that a trainee knows of an exercise. The only loads in it are those in their own versions.
@@ -42,7 +41,7 @@ export mutation run(user: User, edit db: State, edit tx: Tx, id: Text, rules: Ch
 
   exercise = access.exercise_to_practice(db, tx.role, id)
   if exercise.stage != :open { fail calls.invalid("The manager has closed this exercise.") }
-  check_rules(rules, exercise.features)
+  if gate.objection(rules, exercise.features) is some(message) { fail calls.invalid(message) }
 
   earlier = access.versions(db, user, id, tx.user_id)
   if earlier.last()?.rules == rules {
@@ -61,14 +60,4 @@ export mutation run(user: User, edit db: State, edit tx: Tx, id: Text, rules: Ch
   number = db.versions.count_under((id, tx.user_id)) + 1
   version = Version { rules, revealed, run_at: tx.now }
   db.versions.insert((id, tx.user_id, number), Private(tx.user_id, version))
-}
-
-fn check_rules(rules: Checklist, known: [Feature]) {
-  for at, rule in rules {
-    asked = rule.conditions.map(condition => condition.feature)
-    features.check_known(asked, known)
-    if Set.of(asked).size < asked.size {
-      fail calls.invalid("Rule {at + 1} asks about the same feature twice.")
-    }
-  }
 }

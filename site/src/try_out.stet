@@ -1,4 +1,5 @@
 // Lets a manager see an exercise as a trainee would. It all runs in the page, and nothing is saved.
+import ../../share/gate
 import ../../share/judging
 import ../../src/exercises { Setup }
 import ./checklist_editor { ChecklistEditor }
@@ -9,6 +10,7 @@ import ./result_panel { Mistake }
 pub view TryOut(setup: Setup, edit lines: List<Line>) {
   live rules = rules_of(@lines)
   live loads = setup.loads.map(saved => saved.load)
+  live objection = gate.objection(@rules, setup.features)
 
   <div class="workbench">
     <section class="stack">
@@ -19,7 +21,9 @@ pub view TryOut(setup: Setup, edit lines: List<Line>) {
       <ChecklistEditor lines={@lines} features={setup.features} on.change={@lines = value}/>
     </section>
     <div id="result" class="ticket">
-      if judging.load_to_reveal(@rules, @loads, []) is some(load) {
+      if @objection is some(message) {
+        <div class="ticket-body"><h2>"This checklist can't be run"</h2><p>{message}</p></div>
+      } else if judging.load_to_reveal(@rules, @loads, []) is some(load) {
         <Mistake load={load} rules={@rules} heading="Shown on a first run"/>
       } else {
         <div class="ticket-body">
@@ -34,7 +38,7 @@ pub view TryOut(setup: Setup, edit lines: List<Line>) {
       }
     </div>
   </div>
-  if not @loads.is_empty() {
+  if @objection is none and not @loads.is_empty() {
     <ExampleList heading="All the loads" loads={@loads} rules={@rules}/>
   }
 }
