@@ -1,6 +1,6 @@
 import tasks
 import test_tabs { css }
-import server/scenarios { TestClient }
+import server/scenarios { TestClient, wait }
 import ../share/gate { load }
 import ./exercises { new_draft }
 import ./main { play }
@@ -107,5 +107,24 @@ test "an exercise has up to 60 loads" {
 
     expect manager.send(Server.loads.add(id, load("One more", [], :accept))) fails e
       and e.message == "An exercise can have up to 60 loads."
+  })
+}
+
+test "a load can still be saved if a feature that's ticked for it is renamed" with test_tabs {
+  play(() => {
+    (manager, id) = new_draft()
+    tab = manager.open_tab("/manage/{id}")
+    tab.click("Add a load")
+    tab.type("Name", "Beams")
+    tab.click("steel")
+    tab.click("Sort")
+    manager.send(Server.features.rename(id, "steel", "iron"))
+    wait(5s)
+    tab.click("iron")
+    tab.click("Save")
+    expect tab.is_visible("“steel” is no longer one of this exercise's features.")
+    tab.click("steel (no longer a feature)")
+    tab.click("Save")
+    expect saved_loads(manager, id).map(it => it.load) == [load("Beams", ["iron"], :sort)]
   })
 }
