@@ -3,7 +3,9 @@ import test_tabs { css }
 import server/scenarios { TestClient, wait }
 import ../share/gate { load }
 import ./exercises { new_draft }
+import ./features { FeatureChange }
 import ./main { play }
+import ./stages { small_draft }
 
 with scenarios
 
@@ -126,5 +128,37 @@ test "a load can still be saved if a feature that's ticked for it is renamed" wi
     tab.click("steel (no longer a feature)")
     tab.click("Save")
     expect saved_loads(manager, id).map(it => it.load) == [load("Beams", ["iron"], :sort)]
+  })
+}
+
+test "a load's form saves just the boxes that show, however the features change" with test_tabs {
+  set_time_limit(5m)
+  play(() => {
+    (manager, id) = small_draft()
+    tab = manager.open_tab("/manage/{id}")
+    is_new = each(true, false)
+    tab.click(if is_new { "Add a load" } else { "Edit Fence" })
+    tab.type("Name", "Barn")
+    tab.click(css("dialog input[value=sort]"))
+    if is_new { tab.click(css("dialog input[value=wood]")) }
+    tab.click(css("dialog input[value=steel]"))
+    each(FeatureChange.all).make(manager, id)
+    wait(5s)
+
+    // The manager clears every box, and then ticks the first and the last.
+    for words in tab.texts(css("dialog label:has([type=checkbox]:checked)")) {
+      tab.click(css("dialog label", text: words))
+    }
+
+    offered = manager.send(Server.exercises.setup(id)).features
+    wanted = [copy offered[0], copy offered[offered.size - 1]]
+    for feature in wanted { tab.click(css("dialog label", text: feature)) }
+    for _ in 0..2 {  // The first Save stops if the saved load has changed.
+      if tab.is_visible("Keep mine") { tab.click("Keep mine") }
+      if tab.is_visible("Save") { tab.click("Save") }
+    }
+
+    expect saved_loads(manager, id).first_where(it => it.load.name == "Barn")?.load.features
+      == wanted
   })
 }
