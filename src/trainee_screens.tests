@@ -217,3 +217,26 @@ test "once its edits have been run, the editor follows another device's versions
     expect tab.texts(css(".editor .chip")) == ["plaster ×"]
   })
 }
+
+test "an old version replaces edits that haven't been run only if the trainee agrees" {
+  play(() => {
+    ((_, id), ann) = (open_exercise(), joined("ann"))
+    _ = try_rules(ann, id, [rule(["plaster"], :accept)])
+    _ = try_rules(ann, id, [rule(["wood"], :sort)])
+    tab = ann.open_tab("/exercises/{id}")
+    add_rule(tab, ["steel"], "Accept")
+    tab.click(css("[role=tab]", showing: "Version 1"))
+    tab.click("Put this version in the editor")
+    expect tab.texts(css(".editor .chip")) == ["wood ×", "steel ×"]
+    tab.click("Keep my edits")
+    expect tab.texts(css(".editor .chip")) == ["wood ×", "steel ×"]
+    tab.click("Put this version in the editor")
+    tab.click("Replace them")
+    expect tab.texts(css(".editor .chip")) == ["plaster ×"] and tab.is_focused(css("#editor"))
+
+    // What's in the editor is now a version, so there's nothing to lose.
+    tab.click(css("[role=tab]", showing: "Version 2"))
+    tab.click("Put this version in the editor")
+    expect tab.texts(css(".editor .chip")) == ["wood ×"]
+  })
+}
