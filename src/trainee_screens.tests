@@ -240,3 +240,20 @@ test "an old version replaces edits that haven't been run only if the trainee ag
     expect tab.texts(css(".editor .chip")) == ["wood ×"]
   })
 }
+
+// It finds the controls by itself, so it covers those that are added later.
+test "no single press outside the editor loses a trainee's edits, but for Discard edits" {
+  set_time_limit(5m)
+  play(() => {
+    ((_, id), ann) = (open_exercise(), joined("ann"))
+    _ = try_rules(ann, id, [])
+    _ = try_rules(ann, id, [rule(["wood"], :sort)])
+    tab = ann.open_tab("/exercises/{id}")
+    add_rule(tab, ["steel"], "Accept")
+    controls = "main :is(a, button, [role=tab]):not(#editor *)"
+    label = each(tab.texts(css(controls)).filter(it => it != "Discard edits"))
+    tab.click(css(controls, text: label))
+    tab.visit("/exercises/{id}")
+    expect tab.texts(css(".editor .chip")) == ["wood ×", "steel ×"]
+  })
+}
