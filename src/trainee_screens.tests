@@ -241,7 +241,8 @@ test "an old version replaces edits that haven't been run only if the trainee ag
   })
 }
 
-// It finds the controls by itself, so it covers those that are added later.
+// It finds the screen's controls by itself, so it covers those that are added later. Sign out isn't
+// among them, and erases the edits on purpose.
 test "no single press outside the editor loses a trainee's edits, but for Discard edits" {
   set_time_limit(5m)
   play(() => {

@@ -1,10 +1,12 @@
 // A trainee's screen for one exercise.
 import json { Json }
 import storage
+import widgets/dialog
+import ../../share/gate { Rule }
 import ../../share/progress
 import ../../src/practice
 import ./layout { BackLink, Shell }
-import ./lines { Line, lines_of }
+import ./lines { Line, lines_of, rules_of }
 import ./standing_figures { StandingFigures, StatusBadge }
 import ./version_history { VersionHistory }
 import ./workbench { Workbench }
@@ -22,6 +24,23 @@ view PracticeScreen(id: Text) at "/exercises/{id}" in Shell {
   // Anything that was edited while the run was on its way stays.
   fn forget(ran: List<Line>) {
     @unrun.change(it => if it.lines == ran { it.lines = none })
+  }
+
+  fn put_in_editor(rules: List<Rule>) {
+    would_lose = @unrun.value.lines is some(lines)
+      and not @sheet.versions.any(version => version.rules == rules_of(lines))
+    if would_lose {
+      agreed = await dialog.confirm(
+        "Replace the edits that you haven't run?",
+        accept: "Replace them",
+        decline: "Keep my edits",
+        is_destructive: true,
+      )
+      if not agreed { return }
+    }
+
+    @unrun.set(Unrun { lines: lines_of(rules) })
+    Window.focus("editor")
   }
 
   <title>{@sheet.details.title}</title>
@@ -47,12 +66,7 @@ view PracticeScreen(id: Text) at "/exercises/{id}" in Shell {
     <VersionHistory heading="Your versions" versions={@sheet.versions}>
       view more(version) {
         if @sheet.is_open {
-          <button
-            on.click={
-              @unrun.set(Unrun { lines: lines_of(version.rules) })
-              Window.focus("editor")
-            }
-          >
+          <button on.click={await put_in_editor(version.rules)}>
             "Put this version in the editor"
           </button>
         }
