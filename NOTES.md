@@ -38,5 +38,6 @@
 - The results list everyone who has started, even if they've since left, and every other trainee who can sign in.
 - Only a draft can be deleted. A closed exercise can still be read, and can be opened again.
 - An exercise has up to 12 features and 60 loads. A checklist has up to 60 rules, and a trainee has up to 200 versions in an exercise.
+- If anything has been entered in a dialog, Escape or a click outside it asks before closing it. Cancel doesn't.
 - Edits that haven't been run stay in that browser until the trainee signs out. Neither the manager nor anyone else who signs in there sees them. The trainee is asked before an old version replaces them.
 - A sign-in lasts 30 days, so trainees who share a browser have to sign out. If a session ends under an open screen, the screen is hidden and stops updating. It comes back with its edits when the same trainee signs in.

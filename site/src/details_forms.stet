@@ -1,16 +1,17 @@
 // The dialogs in which a manager gives an exercise its title and its briefing.
 import editing { Draft }
 import router
-import widgets/dialog
 import ../../src/exercises { Setup }
 import ../../src/state { Details }
+import ./form_dialog { FormDialog }
 import ./layout { Field }
 
 pub view NewExerciseDialog(on.close) {
   var draft = Draft<Details>.blank()
 
-  <dialog.Dialog aria-label="Start an exercise" on.close={on.close()}>
+  <FormDialog form_id="new-exercise" label="Start an exercise" on.close={on.close()}>
     <form
+      id="new-exercise"
       edits={edit @draft}
       key={1}
       on.submit={
@@ -25,14 +26,15 @@ pub view NewExerciseDialog(on.close) {
         <button class="primary">"Create"</button>
       </footer>
     </form>
-  </dialog.Dialog>
+  </FormDialog>
 }
 
 pub view DetailsDialog(setup: Setup, on.close) {
   var draft = Draft.of(setup.details)
 
-  <dialog.Dialog aria-label="Title and briefing" on.close={on.close()}>
+  <FormDialog form_id="details" label="Title and briefing" on.close={on.close()}>
     <form
+      id="details"
       edits={edit @draft}
       key={setup.id}
       on.submit={
@@ -47,7 +49,7 @@ pub view DetailsDialog(setup: Setup, on.close) {
         <button class="primary">"Save"</button>
       </footer>
     </form>
-  </dialog.Dialog>
+  </FormDialog>
 }
 
 view DetailsFields(edit details: Draft<Details>) {

@@ -1,9 +1,9 @@
 // An exercise's features, which a manager can change.
 import icons { Icon }
-import widgets/dialog
 import ../../share/gate { Feature }
 import ../../src/exercises { Setup }
 import ../../src/features
+import ./form_dialog { FormDialog }
 import ./layout { Field }
 import ./tags { FeatureTag }
 
@@ -65,9 +65,10 @@ view NewFeatureForm(exercise_id: Text) {
 }
 
 view RenameDialog(exercise_id: Text, feature: Feature, on.close) {
-  <dialog.Dialog aria-label="Rename a feature" on.close={on.close()}>
+  <FormDialog form_id="rename-feature" label="Rename a feature" on.close={on.close()}>
     // allow(unchecked-edit): the call has the old name, and is refused if that has changed.
     <form
+      id="rename-feature"
       on.submit={
         await Server.features.rename(exercise_id, feature, form)
         on.close()
@@ -80,5 +81,5 @@ view RenameDialog(exercise_id: Text, feature: Feature, on.close) {
         <button class="primary">"Rename"</button>
       </footer>
     </form>
-  </dialog.Dialog>
+  </FormDialog>
 }

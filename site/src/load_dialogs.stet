@@ -1,18 +1,19 @@
 // The dialogs in which a manager describes a load and gives it a verdict.
 import editing { Draft }
-import widgets/dialog
 import ../../share/gate { Feature, Load, Verdict }
 import ../../src/exercises { Setup }
 import ../../src/loads
 import ../../src/state { SavedLoad }
+import ./form_dialog { FormDialog }
 import ./layout { Field }
 import ./tags { VerdictIcon }
 
 pub view NewLoadDialog(setup: Setup, on.close) {
   var draft = Draft<Load>.blank()
 
-  <dialog.Dialog aria-label="New load" on.close={on.close()}>
+  <FormDialog form_id="new-load" label="New load" on.close={on.close()}>
     <form
+      id="new-load"
       edits={edit @draft}
       key={setup.id}
       on.submit={
@@ -23,14 +24,15 @@ pub view NewLoadDialog(setup: Setup, on.close) {
       <h2>"New load"</h2>
       <LoadFields load={edit @draft} features={setup.features} on.cancel={on.close()}/>
     </form>
-  </dialog.Dialog>
+  </FormDialog>
 }
 
 pub view EditLoadDialog(setup: Setup, saved: SavedLoad, on.close) {
   var draft = Draft.of(saved.load)
 
-  <dialog.Dialog aria-label="Edit a load" on.close={on.close()}>
+  <FormDialog form_id="edit-load" label="Edit a load" on.close={on.close()}>
     <form
+      id="edit-load"
       edits={edit @draft}
       key={saved.id}
       on.submit={
@@ -41,7 +43,7 @@ pub view EditLoadDialog(setup: Setup, saved: SavedLoad, on.close) {
       <h2>"Edit a load"</h2>
       <LoadFields load={edit @draft} features={setup.features} on.cancel={on.close()}/>
     </form>
-  </dialog.Dialog>
+  </FormDialog>
 }
 
 view LoadFields(edit load: Draft<Load>, features: [Feature], on.cancel) {
