@@ -113,9 +113,7 @@ pub fn objection(rules: [Rule], known: [Feature]) -> Text? {
   for at, rule in rules {
     asked = rule.conditions.map(condition => condition.feature)
     if unknown_feature(asked, known) is some(message) { return message }
-    if Set.of(asked).size < asked.size {
-      return "Rule {at + 1} asks about the same feature twice."
-    }
+    if Set.of(asked).size < asked.size { return "Rule {at + 1} asks about the same feature twice." }
   }
 
   none

@@ -48,7 +48,7 @@ pub view EditLoadDialog(setup: Setup, saved: SavedLoad, on.close) {
 
 view LoadFields(edit load: Draft<Load>, features: [Feature], on.cancel) {
   // A tick can outlast its feature. It keeps a box, since dropping it would change the load unseen.
-  live gone = @load.features.map(it => Text(it.text())).filter(name => not features.has(name))
+  live gone = @load.features.filter_map(it => it.value()).filter(name => not features.has(name))
 
   <Field
     label="Name"
@@ -61,7 +61,7 @@ view LoadFields(edit load: Draft<Load>, features: [Feature], on.cancel) {
   <fieldset>
     <legend>"What's in it?"</legend>
     <div class="choices" tabindex="-1">
-      for feature in features.map(it => Text(it)) + @gone {
+      for feature in features + @gone {
         <label class="choice">
           <input type="checkbox" value={feature} checked={edit @load.features}/>
           if @gone.has(feature) { "{feature} (no longer a feature)" } else { {feature} }
