@@ -64,3 +64,11 @@ test "an exercise has up to 12 features" {
       and e.message == "An exercise can have up to 12 features."
   })
 }
+
+test "a doubled space doesn't make a second “no wood”" {
+  play(() => {
+    (manager, id) = new_draft()
+    expect manager.send(Server.features.add(id, "no  wood")) fails e
+      and e.message == "A rule can already ask that by using “wood”."
+  })
+}
