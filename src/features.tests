@@ -72,3 +72,43 @@ test "a doubled space doesn't make a second “no wood”" {
       and e.message == "A rule can already ask that by using “wood”."
   })
 }
+
+// What pasted text may have between its words, and inside them.
+table Gap  | text: Str {
+  space    | " "
+  doubled  | "  "
+  no_break | "\u{a0}"
+  thin     | "\u{2009}"
+  tab      | "\t"
+  line_end | "\n"
+  marked   | " \u{200b} "
+}
+
+table Unseen     | text: Str {
+  nothing        | ""
+  soft_hyphen    | "\u{ad}"
+  zero_width     | "\u{200b}"
+  direction_mark | "\u{200e}"
+  joiner         | "\u{2060}"
+}
+
+// Returns text that a person would read as `words`.
+fn disguised(words: Str, gap: Gap, unseen: Unseen, at: u8) -> Text {
+  cut = Int(at) % (words.size + 1)
+  "{words[..cut]}{unseen.text}{words[cut..]}".replace(" ", gap.text)
+}
+
+test "a name is refused just if it reads as what a rule can already ask, or as nothing" (
+  gaps: (Gap, Gap),
+  unseen: (Unseen, Unseen),
+  at: (u8, u8),
+) {
+  others: List<Feature> = ["wood", disguised("no lid on", gaps.0, unseen.0, at.0)]
+  for words in ["Wood", "no wood", "No lid on", "lid on", "no no lid on", " "] {
+    expect new_name(disguised(words, gaps.1, unseen.1, at.1), others) fails _
+  }
+
+  for words in ["wood chips", "no glass", "nowood", "lid"] {
+    expect new_name(disguised(words, gaps.1, unseen.1, at.1), others) succeeds
+  }
+}
