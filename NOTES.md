@@ -32,6 +32,7 @@
 - "Examples needed" counts the different loads that were revealed to a trainee before their first pass. They may go on to look for a shorter checklist, which changes neither that count nor the pass.
 - Running the same checklist twice in a row is refused, and makes no version.
 - Two loads with the same features must have the same verdict, since no checklist could tell them apart.
+- A feature's name can't read as another's, or as "no" and another's. Capitals, spacing and invisible characters don't make a name different. Look-alike letters from another alphabet do.
 - A feature can't be removed while a load has it. Renaming one renames it on the loads. A load's form that had it ticked keeps the old name, marked as gone, and can be saved once that's unticked.
 - An exercise needs at least one load to be opened. Its title and briefing can be edited at any stage.
 - A manager can try a checklist on any exercise. That saves nothing, and isn't in the results. A checklist that asks about a feature that's been renamed or removed isn't judged, for them or for a trainee, until that's taken out.

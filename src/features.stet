@@ -52,9 +52,10 @@ pub fn check_known(named: [Feature], known: [Feature]) {
 // Tidies a name that was typed, and refuses one that would read as one of the `others`.
 fn new_name(typed: Str, others: [Feature]) -> Feature {
   name = Feature.of(unicode.trim(typed)) else fail calls.invalid("Name the feature.", field: "name")
-  key = unicode.name_key(name)
+  key = as_read(name)
+  if key.is_empty() { fail calls.invalid("Name the feature.", field: "name") }
   for other in others {
-    other_key = unicode.name_key(other)
+    other_key = as_read(other)
     if key == other_key {
       fail calls.invalid("“{other}” is already a feature.", field: "name")
     }
@@ -66,6 +67,16 @@ fn new_name(typed: Str, others: [Feature]) -> Feature {
   }
 
   name
+}
+
+// A page shows any run of spaces as one, and some characters not at all.
+fn as_read(name: Str) -> Text {
+  var shown = ""
+  for c in name.chars {
+    if not unicode.is_default_ignorable(c) { shown.push_char(c) }
+  }
+
+  unicode.name_key(unicode.words(shown).join(" "))
 }
 
 fn replaced(features: Features, from: Feature, to: Feature) -> Features {
