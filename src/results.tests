@@ -1,7 +1,7 @@
 import test_tabs { css, role }
 import server/scenarios { TestClient, wait }
 import ../share/gate { rule }
-import ./account { joined }
+import ./account { joined, signed_in }
 import ./main { play }
 import ./people { invited }
 import ./practice { passing_rules, try_rules }
@@ -102,5 +102,21 @@ test "a manager reads each of a trainee's versions, with all that it got wrong" 
     tab.back()
     tab.click("cy")
     expect tab.is_visible("cy hasn't run a checklist in this exercise.")
+  })
+}
+
+// A version's own panel gives its time in full, and each mark in a trail is a version there.
+test "no screen of an exercise has a tooltip, but for a time or a mark in a trail" with test_tabs {
+  play(() => {
+    (manager, id) = busy_exercise()
+    bo_id = copy manager.send(Server.results.of_exercise(id))[0].id
+    tab = match each("practice", "trainee", "trainees", "loads", "try_out") {
+      "practice" => signed_in("bo").open_tab("/exercises/{id}")
+      "trainee" => manager.open_tab("/manage/{id}/trainees/{bo_id}")
+      section => manager.open_tab("/manage/{id}?tab={section}")
+    }
+
+    expect tab.is_visible("Monday's loads")
+    expect tab.count(css("main [title]:not(time, .trail *)")) == 0
   })
 }
