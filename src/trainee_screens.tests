@@ -264,7 +264,7 @@ test "whose verdict a card shows, and just when a version was run, can be read w
     ((_, id), ann) = (open_exercise(), joined("ann"))
     _ = try_rules(ann, id, [])
     tab = ann.open_tab("/exercises/{id}")
-    expect tab.has_text(css(".example"), "The manager says Accept")
+    expect tab.texts(css(".example .row")) == ["The manager says Accept"]
     run_at = tab.attribute(css("time"), "title") else panic("the widget gives it a title")
     expect tab.has_text(css(".version-detail"), run_at)
   })

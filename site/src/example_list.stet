@@ -26,11 +26,12 @@ view ExampleCard(load: Load, rules: [Rule]) {
   live is_right = gate.decide(rules, load.features) == load.verdict
 
   <li class="example" class.wrong={not @is_right}>
-    <div class="row">
-      <span class="load-name">{load.name}</span>
-      <span class="end" title="The manager's verdict"><VerdictBadge verdict={load.verdict}/></span>
-    </div>
+    <span class="load-name">{load.name}</span>
     <FeatureTags features={load.features}/>
+    <p class="row">
+      <span class="muted">"The manager says"</span>
+      <VerdictBadge verdict={load.verdict}/>
+    </p>
     if not load.reason.is_blank() { <p class="muted">{load.reason}</p> }
     <p class="check">
       if @is_right {

@@ -1,4 +1,5 @@
 // A trainee's versions, as they and the manager see them.
+import locale
 import widgets/relative_time { RelativeTime }
 import widgets/tabs
 import ../../share/progress { Version }
@@ -46,7 +47,11 @@ view VersionDetail(so_far: [Version]) {
     <div class="stack">
       <hgroup>
         <h3>"Version {so_far.size}"</h3>
-        <p>"Run " <RelativeTime at={version.run_at} is_past={true}/></p>
+        <p>
+          "Run "
+          <RelativeTime at={version.run_at} is_past={true}/>
+          " · {locale.date_time(version.run_at)}"
+        </p>
       </hgroup>
       <RuleList rules={version.rules} earlier={so_far[max(so_far.size - 2, 0)].rules}/>
     </div>
