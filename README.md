@@ -16,7 +16,7 @@ An admin makes other people managers, under People. Any admin can demote or disa
 - The first matching rule decides a load, and a load with no match is refused.
 - The judge passes a checklist just when it gets every load right. Otherwise it picks a load that the checklist gets wrong, and a wrongly accepted one if there is any. Among those that are as urgent, it prefers one that's been seen, and then the first in its list. That the list is in the order of adding is only tested.
 - A load is marked right just when the checklist gives the manager's verdict, and wrongly accepted just when the checklist accepts it and the manager doesn't. A version gets the mark of the load that it revealed.
-- If an exercise's loads are within the limits, use only its features and don't contradict one another, some checklist within the limits passes.
+- If an exercise's loads are within the limits, use only its features and don't contradict one another, some checklist within the limits passes. If no feature is listed twice, it's one that a trainee may run. That features have different names, and don't read alike, is only tested.
 - When a rule is found to be never reached, an earlier rule does match all its loads.
 
 **A trainee's figures** (share/progress.stet)
@@ -27,7 +27,7 @@ An admin makes other people managers, under People. Any admin can demote or disa
 - A trainee saves only their own next version, in an open exercise. No version is changed or removed.
 - A version reveals just the load that the judge picks from all of the exercise's loads, given all that its trainee's earlier versions revealed.
 
-A run that's accepted is saved just as it was sent. That a valid run is accepted is only tested.
+**A run** (src/practice.stet) is accepted just when it comes from a trainee who has runs left in an open exercise, differs from their last, and has rules that ask only about the exercise's features, each at most once. It's then saved just as it was sent.
 
 **What a trainee is sent** (src/secrecy.stet and access.stet)
 - Their first screen, an exercise's screen and a run's refusal are the same whatever the loads are, and whatever other trainees have run.
@@ -35,7 +35,7 @@ A run that's accepted is saved just as it was sent. That a valid run is accepted
 - The functions that pick a trainee's exercises give every open and closed one, and no draft. The function that reads versions refuses all but their author and the managers.
 - The compiler checks that only three functions in src/access.stet and the store's rules can look inside a saved load or version, and that only a run can call the judge.
 
-Those claims compare the replies of `home.cards`, `practice.sheet` and `practice.run`, which are the only exports for trainees that read loads or versions. They say nothing of how long a reply takes, or of a call that panics. All the proofs take the server library's word for who is calling and for how rows are stored.
+Those claims compare the replies of `home.cards`, `practice.sheet` and `practice.run`, which are the only exports for trainees that read loads or versions. They say nothing of a call that panics, or of how long a reply takes, and a run does take a little longer with more loads. All the proofs take the server library's word for who is calling and for how rows are stored.
 
 ## What's checked on every save, and not proved
 
@@ -45,7 +45,7 @@ An exercise that's opened meets the conditions for being passed. Only a manager 
 
 - **The whole game,** against a plain model in src/model.tests: which runs are accepted, which load each reveals, and the manager's results.
 - **That no other route leaks.** Scenes are played in two worlds that differ in a hidden load, the number of loads, a draft or another trainee's runs, and every reply is compared. Another test lists the exports that visitors and trainees can call.
-- **Everything that the page draws.** That includes a second trainee signing in on the same browser, a screen that's left open for five days, and a session that ends under one.
+- **Everything that the page draws.** That includes Try it agreeing with a real run, features that change under an open form, presses that could lose someone's work, a second trainee signing in on the same browser, a screen that's left open for five days, and a session that ends under one.
 - Accounts and roles, the wording of refusals, stale screens, races, lost replies, crashes and restarts. test/largest.py runs the largest allowed exercise through the built server.
 
 ## Where things are

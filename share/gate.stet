@@ -110,6 +110,8 @@ pub fn shadowed_by(rules: [Rule], at: Size) -> Size? {
 
 // Returns why a checklist can't be run in an exercise with these features, or none if it can.
 pub fn objection(rules: [Rule], known: [Feature]) -> Text? {
+  claim (result is none) == every rule in rules { asks_sensibly(rule, known) }
+
   for at, rule in rules {
     asked = rule.conditions.map(condition => condition.feature)
     if unknown_feature(asked, known) is some(message) { return message }
@@ -117,6 +119,14 @@ pub fn objection(rules: [Rule], known: [Feature]) -> Text? {
   }
 
   none
+}
+
+// It asks only about the exercise's features, and about each at most once.
+pub spec fn asks_sensibly(rule: Rule, known: [Feature]) -> Bool {
+  every at, condition in rule.conditions {
+    known.has(condition.feature)
+      and every earlier in 0..at { rule.conditions[earlier].feature != condition.feature }
+  }
 }
 
 // Returns a message about a feature that the exercise doesn't have, as after a renaming.

@@ -29,6 +29,11 @@ pub fn spelled_out(features: gate.Features, loads: [Load]) -> gate.Checklist {
     every condition in rule.conditions { features.has(condition.feature) }
   }
 
+  // A trainee is allowed to run it.
+  claim if every at in 0..features.size { not features[..at].has(features[at]) } {
+    every rule in result { gate.asks_sensibly(rule, features) }
+  }
+
   rules = loads.map(load => rule_for(load, features))
   prove every at in 0..loads.size { decide(rules, loads[at].features) == loads[at].verdict } by {
     // A load's own rule matches it, and any earlier one that does is for a load just like it.

@@ -39,6 +39,11 @@ export mutation run(user: User, edit db: State, edit tx: Tx, id: Text, rules: Ch
       and identical(saved.run_at, tx.now)
   }
 
+  // A trainee is never turned away without a reason, and no other run gets in.
+  claim if user.id == (old tx).user_id {
+    succeeds == ((old tx).role < 1 and may_run(old db, id, user.id, rules))
+  }
+
   exercise = access.exercise_to_practice(db, tx.role, id)
   if exercise.stage != :open { fail calls.invalid("The manager has closed this exercise.") }
   if gate.objection(rules, exercise.features) is some(message) { fail calls.invalid(message) }
@@ -60,4 +65,17 @@ export mutation run(user: User, edit db: State, edit tx: Tx, id: Text, rules: Ch
   number = db.versions.count_under((id, tx.user_id)) + 1
   version = Version { rules, revealed, run_at: tx.now }
   db.versions.insert((id, tx.user_id, number), Private(tx.user_id, version))
+}
+
+spec fn may_run(db: State, id: Str, trainee_id: Str, rules: Checklist) -> Bool {
+  runs = db.versions.count_in(:under((id, trainee_id)))
+  if runs >= 200 { return false }
+  is_repeat = runs > 0
+    and db.versions.row((id, trainee_id, runs)) is some(stored)
+    and stored.read(private_rows.read_as(trainee_id))?.rules == rules
+
+  db.exercises.row(id) is some(exercise)
+    and exercise.stage == :open
+    and every rule in rules { gate.asks_sensibly(rule, exercise.features) }
+    and not is_repeat
 }
