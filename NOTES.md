@@ -1,8 +1,12 @@
 # Notes
 
 ## Open questions
-- **May a manager correct a load once trainees have started?** The brief doesn't say. Here they can't, since the counts of examples could then no longer be compared. They close the exercise, copy it, and correct the copy.
-- **Should anyone be able to join?** They can, as a trainee. So a trainee could collect examples under a second account, which the manager would see in the results. To go by invitation alone, change share/joining.stet.
+- **Should anyone be able to join?** They can, as a trainee, with any address that gets mail. So a trainee can collect the examples under a second account, and then pass with none under their own. The results list both accounts, but nothing links them. A stranger can also read every open exercise, and each account can add about 10 MB to the server's memory for each of the largest exercises, which slows the managers' screens. To go by invitation alone, change share/joining.stet.
+- **May a manager correct a load once trainees have started?** The brief doesn't say. Here they can't, since the counts of examples could then no longer be compared. They close the exercise, copy it, and correct the copy. But the copy counts from nothing, so someone who passed the original can pass it with no examples. The alternative is to count the original's examples too.
+- **Should someone who has been a manager be counted as a trainee?** They are once they're demoted, though they could read every verdict, and the results don't mark them.
+- **Are the yard's browsers shared?** A sign-in lasts 30 days, so whoever sits down after a manager who didn't sign out sees every verdict. The alternative is to end a sign-in after some idle minutes.
+- **Must the number of loads be secret even from a stopwatch?** No reply gives it, but a run takes about half a millisecond longer with 60 loads than with one. Hiding that would take a fixed delay on every run.
+- **What should happen to a trainee who uses all 200 runs without passing?** The brief has no limit. Here they can't go on, and a manager can only open a copy. The alternative is to let a manager give more.
 
 ## Rules that always hold
 
