@@ -1,12 +1,7 @@
 # Notes
 
 ## Open questions
-- **Should anyone be able to join?** They can, as a trainee, with any address that gets mail. So a trainee can collect the examples under a second account, and then pass with none under their own. The results list both accounts, but nothing links them. A stranger can also read every open exercise, and each account can add about 10 MB to the server's memory for each of the largest exercises, which slows the managers' screens. To go by invitation alone, change share/joining.stet.
-- **May a manager correct a load once trainees have started?** The brief doesn't say. Here they can't, since the counts of examples could then no longer be compared. They close the exercise, copy it, and correct the copy. But the copy counts from nothing, so someone who passed the original can pass it with no examples. The alternative is to count the original's examples too.
-- **Should someone who has been a manager be counted as a trainee?** They are once they're demoted, though they could read every verdict, and the results don't mark them.
-- **Are the yard's browsers shared?** A sign-in lasts 30 days, so whoever sits down after a manager who didn't sign out sees every verdict. The alternative is to end a sign-in after some idle minutes.
-- **Must the number of loads be secret even from a stopwatch?** No reply gives it, but a run takes about half a millisecond longer with 60 loads than with one. Hiding that would take a fixed delay on every run.
-- **What should happen to a trainee who uses all 200 runs without passing?** The brief has no limit. Here they can't go on, and a manager can only open a copy. The alternative is to let a manager give more.
+None.
 
 ## Rules that always hold
 
@@ -17,6 +12,13 @@
 - An **admin** is a manager who also gives out roles.
 - Only a manager can change an exercise or its loads. Only a trainee can save a version, and only as themselves.
 - Someone who isn't signed in sees nothing.
+- Apart from an admin whom the server's settings name, nobody gets an account unless a manager or an admin invited them. A withdrawn invitation lets nobody in. Those who joined by themselves, when that was possible, keep their accounts and their work.
+
+### A sign-in that's left
+- Use means opening a page of the app, or a key press, click or touch in any of its tabs in that browser. A screen that updates by itself isn't use, and use in one browser keeps no other signed in.
+- A sign-in lasts at least 20 minutes after its last use, and its screens go on updating for that long. That's so for every role, up to the limit of 30 days.
+- Once a browser has gone unused for 45 minutes, it shows no load, verdict or checklist, and can fetch none, until someone signs in.
+- A sign-in that runs out costs a trainee none of their edits.
 
 ### How a checklist is judged
 - The first rule that matches a load decides it. A load that no rule matches is refused.
@@ -25,7 +27,7 @@
 
 ### What can be relied on afterward
 - A version is never changed or removed, and a trainee's versions are numbered from 1 with no gaps.
-- Everyone in an exercise is judged on the same loads. Its loads and features change only while it's a draft, and it can't go back to being one once anyone has run a checklist.
+- Everyone in an exercise is judged on the same loads. Its loads and features change only while it's a draft, and it can't go back to being one once anyone has run a checklist. So to correct a load, a manager makes a copy, which is a new exercise and counts from nothing.
 - No exercise is opened that can't be passed.
 - Nothing is run in an exercise that isn't open.
 
@@ -40,9 +42,11 @@
 - A feature can't be removed while a load has it. Renaming one renames it on the loads. A load's form that had it ticked keeps the old name, marked as gone, and can be saved once that's unticked.
 - An exercise needs at least one load to be opened. Its title and briefing can be edited at any stage.
 - A manager can try a checklist on any exercise. That saves nothing, and isn't in the results. A checklist that asks about a feature that's been renamed or removed isn't judged, for them or for a trainee, until that's taken out.
-- The results list everyone who has started, even if they've since left, and every other trainee who can sign in.
+- The results list everyone who has started, even if they've since left, and every other trainee who can sign in. If that's nobody, they point the manager to People.
+- A former manager counts as a trainee, with no mark.
+- A run's timing isn't hidden, though it takes a little longer with more loads.
 - Only a draft can be deleted. A closed exercise can still be read, and can be opened again.
-- An exercise has up to 12 features and 60 loads. A checklist has up to 60 rules, and a trainee has up to 200 versions in an exercise.
+- An exercise has up to 12 features and 60 loads. A checklist has up to 60 rules, and a trainee has up to 200 versions in an exercise. One who has used them all can't be given more.
 - If anything has been entered in a dialog, Escape or a click outside it asks before closing it. Cancel doesn't.
 - Edits that haven't been run stay in that browser until the trainee signs out. Neither the manager nor anyone else who signs in there sees them. The trainee is asked before an old version replaces them.
-- A sign-in lasts 30 days, so trainees who share a browser have to sign out. If a session ends under an open screen, the screen is hidden and stops updating. It comes back with its edits when the same trainee signs in.
+- A sign-in that ends isn't a sign-out. Every open screen is hidden, with any dialog or menu, stops updating, and asks for a sign-in. It comes back with its edits when the same person signs in.
