@@ -6,7 +6,13 @@ A web app for a rubble crushing yard. The manager describes practice loads, and 
 
     ADMIN_EMAIL=you@example.com ADMIN_PASSWORD=a-long-password stet run --watch
 
-Open http://127.0.0.1:8081, sign in with those, press **Add the sample**, and open it to trainees. To be a trainee, create an account in another browser. Its code is printed, since no mail is set up. The server also starts with no settings, but then has no manager.
+Open http://127.0.0.1:8081, sign in with those, press **Add the sample**, and open it to trainees. People come in by invitation alone, so to add a trainee:
+
+1. Under **People**, enter their name and email address, and press **Invite**.
+2. No mail is set up, so the server prints the invitation in its terminal. Copy the link that has `/reset#` in it.
+3. Open that link in another browser, choose a password, and sign in with it.
+
+The server also starts with no settings, but then has no manager, and nobody can be invited.
 
 An admin makes other people managers, under People. Any admin can demote or disable another. `stet test` runs the tests. It and `stet run --watch` need Node 22.15 or later.
 

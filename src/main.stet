@@ -10,6 +10,7 @@ import server/compression
 import server/config
 import server/earlier_pages
 import server/http
+import server/password_reset
 import server/private_rows
 import server/saved_state
 import ./access
@@ -29,6 +30,9 @@ claim never uses private_rows.read_as except [
 
 // Judging lets a load out, so a trainee gets it only from a run, which is saved and counted.
 claim never uses access.judge except [practice.run]
+
+// Only this invites anyone, and it takes a `Staff`.
+claim never uses password_reset.invite except [people.Invitation.save]
 
 fn main() {
   system.private_file_modes()  // so that this machine's other users can't read what it saves

@@ -52,11 +52,11 @@ def new_client():
     return call
 
 
-def join(trainee):
-    details = {"name": "Ann", "email": "ann@example.com", "password": PASSWORD}
-    trainee("account/join", **details, code=None)
-    mail = wait_for(lambda: re.search(r"Your code to join.*\n.*mail: +(\S+)", open("server.log").read()))
-    trainee("account/join", **details, code=mail[1])
+def invite(manager, trainee):
+    manager("people/invite", name="Ann", email="ann@example.com", role="trainee")
+    link = wait_for(lambda: re.search(r"/reset#(\S+)", open("server.log").read()))
+    trainee("reset/set_password", code=link[1], password=PASSWORD)
+    trainee("account/sign_in", email="ann@example.com", password=PASSWORD)
 
 
 def nth_load(number):
@@ -98,7 +98,7 @@ server = start()
 try:
     wait_until_ready()
     manager("account/sign_in", email="admin@example.com", password=PASSWORD)
-    join(trainee)
+    invite(manager, trainee)
     id = open_exercise(manager, loads)
     practice(trainee, id, loads)
 

@@ -48,6 +48,8 @@ view SignInForm() {
       <button on.click={@is_joining = not @is_joining}>
         if @is_joining { "Back" } else { "Create an account" }
       </button>
+    } else {
+      <p class="muted">"No account? Ask your manager for an invitation."</p>
     }
   </div>
 }
