@@ -1,6 +1,6 @@
-import test_tabs { open_tab }
+import test_tabs { BrowserTab, open_tab }
 import server/scenarios { TestClient, anonymous, checkpoint }
-import ./account { mailed_code, signed_in }
+import ./account { expect_no_account, mailed_code, signed_in }
 import ./main { play }
 import ./people
 import ./reset
@@ -37,6 +37,36 @@ test "an admin invites someone as a manager, demotes them, and disables them"
     office.click("Disable ann@example.com")
     expect ann.send(Server.people.list()) fails e and e.kind is :signed_out
   })
+}
+
+test "a withdrawn invitation lets nobody in, even once its address is invited again"
+    with scenarios, test_tabs {
+  play(() => {
+    (manager, _) = invited("ann", :manager)
+    office = manager.open_tab("/people")
+    old_code = invite_bo(office)
+    office.click("Delete bo@example.com")
+    expect not office.screen().contains("bo@example.com")
+    expect anonymous().send(Server.reset.set_password(old_code, "a-password")) fails e
+      and e.kind is :invalid
+    expect_no_account("bo")
+
+    new_code = invite_bo(office)
+    expect anonymous().send(Server.reset.set_password(old_code, "a-password")) fails e
+      and e.kind is :invalid
+    anonymous().send(Server.reset.set_password(new_code, "a-password"))
+    expect signed_in("bo").send(Server.account.my_name()) == "Bo"
+  })
+}
+
+// Returns the code in his link.
+fn invite_bo(office: BrowserTab) -> Text {
+  since = checkpoint()
+  office.type("Their name", "Bo")
+  office.type("Their email", "bo@example.com")
+  office.click("Invite")
+  expect office.screen().contains("Bo (bo@example.com)")
+  mailed_code("bo", since)
 }
 
 test "a manager can't give a role, or change their equals or an admin" with scenarios {
