@@ -55,6 +55,21 @@ test "the results follow a trainee's runs as they happen" with test_tabs {
   })
 }
 
+test "with no trainee to list, the results point to People" with test_tabs {
+  play(() => {
+    (manager, id) = open_exercise()
+    tab = manager.open_tab("/manage/{id}")
+    expect tab.texts(css(".empty")) == ["No trainee has joined yet. Invite them under People."]
+    tab.click(css(".empty a"))
+    expect tab.address() == "/people"
+
+    tab.back()
+    _ = invited("ann")
+    wait(5s)
+    expect tab.texts(css("tbody .row-link")) == ["ann"] and tab.count(css(".empty")) == 0
+  })
+}
+
 test "someone who has left is listed only if they had started" {
   play(() => {
     (manager, id) = open_exercise()

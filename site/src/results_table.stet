@@ -49,7 +49,11 @@ pub view ResultsTable(exercise_id: Text, trainees: [TraineeResult]) {
   ]
   live table = data_table.table(@rows, row => row.id, @columns, default_sort: "name")
 
-  <data_table.Table table={@table} label="Trainees" empty="No trainee has joined yet.">
+  if trainees.is_empty() {
+    <p class="empty">"No trainee has joined yet. Invite them under " <a href="/people">"People"</a> "."</p>
+    return
+  }
+  <data_table.Table table={@table} label="Trainees">
     view cell(row, field) {
       match field {
         "name" => <div class="stacked">
