@@ -28,6 +28,9 @@ test "a manager sees how each trainee is doing, and which loads catch them out" 
   play(() => {
     (manager, id) = busy_exercise()
     tab = manager.open_tab("/manage/{id}")
+    expect tab.texts(css("thead th")) == [
+      "Trainee", "Status", "Examples needed", "Versions", "Run by run", "Shortest pass", "Last run",
+    ]
     expect tab.texts(css("tbody .row-link")) == ["ann", "bo", "cy"]
     expect tab.texts(css("tbody small")) == ["ann@example.com", "bo@example.com", "cy@example.com"]
     expect tab.texts(css("tbody .standing")) == ["Passed", "Working on it", "Not started"]

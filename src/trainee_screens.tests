@@ -49,6 +49,30 @@ test "a trainee writes rules, is shown a mistake, and mends them until they pass
   })
 }
 
+test "a version's caption says when it ran, from just now on" {
+  play(() => {
+    ((_, id), ann) = (open_exercise(), joined("ann"))
+    _ = try_rules(ann, id, [rule([], :accept)])
+    wait(5m)
+    tab = ann.open_tab("/exercises/{id}")
+    expect caption(tab) == "Ran 5 minutes ago"
+    tab.click("Remove rule 1")
+    tab.click("Run the checklist")
+
+    var captions = [caption(tab)].list()
+    for _ in 0..90 {
+      wait(1s)
+      if captions.last() != caption(tab) { captions.push(caption(tab)) }
+    }
+
+    expect captions == ["Ran just now", "Ran 1 minute ago"]
+  })
+}
+
+fn caption(tab: BrowserTab) -> Text {
+  Text(tab.texts(css(".version-detail hgroup p"))[0].cut_text(" · ").0)
+}
+
 test "an empty checklist refuses a load because no rule matches" {
   play(() => {
     (_, id) = open_exercise()

@@ -44,7 +44,7 @@ pub view ResultsTable(exercise_id: Text, trainees: [TraineeResult]) {
     data_table.column("examples", "Examples needed", cell_class: "examples-cell"),
     data_table.column("versions", "Versions", cell_class: "versions-cell"),
     data_table.column("trail", "Run by run", cell_class: "wrap", has_data: false),
-    data_table.column("shortest", "Fewest rules", cell_class: "shortest-cell"),
+    data_table.column("shortest", "Shortest pass", cell_class: "shortest-cell"),
     data_table.column("last_run", "Last run"),
   ]
   live table = data_table.table(@rows, row => row.id, @columns, default_sort: "name")

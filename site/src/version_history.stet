@@ -48,8 +48,8 @@ view VersionDetail(so_far: [Version]) {
       <hgroup>
         <h3>"Version {so_far.size}"</h3>
         <p>
-          "Run "
-          <RelativeTime at={version.run_at} is_past={true}/>
+          "Ran "
+          <TimeAgo at={version.run_at}/>
           " · {locale.date_time(version.run_at)}"
         </p>
       </hgroup>
@@ -61,4 +61,20 @@ view VersionDetail(so_far: [Version]) {
       </div>
     }
   </div>
+}
+
+// For its first minute, RelativeTime would say "now".
+view TimeAgo(at: Moment) {
+  var is_fresh = Clock.now() < at + 1m
+
+  task age {
+    while Clock.now() < at + 1m { await sleep(1s) }
+    @is_fresh = false
+  }
+
+  if @is_fresh {
+    <time datetime="{at}" title={locale.date_time(at)}>"just now"</time>
+  } else {
+    <RelativeTime at={at} is_past={true}/>
+  }
 }
