@@ -2,7 +2,7 @@
 import test_tabs { BrowserTab, css, open_tab }
 import server/scenarios { checkpoint, move_clock, wait }
 import ../share/gate { rule }
-import ./account { joined, sign_in_by_form }
+import ./account { joined, sign_in_by_form, signed_in }
 import ./main { play }
 import ./people { invited }
 import ./practice { try_rules, versions_of }
@@ -80,22 +80,24 @@ test "a screen whose session has ended doesn't come back for someone who signs i
   })
 }
 
-test "a screen that's left open for five days keeps its edits, and still follows and runs" {
+test "a screen that's left open for five days keeps its edits, and then follows and runs again" {
   set_time_limit(10m)
   play(() => {
-    ((manager, id), ann) = (open_exercise(), joined("ann"))
+    ((_, id), _) = (open_exercise(), joined("ann"))
     tab = left_by_ann(id)
 
     // In a jump, the page's timers all run while the server's clock stands still. If the page is
     // polling then, it asks three queries every 2 seconds, and the simulation takes over 1,000 such
     // requests for a loop. Jumps of ten minutes stay under that.
     wait(24h * 5, jumps: 720)
+    expect tab.is_visible("Your session has ended.") and not tab.is_visible("Ceiling")
+    sign_in_by_form(tab, "ann", "a-password")
     expect tab.texts(css("h1")) == ["Monday's loads"]
     expect tab.texts(css(".editor .chip")) == ["plaster ×", "steel ×"]
     expect tab.texts(css("time")) == ["5 days ago"]
     tab.click("Run the checklist")
-    expect versions_of(ann, id).map(it => it.rules.size) == [1, 2]
-    move_to(manager, id, :closed)
+    expect versions_of(signed_in("ann"), id).map(it => it.rules.size) == [1, 2]
+    move_to(signed_in("admin"), id, :closed)
     wait(5s)
     expect tab.is_visible("The manager has closed this exercise, so nothing more can be run.")
   })

@@ -12,16 +12,16 @@ with scenarios
 
 // Ann sees Ceiling twice and Bricks once, and passes. Bo has seen Bricks, and Cy hasn't started.
 fn busy_exercise() -> (TestClient, Text) {
-  (manager, id) = open_exercise()
+  (_, id) = open_exercise()
   (bo, ann, _) = (joined("bo"), joined("ann"), joined("cy"))
   _ = try_rules(bo, id, [])
   _ = try_rules(ann, id, [rule(["plaster"], :accept)])
   _ = try_rules(ann, id, [rule([], :accept)])
   _ = try_rules(ann, id, [])
   wait(3h)
-  _ = try_rules(ann, id, passing_rules())
+  _ = try_rules(signed_in("ann"), id, passing_rules())
   wait(10m)
-  (manager, id)
+  (signed_in("admin"), id)
 }
 
 test "a manager sees how each trainee is doing, and which loads catch them out" with test_tabs {

@@ -1,6 +1,7 @@
 // The server's routes.
 import server/backend
 import server/http
+import server/verbs { Verbs }
 import ./account
 import ./account_mail
 import ./exercises
@@ -34,9 +35,14 @@ pub fn add(edit router: backend.Router) {
   results.add_routes(edit router)
   stages.add_routes(edit router)
   backend.add_sign_out(edit router, database)
+  router.write("POST /in_use", note_use)
   router.background(() => account_mail.send_codes(database))
   router.background(() => account_mail.send_links(database))
 }
+
+// Finding out who sent this restarts their session's idle timeout, which is all that it's for. The
+// pages that need no account send it too, so a visitor isn't refused.
+fn note_use(_: http.IfSignedIn<Text, http.NoLimit>) -> http.Response { http.empty(204) }
 
 // Says who sent each request.
 pub fn identify(request: backend.Credentials) -> backend.Identity {

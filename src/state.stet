@@ -5,6 +5,7 @@ import server/private_rows { Private, Reader }
 import server/saved_state
 import server/store
 import ../share/gate { Features, Load }
+import ../share/idle
 import ../share/judging
 import ../share/passing
 import ../share/progress { Version }
@@ -104,6 +105,7 @@ pub const database = saved_state.Database<State>.new()
 pub const store_options: saved_state.Options = saved_state.Options {
   members: members.Options {
     token_transport: :cookie,
+    idle_timeout: idle.timeout,
     names: :confirmed_emails,
     // So that an admin who leaves can be removed by another. Any admin can then demote or disable
     // the rest, so say that in your README.

@@ -6,10 +6,12 @@ import widgets/dialog
 import widgets/toasts
 import ../../src/account
 import ./sign_in { SignInAgain }
+import ./use_watcher { UseWatcher }
 
 // Goes around every screen.
 pub view Layout(children: view()) {
   <title>"Write the Gate Rules"</title>
+  <UseWatcher/>
   if Server.session_ended { <SignInAgain/> }
 
   // An invisible screen keeps its typing and its scroll position.

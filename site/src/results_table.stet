@@ -50,7 +50,9 @@ pub view ResultsTable(exercise_id: Text, trainees: [TraineeResult]) {
   live table = data_table.table(@rows, row => row.id, @columns, default_sort: "name")
 
   if trainees.is_empty() {
-    <p class="empty">"No trainee has joined yet. Invite them under " <a href="/people">"People"</a> "."</p>
+    <p class="empty">
+      "No trainee has joined yet. Invite them under " <a href="/people">"People"</a> "."
+    </p>
     return
   }
   <data_table.Table table={@table} label="Trainees">
