@@ -87,7 +87,8 @@ h1, h2, h3, .briefing { overflow-wrap: anywhere }
 .welcome h1 { font-size: 2.5rem; line-height: 1.1 }
 .welcome > :first-child p { font-size: 1.1rem }
 .sign-in { width: 100%; max-width: 24rem; margin-inline: auto }
-.signed-out { visibility: hidden }
+/* A modal dialog doesn't inherit its visibility. A notice is drawn above the sign-in, and may name a load. */
+.signed-out, .signed-out dialog, body:has(.signed-out) #notices { visibility: hidden }
 .sign-in-again { width: 26rem; border: 0; background: none; box-shadow: none }
 .sign-in-again[open] { display: grid; gap: 1rem }
 .sign-in-again > .row { order: -1 }
