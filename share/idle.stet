@@ -11,8 +11,14 @@ pub const report_gap = 1m
 // It repeats a report for this long, since the network may lose one, and so may a server's crash.
 pub const report_time = 10m
 
+// After this long with no use, a page hides its screen without waiting to hear from the server.
+pub const hide_time = 40m
+
 // A tab may be closed between two reports.
 expect timeout - report_gap >= 20m
 
 // The last report may be slow, and the server checks an open screen only every 30 seconds.
-expect report_time + timeout + 1m <= 45m
+expect report_time + timeout + 1m <= hide_time
+
+// A browser may run a hidden tab's timers only once a minute.
+expect hide_time + 1m <= 45m

@@ -1,6 +1,6 @@
 // What a browser shows once its sign-in has run out, and what comes back.
-import test_tabs { BrowserTab, css, role }
-import server/scenarios { move_clock, wait }
+import test_tabs { BrowserTab, css, open_tab, role }
+import server/scenarios { kill, move_clock, start, wait }
 import ./account { sign_in_by_form }
 import ./idle { asks_for_sign_in, is_refused }
 import ./main { play }
@@ -85,5 +85,88 @@ test "whoever comes next sees nothing that a manager had typed, and a visitor no
     expect tab.is_visible("Bricks") and not tab.screen().contains("Wet skip")
     tab.click("Add a load")
     expect tab.value("Name") == ""
+  })
+}
+
+type Deafness = offline | behind_another | server_down
+
+test "a screen that can't hear from the server hides itself, and comes back with its typing" {
+  set_time_limit(10m)
+  play(() => {
+    (manager, id) = small_draft()
+    tab = manager.open_tab("/manage/{id}?tab=loads")
+    tab.click("Add a load")
+    tab.type("Name", "Wet skip")
+    cause = each(Deafness.all)
+    match cause {
+      :offline => tab.set_network(:offline)
+      :behind_another => tab.hide()
+      :server_down => kill()
+    }
+
+    wait(20m)
+    expect not asks_for_sign_in(tab) and tab.value("Name") == "Wet skip"
+    wait(25m)
+    expect asks_for_sign_in(tab) and not tab.is_visible("Bricks")
+    match cause {
+      :offline => tab.set_network(:ok)
+      :behind_another => tab.show()
+      :server_down => start([])
+    }
+
+    wait(10s)
+    expect asks_for_sign_in(tab) and not tab.is_visible("Bricks") and is_refused(manager)
+    sign_in_by_form(tab, "admin", "a-password")
+    expect not asks_for_sign_in(tab) and tab.value("Name") == "Wet skip"
+  })
+}
+
+test "offline, use in one tab keeps both showing, and no press brings them back once they're hidden" {
+  set_time_limit(5m)
+  play(() => {
+    (manager, id) = small_draft()
+    (used, untouched) = (manager.open_tab("/"), manager.open_tab("/manage/{id}"))
+    used.set_network(:offline)
+    for _ in 0..4 {
+      wait(15m)
+      used.press("a")
+    }
+
+    expect untouched.is_visible("Bricks") and not asks_for_sign_in(used)
+    wait(45m)
+    for tab in [used, untouched] {
+      tab.press("escape")
+      tab.click("Email")
+      wait(5s)
+      expect asks_for_sign_in(tab) and not tab.screen().contains("Monday's loads")
+    }
+  })
+}
+
+test "a tab that hid itself behind another comes back for its own manager, and for nobody else" {
+  set_time_limit(5m)
+  play(() => {
+    ((manager, id), _) = (small_draft(), invited("bo"))
+    behind = manager.open_tab("/manage/{id}")
+    behind.hide()
+    wait(45m)
+    name = each("admin", "bo")
+    front = manager.open_tab("/")
+    sign_in_by_form(front, name, "a-password")
+    front.press("a")
+    wait(5s)
+    expect behind.is_visible("Bricks") == (name == "admin")
+    behind.show()
+    wait(5s)
+    expect behind.is_visible("Bricks") == (name == "admin")
+  })
+}
+
+test "a visitor's screen is never hidden" {
+  play(() => {
+    tab = open_tab(each("/", "/forgot-password"))
+    as_left = tab.screen()
+    wait(2h)
+    expect tab.screen() == as_left
   })
 }

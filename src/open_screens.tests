@@ -34,9 +34,9 @@ test "signing out erases the edits that weren't run, so the next trainee sees no
     tab = left_by_ann(id)
     other_tab = open_tab("/exercises/{id}")
     expect other_tab.texts(css(".editor .chip")) == ["plaster ×", "steel ×"]
-    expect tab.stored_keys(:local) == ["checklist {id}"]
+    expect tab.stored_keys(:local) == ["checklist {id}", "last use"]
     tab.click("Sign out")
-    expect tab.stored_keys(:local).is_empty()
+    expect tab.stored_keys(:local) == ["last use"]  // The visitor's page has just written that.
     sign_in_by_form(tab, "bo", "a-password")
     tab.visit("/exercises/{id}")
     expect_fresh_start(tab, "bo")

@@ -5,24 +5,23 @@ import router
 import widgets/dialog
 import widgets/toasts
 import ../../src/account
+import ./browser_use
 import ./sign_in { SignInAgain }
-import ./use_watcher { UseWatcher }
 
 // Goes around every screen.
 pub view Layout(children: view()) {
   <title>"Write the Gate Rules"</title>
-  <UseWatcher/>
-  if Server.session_ended { <SignInAgain/> }
+  if browser_use.has_ended { <SignInAgain/> }
 
   // An invisible screen keeps its typing and its scroll position.
-  <div class.signed-out={Server.session_ended}>
+  <div class.signed-out={browser_use.has_ended}>
     children()
     <dialog.ConfirmDialog/>
     <toasts.ToastList/>
   </div>
 
   // The last title wins, and the screen's may be private.
-  if Server.session_ended { <title>"Sign in again"</title> }
+  if browser_use.has_ended { <title>"Sign in again"</title> }
 }
 
 // Goes around the screens that need no account.
@@ -39,6 +38,12 @@ pub view Shell(children: view()) in Layout {
     run while not Server.session_ended
 
     await Server.follow_changes()
+  }
+
+  task watch {
+    run while not Server.session_ended
+
+    await browser_use.watch_for_leaving()
   }
 
   <div class="shell">
