@@ -11,6 +11,8 @@ limits src/main.stet
 // The sites that the page may load from or send to. It checks each address against this as it runs (stet doc NEEDS, Pages).
 limits site
   may connect to self
+  // A bare sign-out would leave a trainee's edits on the device.
+  only site/src/unrun_edits may use Server.sign_out
   // A bare Dialog drops what was typed in it at a stray click.
   only site/src/form_dialog may use widgets/dialog.Dialog
 

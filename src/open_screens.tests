@@ -2,7 +2,7 @@
 import test_tabs { BrowserTab, css, open_tab }
 import server/scenarios { checkpoint, move_clock, wait }
 import ../share/gate { rule }
-import ./account { joined, sign_in_by_form, signed_in }
+import ./account { joined, mailed_code, sign_in_by_form, signed_in }
 import ./main { play }
 import ./people { invited }
 import ./practice { try_rules, versions_of }
@@ -34,7 +34,7 @@ test "signing out erases the edits that weren't run, so the next trainee sees no
     tab = left_by_ann(id)
     other_tab = open_tab("/exercises/{id}")
     expect other_tab.texts(css(".editor .chip")) == ["plaster ×", "steel ×"]
-    expect tab.stored_keys(:local) == ["checklist {id}", "last use"]
+    expect tab.stored_keys(:unsent) == ["checklist {id}"]
     tab.click("Sign out")
     expect tab.stored_keys(:local) == ["last use"]  // The visitor's page has just written that.
     sign_in_by_form(tab, "bo", "a-password")
@@ -47,7 +47,7 @@ test "signing out erases the edits that weren't run, so the next trainee sees no
     tab.click("Sign out")
     sign_in_by_form(tab, "ann", "a-password")
     tab.visit("/exercises/{id}")
-    expect tab.texts(css(".editor .chip")) == ["plaster ×"]
+    expect tab.texts(css(".editor .chip")) == ["plaster ×"] and tab.stored_keys(:unsent).is_empty()
   })
 }
 
@@ -63,6 +63,53 @@ test "if a session ends by itself, the next trainee to sign in sees none of its 
     expect_fresh_start(tab, "bo")
     tab.click("Run the checklist")
     expect versions_of(bo, id).map(it => it.rules.size) == [0]
+  })
+}
+
+test "a sign-in that runs out costs a trainee no edits, whoever uses the browser meanwhile" {
+  set_time_limit(5m)
+  play(() => {
+    ((_, id), _, _) = (open_exercise(), joined("ann"), joined("bo"))
+    tab = left_by_ann(id)
+    wait(1h)
+    expect tab.is_visible("Your session has ended.") and not tab.is_visible(css(".editor .chip"))
+    match each("nobody", "a visitor", "bo", "a newcomer") {
+      "a visitor" => tab.click("Continue as a visitor")
+      "bo" => {
+        sign_in_by_form(tab, "bo", "a-password")
+        expect_fresh_start(tab, "bo")
+        add_rule(tab, ["wood"], "Sort")
+        tab.click("Sign out")
+        tab.visit("/exercises/{id}")
+      }
+      "a newcomer" => {
+        since = checkpoint()
+        signed_in("admin").send(Server.people.invite("cy", "cy@example.com", :trainee))
+        tab.visit("/reset#{mailed_code("cy", since)}")
+        tab.type("Password", "a-password")
+        tab.click("Set password")
+        tab.click("Sign in with it")  // This signs out whoever is there.
+        tab.visit("/exercises/{id}")
+      }
+      else => {}
+    }
+
+    sign_in_by_form(tab, "ann", "a-password")
+    expect tab.texts(css(".editor .chip")) == ["plaster ×", "steel ×"]
+  })
+}
+
+test "edits that an earlier build stored come back, and don't replace later ones" {
+  play(() => {
+    ((_, id), ann) = (open_exercise(), joined("ann"))
+    tab = ann.open_tab("/")
+    steel = `{"conditions":[{"feature":"steel","is_present":true}],"verdict":"sort"}`
+    tab.store(:local, "checklist {id}", `{"lines":[{"id":1,"rule":` + steel + "}]}")
+    tab.visit("/exercises/{id}")
+    expect tab.texts(css(".editor .chip")) == ["steel ×"]
+    add_rule(tab, ["wood"], "Sort")
+    tab.reload()
+    expect tab.texts(css(".editor .chip")) == ["steel ×", "wood ×"]
   })
 }
 

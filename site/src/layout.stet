@@ -7,6 +7,7 @@ import widgets/toasts
 import ../../src/account
 import ./browser_use
 import ./sign_in { SignInAgain }
+import ./unrun_edits
 
 // Goes around every screen.
 pub view Layout(children: view()) {
@@ -46,6 +47,8 @@ pub view Shell(children: view()) in Layout {
     await browser_use.watch_for_leaving()
   }
 
+  task upgrade { unrun_edits.move_from_local() }
+
   <div class="shell">
     <header>
       <a class="brand" href="/"><Icon name={icons.construction}/>"Gate Rules"</a>
@@ -66,7 +69,7 @@ pub view Shell(children: view()) in Layout {
           <Avatar name={@name}/>
           <span class="wide-only">{@name}</span>
         </a>
-        <button class="ghost" on.click={Server.sign_out("/")}>"Sign out"</button>
+        <button class="ghost" on.click={unrun_edits.erase_and_sign_out()}>"Sign out"</button>
       </div>
     </header>
     <main class="flow">children()</main>

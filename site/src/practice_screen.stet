@@ -8,6 +8,7 @@ import ../../src/practice
 import ./layout { BackLink, Shell }
 import ./lines { Line, lines_of, rules_of }
 import ./standing_figures { StandingFigures, StatusBadge }
+import ./unrun_edits
 import ./version_history { VersionHistory }
 import ./workbench { Workbench }
 
@@ -19,7 +20,7 @@ Unrun is Json
 view PracticeScreen(id: Text) at "/exercises/{id}" in Shell {
   live sheet = await Server.practice.sheet(id)
   live standing = progress.standing(@sheet.versions)
-  live unrun = storage.slot("checklist {id}", Unrun {})
+  live unrun = storage.slot(unrun_edits.key(id), Unrun {}, area: :unsent)
 
   // Anything that was edited while the run was on its way stays.
   fn forget(ran: List<Line>) {
