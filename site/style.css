@@ -88,7 +88,7 @@ h1, h2, h3, .briefing { overflow-wrap: anywhere }
 .welcome > :first-child p { font-size: 1.1rem }
 .sign-in { width: 100%; max-width: 24rem; margin-inline: auto }
 /* A modal dialog doesn't inherit its visibility. A notice is drawn above the sign-in, and may name a load. */
-.signed-out, .signed-out dialog, body:has(.signed-out) #notices { visibility: hidden }
+.signed-out, .signed-out dialog, .sign-in-again #notices, .sign-in-again ~ #notices { visibility: hidden }
 .sign-in-again { width: 26rem; border: 0; background: none; box-shadow: none }
 .sign-in-again[open] { display: grid; gap: 1rem }
 .sign-in-again > .row { order: -1 }

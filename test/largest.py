@@ -54,7 +54,7 @@ def new_client():
 
 def invite(manager, trainee):
     manager("people/invite", name="Ann", email="ann@example.com", role="trainee")
-    link = wait_for(lambda: re.search(r"/reset#(\S+)", open("server.log").read()))
+    link = wait_for(lambda: re.search(r"/reset#(\w+)", open("server.log").read()))
     trainee("reset/set_password", code=link[1], password=PASSWORD)
     trainee("account/sign_in", email="ann@example.com", password=PASSWORD)
 
