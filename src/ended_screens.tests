@@ -162,6 +162,34 @@ test "a tab that hid itself behind another comes back for its own manager, and f
   })
 }
 
+// That's so for a session from before the idle limit, or if the computer's clock jumps.
+test "a screen that hid itself while its session lived on comes back just for its own manager" {
+  set_time_limit(5m)
+  play(() => {
+    ((manager, id), _) = (small_draft(), invited("bo"))
+    tab = manager.open_tab("/manage/{id}?tab=loads")
+    tab.click("Add a load")
+    tab.type("Name", "Wet skip")
+    for _ in 0..3 {
+      wait(15m)
+      expect not is_refused(manager)
+    }
+
+    expect asks_for_sign_in(tab)
+    name = each("admin", "bo")
+    always(
+      () => name == "admin" or not tab.is_visible("Bricks"),
+      () => {
+        sign_in_by_form(tab, name, "a-password")
+        wait(2s)
+      },
+    )
+
+    expect not asks_for_sign_in(tab)
+    if name == "admin" { expect tab.value("Name") == "Wet skip" }
+  })
+}
+
 test "a visitor's screen is never hidden" {
   play(() => {
     tab = open_tab(each("/", "/forgot-password"))

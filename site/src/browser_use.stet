@@ -2,6 +2,7 @@
 import browser
 import router
 import ../../share/idle
+import ../../src/account
 
 // A read that a timer sends is taken for a screen updating itself, so this is a write. It isn't a
 // mutation, since the person would be warned about one that was lost.
@@ -73,4 +74,11 @@ pub fn watch_for_leaving() {
     @is_left = has_gone_unused()
     await sleep(1s)
   }
+}
+
+// Brings back a screen that hid itself while its session was still alive.
+pub fn after_sign_in() {
+  if not @is_left { return }
+  _ = await Server.account.my_name()  // This returns only for its owner. Others get a new page.
+  record_use()
 }

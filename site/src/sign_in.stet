@@ -2,6 +2,7 @@
 import calls
 import ../../share/joining { anyone_may_join }
 import ../../src/account
+import ./browser_use
 import ./gate_drawing { GateDrawing }
 import ./layout { Field }
 
@@ -30,7 +31,12 @@ view SignInForm() {
     if @is_joining {
       <JoinForm/>
     } else {
-      <form on.submit={await Server.account.sign_in(form)}>
+      <form
+        on.submit={
+          await Server.account.sign_in(form)
+          await browser_use.after_sign_in()
+        }
+      >
         <Field label="Email" name="email" type="email" required autocomplete="username"/>
         <Field
           label="Password"
