@@ -48,5 +48,7 @@ None.
 - Only a draft can be deleted. A closed exercise can still be read, and can be opened again.
 - An exercise has up to 12 features and 60 loads. A checklist has up to 60 rules, and a trainee has up to 200 versions in an exercise. One who has used them all can't be given more.
 - If anything has been entered in a dialog, Escape or a click outside it asks before closing it. Cancel doesn't.
-- Edits that haven't been run stay in that browser until the trainee signs out. Neither the manager nor anyone else who signs in there sees them. The trainee is asked before an old version replaces them.
-- A sign-in that ends isn't a sign-out. Every open screen is hidden, with any dialog or menu, stops updating, and asks for a sign-in. It comes back with its edits when the same person signs in.
+- Edits that haven't been run stay in that browser until the trainee signs out, even if their sign-in runs out and others use it meanwhile. Neither the manager nor anyone else who signs in there sees them. The trainee is asked before an old version replaces them.
+- Use keeps a sign-in only once the server hears of it. Someone who works on through a long outage keeps their screen, and is asked to sign in when it's over.
+- A sign-in from before the idle limit may keep its 30 days, until that browser signs out.
+- A sign-in that ends isn't a sign-out. Every open screen is hidden, with any dialog or menu, stops updating, and asks for a sign-in. It comes back with its edits when the same person signs in. What a manager had typed in a form may be lost if someone else signs in there first.

@@ -4,17 +4,31 @@ A web app for a rubble crushing yard. The manager describes practice loads, and 
 
 ## Starting it
 
-    ADMIN_EMAIL=you@example.com ADMIN_PASSWORD=a-long-password stet run --watch
+    ADMIN_EMAIL=you@example.com ADMIN_PASSWORD=a-long-password \
+      SMTP=log SITE_URL=http://127.0.0.1:8081 stet run --watch
 
 Open http://127.0.0.1:8081, sign in with those, press **Add the sample**, and open it to trainees. People come in by invitation alone, so to add a trainee:
 
 1. Under **People**, enter their name and email address, and press **Invite**.
-2. No mail is set up, so the server prints the invitation in its terminal. Copy the link that has `/reset#` in it.
+2. No mail is set up, so `SMTP=log` prints the invitation in the terminal. Copy the link that has `/reset#` in it, without its quotes.
 3. Open that link in another browser, choose a password, and sign in with it.
 
 The server also starts with no settings, but then has no manager, and nobody can be invited.
 
 An admin makes other people managers, under People. Any admin can demote or disable another. `stet test` runs the tests. It and `stet run --watch` need Node 22.15 or later.
+
+## When a sign-in ends
+
+Opening a page is use, and so is a key press, click or touch in any of the app's tabs in that browser. Scrolling and moving the pointer aren't.
+
+| After the last use | |
+|-|-|
+| 24 minutes | The sign-in lasts at least this long. |
+| About 25 minutes | The server ends it, if its tabs were closed at once. |
+| About 35 minutes | The server ends it, if a tab stayed open. Open screens are hidden, and ask for a sign-in. |
+| 40 minutes | A screen that hasn't heard that, because it's offline or behind another tab, hides itself. |
+
+The server waits 25 minutes from the last report of use, and a tab repeats its report every minute for 10. So a sign-in can end sooner if no report gets through, as in a long outage, or if the server crashes within a minute of a closed tab's last one. No sign-in lasts over 30 days. The times are in share/idle.stet.
 
 ## What's proved
 
@@ -35,6 +49,8 @@ An admin makes other people managers, under People. Any admin can demote or disa
 
 **A run** (src/practice.stet) is accepted just when it comes from a trainee who has runs left in an open exercise, differs from their last, and has rules that ask only about the exercise's features, each at most once. It's then saved just as it was sent.
 
+**Joining** (src/account.stet and main.stet). A call to join is always refused, before it mails a code or adds an account. The compiler checks that only one function calls the library's `invite`, and that takes a manager or an admin. That no other export adds an account is only tested.
+
 **What a trainee is sent** (src/secrecy.stet and access.stet)
 - Their first screen, an exercise's screen and a run's refusal are the same whatever the loads are, and whatever other trainees have run.
 - After a run, the exercise's screen depends on the loads only through the one that was revealed, and on other trainees not at all. So it doesn't say how many loads there are, or how many were wrong.
@@ -52,7 +68,8 @@ An exercise that's opened meets the conditions for being passed. Only a manager 
 - **The whole game,** against a plain model in src/model.tests: which runs are accepted, which load each reveals, and the manager's results.
 - **That no other route leaks.** Scenes are played in two worlds that differ in a hidden load, the number of loads, a draft or another trainee's runs, and every reply is compared. Another test lists the exports that visitors and trainees can call.
 - **Everything that the page draws.** That includes Try it agreeing with a real run, features that change under an open form, presses that could lose someone's work, a second trainee signing in on the same browser, a screen that's left open for five days, and a session that ends under one.
-- Accounts and roles, the wording of refusals, stale screens, races, lost replies, crashes and restarts. test/largest.py runs the largest allowed exercise through the built server.
+- **When a sign-in ends:** each kind of use, what a page does by itself, outages, what's hidden, and whose edits come back. That a screen hides as soon as its computer wakes was only tried by hand.
+- Invitations and their withdrawal, accounts from when anyone could join, roles, the wording of refusals, stale screens, races, lost replies, crashes and restarts. test/largest.py runs the largest allowed exercise through the built server.
 
 ## Where things are
 
@@ -70,4 +87,4 @@ For a hosting service, run `stet release --verify --target x86_64-linux-gnu` and
 - STET_BEHIND_PROXY=https says that a proxy in front of it handles TLS. With no proxy, as on a local network, set it to `none`. Passwords and cookies then travel unencrypted.
 - DATA is the folder that it saves in, which has to be on a disk that lasts. After the first start, set DATA_THERE=1, so that it won't start empty if that disk is missing. Back it up with `out/backup --from FOLDER --to NEW_FOLDER`, and never with cp.
 - ADMIN_EMAIL and ADMIN_PASSWORD add an admin. Use an address that's yours, since its mail can reset the password. If no admin can sign in, a new address adds another.
-- SMTP is the mail relay's HOST:PORT, and SMTP_LOGIN is user:password@HOST if it needs a login. MAIL_FROM is the sender's address, and SITE_URL is where a mail's links lead.
+- SMTP is the mail relay's HOST:PORT, and SMTP_LOGIN is user:password@HOST if it needs a login. MAIL_FROM is the sender's address, and SITE_URL is where a mail's links lead. Nobody can be invited without mail, so set these.
