@@ -49,7 +49,7 @@ The server waits 25 minutes from the last report of use, and a tab repeats its r
 
 **A run** (src/practice.stet) is accepted just when it comes from a trainee who has runs left in an open exercise, differs from their last, and has rules that ask only about the exercise's features, each at most once. It's then saved just as it was sent.
 
-**Joining** (src/account.stet and main.stet). A call to join is always refused, before it mails a code or adds an account. The compiler checks that only one function calls the library's `invite`, and that takes a manager or an admin. That no other export adds an account is only tested.
+**Joining** (src/account.stet and main.stet). A call to join is always refused, and never reaches the library's sign-up by a mailed code. The compiler checks that only one function calls the library's `invite`, and that takes a manager or an admin. That no other export adds an account is only tested.
 
 **What a trainee is sent** (src/secrecy.stet and access.stet)
 - Their first screen, an exercise's screen and a run's refusal are the same whatever the loads are, and whatever other trainees have run.
