@@ -48,6 +48,9 @@ pub type Conditions = List<Condition>
 
 pub data Rule { conditions: Conditions, verdict: Verdict }
 
+// Whoever may see a rule may see all of it.
+pub Rule is Json
+
 pub type Checklist = List<Rule> where it.size <= max_rules, "A checklist can have up to 60 rules."
 
 pub fn Rule.matches(self, features: [Feature]) -> Bool {

@@ -3,7 +3,7 @@
 import calls
 import server/backend { Staff, User }
 import server/private_rows
-import ../share/gate { Load, Rule }
+import ../share/gate { Checklist, Load, Rule }
 import ../share/judging
 import ../share/progress { Version }
 import ./roles
@@ -69,6 +69,12 @@ pub fn judge(db: State, exercise_id: Str, rules: [Rule], seen: [Load]) -> Load? 
 
   all = db.loads_in(exercise_id, private_rows.read_as(state.managers))
   judging.load_to_reveal(rules, all.map(saved => saved.load), seen)
+}
+
+// ## The yard's rules
+
+pub fn yard_rules(db: State, _manager: Staff, exercise_id: Str) -> Checklist? {
+  db.yard_rules_in(exercise_id, private_rows.read_as(state.managers))
 }
 
 // ## Versions

@@ -9,6 +9,7 @@ import ./main { play }
 import ./people { invited }
 import ./practice { passing_rules, try_rules }
 import ./stages { move_to, open_exercise, small_draft }
+import ./yard_rules { set_yard_rules }
 import ./home
 import ./loads
 import ./exercises
@@ -185,7 +186,7 @@ fn set_up_users(name: Str) -> Customer {
     staff: [copy admin, copy clerk],  // They may see every user's data.
     staff_only: [
       "/_calls/people/*", "/_calls/exercises/*", "/_calls/features/*", "/_calls/loads/*",
-      "/_calls/stages/*", "/_calls/results/*",
+      "/_calls/stages/*", "/_calls/results/*", "/_calls/yard_rules/*",
     ],
     refused: [(signed_out, "/_calls/account/my_name"), (clerk, only_for_admins)],
     leavers: [(leaver, admin.new_call(Server.people.set_disabled(leaver_id, true)))],
@@ -199,4 +200,5 @@ fn edit_a_copy(manager: TestClient, original_id: Str, name: Str) {
   change = Edit.of(saved[0].load, load("Bricks for {name}", [], :accept))
   _ = manager.send(Server.loads.update(id, saved[0].id, change))
   manager.send(Server.loads.remove(id, Seen.of(saved[1])))
+  set_yard_rules(manager, id, passing_rules())
 }

@@ -1,7 +1,7 @@
 // What managers do to an exercise as a whole.
 import calls { Edit }
 import server/backend { Staff, Tx }
-import ../share/gate { Features, Load }
+import ../share/gate { Checklist, Features, Load }
 import ./access
 import ./sample
 import ./state { Details, Exercise, SavedLoad, Stage, State }
@@ -14,6 +14,7 @@ pub data Setup {
   moves: Int,
   features: Features,
   loads: List<SavedLoad>,
+  yard_rules: Checklist?,
 }
 
 export query setup(staff: Staff, db: State, id: Text) -> Setup {
@@ -25,6 +26,7 @@ export query setup(staff: Staff, db: State, id: Text) -> Setup {
     moves: exercise.moves,
     features: exercise.features,
     loads: access.loads(db, staff, id),
+    yard_rules: access.yard_rules(db, staff, id),
   }
 }
 
@@ -32,11 +34,11 @@ export query setup(staff: Staff, db: State, id: Text) -> Setup {
 const usual_features: Features = ["wood", "plaster", "steel", "missing paperwork"]
 
 export mutation create(_: Staff, edit db: State, edit tx: Tx, details: Details) -> Text {
-  add_draft(edit db, edit tx, Exercise { details, features: usual_features }, [])
+  add_draft(edit db, edit tx, Exercise { details, features: usual_features }, [], none)
 }
 
 export mutation create_sample(_: Staff, edit db: State, edit tx: Tx) -> Text {
-  add_draft(edit db, edit tx, sample.exercise(), sample.loads())
+  add_draft(edit db, edit tx, sample.exercise(), sample.loads(), sample.yard_rules())
 }
 
 // A copy is how a manager corrects an exercise that trainees have started.
@@ -49,13 +51,21 @@ export mutation duplicate(staff: Staff, edit db: State, edit tx: Tx, id: Text) -
   }
 
   loads = access.loads(db, staff, id).map(saved => saved.load)
-  add_draft(edit db, edit tx, exercise, loads)
+  yard_rules = access.yard_rules(db, staff, id)
+  add_draft(edit db, edit tx, exercise, loads, yard_rules)
 }
 
-fn add_draft(edit db: State, edit tx: Tx, take exercise: Exercise, loads: [Load]) -> Text {
+fn add_draft(
+  edit db: State,
+  edit tx: Tx,
+  take exercise: Exercise,
+  loads: [Load],
+  yard_rules: Checklist?,
+) -> Text {
   id = tx.new_id()
   db.exercises.insert(id, exercise)
   for load in loads { db.put_load(id, tx.new_id(), load) }
+  db.set_yard_rules(id, yard_rules)
   id
 }
 

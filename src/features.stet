@@ -2,7 +2,7 @@
 import calls
 import unicode
 import server/backend { Staff }
-import ../share/gate { Feature, Features, Load }
+import ../share/gate { Checklist, Feature, Features, Load }
 import ./access
 import ./state { State }
 
@@ -30,6 +30,10 @@ export mutation rename(
     features = replaced(saved.load.features, feature, renamed)
     db.put_load(exercise_id, saved.id, Load { ..saved.load, features })
   }
+
+  if access.yard_rules(db, staff, exercise_id) is some(rules) {
+    db.set_yard_rules(exercise_id, replaced_in_rules(rules, feature, renamed))
+  }
 }
 
 export mutation remove(staff: Staff, edit db: State, exercise_id: Text, feature: Feature) {
@@ -38,6 +42,11 @@ export mutation remove(staff: Staff, edit db: State, exercise_id: Text, feature:
     if saved.load.features.has(feature) {
       fail calls.invalid("“{saved.load.name}” has “{feature}”. Take it off every load first.")
     }
+  }
+
+  if access.yard_rules(db, staff, exercise_id) is some(rules)
+      and rules.any(rule => rule.conditions.any(condition => condition.feature == feature)) {
+    fail calls.invalid("The yard's rules ask about “{feature}”. Take it out of them first.")
   }
 
   exercise.features = exercise.features.filter(other => other != feature)
@@ -81,4 +90,14 @@ fn as_read(name: Str) -> Text {
 
 fn replaced(features: Features, from: Feature, to: Feature) -> Features {
   features.map(feature => if feature == from { copy to } else { copy feature })
+}
+
+fn replaced_in_rules(take rules: Checklist, from: Feature, to: Feature) -> Checklist {
+  for edit rule in rules {
+    for edit condition in rule.conditions {
+      if condition.feature == from { condition.feature = copy to }
+    }
+  }
+
+  rules
 }

@@ -20,10 +20,11 @@ import ./routes
 import ./secrecy  // so that its claims are proved
 import ./state { database }
 
-// Only these can look inside a saved load or version.
+// Only these can look inside a saved load or version, or the yard's rules.
 claim never uses private_rows.read_as except [
   access.loads,
   access.judge,
+  access.yard_rules,
   access.versions,
   state.State.rules,
 ]

@@ -14,6 +14,7 @@ import ./reset
 import ./results
 import ./stages
 import ./state { database }
+import ./yard_rules
 
 // To keep one user from filling the server, add `calls_per_tenant` (`stet doc OVERLOAD`).
 pub fn config() -> http.Config {
@@ -34,6 +35,7 @@ pub fn add(edit router: backend.Router) {
   reset.add_routes(edit router)
   results.add_routes(edit router)
   stages.add_routes(edit router)
+  yard_rules.add_routes(edit router)
   backend.add_sign_out(edit router, database)
   router.write("POST /in_use", note_use)
   router.background(() => account_mail.send_codes(database))

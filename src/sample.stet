@@ -1,5 +1,5 @@
 // An exercise that a manager can start from. Its verdicts are made up, and aren't any real yard's.
-import ../share/gate { Features, Load, LoadName, Reason, Verdict }
+import ../share/gate { Checklist, Condition, Features, Load, LoadName, Reason, Rule, Verdict }
 import ./state { Details, Exercise }
 
 pub fn exercise() -> Exercise {
@@ -45,4 +45,20 @@ pub fn loads() -> List<Load> {
 
 fn load(name: LoadName, features: Features, verdict: Verdict, reason: Reason) -> Load {
   Load { name, features, verdict, reason }
+}
+
+pub fn yard_rules() -> Checklist {
+  [
+    rule([asbestos], :refuse),
+    rule([no_papers], :refuse),
+    rule([plaster, water], :refuse),
+    rule([wood], :sort),
+    rule([plaster], :sort),
+    rule([steel, slabs], :sort),
+    rule([], :accept),
+  ]
+}
+
+fn rule(features: Features, verdict: Verdict) -> Rule {
+  Rule { conditions: features.map(feature => Condition { feature, is_present: true }), verdict }
 }

@@ -5,6 +5,7 @@ import server/backend { Staff }
 import ./access
 import ./exercises { Setup }
 import ./state { Stage, State }
+import ./yard_rules
 
 // allow(mass-assignment): the setup that was seen is only compared.
 export mutation move(staff: Staff, edit db: State, seen: Seen<Setup>, stage: Stage) {
@@ -24,6 +25,14 @@ export mutation move(staff: Staff, edit db: State, seen: Seen<Setup>, stage: Sta
     fail calls.invalid("Add a load before you open the exercise.")
   }
 
+  if current.stage == :draft {
+    yard_rules.check_agree(
+      current.yard_rules,
+      current.loads,
+      "Change one or the other before you open the exercise.",
+    )
+  }
+
   var exercise = access.exercise(db, staff, id)
   exercise.stage = stage
   exercise.moves += 1
@@ -37,5 +46,6 @@ export mutation delete(staff: Staff, edit db: State, seen: Seen<Setup>) {
   _ = access.draft(db, staff, id)
   seen.check_unchanged(exercises.setup(staff, db, id))
   _ = db.loads.remove_range(:under(id))
+  db.yard_rules.remove(id)
   db.exercises.remove(id)
 }

@@ -4,7 +4,7 @@ import server/members
 import server/private_rows { Private, Reader }
 import server/saved_state
 import server/store
-import ../share/gate { Features, Load }
+import ../share/gate { Checklist, Features, Load }
 import ../share/idle
 import ../share/judging
 import ../share/passing
@@ -42,13 +42,16 @@ pub type State {
   // By exercise and id. They all belong to `managers`.
   pub loads: store.Table<(Text, Text), Private<Load>> = store.Table(),
 
+  // By exercise. These belong to `managers` too.
+  pub yard_rules: store.Table<Text, Private<Checklist>> = store.Table(),
+
   // By exercise, trainee and number. Each belongs to its trainee.
   pub versions: store.Table<(Text, Text, Int), Private<Version>> = store.Table(),
 }
 
 pub State is store.Tables
 
-// The owner of every load. It can't be mistaken for a user's id.
+// The owner of every load, and of the yard's rules. It can't be mistaken for a user's id.
 pub const managers = "managers"
 
 pub data SavedLoad { key id: Text, load: Load }
@@ -70,6 +73,12 @@ pub fn State.loads_in(self, exercise_id: Str, reader: Reader) -> List<SavedLoad>
     id: key.1,
     load: stored.read(reader) else panic("every load belongs to the managers"),
   })
+}
+
+// Returns none if the exercise has no yard's rules. It takes a Reader for `managers`.
+pub fn State.yard_rules_in(self, exercise_id: Str, reader: Reader) -> Checklist? {
+  stored = try @yard_rules.get(exercise_id)
+  stored.read(reader) else panic("the yard's rules belong to the managers")
 }
 
 // Returns the versions that the reader's owner has run in an exercise, oldest first. It gets each
@@ -99,6 +108,14 @@ pub fn State.put_load(edit self, exercise_id: Str, id: Str, take load: Load) {
   @loads.put((exercise_id, id), Private(managers, load))
 }
 
+pub fn State.set_yard_rules(edit self, exercise_id: Str, rules: Checklist?) {
+  if rules is some(checklist) {
+    @yard_rules.put(exercise_id, Private(managers, copy checklist))
+  } else {
+    @yard_rules.remove(exercise_id)
+  }
+}
+
 pub const database = saved_state.Database<State>.new()
 
 // Users sign in with an email address that they've shown is theirs. Their session is in a cookie.
@@ -122,7 +139,7 @@ pub State is saved_state.Stored {
   // nothing is saved.
   fn rules(before: State, after: State, edit tx: saved_state.Tx) {
     // A new table won't compile until it's listed here.
-    State { names, exercises, loads, versions } = after
+    State { names, exercises, loads, yard_rules, versions } = after
     is_manager = roles.is_manager(tx.role)
 
     only_own_name = names.all_changes(before.names, (member_id, _, _) => member_id == tx.user_id)
@@ -130,8 +147,9 @@ pub State is saved_state.Stored {
 
     same_exercises = exercises.all_changes(before.exercises, (_, _, _) => false)
       and loads.all_changes(before.loads, (_, _, _) => false)
+      and yard_rules.all_changes(before.yard_rules, (_, _, _) => false)
     kept_managers = tx.keeps_rule(
-      "only a manager can change an exercise or its loads",
+      "only a manager can change an exercise, its loads or its yard's rules",
       is_manager or same_exercises,
     )
     proved require kept_managers
@@ -165,6 +183,12 @@ pub State is saved_state.Stored {
       all_are_judged_fairly(before, after),
     )
     proved require kept_fair
+
+    kept_agreed = tx.keeps_rule(
+      "the yard's rules get every load in play right",
+      yard_rules_stay_right(before, after),
+    )
+    proved require kept_agreed
 
     tx.guard_rule("no exercise is opened that can't be passed", all_can_be_passed(before, after))
   }
@@ -201,6 +225,21 @@ fn all_can_be_passed(before: State, after: State) -> Bool {
     loads = after.loads_in(id, private_rows.read_as(managers)).map(saved => saved.load)
     exercise.stage == :draft or passing.can_be_passed(exercise.features, loads)
   })
+}
+
+// They could come to disagree if the rules change, or if an exercise is opened.
+fn yard_rules_stay_right(before: State, after: State) -> Bool {
+  after.yard_rules.all_changes(before.yard_rules, (id, _, _) => after.has_right_yard_rules(id))
+    and after.exercises.all_changes(before.exercises, (id, _, _) => {
+      before.stage_of(id) != :draft or after.has_right_yard_rules(id)
+    })
+}
+
+fn State.has_right_yard_rules(self, exercise_id: Str) -> Bool {
+  reader = private_rows.read_as(managers)
+  rules = @yard_rules_in(exercise_id, reader) else return true
+  @stage_of(exercise_id) == :draft
+    or @loads_in(exercise_id, reader).all(saved => judging.outcome(rules, saved.load) == :right)
 }
 
 // A new version holds just what the judge picks, given all that its trainee has been shown so far.

@@ -45,12 +45,14 @@ test "only a manager can set someone else's name" {
   expect not is_allowed("bo", db => db.names.put("ann", "Ann"))
 }
 
-test "only a manager can change an exercise or its loads" {
+test "only a manager can change an exercise, its loads or its yard's rules" {
   exercise = Exercise { details: Details { title: "New" } }
   expect is_allowed("mo", db => db.exercises.put("new", exercise))
   expect not is_allowed("ann", db => db.exercises.put("new", exercise))
   expect is_allowed("mo", db => db.put_load("draft", "2", load("Bricks", [], :accept)))
   expect not is_allowed("ann", db => db.put_load("draft", "2", load("Bricks", [], :accept)))
+  expect is_allowed("mo", db => db.set_yard_rules("draft", []))
+  expect not is_allowed("ann", db => db.set_yard_rules("draft", []))
 }
 
 test "only a draft's loads and features can change" {
@@ -70,6 +72,17 @@ test "no exercise is opened that can't be passed" {
     db.put_load("draft", "2", load("Shed", ["wood"], verdict))
     db.exercises.put("draft", exercise_at(:open))
   })
+}
+
+test "the yard's rules get every load in play right" {
+  (stage, verdict) = (each(Stage.all), each(gate.Verdict.all))
+  expect is_allowed("mo", db => db.set_yard_rules(stage.name, [rule([], verdict)]))
+    == (stage == :draft or verdict == :sort)
+
+  var before = sample_state()
+  before.set_yard_rules("draft", [rule([], verdict)])
+  expect is_allowed_on(before, "mo", db => db.exercises.put("draft", exercise_at(:open)))
+    == (verdict == :sort)
 }
 
 test "an exercise that's been started is never a draft again" {

@@ -1,0 +1,156 @@
+import tasks
+import server/scenarios { TestClient, kill, start }
+import ../share/gate { Rule, load, rule }
+import ./account { joined, signed_in }
+import ./exercises { new_draft }
+import ./main { play }
+import ./practice { try_rules }
+import ./stages { move_to }
+import ./features
+import ./loads
+
+with scenarios
+
+pub fn yard_rules_of(manager: TestClient, id: Str) -> Checklist? {
+  manager.send(Server.exercises.setup(id)).yard_rules
+}
+
+pub fn set_yard_rules(manager: TestClient, id: Str, rules: Checklist?) {
+  _ = manager.send(Server.yard_rules.set(id, Edit.of(yard_rules_of(manager, id), rules)))
+}
+
+pub fn small_rules() -> Checklist {
+  [rule(["plaster"], :refuse), rule(["wood"], :sort), rule([], :accept)]
+}
+
+// Returns a manager, and the id of an exercise with wood, plaster and steel, three loads, and
+// `small_rules` as its yard's rules.
+pub fn small_yard(stage: state.Stage = :open) -> (TestClient, Text) {
+  manager = signed_in("admin")
+  id = manager.send(Server.exercises.create(state.Details { title: "Small" }))
+  manager.send(Server.features.remove(id, "missing paperwork"))
+  manager.send(Server.loads.add(id, load("Bricks", [], :accept)))
+  manager.send(Server.loads.add(id, load("Fence", ["wood"], :sort)))
+  manager.send(Server.loads.add(id, load("Ceiling", ["plaster"], :refuse)))
+  set_yard_rules(manager, id, small_rules())
+  if stage != :draft { move_to(manager, id, :open) }
+  move_to(manager, id, stage)
+  (manager, id)
+}
+
+test "a manager replaces and clears the yard's rules at any stage, and they outlast a restart" {
+  play(() => {
+    (manager, id) = small_yard(each(state.Stage.all))
+    longer = [rule(["steel"], :sort)] + small_rules()
+    set_yard_rules(manager, id, longer)
+    kill()
+    start([])
+    expect yard_rules_of(manager, id) == longer
+    set_yard_rules(manager, id, none)
+    expect yard_rules_of(manager, id) is none
+  })
+}
+
+test "once it's opened, rules that get a load wrong are refused, and the old ones stay" {
+  play(() => {
+    (manager, id) = small_yard(each(:open, :closed))
+    expect set_yard_rules(manager, id, [rule(["wood"], :sort), rule([], :accept)]) fails e
+      and e.message.starts_with(
+        "The yard's rules would accept “Ceiling”, but its verdict is refuse."
+      )
+    expect set_yard_rules(manager, id, []) fails e and e.message.contains("“Bricks”")
+    expect yard_rules_of(manager, id) == small_rules()
+  })
+}
+
+test "a draft's rules may get a load wrong, but then it can't be opened" {
+  play(() => {
+    (manager, id) = small_yard(:draft)
+    set_yard_rules(manager, id, [])
+    expect yard_rules_of(manager, id)?.size == 0
+    expect move_to(manager, id, :open) fails e and e.message.contains("“Bricks”")
+    set_yard_rules(manager, id, none)
+    move_to(manager, id, :open)
+  })
+}
+
+test "the yard's rules have a trainee's limits" {
+  play(() => {
+    (manager, id) = new_draft()
+    expect set_yard_rules(manager, id, [rule(["glass"], :sort)]) fails e
+      and e.message.contains("“glass”")
+    expect set_yard_rules(manager, id, [rule(["wood", "no wood"], :sort)]) fails e
+      and e.message == "Rule 1 asks about the same feature twice."
+    set_yard_rules(manager, id, List.filled(60, rule([], :sort)))
+  })
+}
+
+test "the yard's rules judge no run" {
+  play(() => {
+    ((_, id), ann) = (small_yard(), joined("ann"))
+    expect try_rules(ann, id, [rule(["steel"], :refuse)] + small_rules()) is none
+  })
+}
+
+test "a feature is renamed in the yard's rules, and isn't removed while they ask about it" {
+  play(() => {
+    (manager, id) = small_yard(:draft)
+    prefix = each("", "no ")
+    set_yard_rules(manager, id, [rule(["wood", "{prefix}steel"], :sort), rule([], :accept)])
+    manager.send(Server.features.rename(id, "steel", "rebar"))
+    expect yard_rules_of(manager, id) == [rule(["wood", "{prefix}rebar"], :sort), rule([], :accept)]
+    expect manager.send(Server.features.remove(id, "rebar")) fails e
+      and e.message == "The yard's rules ask about “rebar”. Take it out of them first."
+
+    set_yard_rules(manager, id, none)
+    manager.send(Server.features.rename(id, "rebar", "iron"))
+    manager.send(Server.features.remove(id, "iron"))
+    expect yard_rules_of(manager, id) is none
+  })
+}
+
+test "a copy has yard's rules of its own, which start as the original's" {
+  play(() => {
+    (manager, id) = small_yard()
+    copy_id = manager.send(Server.exercises.duplicate(id))
+    expect yard_rules_of(manager, copy_id) == small_rules()
+    set_yard_rules(manager, copy_id, none)
+    expect yard_rules_of(manager, id) == small_rules()
+  })
+}
+
+pub fn sample_rules() -> Checklist {
+  [
+    rule(["suspected asbestos"], :refuse),
+    rule(["missing paperwork"], :refuse),
+    rule(["plaster", "standing water"], :refuse),
+    rule(["wood"], :sort),
+    rule(["plaster"], :sort),
+    rule(["steel", "big slabs"], :sort),
+    rule([], :accept),
+  ]
+}
+
+test "the sample comes with yard's rules, and a new exercise with none" {
+  play(() => {
+    (manager, id) = new_draft()
+    expect yard_rules_of(manager, id) is none
+    expect yard_rules_of(manager, manager.send(Server.exercises.create_sample())) == sample_rules()
+  })
+}
+
+test "of three managers who replace or clear the same rules at once, one does" {
+  play(() => {
+    simulate(only: [], () => {
+      (manager, id) = small_yard(:draft)
+      wanted: List<Checklist?> = [none, some([]), some([rule([], :sort)])]
+      replies = tasks.map_index(3, i => {
+        manager.post_call(Server.yard_rules.set(id, Edit.of(some(small_rules()), wanted[i])))
+      })
+
+      expect replies.count(reply => reply.status() == 200) == 1
+      expect replies.find_where(reply => reply.status() == 200)
+        == wanted.find(yard_rules_of(manager, id))
+    })
+  })
+}
