@@ -37,6 +37,7 @@ h1, h2, h3, .briefing { overflow-wrap: anywhere }
 .load-buttons { display: inline-flex; gap: .15rem }
 .load-buttons button { margin: 0 }
 .load-name { font-weight: 600; overflow-wrap: anywhere }
+.disagreement { display: flex; align-items: center; gap: .35rem; color: var(--warning) }
 
 /* Writing a checklist */
 .workbench { display: grid; gap: 2rem 2.5rem; align-items: start }

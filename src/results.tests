@@ -128,7 +128,7 @@ test "no screen of an exercise has a tooltip, but for a time or a mark in a trai
   play(() => {
     (manager, id) = busy_exercise()
     bo_id = copy manager.send(Server.results.of_exercise(id))[0].id
-    tab = match each("practice", "trainee", "trainees", "loads", "try_out") {
+    tab = match each("practice", "trainee", "trainees", "loads", "yard_rules", "try_out") {
       "practice" => signed_in("bo").open_tab("/exercises/{id}")
       "trainee" => manager.open_tab("/manage/{id}/trainees/{bo_id}")
       section => manager.open_tab("/manage/{id}?tab={section}")

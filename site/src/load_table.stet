@@ -4,7 +4,7 @@ import fields
 import icons { Icon }
 import extra/data_table
 import widgets/dialog
-import ../../share/gate { Verdict }
+import ../../share/gate { Checklist, Load, Verdict }
 import ../../src/exercises { Setup }
 import ../../src/loads
 import ../../src/results { TraineeResult }
@@ -61,6 +61,7 @@ pub view LoadTable(setup: Setup, trainees: [TraineeResult]) {
           "name" => <div class="stacked">
             <span class="load-name">{saved.load.name}</span>
             <small class="muted">{saved.load.reason}</small>
+            <Disagreement load={saved.load} yard_rules={setup.yard_rules}/>
           </div>
           "features" => <FeatureTags features={saved.load.features}/>
           "verdict" => <VerdictBadge verdict={saved.load.verdict}/>
@@ -75,6 +76,17 @@ pub view LoadTable(setup: Setup, trainees: [TraineeResult]) {
   }
   if setup.loads.first_where(it => it.id == @editing_id) is some(saved) {
     <EditLoadDialog key={saved.id} setup={setup} saved={saved} on.close={@editing_id = none}/>
+  }
+}
+
+view Disagreement(load: Load, yard_rules: Checklist?) {
+  rules = yard_rules else return
+  given = gate.decide(rules, load.features)
+  if given != load.verdict {
+    <span class="disagreement">
+      <Icon name={icons.triangle_alert}/>
+      "Disagrees with the yard's rules, which {given.name} it"
+    </span>
   }
 }
 

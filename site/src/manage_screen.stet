@@ -1,4 +1,5 @@
 // A manager's screen for one exercise.
+import router
 import widgets/tabs
 import ../../src/exercises
 import ../../src/results
@@ -10,10 +11,12 @@ import ./load_table { LoadTable }
 import ./results_table { ResultsTable }
 import ./tags { StageBadge }
 import ./try_out { TryOut }
+import ./yard_rules_editor { Unsaved, YardRulesEditor }
 
 table Section | label: Str {
   trainees    | "Trainees"
   loads       | "Loads"
+  yard_rules  | "Yard's rules"
   try_out     | "Try it"
 }
 
@@ -22,7 +25,16 @@ view ManageScreen(id: Text, edit tab: Section? = none) at "/manage/{id}" in Shel
   live trainees = await Server.results.of_exercise(id)
   live sections = Section.all.filter(it => it != :trainees or @setup.stage != :draft)
   live section = @sections.first_where(it => it == @tab) else @sections[0]
-  var trial_lines = List<Line>()  // It's kept here so that it lasts while the loads are edited.
+
+  // These are kept here so that they last while the loads are edited.
+  var trial_lines = List<Line>()
+  var unsaved: Unsaved? = none
+
+  task keep_unsaved {
+    run while @unsaved is some(edits) and edits.differs_from(@setup.yard_rules)
+
+    await router.ask_before_leaving("Leave without saving the yard's rules?")
+  }
 
   <title>{@setup.details.title}</title>
   <BackLink href="/">"Exercises"</BackLink>
@@ -49,6 +61,7 @@ view ManageScreen(id: Text, edit tab: Section? = none) at "/manage/{id}" in Shel
         <LoadTable setup={@setup} trainees={@trainees}/>
         <FeatureList setup={@setup}/>
       </div>
+      :yard_rules => <YardRulesEditor setup={@setup} unsaved={edit @unsaved}/>
       :try_out => <TryOut setup={@setup} lines={edit @trial_lines}/>
     }
   </tabs.Panel>
