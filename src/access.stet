@@ -27,7 +27,7 @@ pub fn exercise(db: State, _manager: Staff, id: Str) -> Exercise {
   db.exercises.get(id) else fail calls.not_found("That exercise isn't there any more.")
 }
 
-// Returns an exercise whose loads and features may still change.
+// Returns an exercise that's still a draft, so that its features may change.
 pub fn draft(db: State, manager: Staff, id: Str) -> Exercise {
   found = exercise(db, manager, id)
   if found.stage != :draft {
@@ -52,13 +52,17 @@ pub fn exercise_to_practice(db: State, role: Int, id: Str) -> Exercise {
 
 // ## Loads
 
-// Returns an exercise's loads with their verdicts, oldest first. Only a manager has a `Staff`.
+// Returns a draft's loads, or those in play, oldest first. Only a manager has a `Staff`.
 pub fn loads(db: State, _manager: Staff, exercise_id: Str) -> List<SavedLoad> {
   db.loads_in(exercise_id, private_rows.read_as(state.managers))
 }
 
-// Runs a checklist over every load, and lets out only the one that's to be revealed. This is the
-// only way for a load to reach a trainee.
+pub fn waiting_loads(db: State, _manager: Staff, exercise_id: Str) -> List<SavedLoad> {
+  db.waiting_in(exercise_id, private_rows.read_as(state.managers))
+}
+
+// Runs a checklist over the loads in play, and lets out only the one that's to be revealed. This is
+// the only way for a load to reach a trainee.
 pub fn judge(db: State, exercise_id: Str, rules: [Rule], seen: [Load]) -> Load? {
   // The store's rule about versions is proved from this.
   claim result == judging.load_to_reveal(

@@ -6,7 +6,7 @@ import ./access
 import ./sample
 import ./state { Details, Exercise, SavedLoad, Stage, State }
 
-// All that a manager has put in an exercise.
+// All that a manager has put in an exercise. `loads` has a draft's, or else those in play.
 pub data Setup {
   id: Text,
   details: Details,
@@ -14,6 +14,7 @@ pub data Setup {
   moves: Int,
   features: Features,
   loads: List<SavedLoad>,
+  waiting: List<SavedLoad>,
   yard_rules: Checklist?,
 }
 
@@ -26,6 +27,7 @@ export query setup(staff: Staff, db: State, id: Text) -> Setup {
     moves: exercise.moves,
     features: exercise.features,
     loads: access.loads(db, staff, id),
+    waiting: access.waiting_loads(db, staff, id),
     yard_rules: access.yard_rules(db, staff, id),
   }
 }
@@ -43,16 +45,15 @@ export mutation create_sample(_: Staff, edit db: State, edit tx: Tx) -> Text {
 
 // A copy is how a manager corrects an exercise that trainees have started.
 export mutation duplicate(staff: Staff, edit db: State, edit tx: Tx, id: Text) -> Text {
-  original = access.exercise(db, staff, id)
+  original = setup(staff, db, id)
   title = state.Title.of("{original.details.title} (copy)") else original.details.title
   exercise = Exercise {
     details: Details { ..original.details, title },
     features: original.features,
   }
 
-  loads = access.loads(db, staff, id).map(saved => saved.load)
-  yard_rules = access.yard_rules(db, staff, id)
-  add_draft(edit db, edit tx, exercise, loads, yard_rules)
+  loads = (original.loads + original.waiting).map(saved => saved.load)
+  add_draft(edit db, edit tx, exercise, loads, original.yard_rules)
 }
 
 fn add_draft(

@@ -5,7 +5,8 @@ import ./access
 import ./roles
 import ./state { Details, Stage, State }
 
-pub data Turnout { loads: Int, started: Int, passed: Int }
+// `loads` leaves out those that are waiting.
+pub data Turnout { loads: Int, waiting: Int, started: Int, passed: Int }
 
 // A trainee is told how they're doing, and a manager how everyone is.
 pub type Summary = own(Standing) | turnout(Turnout)
@@ -37,5 +38,10 @@ pub fn summary(db: State, user: User, id: Str) -> Summary {
   passed = started.count(
     trainee_id => access.versions(db, user, id, trainee_id).any(it => it.has_passed())
   )
-  :turnout(Turnout { loads: db.loads.count_under(id), started: started.size, passed })
+  :turnout(Turnout {
+    loads: db.loads.count_under(id),
+    waiting: db.waiting.count_under(id),
+    started: started.size,
+    passed,
+  })
 }

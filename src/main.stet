@@ -23,6 +23,7 @@ import ./state { database }
 // Only these can look inside a saved load or version, or the yard's rules.
 claim never uses private_rows.read_as except [
   access.loads,
+  access.waiting_loads,
   access.judge,
   access.yard_rules,
   access.versions,

@@ -182,6 +182,7 @@ fn expect_managers_view(manager: TestClient, id: Str, yard: Yard, all_runs: [Lis
 
   expect manager.send(Server.home.cards())[0].summary == :turnout(Turnout {
     loads: yard.trucks.size,
+    waiting: 0,
     started: all_runs.count(runs => not runs.is_empty()),
     passed: all_runs.count(runs => runs.any(run => run.shown is none)),
   })

@@ -36,6 +36,11 @@ export mutation move(staff: Staff, edit db: State, seen: Seen<Setup>, stage: Sta
   var exercise = access.exercise(db, staff, id)
   exercise.stage = stage
   exercise.moves += 1
+  if stage == :draft {
+    for saved in current.waiting { db.put_load(id, saved.id, saved.load) }
+    _ = db.waiting.remove_range(:under(id))
+  }
+
   db.exercises.put(id, exercise)
 }
 

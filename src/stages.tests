@@ -49,12 +49,12 @@ test "a manager opens an exercise, closes it, and takes it back to a draft" with
     tab.click("Open to trainees")
     tab.click("Open it")
     tab.click("Loads")
-    expect tab.texts(css(".stage")) == ["Open"] and not tab.is_visible("Add a load")
+    expect tab.texts(css(".stage")) == ["Open"] and not tab.is_visible("Edit Fence")
     tab.click("Close exercise")
     expect tab.texts(css(".stage")) == ["Closed"]
     tab.click("More")
     tab.click("Back to draft")
-    expect tab.texts(css(".stage")) == ["Draft"] and tab.is_visible("Add a load")
+    expect tab.texts(css(".stage")) == ["Draft"] and tab.is_visible("Edit Fence")
 
     tab.click("More")
     tab.click("Delete draft")
@@ -72,13 +72,12 @@ test "an exercise with no loads can't be opened, and a draft can't be closed" {
   })
 }
 
-test "once it's open or closed, nothing changes an exercise's loads or features" {
+test "once it's open or closed, nothing changes an exercise's features or its loads in play" {
   play(() => {
     (manager, id) = open_exercise()
     move_to(manager, id, each(:open, :closed))
     bricks = copy as_seen(manager, id).value.loads[0]
     refusals = [
-      manager.post_call(Server.loads.add(id, load("Beam", ["steel"], :sort))),
       manager.post_call(Server.loads.update(id, bricks.id, Edit.of(bricks.load, bricks.load))),
       manager.post_call(Server.loads.remove(id, Seen.of(bricks))),
       manager.post_call(Server.features.add(id, "glass")),

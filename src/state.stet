@@ -39,10 +39,13 @@ pub type State {
   pub names: store.Table<Text, UserName> = store.Table(),
   pub exercises: store.Table<Text, Exercise> = store.Table(),  // by id
 
-  // By exercise and id. They all belong to `managers`.
+  // A draft's loads, and those in play, by exercise and id. They all belong to `managers`.
   pub loads: store.Table<(Text, Text), Private<Load>> = store.Table(),
 
-  // By exercise. These belong to `managers` too.
+  // Loads that wait for the next round. They're kept apart, where the judge doesn't look.
+  pub waiting: store.Table<(Text, Text), Private<Load>> = store.Table(),
+
+  // By exercise.
   pub yard_rules: store.Table<Text, Private<Checklist>> = store.Table(),
 
   // By exercise, trainee and number. Each belongs to its trainee.
@@ -56,7 +59,7 @@ pub const managers = "managers"
 
 pub data SavedLoad { key id: Text, load: Load }
 
-// Returns an exercise's loads, oldest first. It takes a Reader for `managers`.
+// Returns a draft's loads, or those in play, oldest first. It takes a Reader for `managers`.
 pub fn State.loads_in(self, exercise_id: Str, reader: Reader) -> List<SavedLoad> {
   // The code and the rules both read through this, so it has to give every load, and no other.
   claim every id: Text {
@@ -75,7 +78,15 @@ pub fn State.loads_in(self, exercise_id: Str, reader: Reader) -> List<SavedLoad>
   })
 }
 
-// Returns none if the exercise has no yard's rules. It takes a Reader for `managers`.
+// Returns the loads that wait for an exercise's next round, oldest first.
+pub fn State.waiting_in(self, exercise_id: Str, reader: Reader) -> List<SavedLoad> {
+  @waiting.all().under(exercise_id).to_list().map(((key, stored)) => SavedLoad {
+    id: key.1,
+    load: stored.read(reader) else panic("every load belongs to the managers"),
+  })
+}
+
+// Returns none if the exercise has no yard's rules.
 pub fn State.yard_rules_in(self, exercise_id: Str, reader: Reader) -> Checklist? {
   stored = try @yard_rules.get(exercise_id)
   stored.read(reader) else panic("the yard's rules belong to the managers")
@@ -106,6 +117,10 @@ fn State.stage_of(self, exercise_id: Str) -> Stage {
 
 pub fn State.put_load(edit self, exercise_id: Str, id: Str, take load: Load) {
   @loads.put((exercise_id, id), Private(managers, load))
+}
+
+pub fn State.put_waiting(edit self, exercise_id: Str, id: Str, take load: Load) {
+  @waiting.put((exercise_id, id), Private(managers, load))
 }
 
 pub fn State.set_yard_rules(edit self, exercise_id: Str, rules: Checklist?) {
@@ -139,7 +154,7 @@ pub State is saved_state.Stored {
   // nothing is saved.
   fn rules(before: State, after: State, edit tx: saved_state.Tx) {
     // A new table won't compile until it's listed here.
-    State { names, exercises, loads, yard_rules, versions } = after
+    State { names, exercises, loads, waiting, yard_rules, versions } = after
     is_manager = roles.is_manager(tx.role)
 
     only_own_name = names.all_changes(before.names, (member_id, _, _) => member_id == tx.user_id)
@@ -147,6 +162,7 @@ pub State is saved_state.Stored {
 
     same_exercises = exercises.all_changes(before.exercises, (_, _, _) => false)
       and loads.all_changes(before.loads, (_, _, _) => false)
+      and waiting.all_changes(before.waiting, (_, _, _) => false)
       and yard_rules.all_changes(before.yard_rules, (_, _, _) => false)
     kept_managers = tx.keeps_rule(
       "only a manager can change an exercise, its loads or its yard's rules",
@@ -194,8 +210,11 @@ pub State is saved_state.Stored {
   }
 }
 
+// One that goes back to being a draft takes in its waiting loads as it does so.
 fn only_drafts_change(before: State, after: State) -> Bool {
-  after.loads.all_changes(before.loads, (key, _, _) => before.stage_of(key.0) == :draft)
+  after.loads.all_changes(before.loads, (key, _, _) => {
+    before.stage_of(key.0) == :draft or after.stage_of(key.0) == :draft
+  })
     and after.exercises.all_changes(before.exercises, (_, was, now) => {
       previous = was else return true
       previous.stage == :draft or now?.features == previous.features

@@ -51,6 +51,8 @@ test "only a manager can change an exercise, its loads or its yard's rules" {
   expect not is_allowed("ann", db => db.exercises.put("new", exercise))
   expect is_allowed("mo", db => db.put_load("draft", "2", load("Bricks", [], :accept)))
   expect not is_allowed("ann", db => db.put_load("draft", "2", load("Bricks", [], :accept)))
+  expect is_allowed("mo", db => db.put_waiting("open", "2", load("Bricks", [], :accept)))
+  expect not is_allowed("ann", db => db.put_waiting("open", "2", load("Bricks", [], :accept)))
   expect is_allowed("mo", db => db.set_yard_rules("draft", []))
   expect not is_allowed("ann", db => db.set_yard_rules("draft", []))
 }
@@ -64,6 +66,14 @@ test "only a draft's loads and features can change" {
 
   with_glass = Exercise { ..exercise_at(stage), features: ["wood", "glass"] }
   expect is_allowed("mo", db => db.exercises.put(id, with_glass)) == may_change
+}
+
+test "an exercise takes in loads as it goes back to a draft only if nobody has started it" {
+  id = each("open", "closed")
+  expect (id == "closed") == is_allowed("mo", db => {
+    db.put_load(id, "2", load("Bricks", [], :accept))
+    db.exercises.put(id, exercise_at(:draft))
+  })
 }
 
 test "no exercise is opened that can't be passed" {

@@ -93,7 +93,8 @@ fn own_summary(standing: Standing) -> Text {
 }
 
 fn turnout_summary(turnout: Turnout, stage: Stage) -> Text {
-  loads = turnout.loads.with_noun("load", "loads")
+  var loads = turnout.loads.with_noun("load", "loads")
+  if turnout.waiting > 0 { loads.add(" and {turnout.waiting} waiting") }
   if stage == :draft {
     loads
   } else {

@@ -22,6 +22,9 @@ pub view NewLoadDialog(setup: Setup, on.close) {
       }
     >
       <h2>"New load"</h2>
+      if setup.stage != :draft {
+        <p class="muted">"It will wait, and judge nobody, until you start the next round."</p>
+      }
       <LoadFields load={edit @draft} features={setup.features} on.cancel={on.close()}/>
     </form>
   </FormDialog>

@@ -10,63 +10,59 @@ import ../../src/loads
 import ../../src/results { TraineeResult }
 import ../../src/state { SavedLoad }
 import ./load_dialogs { EditLoadDialog, NewLoadDialog }
-import ./tags { FeatureTags, VerdictBadge }
+import ./tags { FeatureTags, VerdictBadge, WaitingBadge }
 
 // What the table sorts and searches a load by.
-data LoadRow { id: Text, name: Text, features: Text, verdict: Verdict, reveals: Int }
+data LoadRow { id: Text, name: Text, features: Text, verdict: Verdict, reveals: Int? }
 
 LoadRow is fields.Fields
 
-fn LoadRow.new(saved: SavedLoad, trainees: [TraineeResult]) -> LoadRow {
+fn LoadRow.new(saved: SavedLoad, is_waiting: Bool, trainees: [TraineeResult]) -> LoadRow {
   load = saved.load
   LoadRow {
     id: saved.id,
     name: load.name,
     features: load.features.join(" "),
     verdict: load.verdict,
-    reveals: trainees.count(trainee => trainee.examples.has(saved.id)),
+    reveals: if is_waiting { none } else { trainees.count(it => it.examples.has(saved.id)) },
   }
 }
 
 pub view LoadTable(setup: Setup, trainees: [TraineeResult]) {
   var is_adding = false
   var editing_id: Text? = none
-  live rows = setup.loads.map(saved => LoadRow(saved, trainees))
-  live columns = [
-    data_table.column("name", "Load", cell_class: "wrap"),
-    data_table.column("features", "Features", sortable: false, cell_class: "wrap"),
-    data_table.column("verdict", "Verdict"),
-    if setup.stage == :draft {
-      data_table.actions_column("Actions", width: 96)
-    } else {
-      data_table.column("reveals", "Trainees shown it", cell_class: "reveals-cell")
-    },
-  ]
+  live all = setup.loads + setup.waiting
+  live rows = @all.map(saved => LoadRow(saved, setup.waiting.has(saved), trainees))
+  live columns = columns_for(setup)
   live table = data_table.table(@rows, row => row.id, @columns, data_table.Query { page_size: 100 })
 
   <section class="stack">
     <header>
       <hgroup>
         <h2>"Practice loads"</h2>
-        <p>{tally(setup.loads)}</p>
+        <p>{tally(@all)}</p>
       </hgroup>
-      if setup.stage == :draft {
-        <button on.click={@is_adding = true}><Icon name={icons.plus}/>"Add a load"</button>
-      }
+      <button on.click={@is_adding = true}><Icon name={icons.plus}/>"Add a load"</button>
     </header>
     <data_table.Table table={@table} label="Practice loads" empty="There are no loads yet.">
       view cell(row, field) {
-        saved = setup.loads.first_where(it => it.id == row.id) else return
+        saved = @all.first_where(it => it.id == row.id) else return
+        is_waiting = setup.waiting.has(saved)
         match field {
           "name" => <div class="stacked">
-            <span class="load-name">{saved.load.name}</span>
+            <span class="row">
+              <span class="load-name">{saved.load.name}</span>
+              if is_waiting { <WaitingBadge/> }
+            </span>
             <small class="muted">{saved.load.reason}</small>
             <Disagreement load={saved.load} yard_rules={setup.yard_rules}/>
           </div>
           "features" => <FeatureTags features={saved.load.features}/>
           "verdict" => <VerdictBadge verdict={saved.load.verdict}/>
-          "reveals" => "{row.reveals}"
-          else => <LoadButtons exercise_id={setup.id} saved={saved} on.edit={@editing_id = row.id}/>
+          "reveals" => "{@table.cell_text(row, field)}"
+          else => if setup.stage == :draft or is_waiting {
+            <LoadButtons exercise_id={setup.id} saved={saved} on.edit={@editing_id = row.id}/>
+          }
         }
       }
     </data_table.Table>
@@ -74,9 +70,26 @@ pub view LoadTable(setup: Setup, trainees: [TraineeResult]) {
   if @is_adding {
     <NewLoadDialog setup={setup} on.close={@is_adding = false}/>
   }
-  if setup.loads.first_where(it => it.id == @editing_id) is some(saved) {
+  if @all.first_where(it => it.id == @editing_id) is some(saved) {
     <EditLoadDialog key={saved.id} setup={setup} saved={saved} on.close={@editing_id = none}/>
   }
+}
+
+fn columns_for(setup: Setup) -> List<data_table.Column> {
+  var columns: List<data_table.Column> = [
+    data_table.column("name", "Load", cell_class: "wrap"),
+    data_table.column("features", "Features", sortable: false, cell_class: "wrap"),
+    data_table.column("verdict", "Verdict"),
+  ]
+  if setup.stage != :draft {
+    columns.push(data_table.column("reveals", "Trainees shown it", cell_class: "reveals-cell"))
+  }
+
+  if setup.stage == :draft or not setup.waiting.is_empty() {
+    columns.push(data_table.actions_column("Actions", width: 96))
+  }
+
+  columns
 }
 
 view Disagreement(load: Load, yard_rules: Checklist?) {

@@ -34,3 +34,5 @@ pub view StageBadge(stage: Stage) {
     :closed => <span class="badge stage">"Closed"</span>
   }
 }
+
+pub view WaitingBadge() { <span class="badge waiting">"Waiting"</span> }

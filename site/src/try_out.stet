@@ -39,6 +39,10 @@ pub view TryOut(setup: Setup, edit lines: List<Line>) {
     </div>
   </div>
   if @objection is none and not @loads.is_empty() {
-    <ExampleList heading="All the loads" loads={@loads} rules={@rules}/>
+    <ExampleList heading={loads_heading(setup)} loads={@loads} rules={@rules}/>
   }
+}
+
+pub fn loads_heading(setup: Setup) -> Str {
+  if setup.waiting.is_empty() { "All the loads" } else { "The loads in play" }
 }

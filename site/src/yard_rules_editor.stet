@@ -8,6 +8,7 @@ import ./checklist_editor { ChecklistEditor }
 import ./example_list { ExampleList }
 import ./lines { Line, lines_of, rules_of }
 import ./rule_list { RuleList }
+import ./try_out { loads_heading }
 
 // Edits that haven't been saved, and what the yard's rules were when they began.
 pub data Unsaved { was: Checklist?, lines: List<Line> }
@@ -81,7 +82,10 @@ pub view YardRulesEditor(setup: Setup, edit unsaved: Unsaved?) {
   </div>
   if @objection is none and (@saved is not none or @unsaved is not none) {
     if not setup.loads.is_empty() {
-      <ExampleList heading="All the loads" loads={setup.loads.map(it => it.load)} rules={@rules}/>
+      <ExampleList heading={loads_heading(setup)} loads={setup.loads.map(it => it.load)} rules={@rules}/>
+    }
+    if not setup.waiting.is_empty() {
+      <ExampleList heading="Waiting loads" loads={setup.waiting.map(it => it.load)} rules={@rules}/>
     }
   }
 }

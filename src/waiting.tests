@@ -1,0 +1,118 @@
+// Loads that are added once an exercise has been opened.
+import calls { Edit, Seen }
+import test_tabs { css }
+import server/scenarios { TestClient }
+import ../share/gate { load, rule }
+import ./account { joined }
+import ./main { play }
+import ./practice { try_rules }
+import ./stages { move_to }
+import ./trainee_screens { add_rule }
+import ./yard_rules { set_yard_rules, small_rules, small_yard, yard_rules_of }
+import ./exercises
+import ./loads
+
+with scenarios
+
+// Returns the names of a draft's loads or those in play, and of those that are waiting.
+pub fn load_names(manager: TestClient, id: Str) -> (List<Text>, List<Text>) {
+  setup = manager.send(Server.exercises.setup(id))
+  (setup.loads.map(it => Text(it.load.name)), setup.waiting.map(it => Text(it.load.name)))
+}
+
+test "a load that's added once it's opened waits, and can be edited or removed" with test_tabs {
+  play(() => {
+    (manager, id) = small_yard(each(:open, :closed))
+    tab = manager.open_tab("/manage/{id}?tab=loads")
+    tab.click("Add a load")
+    tab.type("Name", "Formwork")
+    for choice in ["wood", "steel", "accept"] { tab.click(css("dialog input[value={choice}]")) }
+    tab.click("Save")
+    expect tab.texts(css("tr:has(.waiting) .load-name")) == ["Formwork"]
+    expect tab.texts(css("tr:has(.disagreement) .load-name")) == ["Formwork"]
+    expect tab.texts(css("tr:has(.load-buttons) .load-name")) == ["Formwork"]
+    expect tab.texts(css("tbody .reveals-cell")) == ["0", "0", "0", ""]
+    expect manager.open_tab("/").texts(css(".summary"))
+      == ["3 loads and 1 waiting · 0 started · 0 passed"]
+
+    tab.click("Edit Formwork")
+    tab.click(css("dialog input[value=sort]"))
+    tab.click("Save")
+    expect tab.count(css(".waiting")) == 1 and tab.count(css(".disagreement")) == 0
+    tab.click("Remove Formwork")
+    tab.click("Remove")
+    expect load_names(manager, id) == (["Bricks", "Fence", "Ceiling"], [])
+  })
+}
+
+test "a waiting load judges nobody, even in Try it" with test_tabs {
+  play(() => {
+    ((manager, id), ann) = (small_yard(), joined("ann"))
+    manager.send(Server.loads.add(id, load("Stud wall", ["wood", "plaster"], :refuse)))
+    expect try_rules(ann, id, [rule(["wood"], :sort), rule(["no plaster"], :accept)]) is none
+
+    tab = manager.open_tab("/manage/{id}?tab=try_out")
+    add_rule(tab, ["wood"], "Sort")
+    add_rule(tab, ["no plaster"], "Accept")
+    expect tab.texts(css("#result h2")) == ["This checklist would pass"]
+    expect tab.texts(css(".example .load-name")) == ["Bricks", "Fence", "Ceiling"]
+  })
+}
+
+test "a waiting load can't contradict one in play, or another that's waiting" {
+  play(() => {
+    (manager, id) = small_yard()
+    manager.send(Server.loads.add(id, load("Stud wall", ["wood", "plaster"], :refuse)))
+    manager.send(Server.loads.add(id, load("Beams", ["steel"], :accept)))
+    beams = copy manager.send(Server.exercises.setup(id)).waiting[1]
+    (clash, twin) = each(
+      (load("Lath", ["plaster", "wood"], :sort), "Stud wall"),
+      (load("Shed", ["wood"], :refuse), "Fence"),
+    )
+    expect manager.send(Server.loads.add(id, clash)) fails e
+      and e.message.starts_with("“{twin}” has the same features")
+    expect manager.send(Server.loads.update(id, beams.id, Edit.of(beams.load, clash))) fails e
+      and e.message.starts_with("“{twin}” has the same features")
+  })
+}
+
+test "waiting loads count toward the 60" {
+  play(() => {
+    (manager, id) = small_yard()
+    for number in 4..=60 {
+      manager.send(Server.loads.add(id, load("Load {number}", [], :accept)))
+    }
+
+    expect manager.send(Server.loads.add(id, load("One more", [], :accept))) fails e
+      and e.message == "An exercise can have up to 60 loads."
+  })
+}
+
+test "a waiting load that disagrees blocks neither closing, reopening nor new yard's rules" {
+  play(() => {
+    (manager, id) = small_yard()
+    manager.send(Server.loads.add(id, load("Lintels", ["steel"], :sort)))
+    move_to(manager, id, :closed)
+    set_yard_rules(manager, id, [rule(["steel"], :refuse)] + small_rules())
+    move_to(manager, id, :open)
+    expect load_names(manager, id) == (["Bricks", "Fence", "Ceiling"], ["Lintels"])
+  })
+}
+
+test "a copy, or an exercise that's put back to draft, keeps its waiting loads as its own" {
+  play(() => {
+    (manager, id) = small_yard()
+    manager.send(Server.loads.add(id, load("Lintels", ["steel"], :sort)))
+    copy_id = manager.send(Server.exercises.duplicate(id))
+    move_to(manager, id, :draft)
+    draft_id = each(id, copy_id)
+    expect load_names(manager, draft_id) == (["Bricks", "Fence", "Ceiling", "Lintels"], [])
+    expect yard_rules_of(manager, draft_id) == small_rules()
+    expect move_to(manager, draft_id, :open) fails e and e.message.contains("“Lintels”")
+
+    lintels = copy manager.send(Server.exercises.setup(draft_id)).loads[3]
+    manager.send(Server.loads.remove(draft_id, Seen.of(lintels)))
+    move_to(manager, draft_id, :open)
+    expect load_names(manager, draft_id) == (["Bricks", "Fence", "Ceiling"], [])
+  })
+}
