@@ -1,8 +1,11 @@
 // The mixes of features that a checklist and the yard's rules decide differently.
+import fields
 import ./gate { Feature, Features, Rule, Verdict, decide }
 
 // `given` is the checklist's verdict, and `wanted` is the yard's.
 pub data Gap { features: Features, given: Verdict, wanted: Verdict }
+
+pub Gap is fields.Fields
 
 pub data GapCount { all: Int, wrongly_accepted: Int }
 

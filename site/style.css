@@ -81,7 +81,7 @@ h1, h2, h3, .briefing { overflow-wrap: anywhere }
 .version-detail { display: grid; gap: 1.5rem 2.5rem; align-items: start; width: 100% }
 @media (min-width: 48rem) { .history-panes { grid-template-columns: 15rem minmax(0, 1fr) } }
 @media (min-width: 72rem) { .version-detail { grid-template-columns: minmax(0, 1fr) 24rem } }
-.all-mistakes { width: 100% }
+.all-mistakes, .gaps { width: 100% }
 
 /* Signing in */
 .welcome { display: grid; grid-template-columns: repeat(auto-fit, minmax(min(20rem, 100%), 1fr)); gap: 2rem 4rem; align-items: center; align-content: center; min-height: 100dvh; max-width: 62rem; margin-inline: auto; padding: 1.5rem }

@@ -2,14 +2,17 @@
 import calls
 import server/backend { Request, Staff, User }
 import server/members { Member }
+import ../share/gaps { GapCount }
 import ../share/judging { Outcome }
 import ../share/progress { Standing, Version }
 import ./access
 import ./account
+import ./exercises { Setup }
 import ./roles
-import ./state { database, SavedLoad, State }
+import ./state { database, State }
 
 // `trail` has what came of each version, and `examples` the ids of the loads that were revealed.
+// `gaps` are those of the latest pass, and need both a pass and the yard's rules.
 pub data TraineeResult {
   key id: Text,
   name: Text,
@@ -17,6 +20,7 @@ pub data TraineeResult {
   standing: Standing,
   trail: List<Outcome>,
   examples: List<Text>,
+  gaps: GapCount?,
   last_run: Moment?,
 }
 
@@ -25,9 +29,9 @@ export query of_exercise(staff: Staff, request: Request, id: Text) -> List<Train
   everyone = database.members().list().items
   database.read(request, db => {
     manager = User.of_staff(staff)
-    (loads, starters) = (access.loads(db, staff, id), access.starters(db, manager, id))
+    (setup, starters) = (exercises.setup(staff, db, id), access.starters(db, manager, id))
     listed = everyone.filter(member => starters.has(member.id) or is_active_trainee(member))
-    listed.map(member => result_of(db, member, access.versions(db, manager, id, member.id), loads))
+    listed.map(member => result_of(db, member, access.versions(db, manager, id, member.id), setup))
   })
 }
 
@@ -35,7 +39,7 @@ fn is_active_trainee(member: Member) -> Bool {
   not (roles.is_manager(member.role) or member.disabled or member.invited)
 }
 
-fn result_of(db: State, member: Member, versions: [Version], loads: [SavedLoad]) -> TraineeResult {
+fn result_of(db: State, member: Member, versions: [Version], setup: Setup) -> TraineeResult {
   examples = progress.examples(versions)
   TraineeResult {
     id: member.id,
@@ -43,9 +47,16 @@ fn result_of(db: State, member: Member, versions: [Version], loads: [SavedLoad])
     email: member.name,
     standing: progress.standing(versions),
     trail: versions.map(version => version.outcome()),
-    examples: loads.filter(saved => examples.has(saved.load)).map(saved => saved.id),
+    examples: setup.loads.filter(saved => examples.has(saved.load)).map(saved => saved.id),
+    gaps: latest_gaps(versions, setup),
     last_run: versions.last()?.run_at,
   }
+}
+
+fn latest_gaps(versions: [Version], setup: Setup) -> GapCount? {
+  yard_rules = try setup.yard_rules
+  pass = try versions.last_where(version => version.has_passed())
+  gaps.count(pass.rules, yard_rules, setup.features)
 }
 
 pub data TraineeWork { name: Text, versions: List<Version> }

@@ -1,5 +1,6 @@
 // The dialogs in which a manager describes a load and gives it a verdict.
 import editing { Draft }
+import ../../share/gaps { Gap }
 import ../../share/gate { Feature, Load, Verdict }
 import ../../src/exercises { Setup }
 import ../../src/loads
@@ -8,8 +9,12 @@ import ./form_dialog { FormDialog }
 import ./layout { Field }
 import ./tags { VerdictIcon }
 
-pub view NewLoadDialog(setup: Setup, on.close) {
-  var draft = Draft<Load>.blank()
+// With a `gap`, the form starts with its features and the yard's verdict.
+pub view NewLoadDialog(setup: Setup, gap: Gap? = none, on.close) {
+  var draft = Draft<Load>.blank().preset((edit new) => if gap is some(taught) {
+    new.features.set(taught.features)
+    new.verdict.set(taught.wanted)
+  })
 
   <FormDialog form_id="new-load" label="New load" on.close={on.close()}>
     <form

@@ -56,7 +56,7 @@ view ManageScreen(id: Text, edit tab: Section? = none) at "/manage/{id}" in Shel
   </tabs.Tabs>
   <tabs.Panel id="sections" class="stack">
     match @section {
-      :trainees => <ResultsTable exercise_id={id} trainees={@trainees}/>
+      :trainees => <ResultsTable setup={@setup} trainees={@trainees}/>
       :loads => <div class="with-aside">
         <LoadTable setup={@setup} trainees={@trainees}/>
         <FeatureList setup={@setup}/>

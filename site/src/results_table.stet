@@ -4,7 +4,9 @@ import extra/data_table
 import widgets/relative_time { RelativeTime }
 import ../../share/judging { Outcome }
 import ../../share/progress { Status }
+import ../../src/exercises { Setup }
 import ../../src/results { TraineeResult }
+import ./gap_table { NoYardRules }
 import ./standing_figures { StatusBadge }
 
 // What the table sorts a trainee by. A blank sorts last.
@@ -16,6 +18,8 @@ data TraineeRow {
   examples: Int?,
   versions: Int?,
   shortest: Int?,
+  gaps: Int?,
+  accepted: Int?,
   last_run: Moment?,
 }
 
@@ -32,12 +36,15 @@ fn TraineeRow.new(trainee: TraineeResult) -> TraineeRow {
     examples: if has_started { standing.examples } else { none },
     versions: if has_started { standing.versions } else { none },
     shortest: standing.shortest,
+    gaps: trainee.gaps?.all,
+    accepted: trainee.gaps?.wrongly_accepted,
     last_run: trainee.last_run,
   }
 }
 
-pub view ResultsTable(exercise_id: Text, trainees: [TraineeResult]) {
+pub view ResultsTable(setup: Setup, trainees: [TraineeResult]) {
   live rows = trainees.map(trainee => TraineeRow(trainee))
+  live lacks_rules = setup.yard_rules is none
   live columns = [
     data_table.column("name", "Trainee"),
     data_table.column("status", "Status", cell_class: "card-top"),
@@ -45,10 +52,13 @@ pub view ResultsTable(exercise_id: Text, trainees: [TraineeResult]) {
     data_table.column("versions", "Versions", cell_class: "versions-cell"),
     data_table.column("trail", "Run by run", cell_class: "wrap", has_data: false),
     data_table.column("shortest", "Shortest pass", cell_class: "shortest-cell"),
+    data_table.column("gaps", "Gaps in latest pass", hidden: @lacks_rules, cell_class: "gaps-cell"),
+    data_table.column("accepted", "Gaps wrongly accepted", hidden: @lacks_rules, cell_class: "accepted-cell"),
     data_table.column("last_run", "Last run"),
   ]
   live table = data_table.table(@rows, row => row.id, @columns, default_sort: "name")
 
+  if @lacks_rules { <NoYardRules exercise_id={setup.id}/> }
   if trainees.is_empty() {
     <p class="empty">
       "No trainee has joined yet. Invite them under " <a href="/people">"People"</a> "."
@@ -59,7 +69,7 @@ pub view ResultsTable(exercise_id: Text, trainees: [TraineeResult]) {
     view cell(row, field) {
       match field {
         "name" => <div class="stacked">
-          <a class="row-link" href="/manage/{exercise_id}/trainees/{row.id}">{row.name}</a>
+          <a class="row-link" href="/manage/{setup.id}/trainees/{row.id}">{row.name}</a>
           <small class="muted">{row.email}</small>
         </div>
         "status" => <StatusBadge status={row.status}/>
@@ -67,6 +77,8 @@ pub view ResultsTable(exercise_id: Text, trainees: [TraineeResult]) {
           "{@table.cell_text(row, field)}"
           if row.status == :working { <span class="muted">" so far"</span> }
         }
+        "gaps" => if row.gaps is some(count) { {count.with_commas()} }
+        "accepted" => if row.accepted is some(count) { {count.with_commas()} }
         "trail" => <Trail outcomes={trainees.first_where(it => it.id == row.id)?.trail else []}/>
         "last_run" => if row.last_run is some(at) { <RelativeTime at={at} is_past={true}/> }
         else => "{@table.cell_text(row, field)}"

@@ -1,11 +1,14 @@
 // A manager's screen for one trainee's work in one exercise.
+import ../../share/gaps { Gap }
 import ../../share/gate { Load, Rule }
 import ../../share/judging
 import ../../share/progress
 import ../../src/exercises
 import ../../src/results
 import ./example_list { ExampleCards }
+import ./gap_table { GapTable }
 import ./layout { BackLink, Shell }
+import ./load_dialogs { NewLoadDialog }
 import ./standing_figures { StandingFigures, StatusBadge }
 import ./version_history { VersionHistory }
 
@@ -14,6 +17,7 @@ view TraineeScreen(id: Text, trainee_id: Text) at "/manage/{id}/trainees/{traine
   live work = await Server.results.of_trainee(id, trainee_id)
   live standing = progress.standing(@work.versions)
   live loads = @setup.loads.map(saved => saved.load)
+  var adding: Gap? = none  // It's kept here so that a trainee's new version doesn't close the form.
 
   <title>"{@work.name}: {@setup.details.title}"</title>
   <BackLink href="/manage/{id}">{@setup.details.title}</BackLink>
@@ -25,9 +29,15 @@ view TraineeScreen(id: Text, trainee_id: Text) at "/manage/{id}/trainees/{traine
     <p class="empty">"{@work.name} hasn't run a checklist in this exercise."</p>
   } else {
     <VersionHistory heading="Versions" versions={@work.versions}>
-      view more(version) { <AllMistakes rules={version.rules} loads={@loads}/> }
+      view more(version) {
+        <AllMistakes rules={version.rules} loads={@loads}/>
+        if version.has_passed() {
+          <GapTable setup={@setup} rules={version.rules} on.add={@adding = value}/>
+        }
+      }
     </VersionHistory>
   }
+  if @adding is some(gap) { <NewLoadDialog setup={@setup} gap={gap} on.close={@adding = none}/> }
 }
 
 // The trainee was shown only one of these.
