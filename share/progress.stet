@@ -5,13 +5,16 @@ import ./judging { Outcome }
 
 pub const max_versions = 200
 
-// A checklist as it was run. `revealed` is a load that it got wrong, or none if it passed.
-pub data Version { rules: Checklist, revealed: Load?, run_at: Moment }
+// A checklist as it was run. `revealed` is a load that it got wrong, or none if it passed. It was
+// judged on the loads that were in play in its `round`.
+pub data Version { rules: Checklist, revealed: Load?, run_at: Moment, round: Int = 1 }
 
 // Whoever may see a version may see all of it.
 pub Version is Json
 
 pub fn Version.has_passed(self) -> Bool { @revealed is none }
+
+pub fn Version.has_passed_in(self, round: Int) -> Bool { @has_passed() and @round == round }
 
 // A wrongly accepted load is revealed first, so this is the worst that the checklist did.
 pub fn Version.outcome(self) -> Outcome {
@@ -44,40 +47,63 @@ pub fn examples(versions: [Version]) -> List<Load> {
 
 pub type Status = not_started | working | passed
 
-// `examples` stops counting at the first pass, and `shortest` is the fewest rules that have passed.
-pub data Standing { status: Status, versions: Int, examples: Int, shortest: Int? }
+// All but `versions` go by the current round. `examples` stops counting at its first pass, and
+// `shortest` is the fewest rules that have passed in it. For someone who has passed only in earlier
+// rounds, `passed_earlier` is the latest of those.
+pub data Standing {
+  status: Status,
+  versions: Int,
+  examples: Int,
+  shortest: Int?,
+  passed_earlier: Int? = none,
+}
 
-pub fn standing(versions: [Version]) -> Standing {
-  claim (result.status == :passed) == any version in versions { version.revealed is none }
+spec fn is_pass_of(version: Version, round: Int) -> Bool {
+  version.revealed is none and version.round == round
+}
+
+pub fn standing(versions: [Version], round: Int) -> Standing {
+  claim (result.status == :passed) == any version in versions { is_pass_of(version, round) }
   claim (result.status == :not_started) == versions.is_empty()
   claim result.versions == versions.size
 
-  // Until they pass, every load that they've been shown counts.
-  claim if every version in versions { version.revealed is not none } {
+  // Until they pass this round, every load that they've been shown counts.
+  claim if every version in versions { not is_pass_of(version, round) } {
     result.examples == examples(versions).size
   }
 
-  // Whatever comes after the first pass, the count is that of the loads revealed before it.
+  // Whatever comes after its first pass, the count is that of the loads revealed before it.
   claim every at in 0..versions.size {
-    if versions[at].revealed is none
-        and every earlier in 0..at { versions[earlier].revealed is not none } {
+    if is_pass_of(versions[at], round)
+        and every earlier in 0..at { not is_pass_of(versions[earlier], round) } {
       result.examples == examples(versions[..at]).size
     }
   }
 
-  // The shortest is the size of a checklist that passed, and none that passed is shorter.
+  // The shortest is the size of a checklist that passed this round, and none that did is shorter.
   claim if result.shortest is some(size) {
-    any version in versions { version.revealed is none and version.rules.size == size }
+    any version in versions { is_pass_of(version, round) and version.rules.size == size }
   }
 
   claim every version in versions {
-    if version.revealed is none { result.shortest is some(size) and size <= version.rules.size }
+    if is_pass_of(version, round) { result.shortest is some(size) and size <= version.rules.size }
+  }
+
+  // An earlier pass is named just when there's none in this round, and it's their latest.
+  claim (result.passed_earlier is not none)
+    == (result.status != :passed and any version in versions { version.revealed is none })
+  claim every at in 0..versions.size {
+    if result.status != :passed
+        and versions[at].revealed is none
+        and every later in at + 1..versions.size { versions[later].revealed is not none } {
+      result.passed_earlier == versions[at].round
+    }
   }
 
   // Nobody is charged for more examples than they've had runs that failed.
   claim result.examples <= versions.count(version => version.revealed is not none)
 
-  first_pass = versions.find_where(version => version.has_passed())
+  first_pass = versions.find_where(version => version.has_passed_in(round))
   Standing {
     status: if versions.is_empty() {
       :not_started
@@ -88,6 +114,11 @@ pub fn standing(versions: [Version]) -> Standing {
     },
     versions: versions.size,
     examples: examples(versions[..(first_pass else versions.size)]).size,
-    shortest: versions.filter(it => it.has_passed()).map(it => Int(it.rules.size)).min(),
+    shortest: versions.filter(it => it.has_passed_in(round)).map(it => Int(it.rules.size)).min(),
+    passed_earlier: if first_pass is none {
+      versions.last_where(version => version.has_passed())?.round
+    } else {
+      none
+    },
   }
 }

@@ -12,6 +12,7 @@ pub data Setup {
   details: Details,
   stage: Stage,
   moves: Int,
+  round: Int,
   features: Features,
   loads: List<SavedLoad>,
   waiting: List<SavedLoad>,
@@ -25,6 +26,7 @@ export query setup(staff: Staff, db: State, id: Text) -> Setup {
     details: exercise.details,
     stage: exercise.stage,
     moves: exercise.moves,
+    round: exercise.round,
     features: exercise.features,
     loads: access.loads(db, staff, id),
     waiting: access.waiting_loads(db, staff, id),

@@ -11,7 +11,7 @@ pub data Turnout { loads: Int, waiting: Int, started: Int, passed: Int }
 // A trainee is told how they're doing, and a manager how everyone is.
 pub type Summary = own(Standing) | turnout(Turnout)
 
-pub data Card { key id: Text, details: Details, stage: Stage, summary: Summary }
+pub data Card { key id: Text, details: Details, stage: Stage, round: Int, summary: Summary }
 
 // Gives the newest first, with those that are closed at the end.
 export query cards(user: User, db: State) -> List<Card> {
@@ -21,22 +21,23 @@ export query cards(user: User, db: State) -> List<Card> {
     id,
     details: exercise.details,
     stage: exercise.stage,
-    summary: summary(db, user, id),
+    round: exercise.round,
+    summary: summary(db, user, id, exercise.round),
   })
 
   listed.sorted_by(card => card.stage == :closed)
 }
 
-pub fn summary(db: State, user: User, id: Str) -> Summary {
+pub fn summary(db: State, user: User, id: Str, round: Int) -> Summary {
   claim succeeds
 
   if not roles.is_manager(user.role) {
-    return :own(progress.standing(access.versions(db, user, id, user.id)))
+    return :own(progress.standing(access.versions(db, user, id, user.id), round))
   }
 
   started = access.starters(db, user, id)
   passed = started.count(
-    trainee_id => access.versions(db, user, id, trainee_id).any(it => it.has_passed())
+    trainee_id => access.versions(db, user, id, trainee_id).any(it => it.has_passed_in(round))
   )
   :turnout(Turnout {
     loads: db.loads.count_under(id),

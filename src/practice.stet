@@ -1,4 +1,4 @@
-// What a trainee does: reads an exercise, and runs a checklist over its loads.
+// What a trainee does: reads an exercise, and runs a checklist over its loads in play.
 import calls
 import server/backend { Tx, User }
 import server/private_rows { Private }
@@ -13,6 +13,7 @@ pub data Sheet {
   details: Details,
   features: Features,
   is_open: Bool,
+  round: Int,
   versions: List<Version>,
 }
 
@@ -23,6 +24,7 @@ export query sheet(user: User, db: State, id: Text) -> Sheet {
     details: exercise.details,
     features: exercise.features,
     is_open: exercise.stage == :open,
+    round: exercise.round,
     versions: access.versions(db, user, id, user.id),
   }
 }
@@ -49,7 +51,7 @@ export mutation run(user: User, edit db: State, edit tx: Tx, id: Text, rules: Ch
   if gate.objection(rules, exercise.features) is some(message) { fail calls.invalid(message) }
 
   earlier = access.versions(db, user, id, tx.user_id)
-  if earlier.last()?.rules == rules {
+  if earlier.last() is some(latest) and latest.rules == rules and latest.round == exercise.round {
     fail calls.invalid(
       "You've just run this checklist, as version {earlier.size}. Change something first."
     )
@@ -63,7 +65,7 @@ export mutation run(user: User, edit db: State, edit tx: Tx, id: Text, rules: Ch
 
   revealed = access.judge(db, id, rules, seen: progress.examples(earlier))
   number = db.versions.count_under((id, tx.user_id)) + 1
-  version = Version { rules, revealed, run_at: tx.now }
+  version = Version { rules, revealed, run_at: tx.now, round: exercise.round }
   db.versions.insert((id, tx.user_id, number), Private(tx.user_id, version))
 }
 
@@ -72,7 +74,9 @@ spec fn may_run(db: State, id: Str, trainee_id: Str, rules: Checklist) -> Bool {
   if runs >= 200 { return false }
   is_repeat = runs > 0
     and db.versions.row((id, trainee_id, runs)) is some(stored)
-    and stored.read(private_rows.read_as(trainee_id))?.rules == rules
+    and stored.read(private_rows.read_as(trainee_id)) is some(latest)
+    and latest.rules == rules
+    and latest.round == db.exercises.row(id)?.round
 
   db.exercises.row(id) is some(exercise)
     and exercise.stage == :open

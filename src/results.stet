@@ -12,7 +12,7 @@ import ./roles
 import ./state { database, State }
 
 // `trail` has what came of each version, and `examples` the ids of the loads that were revealed.
-// `gaps` are those of the latest pass, and need both a pass and the yard's rules.
+// `gaps` are those of the latest pass in any round, if there is one, and there are yard's rules.
 pub data TraineeResult {
   key id: Text,
   name: Text,
@@ -45,7 +45,7 @@ fn result_of(db: State, member: Member, versions: [Version], setup: Setup) -> Tr
     id: member.id,
     name: account.name_of(db, member.id),
     email: member.name,
-    standing: progress.standing(versions),
+    standing: progress.standing(versions, setup.round),
     trail: versions.map(version => version.outcome()),
     examples: setup.loads.filter(saved => examples.has(saved.load)).map(saved => saved.id),
     gaps: latest_gaps(versions, setup),

@@ -66,9 +66,11 @@ pub fn cards_are_the_same(edit db: State, user: User, difference: Difference) ->
   after = home.cards(user, db) catch _ { return proof_only(false) }
   prove have_same_versions(original, db, user.id)
   prove every id: Text {
-    if home.summary(original, user, id) returns first
-        and home.summary(db, user, id) returns second {
-      identical(first, second)
+    every round: Int {
+      if home.summary(original, user, id, round) returns first
+          and home.summary(db, user, id, round) returns second {
+        identical(first, second)
+      }
     }
   }
 

@@ -1,7 +1,8 @@
-// Opening an exercise to trainees, closing it, and deleting a draft. Each is decided on the whole
-// exercise as the manager saw it.
+// Opening an exercise to trainees, starting a round, closing it, and deleting a draft. Each is
+// decided on the whole exercise as the manager saw it.
 import calls { Seen }
 import server/backend { Staff }
+import server/private_rows { Private }
 import ./access
 import ./exercises { Setup }
 import ./state { Stage, State }
@@ -39,9 +40,38 @@ export mutation move(staff: Staff, edit db: State, seen: Seen<Setup>, stage: Sta
   if stage == :draft {
     for saved in current.waiting { db.put_load(id, saved.id, saved.load) }
     _ = db.waiting.remove_range(:under(id))
+    _ = db.load_rounds.remove_range(:under(id))
+    exercise.round = 1
   }
 
   db.exercises.put(id, exercise)
+}
+
+// Puts all the waiting loads in play.
+// allow(mass-assignment): the setup that was seen is only compared.
+export mutation start_round(staff: Staff, edit db: State, seen: Seen<Setup>) {
+  id = seen.value.id
+  current = exercises.setup(staff, db, id)
+  seen.check_unchanged(current)
+  if current.stage != :open { fail calls.invalid("A round can start only in an open exercise.") }
+  if current.waiting.is_empty() { fail calls.invalid("Add a load before you start a new round.") }
+
+  var exercise = access.exercise(db, staff, id)
+  exercise.round += 1
+  for saved in current.waiting {
+    db.loads.insert((id, saved.id), Private(state.managers, saved.load))
+    db.load_rounds.put((id, saved.id), exercise.round)
+  }
+
+  _ = db.waiting.remove_range(:under(id))
+  db.exercises.put(id, exercise)
+
+  // A refusal undoes all of the above.
+  yard_rules.check_agree(
+    current.yard_rules,
+    access.loads(db, staff, id),
+    "Change one or the other before you start the round.",
+  )
 }
 
 // allow(mass-assignment): the setup that was seen is only compared.

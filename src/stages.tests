@@ -14,7 +14,11 @@ pub fn move_to(manager: TestClient, id: Str, stage: Stage) {
   manager.send(Server.stages.move(as_seen(manager, id), stage))
 }
 
-fn as_seen(manager: TestClient, id: Str) -> Seen<Setup> {
+pub fn next_round(manager: TestClient, id: Str) {
+  manager.send(Server.stages.start_round(as_seen(manager, id)))
+}
+
+pub fn as_seen(manager: TestClient, id: Str) -> Seen<Setup> {
   Seen.of(manager.send(Server.exercises.setup(id)))
 }
 

@@ -32,6 +32,7 @@ pub data Exercise {
   features: Features = [],
   stage: Stage = :draft,
   moves: Int = 0,
+  round: Int = 1,
 }
 
 pub type State {
@@ -41,6 +42,9 @@ pub type State {
 
   // A draft's loads, and those in play, by exercise and id. They all belong to `managers`.
   pub loads: store.Table<(Text, Text), Private<Load>> = store.Table(),
+
+  // The round that put a load in play, by the load's key. Those of round 1 aren't listed.
+  pub load_rounds: store.Table<(Text, Text), Int> = store.Table(),
 
   // Loads that wait for the next round. They're kept apart, where the judge doesn't look.
   pub waiting: store.Table<(Text, Text), Private<Load>> = store.Table(),
@@ -57,7 +61,8 @@ pub State is store.Tables
 // The owner of every load, and of the yard's rules. It can't be mistaken for a user's id.
 pub const managers = "managers"
 
-pub data SavedLoad { key id: Text, load: Load }
+// `round` is the first that the load is in, or will be in.
+pub data SavedLoad { key id: Text, load: Load, round: Int }
 
 // Returns a draft's loads, or those in play, oldest first. It takes a Reader for `managers`.
 pub fn State.loads_in(self, exercise_id: Str, reader: Reader) -> List<SavedLoad> {
@@ -75,6 +80,7 @@ pub fn State.loads_in(self, exercise_id: Str, reader: Reader) -> List<SavedLoad>
   @loads.all().under(exercise_id).to_list().map(((key, stored)) => SavedLoad {
     id: key.1,
     load: stored.read(reader) else panic("every load belongs to the managers"),
+    round: @load_rounds.get(key) else 1,
   })
 }
 
@@ -83,6 +89,7 @@ pub fn State.waiting_in(self, exercise_id: Str, reader: Reader) -> List<SavedLoa
   @waiting.all().under(exercise_id).to_list().map(((key, stored)) => SavedLoad {
     id: key.1,
     load: stored.read(reader) else panic("every load belongs to the managers"),
+    round: @round_of(exercise_id) + 1,
   })
 }
 
@@ -114,6 +121,8 @@ pub fn State.is_started(self, exercise_id: Str) -> Bool { @versions.count_under(
 fn State.stage_of(self, exercise_id: Str) -> Stage {
   @exercises.get(exercise_id)?.stage else :draft
 }
+
+fn State.round_of(self, exercise_id: Str) -> Int { @exercises.get(exercise_id)?.round else 1 }
 
 pub fn State.put_load(edit self, exercise_id: Str, id: Str, take load: Load) {
   @loads.put((exercise_id, id), Private(managers, load))
@@ -154,7 +163,7 @@ pub State is saved_state.Stored {
   // nothing is saved.
   fn rules(before: State, after: State, edit tx: saved_state.Tx) {
     // A new table won't compile until it's listed here.
-    State { names, exercises, loads, waiting, yard_rules, versions } = after
+    State { names, exercises, loads, load_rounds, waiting, yard_rules, versions } = after
     is_manager = roles.is_manager(tx.role)
 
     only_own_name = names.all_changes(before.names, (member_id, _, _) => member_id == tx.user_id)
@@ -162,6 +171,7 @@ pub State is saved_state.Stored {
 
     same_exercises = exercises.all_changes(before.exercises, (_, _, _) => false)
       and loads.all_changes(before.loads, (_, _, _) => false)
+      and load_rounds.all_changes(before.load_rounds, (_, _, _) => false)
       and waiting.all_changes(before.waiting, (_, _, _) => false)
       and yard_rules.all_changes(before.yard_rules, (_, _, _) => false)
     kept_managers = tx.keeps_rule(
@@ -171,10 +181,16 @@ pub State is saved_state.Stored {
     proved require kept_managers
 
     kept_fixed = tx.keeps_rule(
-      "only a draft's loads and features can change",
+      "only a draft's loads and features can change, though a new round adds loads",
       only_drafts_change(before, after),
     )
     proved require kept_fixed
+
+    kept_rounds = tx.keeps_rule(
+      "rounds come in order, and a load keeps its round",
+      rounds_go_in_order(before, after),
+    )
+    proved require kept_rounds
 
     kept_opened = tx.keeps_rule(
       "an exercise that's been started is never a draft again",
@@ -195,7 +211,7 @@ pub State is saved_state.Stored {
     proved require kept_own_runs
 
     kept_fair = tx.keeps_rule(
-      "a version reveals the load that it should",
+      "a version is of the current round, and reveals the load that it should",
       all_are_judged_fairly(before, after),
     )
     proved require kept_fair
@@ -206,18 +222,42 @@ pub State is saved_state.Stored {
     )
     proved require kept_agreed
 
-    tx.guard_rule("no exercise is opened that can't be passed", all_can_be_passed(before, after))
+    tx.guard_rule(
+      "no exercise or round is opened that can't be passed",
+      all_can_be_passed(before, after),
+    )
   }
 }
 
 // One that goes back to being a draft takes in its waiting loads as it does so.
 fn only_drafts_change(before: State, after: State) -> Bool {
-  after.loads.all_changes(before.loads, (key, _, _) => {
-    before.stage_of(key.0) == :draft or after.stage_of(key.0) == :draft
+  after.loads.all_changes(before.loads, (key, was, _) => {
+    before.stage_of(key.0) == :draft
+      or after.stage_of(key.0) == :draft
+      or (was is none and is_for_new_round(before, after, key))
   })
     and after.exercises.all_changes(before.exercises, (_, was, now) => {
       previous = was else return true
       previous.stage == :draft or now?.features == previous.features
+    })
+}
+
+// Whether this change starts a round, and lists the load as one that it puts in play.
+fn is_for_new_round(before: State, after: State, key: (Text, Text)) -> Bool {
+  round = after.round_of(key.0)
+  round > before.round_of(key.0) and after.load_rounds.get(key) == round
+}
+
+fn rounds_go_in_order(before: State, after: State) -> Bool {
+  after.exercises.all_changes(before.exercises, (id, _, now) => {
+    exercise = now else return true
+    exercise.round == before.round_of(id)
+      or (exercise.stage == :draft and exercise.round == 1)
+      or (before.stage_of(id) == :open and exercise.round - 1 == before.round_of(id))
+  })
+    and after.load_rounds.all_changes(before.load_rounds, (key, _, now) => {
+      if now is none { return after.stage_of(key.0) == :draft }
+      not before.loads.has(key) and is_for_new_round(before, after, key)
     })
 }
 
@@ -246,11 +286,12 @@ fn all_can_be_passed(before: State, after: State) -> Bool {
   })
 }
 
-// They could come to disagree if the rules change, or if an exercise is opened.
+// They could come to disagree if the rules change, an exercise is opened or a round starts.
 fn yard_rules_stay_right(before: State, after: State) -> Bool {
   after.yard_rules.all_changes(before.yard_rules, (id, _, _) => after.has_right_yard_rules(id))
     and after.exercises.all_changes(before.exercises, (id, _, _) => {
-      before.stage_of(id) != :draft or after.has_right_yard_rules(id)
+      has_same_loads = before.stage_of(id) != :draft and before.round_of(id) == after.round_of(id)
+      has_same_loads or after.has_right_yard_rules(id)
     })
 }
 
@@ -269,6 +310,7 @@ fn all_are_judged_fairly(before: State, after: State) -> Bool {
     version = stored.read(trainee) else return false
     loads = before.loads_in(key.0, private_rows.read_as(managers)).map(saved => saved.load)
     seen = progress.examples(before.versions_in(key.0, trainee))
-    version.revealed == judging.load_to_reveal(version.rules, loads, seen)
+    version.round == before.round_of(key.0)
+      and version.revealed == judging.load_to_reveal(version.rules, loads, seen)
   })
 }

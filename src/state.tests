@@ -76,6 +76,66 @@ test "an exercise takes in loads as it goes back to a draft only if nobody has s
   })
 }
 
+// Starts a round that puts one load in play, and lists that load as of `listed_round`.
+fn start_round(edit db: State, id: Str, load_id: Str, added: Load, listed_round: Int? = 2) {
+  _ = db.exercises.update(id, exercise => { exercise.round += 1 })
+  db.put_load(id, load_id, added)
+  if listed_round is some(round) { db.load_rounds.put((id, load_id), round) }
+}
+
+test "a load comes into play only with a new round, and as one of that round's" {
+  bricks = load("Bricks", [], :accept)
+  expect is_allowed("mo", db => start_round(edit db, "open", "2", bricks))
+  expect not is_allowed("ann", db => start_round(edit db, "open", "2", bricks))
+  expect not is_allowed("mo", db => start_round(edit db, "open", "1", bricks))
+  expect not is_allowed("mo", db => {
+    db.put_load("open", "2", bricks)
+    db.load_rounds.put(("open", "2"), 1)
+  })
+
+  listed: Int? = each(none, some(1), some(3))
+  expect not is_allowed("mo", db => start_round(edit db, "open", "2", bricks, listed))
+}
+
+test "rounds come in order, and a load keeps its round" {
+  (stage, round) = (each(Stage.all), each(0, 2, 3))
+  expect is_allowed("mo", db => db.exercises.put(stage.name, Exercise {
+    ..exercise_at(stage),
+    round,
+  })) == (stage == :open and round == 2)
+
+  var before = sample_state()
+  start_round(edit before, "open", "2", load("Bricks", [], :accept))
+  expect not is_allowed_on(before, "mo", db => db.exercises.put("open", exercise_at(:open)))
+  expect not is_allowed_on(before, "mo", db => db.load_rounds.remove(("open", "2")))
+  expect not is_allowed_on(before, "mo", db => {
+    start_round(edit db, "open", "3", load("Rubble", [], :accept), 3)
+    db.load_rounds.put(("open", "1"), 3)
+  })
+}
+
+test "no round starts that can't be passed, or that the yard's rules get wrong" {
+  verdict = each(gate.Verdict.all)
+  expect is_allowed("mo", db => start_round(edit db, "open", "2", load("Shed", ["wood"], verdict)))
+    == (verdict == :sort)
+
+  var before = sample_state()
+  before.set_yard_rules("open", [rule([], :sort)])
+  expect (verdict == :sort) == is_allowed_on(before, "mo", db => {
+    start_round(edit db, "open", "2", load("Bricks", [], verdict))
+  })
+}
+
+test "a version is of the current round" {
+  var before = sample_state()
+  start_round(edit before, "open", "2", load("Shed", ["wood"], :sort))
+  round = each(1, 2, 3)
+  version = Version { rules: [rule([], :sort)], revealed: none, run_at: Moment.epoch(), round }
+  expect (round == 2) == is_allowed_on(before, "ann", db => {
+    db.versions.put(("open", "ann", 2), Private("ann", version))
+  })
+}
+
 test "no exercise is opened that can't be passed" {
   verdict = each(gate.Verdict.sort, gate.Verdict.accept)
   expect (verdict == :sort) == is_allowed("mo", db => {

@@ -19,7 +19,7 @@ Unrun is Json
 
 view PracticeScreen(id: Text) at "/exercises/{id}" in Shell {
   live sheet = await Server.practice.sheet(id)
-  live standing = progress.standing(@sheet.versions)
+  live standing = progress.standing(@sheet.versions, @sheet.round)
   live unrun = storage.slot(unrun_edits.key(id), Unrun {}, area: :unsent)
 
   // Anything that was edited while the run was on its way stays.

@@ -15,7 +15,7 @@ import ./version_history { VersionHistory }
 view TraineeScreen(id: Text, trainee_id: Text) at "/manage/{id}/trainees/{trainee_id}" in Shell {
   live setup = await Server.exercises.setup(id)
   live work = await Server.results.of_trainee(id, trainee_id)
-  live standing = progress.standing(@work.versions)
+  live standing = progress.standing(@work.versions, @setup.round)
   live loads = @setup.loads.map(saved => saved.load)
   var adding: Gap? = none  // It's kept here so that a trainee's new version doesn't close the form.
 

@@ -1,0 +1,162 @@
+// Starting a round, and how runs are judged from then on.
+import calls { Edit, Seen }
+import tasks
+import server/scenarios { anonymous }
+import ../share/gate { load, rule }
+import ./account { joined }
+import ./gaps { Class, anns_rules, bos_rules, class_that_passed }
+import ./main { play }
+import ./practice { try_rules, versions_of }
+import ./stages { as_seen, move_to, next_round }
+import ./waiting { load_names }
+import ./yard_rules { set_yard_rules, small_rules, small_yard }
+import ./exercises
+import ./loads
+
+with scenarios
+
+// The end of the ticket's second case, with Stud wall and Formwork waiting.
+pub fn class_with_waiting_loads() -> Class {
+  class = class_that_passed()
+  class.manager.send(Server.loads.add(class.id, load("Stud wall", ["wood", "plaster"], :refuse)))
+  class.manager.send(Server.loads.add(class.id, load("Formwork", ["wood", "steel"], :sort)))
+  class
+}
+
+test "a round puts all the waiting loads in play, and a checklist may then be run unchanged, once" {
+  play(() => {
+    Class { manager, id, ann, bo, cy } = class_with_waiting_loads()
+    expect try_rules(ann, id, anns_rules()) fails e and e.message.starts_with("You've just run")
+    next_round(manager, id)
+    expect load_names(manager, id) == (["Bricks", "Fence", "Ceiling", "Stud wall", "Formwork"], [])
+
+    expect try_rules(cy, id, small_rules()) is none
+    expect try_rules(bo, id, bos_rules()) == "Formwork"
+    expect try_rules(ann, id, anns_rules()) == "Stud wall"
+    expect try_rules(ann, id, anns_rules()) fails e and e.message.starts_with("You've just run")
+    expect versions_of(ann, id).map(it => (it.round, it.has_passed()))
+      == [(1, false), (1, false), (1, true), (2, false)]
+
+    stud_wall = copy as_seen(manager, id).value.loads[3]
+    expect manager.send(Server.loads.remove(id, Seen.of(stud_wall))) fails e
+      and e.message.contains("a load in play")
+  })
+}
+
+test "a load that was revealed in an earlier round still counts as seen" {
+  play(() => {
+    ((manager, id), ann, bo) = (small_yard(), joined("ann"), joined("bo"))
+    expect try_rules(ann, id, [rule(["wood"], :sort), rule([], :accept)]) == "Ceiling"
+    manager.send(Server.loads.add(id, load("Shed", ["wood", "steel"], :sort)))
+    next_round(manager, id)
+    expect try_rules(ann, id, [rule([], :accept)]) == "Ceiling"
+    expect try_rules(bo, id, [rule([], :accept)]) == "Fence"
+  })
+}
+
+test "a round needs an open exercise, and a waiting load that the yard's rules get right" {
+  play(() => {
+    (manager, id) = small_yard(:draft)
+    expect next_round(manager, id) fails e and e.message.contains("only in an open exercise")
+    move_to(manager, id, :open)
+    expect next_round(manager, id) fails e and e.message.starts_with("Add a load")
+    manager.send(Server.loads.add(id, load("Shed", ["wood"], :sort)))
+    manager.send(Server.loads.add(id, load("Formwork", ["wood", "steel"], :accept)))
+    before = as_seen(manager, id).value
+    expect next_round(manager, id) fails e and e.message.contains("“Formwork”")
+    expect as_seen(manager, id).value == before
+
+    set_yard_rules(manager, id, none)
+    move_to(manager, id, :closed)
+    expect next_round(manager, id) fails e and e.message.contains("only in an open exercise")
+    move_to(manager, id, :open)
+    expect as_seen(manager, id).value.round == 1
+    next_round(manager, id)
+    expect as_seen(manager, id).value.round == 2
+  })
+}
+
+test "a round isn't started if the loads or the yard's rules have changed since they were seen" {
+  play(() => {
+    Class { manager, id, .. } = class_with_waiting_loads()
+    seen = as_seen(manager, id)
+    formwork = seen.value.waiting[1]
+    match each("add", "edit", "remove", "replace", "clear") {
+      "add" => manager.send(Server.loads.add(id, load("Beams", ["steel"], :accept)))
+      "edit" => {
+        change = Edit.of(formwork.load, load("Formwork", ["wood"], :sort))
+        _ = manager.send(Server.loads.update(id, formwork.id, change))
+      }
+      "remove" => manager.send(Server.loads.remove(id, Seen.of(formwork)))
+      "replace" => set_yard_rules(manager, id, small_rules() + [rule([], :sort)])
+      else => set_yard_rules(manager, id, none)
+    }
+
+    expect manager.send(Server.stages.start_round(seen)) fails e and e.code == "changed_elsewhere"
+  })
+}
+
+test "if two managers start a round as a trainee runs, one starts, and the run is of one round" {
+  play(() => {
+    simulate(only: [], () => {
+      ((manager, id), ann) = (small_yard(), joined("ann"))
+      manager.send(Server.loads.add(id, load("Stud wall", ["wood", "plaster"], :refuse)))
+      seen = as_seen(manager, id)
+      replies = tasks.map_index(3, i => match i {
+        1 => ann.post_call(Server.practice.run(id, anns_rules()))
+        else => manager.post_call(Server.stages.start_round(seen))
+      })
+
+      expect replies.count(reply => reply.status() == 200) == 2
+      expect as_seen(manager, id).value.round == 2
+      version = copy versions_of(ann, id)[0]
+      expect version.has_passed() == (version.round == 1)
+    })
+  })
+}
+
+test "a copy, or an unstarted exercise that's put back to draft, has every load in its round 1" {
+  play(() => {
+    (manager, id) = small_yard()
+    manager.send(Server.loads.add(id, load("Shed", ["wood"], :sort)))
+    next_round(manager, id)
+    manager.send(Server.loads.add(id, load("Beams", ["steel"], :accept)))
+    copy_id = manager.send(Server.exercises.duplicate(id))
+    move_to(manager, id, :draft)
+    draft_id = each(id, copy_id)
+    move_to(manager, draft_id, :open)
+    setup = as_seen(manager, draft_id).value
+    expect setup.round == 1 and setup.loads.map(it => it.round) == [1, 1, 1, 1, 1]
+  })
+}
+
+test "the 200 runs cover all rounds" {
+  play(() => {
+    ((manager, id), ann) = (small_yard(), joined("ann"))
+    for count in 0..200 {
+      ann.send(Server.practice.run(id, List.filled(count % 2, rule([], :sort))))
+    }
+
+    manager.send(Server.loads.add(id, load("Shed", ["wood"], :sort)))
+    next_round(manager, id)
+    expect try_rules(ann, id, small_rules()) fails e and e.message.contains("all 200 runs")
+  })
+}
+
+test "only a manager can read, save or clear the yard's rules, or start a round" {
+  play(() => {
+    Class { manager, id, ann, .. } = class_with_waiting_loads()
+    seen = as_seen(manager, id)
+    for (outsider, status) in [(ann, 403), (anonymous(), 401)] {
+      replies = [
+        outsider.post_call(Server.exercises.setup(id)),
+        outsider.post_call(Server.yard_rules.set(id, Edit.of(some(small_rules()), some([])))),
+        outsider.post_call(Server.yard_rules.set(id, Edit.of(some(small_rules()), none))),
+        outsider.post_call(Server.stages.start_round(seen)),
+      ]
+      expect replies.all(reply => reply.status() == status)
+    }
+
+    expect as_seen(manager, id).value == seen.value
+  })
+}
