@@ -73,10 +73,14 @@ h1, h2, h3, .briefing { overflow-wrap: anywhere }
 .verdicts > div { display: grid; gap: .25rem; align-content: start }
 .verdicts dd { margin: 0 }
 
+/* The results have too many columns for one line of headings. */
+.results th button { height: auto; text-align: inherit }
+.results th, .results th * { white-space: normal }
+
 /* Versions */
 .history-panes { display: grid; gap: 1rem 2rem; align-items: start }
 .history [role=tablist] { max-height: 30rem; overflow: auto }
-.history [role=tab] { justify-content: space-between; gap: .75rem; flex: none }
+.history [role=tab] { justify-content: space-between; text-align: start; gap: .75rem; flex: none }
 .history [role=tabpanel] { display: grid; gap: 1.25rem; justify-items: start; padding: 0 }
 .version-detail { display: grid; gap: 1.5rem 2.5rem; align-items: start; width: 100% }
 @media (min-width: 48rem) { .history-panes { grid-template-columns: 15rem minmax(0, 1fr) } }

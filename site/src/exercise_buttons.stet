@@ -16,9 +16,21 @@ pub view ExerciseButtons(setup: Setup, is_started: Bool) {
   action open() {
     skip if running
 
-    detail = "Once a trainee has run a checklist, its loads and features can't be changed."
+    detail = "Once a trainee has run a checklist, its features and these loads can't be changed. You can add more loads in a new round."
     if await dialog.confirm("Open this exercise to trainees?", detail, accept: "Open it") {
       await Server.stages.move(@decision.seen, :open)
+    }
+  }
+
+  action start_round() {
+    skip if running
+
+    // It's taken before asking, so that a yes to this round can't start the one after.
+    (seen, round) = (@decision.seen, setup.round + 1)
+    waiting = setup.waiting.size.with_noun("waiting load", "waiting loads")
+    detail = "This puts {waiting} in play for good, and everyone has to pass again."
+    if await dialog.confirm("Start round {round}?", detail, accept: "Start it") {
+      await Server.stages.start_round(seen)
     }
   }
 
@@ -41,6 +53,13 @@ pub view ExerciseButtons(setup: Setup, is_started: Bool) {
   }
 
   <div class="row">
+    if not setup.waiting.is_empty() {
+      if setup.stage == :open {
+        <button class="primary" on.click={start_round()}>"Start round {setup.round + 1}"</button>
+      } else {
+        <span class="muted">"Reopen it to start round {setup.round + 1}."</span>
+      }
+    }
     match setup.stage {
       :draft => <button class="primary" on.click={open()}>"Open to trainees"</button>
       :open => <button on.click={await Server.stages.move(@decision.seen, :closed)}>

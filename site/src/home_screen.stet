@@ -9,7 +9,7 @@ import ../../src/state { Stage }
 import ./details_forms { NewExerciseDialog }
 import ./layout { Shell }
 import ./standing_figures { StatusBadge }
-import ./tags { StageBadge }
+import ./tags { RoundBadge, StageBadge }
 
 view HomeScreen() at "/" in Shell {
   live is_manager = await Server.account.is_manager()
@@ -69,9 +69,10 @@ view ExerciseCard(card: Card) {
     </h2>
     <p class="muted excerpt">{card.details.briefing}</p>
     <footer class="row">
+      <RoundBadge round={card.round}/>
       match card.summary {
         :own(standing) => {
-          <StatusBadge status={standing.status}/>
+          <StatusBadge standing={standing}/>
           if card.stage == :closed { <StageBadge stage={card.stage}/> }
           if standing.status != :not_started {
             <span class="summary">{own_summary(standing)}</span>

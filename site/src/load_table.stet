@@ -10,7 +10,7 @@ import ../../src/loads
 import ../../src/results { TraineeResult }
 import ../../src/state { SavedLoad }
 import ./load_dialogs { EditLoadDialog, NewLoadDialog }
-import ./tags { FeatureTags, VerdictBadge, WaitingBadge }
+import ./tags { FeatureTags, RoundBadge, VerdictBadge, WaitingBadge }
 
 // What the table sorts and searches a load by.
 data LoadRow { id: Text, name: Text, features: Text, verdict: Verdict, reveals: Int? }
@@ -52,7 +52,7 @@ pub view LoadTable(setup: Setup, trainees: [TraineeResult]) {
           "name" => <div class="stacked">
             <span class="row">
               <span class="load-name">{saved.load.name}</span>
-              if is_waiting { <WaitingBadge/> }
+              if is_waiting { <WaitingBadge/> } else { <RoundBadge round={saved.round}/> }
             </span>
             <small class="muted">{saved.load.reason}</small>
             <Disagreement load={saved.load} yard_rules={setup.yard_rules}/>

@@ -9,7 +9,7 @@ import ./layout { BackLink, Shell }
 import ./lines { Line }
 import ./load_table { LoadTable }
 import ./results_table { ResultsTable }
-import ./tags { StageBadge }
+import ./tags { RoundBadge, StageBadge }
 import ./try_out { TryOut }
 import ./yard_rules_editor { Unsaved, YardRulesEditor }
 
@@ -40,7 +40,11 @@ view ManageScreen(id: Text, edit tab: Section? = none) at "/manage/{id}" in Shel
   <BackLink href="/">"Exercises"</BackLink>
   <header>
     <hgroup>
-      <div class="row"><h1>{@setup.details.title}</h1><StageBadge stage={@setup.stage}/></div>
+      <div class="row">
+        <h1>{@setup.details.title}</h1>
+        <StageBadge stage={@setup.stage}/>
+        <RoundBadge round={@setup.round}/>
+      </div>
       <p class="briefing">{@setup.details.briefing}</p>
     </hgroup>
     <ExerciseButtons setup={@setup} is_started={@trainees.any(it => it.standing.versions > 0)}/>

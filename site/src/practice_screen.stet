@@ -8,6 +8,7 @@ import ../../src/practice
 import ./layout { BackLink, Shell }
 import ./lines { Line, lines_of, rules_of }
 import ./standing_figures { StandingFigures, StatusBadge }
+import ./tags { RoundBadge }
 import ./unrun_edits
 import ./version_history { VersionHistory }
 import ./workbench { Workbench }
@@ -48,7 +49,11 @@ view PracticeScreen(id: Text) at "/exercises/{id}" in Shell {
   <BackLink href="/">"Exercises"</BackLink>
   <header class="with-figures">
     <hgroup>
-      <div class="row"><h1>{@sheet.details.title}</h1><StatusBadge status={@standing.status}/></div>
+      <div class="row">
+        <h1>{@sheet.details.title}</h1>
+        <RoundBadge round={@sheet.round}/>
+        <StatusBadge standing={@standing}/>
+      </div>
       <p class="briefing">{@sheet.details.briefing}</p>
     </hgroup>
     <StandingFigures standing={@standing}/>
@@ -64,7 +69,7 @@ view PracticeScreen(id: Text) at "/exercises/{id}" in Shell {
     <p class="alert">"The manager has closed this exercise, so nothing more can be run."</p>
   }
   if not @sheet.versions.is_empty() {
-    <VersionHistory heading="Your versions" versions={@sheet.versions}>
+    <VersionHistory heading="Your versions" versions={@sheet.versions} round={@sheet.round}>
       view more(version) {
         if @sheet.is_open {
           <button on.click={await put_in_editor(version.rules)}>

@@ -5,7 +5,7 @@ import ../../share/progress { Version }
 import ./gate_drawing { GateDrawing }
 import ./tags { FeatureTags, VerdictBadge }
 
-pub view ResultPanel(versions: [Version]) {
+pub view ResultPanel(versions: [Version], round: Int) {
   <section id="result" class="ticket" tabindex="-1" aria-label="Latest result">
     <GateDrawing
       verdict={if versions.last() is some(version) { at_the_gate(version) } else { none }}
@@ -13,6 +13,8 @@ pub view ResultPanel(versions: [Version]) {
     if versions.last() is some(version) {
       if version.revealed is some(load) {
         <Mistake load={load} rules={version.rules} heading={reveal_heading(versions)}/>
+      } else if version.round < round {
+        <EarlierPass version={version} number={versions.size}/>
       } else {
         <Pass version={version} number={versions.size}/>
       }
@@ -89,8 +91,16 @@ view Pass(version: Version, number: Int) {
       "Your checklist agrees with the manager on all of the practice loads, using {version.rules.size.with_noun("rule", "rules")}."
     </p>
     <p class="muted">
-      "You can look for a shorter one. That costs you neither the pass nor any examples."
+      "You can look for a shorter one. That costs you neither the pass nor any examples, though the loads that you're shown will count if a new round starts."
     </p>
+  </div>
+}
+
+view EarlierPass(version: Version, number: Int) {
+  <div class="ticket-body">
+    <p class="muted">"Version {number}"</p>
+    <h2>"Every load in round {version.round} handled right"</h2>
+    <p>"It hasn't been tried on the loads that were added since."</p>
   </div>
 }
 

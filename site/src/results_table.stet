@@ -65,21 +65,22 @@ pub view ResultsTable(setup: Setup, trainees: [TraineeResult]) {
     </p>
     return
   }
-  <data_table.Table table={@table} label="Trainees">
+  <data_table.Table table={@table} label="Trainees" class="results">
     view cell(row, field) {
+      trainee = trainees.first_where(it => it.id == row.id) else return
       match field {
         "name" => <div class="stacked">
           <a class="row-link" href="/manage/{setup.id}/trainees/{row.id}">{row.name}</a>
           <small class="muted">{row.email}</small>
         </div>
-        "status" => <StatusBadge status={row.status}/>
+        "status" => <span class="tags"><StatusBadge standing={trainee.standing}/></span>
         "examples" => {
           "{@table.cell_text(row, field)}"
           if row.status == :working { <span class="muted">" so far"</span> }
         }
         "gaps" => if row.gaps is some(count) { {count.with_commas()} }
         "accepted" => if row.accepted is some(count) { {count.with_commas()} }
-        "trail" => <Trail outcomes={trainees.first_where(it => it.id == row.id)?.trail else []}/>
+        "trail" => <Trail outcomes={trainee.trail}/>
         "last_run" => if row.last_run is some(at) { <RelativeTime at={at} is_past={true}/> }
         else => "{@table.cell_text(row, field)}"
       }

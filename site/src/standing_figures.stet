@@ -1,5 +1,5 @@
 // How far a trainee has come in an exercise.
-import ../../share/progress { Standing, Status }
+import ../../share/progress { Standing }
 
 pub view StandingFigures(standing: Standing) {
   if standing.status == :not_started { return }
@@ -17,10 +17,13 @@ pub view StandingFigures(standing: Standing) {
   </dl>
 }
 
-pub view StatusBadge(status: Status) {
-  match status {
+pub view StatusBadge(standing: Standing) {
+  match standing.status {
     :not_started => <span class="badge standing">"Not started"</span>
     :working => <span class="badge standing hue-1">"Working on it"</span>
     :passed => <span class="badge standing success">"Passed"</span>
+  }
+  if standing.passed_earlier is some(round) {
+    <span class="badge passed-earlier">"Passed round {round}"</span>
   }
 }

@@ -1,4 +1,4 @@
-// How features, verdicts and stages look, wherever they're shown.
+// How features, verdicts, stages and rounds look, wherever they're shown.
 import icons { Icon }
 import ../../share/gate { Feature, Verdict }
 import ../../src/state { Stage }
@@ -36,3 +36,8 @@ pub view StageBadge(stage: Stage) {
 }
 
 pub view WaitingBadge() { <span class="badge waiting">"Waiting"</span> }
+
+// An exercise that has had only one round doesn't mention it.
+pub view RoundBadge(round: Int) {
+  if round > 1 { <span class="badge round">"Round {round}"</span> }
+}

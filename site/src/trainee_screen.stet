@@ -10,27 +10,32 @@ import ./gap_table { GapTable }
 import ./layout { BackLink, Shell }
 import ./load_dialogs { NewLoadDialog }
 import ./standing_figures { StandingFigures, StatusBadge }
+import ./tags { RoundBadge }
 import ./version_history { VersionHistory }
 
 view TraineeScreen(id: Text, trainee_id: Text) at "/manage/{id}/trainees/{trainee_id}" in Shell {
   live setup = await Server.exercises.setup(id)
   live work = await Server.results.of_trainee(id, trainee_id)
   live standing = progress.standing(@work.versions, @setup.round)
-  live loads = @setup.loads.map(saved => saved.load)
   var adding: Gap? = none  // It's kept here so that a trainee's new version doesn't close the form.
 
   <title>"{@work.name}: {@setup.details.title}"</title>
   <BackLink href="/manage/{id}">{@setup.details.title}</BackLink>
   <header class="with-figures">
-    <div class="row"><h1>{@work.name}</h1><StatusBadge status={@standing.status}/></div>
+    <div class="row">
+      <h1>{@work.name}</h1>
+      <RoundBadge round={@setup.round}/>
+      <StatusBadge standing={@standing}/>
+    </div>
     <StandingFigures standing={@standing}/>
   </header>
   if @work.versions.is_empty() {
     <p class="empty">"{@work.name} hasn't run a checklist in this exercise."</p>
   } else {
-    <VersionHistory heading="Versions" versions={@work.versions}>
+    <VersionHistory heading="Versions" versions={@work.versions} round={@setup.round}>
       view more(version) {
-        <AllMistakes rules={version.rules} loads={@loads}/>
+        judged_on = @setup.loads.filter(saved => saved.round <= version.round)
+        <AllMistakes rules={version.rules} loads={judged_on.map(saved => saved.load)}/>
         if version.has_passed() {
           <GapTable setup={@setup} rules={version.rules} on.add={@adding = value}/>
         }

@@ -6,8 +6,8 @@ import ../../share/progress { Version }
 import ./result_panel { Mistake, OutcomeBadge, reveal_heading }
 import ./rule_list { RuleList }
 
-// `more` draws whatever else the caller has for the version that's open.
-pub view VersionHistory(heading: Str, versions: [Version], more: view(Version)) {
+// `round` is the exercise's. `more` draws whatever else the caller has for the version that's open.
+pub view VersionHistory(heading: Str, versions: [Version], round: Int, more: view(Version)) {
   var chosen: Int? = none
   live number = @chosen else versions.size
   live numbers = List.filled_by(versions.size, at => versions.size - at)
@@ -25,13 +25,16 @@ pub view VersionHistory(heading: Str, versions: [Version], more: view(Version)) 
       >
         view label(listed) {
           version = versions.get(listed - 1) else return
-          <span>"Version {listed}"</span>
+          <span class="stacked">
+            <span>"Version {listed}"</span>
+            if round > 1 { <small class="muted">"Round {version.round}"</small> }
+          </span>
           <OutcomeBadge version={version}/>
         }
       </tabs.Tabs>
       <tabs.Panel id="versions">
         if 1 <= @number <= versions.size {
-          <VersionDetail key={@number} so_far={versions[..@number]}/>
+          <VersionDetail key={@number} so_far={versions[..@number]} has_rounds={round > 1}/>
           more(versions[@number - 1])
         }
       </tabs.Panel>
@@ -40,13 +43,16 @@ pub view VersionHistory(heading: Str, versions: [Version], more: view(Version)) 
 }
 
 // Shows the last of the versions `so_far`. The first is compared with itself, so nothing is marked.
-view VersionDetail(so_far: [Version]) {
+view VersionDetail(so_far: [Version], has_rounds: Bool) {
   version = so_far.last() else return
 
   <div class="version-detail">
     <div class="stack">
       <hgroup>
-        <h3>"Version {so_far.size}"</h3>
+        <h3>
+          "Version {so_far.size}"
+          if has_rounds { ", in round {version.round}" }
+        </h3>
         <p>
           "Ran "
           <TimeAgo at={version.run_at}/>

@@ -12,6 +12,7 @@ pub view Workbench(sheet: Sheet, edits: List<Line>?, on.edit: List<Line>?, on.ra
   live latest = sheet.versions.last()?.rules
   live lines = edits else lines_of(@latest else [])
   live is_new = @latest != rules_of(@lines)
+  live is_new_round = sheet.versions.last() is some(version) and version.round < sheet.round
   live examples = progress.examples(sheet.versions).reversed()
 
   action run() {
@@ -23,6 +24,9 @@ pub view Workbench(sheet: Sheet, edits: List<Line>?, on.edit: List<Line>?, on.ra
     Window.focus("result")
   }
 
+  if @is_new_round {
+    <p class="alert" role="status">"The manager has added loads. Run your checklist again."</p>
+  }
   <div class="workbench">
     <section class="stack">
       <hgroup>
@@ -31,20 +35,20 @@ pub view Workbench(sheet: Sheet, edits: List<Line>?, on.edit: List<Line>?, on.ra
       </hgroup>
       <ChecklistEditor lines={@lines} features={sheet.features} on.change={on.edit(value)}/>
       <div class="row">
-        <button class="primary" disabled={not @is_new or run.running} on.click={run()}>
+        <button class="primary" disabled={not (@is_new or @is_new_round) or run.running} on.click={run()}>
           <Icon name={icons.play}/>
           "Run the checklist"
         </button>
-        if not @is_new {
+        if not (@is_new or @is_new_round) {
           <span class="muted">
             "This is version {sheet.versions.size}. Change it to run again."
           </span>
-        } else if @latest is not none {
+        } else if @is_new and @latest is not none {
           <button class="ghost" on.click={on.edit(none)}>"Discard edits"</button>
         }
       </div>
     </section>
-    <ResultPanel versions={sheet.versions}/>
+    <ResultPanel versions={sheet.versions} round={sheet.round}/>
   </div>
   if not @examples.is_empty() {
     <ExampleList heading="Loads you've been shown" loads={@examples} rules={rules_of(@lines)}/>
