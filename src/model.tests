@@ -1,6 +1,8 @@
 // Plays generated exercises on the server and on a plain model. The model is written from SPEC.md
 // and NOTES.md, and uses none of the server's functions, so keep it that way.
+import calls { Edit }
 import server/scenarios { TestClient, kill, start }
+import ../share/gaps { GapCount }
 import ../share/gate { Condition, Load, Rule, Verdict }
 import ../share/judging { Outcome }
 import ../share/progress { Standing }
@@ -10,7 +12,8 @@ import ./home { Turnout }
 import ./main { play }
 import ./practice { versions_of }
 import ./results
-import ./stages { move_to }
+import ./stages { as_seen, move_to }
+import ./yard_rules
 import ./loads
 
 // With only two features, loads and rules often overlap.
@@ -19,8 +22,17 @@ data Truck { wood: Bool, steel: Bool }
 // None doesn't ask about that feature.
 data PlainRule { wood: Bool?, steel: Bool?, verdict: Verdict }
 
-// The manager's verdict for each kind of truck, and the loads in the order that they're added.
-data Yard { verdicts: (Verdict, Verdict, Verdict, Verdict), trucks: Trucks }
+// The manager's verdict for each kind of truck.
+type Verdicts = (Verdict, Verdict, Verdict, Verdict)
+
+// `trucks` are the loads in the order that they're added. `rounds` says how many of them were in
+// play in each round, so the rest are waiting.
+data Yard {
+  verdicts: Verdicts,
+  trucks: List<Truck>,
+  rounds: List<Size>,
+  rules: List<PlainRule>? = none,
+}
 
 type Trucks = List<Truck> where 1 <= it.size <= 7
 type PlainRules = List<PlainRule> where it.size <= 3
@@ -34,35 +46,66 @@ fn Yard.verdict(self, truck: Truck) -> Verdict {
   }
 }
 
-fn Yard.mark(self, rules: [PlainRule], at: Int) -> Outcome {
-  truck = @trucks[at]
+fn Yard.in_play(self) -> Size { @rounds[@rounds.size - 1] }
+
+fn plain_verdict(rules: [PlainRule], truck: Truck) -> Verdict {
   var given = Verdict.refuse
   for rule in rules.reversed() {
     if rule.wood != (not truck.wood) and rule.steel != (not truck.steel) { given = rule.verdict }
   }
 
-  if given == @verdict(truck) { return :right }
+  given
+}
+
+fn Yard.mark(self, rules: [PlainRule], at: Int) -> Outcome {
+  given = plain_verdict(rules, @trucks[at])
+  if given == @verdict(@trucks[at]) { return :right }
   if given == :accept { :wrongly_accepted } else { :other_mistake }
 }
 
 // `shown` is the position of the load that was revealed.
-data Run { rules: List<PlainRule>, shown: Int?, mark: Outcome }
+data Run { rules: List<PlainRule>, shown: Int?, mark: Outcome, round: Int }
 
 fn Yard.run(self, rules: [PlainRule], earlier: [Run]) -> Run {
-  wrong = List.filled_by(@trucks.size, at => Int(at)).filter(at => @mark(rules, at) != :right)
+  wrong = List.filled_by(@in_play(), at => Int(at)).filter(at => @mark(rules, at) != :right)
   shown = wrong.min_by(at => {
     (@mark(rules, at) != :wrongly_accepted, not earlier.any(run => run.shown == at), at)
   })
 
-  Run { rules, shown, mark: shown.map(at => @mark(rules, at)) else :right }
+  Run { rules, shown, mark: shown.map(at => @mark(rules, at)) else :right, round: @rounds.size }
 }
 
-fn plain_standing(runs: [Run]) -> Standing {
-  var examples = Set<Int>(), shortest: Int? = none
+// Whether these, as the yard's rules, get the first `count` loads right.
+fn Yard.agrees(self, rules: List<PlainRule>?, count: Size) -> Bool {
+  checklist = rules else return true
+  @trucks[..count].all(truck => plain_verdict(checklist, truck) == @verdict(truck))
+}
+
+// The exercise has two more features that no rule asks about, so each truck stands for four mixes.
+fn Yard.gaps(self, runs: [Run]) -> GapCount? {
+  (yards, pass) = (try @rules, try runs.last_where(run => run.shown is none))
+  var count = GapCount { all: 0, wrongly_accepted: 0 }
+  for wood in [false, true] {
+    for steel in [false, true] {
+      given = plain_verdict(pass.rules, Truck { wood, steel })
+      if given == plain_verdict(yards, Truck { wood, steel }) { continue }
+      count.all += 4
+      if given == :accept { count.wrongly_accepted += 4 }
+    }
+  }
+
+  count
+}
+
+fn plain_standing(runs: [Run], round: Int) -> Standing {
+  var examples = Set<Int>(), shortest: Int? = none, passed_earlier: Int? = none
   for run in runs {
     if run.shown is some(at) {
       if shortest is none { examples.add(at) }
+    } else if run.round < round {
+      passed_earlier = run.round
     } else {
+      passed_earlier = none
       shortest = min(shortest else run.rules.size, run.rules.size)
     }
   }
@@ -78,6 +121,7 @@ fn plain_standing(runs: [Run]) -> Standing {
     versions: runs.size,
     examples: examples.size,
     shortest,
+    passed_earlier,
   }
 }
 
@@ -99,7 +143,7 @@ fn Yard.load(self, at: Int) -> Load {
   if truck.steel { features.push("steel") }
 
   // The names run backward, so that their order isn't the order of adding.
-  Load { name: "Load {9 - at}", features, verdict: @verdict(truck) }
+  Load { name: "Load {99 - at}", features, verdict: @verdict(truck) }
 }
 
 fn real_rules(rules: [PlainRule]) -> gate.Checklist {
@@ -120,15 +164,25 @@ type Step =
   | try_rules(Trainee, PlainRules)
   | try_one_rule(Trainee, PlainRule)
   | pass(Trainee, spare: PlainRules)
+  | run_again(Trainee)
+  | add_load(Truck)
+  | start_round
+  | set_yard_rules(PlainRules?)
+  | set_right_yard_rules(first: PlainRule?)
   | close_or_reopen
   | crash
 
 type Steps = List<Step> where it.size <= 24
 
-test "the server agrees with a plain model of the rules" (yard: Yard, steps: Steps) with scenarios {
+test "the server agrees with a plain model of the rules" (
+  verdicts: Verdicts,
+  trucks: Trucks,
+  steps: Steps,
+) with scenarios {
   set_time_limit(3m)
   play(() => {
     ((manager, id), trainees) = (new_draft(), Trainee.all.map(it => joined(it.name)))
+    var yard = Yard { verdicts, trucks, rounds: [trucks.size] }
     for at in 0..yard.trucks.size { manager.send(Server.loads.add(id, yard.load(at))) }
     move_to(manager, id, :open)
 
@@ -138,6 +192,24 @@ test "the server agrees with a plain model of the rules" (yard: Yard, steps: Ste
         :try_rules(who, rules) => (Int(who), rules)
         :try_one_rule(who, rule) => (Int(who), [rule])
         :pass(who, spare) => (Int(who), yard.solution(spare))
+        :run_again(who) => (Int(who), runs[Int(who)].last()?.rules else [])
+        :add_load(truck) => {
+          yard.trucks.push(truck)
+          manager.send(Server.loads.add(id, yard.load(yard.trucks.size - 1)))
+          continue
+        }
+        :start_round => {
+          yard.start_round(manager, id, is_open)
+          continue
+        }
+        :set_yard_rules(rules) => {
+          yard.set_rules(manager, id, rules.map(it => it.list()))
+          continue
+        }
+        :set_right_yard_rules(first) => {
+          yard.set_rules(manager, id, [first].filter_map(it => it) + yard.solution([]))
+          continue
+        }
         :close_or_reopen => {
           is_open = not is_open
           move_to(manager, id, if is_open { :open } else { :closed })
@@ -150,7 +222,9 @@ test "the server agrees with a plain model of the rules" (yard: Yard, steps: Ste
         }
       }
 
-      may_run = is_open and runs[who].last()?.rules != rules
+      is_repeat =
+        runs[who].last() is some(run) and run.rules == rules and run.round == yard.rounds.size
+      may_run = is_open and not is_repeat
       reply = trainees[who].post_call(Server.practice.run(id, real_rules(rules)))
       expect reply.status() == if may_run { 200 } else { 400 }
       if may_run { runs[who].push(yard.run(rules, runs[who])) }
@@ -161,18 +235,40 @@ test "the server agrees with a plain model of the rules" (yard: Yard, steps: Ste
   })
 }
 
+fn Yard.start_round(edit self, manager: TestClient, id: Str, is_open: Bool) {
+  may_start = is_open and @trucks.size > @in_play() and @agrees(@rules, @trucks.size)
+  reply = manager.post_call(Server.stages.start_round(as_seen(manager, id)))
+  expect reply.status() == if may_start { 200 } else { 400 }
+  if may_start { @rounds.push(@trucks.size) }
+}
+
+fn Yard.set_rules(edit self, manager: TestClient, id: Str, take rules: List<PlainRule>?) {
+  may_set = @agrees(rules, @in_play())
+  change = Edit.of(@rules.map(it => real_rules(it)), rules.map(it => real_rules(it)))
+  expect manager.post_call(Server.yard_rules.set(id, change)).status()
+    == if may_set { 200 } else { 400 }
+  if may_set { @rules = rules }
+}
+
 fn expect_own_view(trainee: TestClient, id: Str, yard: Yard, runs: [Run]) {
-  expect versions_of(trainee, id).map(it => (it.rules, it.revealed))
-    == runs.map(run => (real_rules(run.rules), run.shown.map(at => yard.load(at))))
-  expect trainee.send(Server.home.cards())[0].summary == :own(plain_standing(runs))
+  expect versions_of(trainee, id).map(it => (it.rules, it.revealed, it.round))
+    == runs.map(run => (real_rules(run.rules), run.shown.map(at => yard.load(at)), run.round))
+  expect trainee.send(Server.home.cards())[0].summary
+    == :own(plain_standing(runs, yard.rounds.size))
 }
 
 fn expect_managers_view(manager: TestClient, id: Str, yard: Yard, all_runs: [List<Run>]) {
   (saved, results) =
     (manager.send(Server.exercises.setup(id)).loads, manager.send(Server.results.of_exercise(id)))
   expect results.map(it => it.name) == ["ann", "bo"]
+  for at, count in yard.rounds {
+    expect saved.filter(it => it.round <= at + 1).map(it => it.load)
+      == List.filled_by(count, position => yard.load(position))
+  }
+
   for who, runs in all_runs {
-    expect results[who].standing == plain_standing(runs)
+    expect results[who].gaps == yard.gaps(runs)
+    expect results[who].standing == plain_standing(runs, yard.rounds.size)
     expect results[who].trail == runs.map(run => run.mark)
     shown = runs.filter_map(run => run.shown)
     expect Set.of(results[who].examples) == Set.of(shown.map(at => saved[at].id))
@@ -181,9 +277,11 @@ fn expect_managers_view(manager: TestClient, id: Str, yard: Yard, all_runs: [Lis
   }
 
   expect manager.send(Server.home.cards())[0].summary == :turnout(Turnout {
-    loads: yard.trucks.size,
-    waiting: 0,
+    loads: yard.in_play(),
+    waiting: yard.trucks.size - yard.in_play(),
     started: all_runs.count(runs => not runs.is_empty()),
-    passed: all_runs.count(runs => runs.any(run => run.shown is none)),
+    passed: all_runs.count(
+      runs => runs.any(run => run.shown is none and run.round == yard.rounds.size)
+    ),
   })
 }
