@@ -8,7 +8,7 @@ import ./account { joined, signed_in }
 import ./main { play }
 import ./people { invited }
 import ./practice { passing_rules, try_rules }
-import ./stages { move_to, open_exercise, small_draft }
+import ./stages { as_seen, move_to, next_round, open_exercise, small_draft }
 import ./yard_rules { set_yard_rules }
 import ./home
 import ./loads
@@ -140,12 +140,51 @@ test "a trainee can't tell what another has run, or was shown" with scenarios {
   })
 }
 
-// An edit names what it replaces, so it could confirm a guess. two_worlds can't make one up.
+test "a trainee can't tell that there are yard's rules, or a waiting load" with scenarios {
+  set_time_limit(5m)
+  two_worlds.run(play, worlds => {
+    ((manager, id), ann) = (open_exercise(), joined("ann"))
+
+    // Ann's pass has gaps, and gets this load wrong.
+    _ = worlds.secretly(owner: manager, outsiders: [copy ann, anonymous()], () => {
+      set_yard_rules(manager, id, passing_rules()[..3] + [rule(["no steel"], :accept)])
+      manager.post_call(Server.loads.add(id, load("Beams", ["steel"], :refuse)))
+    })
+
+    expect try_rules(ann, id, [rule(["steel"], :accept)]) == "Bricks"
+    expect try_rules(ann, id, passing_rules()) is none
+    expect try_rules(ann, id, passing_rules()) fails e and e.kind is :invalid
+    guess_at_a_load(manager, ann, id)
+  })
+}
+
+test "a new round doesn't tell a trainee what it added, or how much" with scenarios {
+  set_time_limit(5m)
+  two_worlds.run(play, worlds => {
+    ((manager, id), ann) = (open_exercise(), joined("ann"))
+    expect try_rules(ann, id, passing_rules()) is none
+    manager.send(Server.loads.add(id, load("Beams", ["steel"], :sort)))
+    _ = worlds.secretly(
+      owner: manager,
+      outsiders: [copy ann, anonymous()],
+      () => manager.post_call(Server.loads.add(id, load("Barn", ["steel", "wood"], :refuse))),
+    )
+
+    next_round(manager, id)
+    expect try_rules(ann, id, passing_rules()) == "Beams"
+    guess_at_a_load(manager, ann, id)
+  })
+}
+
+// An edit or a decision names what it was made on, so it could confirm a guess. two_worlds can't
+// make one up.
 fn guess_at_a_load(manager: TestClient, trainee: TestClient, id: Str) {
   load_id = copy manager.send(Server.exercises.setup(id)).loads[0].id
   guess = Edit.of(load("Beams", ["steel"], :sort), load("Beams", ["steel"], :accept))
   for outsider in [copy trainee, anonymous()] {
     expect outsider.send(Server.loads.update(id, load_id, guess)) fails e
+      and e.kind is (:forbidden | :signed_out)
+    expect outsider.send(Server.stages.start_round(as_seen(manager, id))) fails e
       and e.kind is (:forbidden | :signed_out)
   }
 }
@@ -201,4 +240,8 @@ fn edit_a_copy(manager: TestClient, original_id: Str, name: Str) {
   _ = manager.send(Server.loads.update(id, saved[0].id, change))
   manager.send(Server.loads.remove(id, Seen.of(saved[1])))
   set_yard_rules(manager, id, passing_rules())
+  move_to(manager, id, :open)
+  manager.send(Server.loads.add(id, load("Shed for {name}", ["wood"], :sort)))
+  next_round(manager, id)
+  move_to(manager, id, :draft)
 }

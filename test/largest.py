@@ -82,6 +82,13 @@ def open_exercise(manager, loads):
     return id
 
 
+def teach_in_rounds(manager, id, loads):
+    """Has as many rounds as there can be, with one new load in each."""
+    for load in loads:
+        manager("loads/add", exercise_id=id, load=load)
+        manager("stages/start_round", seen=manager("exercises/setup", id=id))
+
+
 def practice(trainee, id, loads):
     """Gets each load wrong in turn, and passes with the last run that's allowed."""
     right = [rule_for(load) for load in loads]
@@ -99,7 +106,13 @@ try:
     wait_until_ready()
     manager("account/sign_in", email="admin@example.com", password=PASSWORD)
     invite(manager, trainee)
-    id = open_exercise(manager, loads)
+    id = open_exercise(manager, loads[:1])
+
+    # The last load is refused with no rule, which leaves room to accept 2,048 mixes that aren't loads.
+    lacking = {"conditions": [{"feature": FEATURES[11], "is_present": False}], "verdict": "accept"}
+    yard_rules = [rule_for(load) for load in loads[:59]] + [lacking]
+    manager("yard_rules/set", exercise_id=id, change={"was": None, "now": yard_rules})
+    teach_in_rounds(manager, id, loads[1:])
     practice(trainee, id, loads)
 
     stop(server)
@@ -109,5 +122,9 @@ try:
     assert revealed == [loads[run % 60] for run in range(199)] + [None]
     [result] = manager("results/of_exercise", id=id)
     assert result["standing"] == {"status": "passed", "versions": 200, "examples": 60, "shortest": 60}
+    assert result["gaps"] == {"all": 2048, "wrongly_accepted": 0}
+    assert [saved["round"] for saved in manager("exercises/setup", id=id)["loads"]] == list(range(1, 61))
+    copy = manager("exercises/setup", id=manager("exercises/duplicate", id=id))
+    assert len(copy["loads"]) == 60 and copy["yard_rules"] == yard_rules
 finally:
     stop(server)
