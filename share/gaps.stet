@@ -36,12 +36,35 @@ pub fn list(rules: [Rule], yard_rules: [Rule], features: Features) -> List<Gap> 
       and gap.given != gap.wanted
   }
 
-  gaps = differences(rules, yard_rules, features)
-    .map(it => Gap { features: features_in(it.mix, features), given: it.given, wanted: it.wanted })
+  // No mix on which they differ is left out.
+  claim every mix: List<Feature> {
+    if is_mix_of(mix, features) and decide(rules, mix) != decide(yard_rules, mix) {
+      any gap in result {
+        is_mix_of(mix, gap.features) and is_mix_of(gap.features, mix)
+      }
+    }
+  }
 
-  gaps.sorted_by(gap => {
-    (gap.given != :accept, gap.features.size, gap.features.map(it => bit_for(it, features)))
+  // Wrongly accepted gaps come before all others.
+  claim every at in 1..result.size {
+    if result[at].given == :accept { result[at - 1].given == :accept }
+  }
+
+  ordered = differences(rules, yard_rules, features)
+    .sorted_by(it => (it.given != :accept, it.mix.count_ones(), -Int(it.mix)))
+
+  gaps = ordered.map(it => {
+    Gap { features: features_in(it.mix, features), given: it.given, wanted: it.wanted }
   })
+
+  prove every mix: List<Feature> {
+    if is_mix_of(mix, features) {
+      is_mix_of(mix, features_in(number_for(mix, features), features))
+        and is_mix_of(features_in(number_for(mix, features), features), mix)
+    }
+  }
+
+  gaps
 }
 
 spec fn is_mix_of(mix: [Feature], features: [Feature]) -> Bool {
@@ -50,24 +73,64 @@ spec fn is_mix_of(mix: [Feature], features: [Feature]) -> Bool {
 
 // ## Mixes as numbers
 // The results try up to 4,096 mixes for every trainee, which is too many to compare names in. So
-// here a mix is a number, with a bit for each feature that it has.
+// here a mix is a number, with a bit for each feature that it has. The first feature has the
+// highest bit, so of two mixes with as many features, the larger number comes first in a
+// dictionary.
 
 fn bit_for(feature: Feature, features: Features) -> u16 {
-  if features.find(feature) is some(at) { u16(1) << at } else { 0 }
+  if features.find(feature) is some(at) { u16(1) << (features.size - 1 - at) } else { 0 }
 }
 
 fn features_in(mix: u16, features: Features) -> Features {
+  claim is_mix_of(result, features) and stands_for(mix, result, features)
+
   features.filter(feature => (mix & bit_for(feature, features)) != 0)
 }
 
 data Difference { mix: u16, given: Verdict, wanted: Verdict }
 
 fn differences(rules: [Rule], yard_rules: [Rule], features: Features) -> List<Difference> {
+  claim every found in result {
+    found.given == decide(rules, features_in(found.mix, features))
+      and found.wanted == decide(yard_rules, features_in(found.mix, features))
+      and found.given != found.wanted
+  }
+
+  claim every mix: List<Feature> {
+    if is_mix_of(mix, features) and decide(rules, mix) != decide(yard_rules, mix) {
+      any found in result {
+        found.mix == number_for(mix, features)
+          and found.given == decide(rules, mix)
+          and found.wanted == decide(yard_rules, mix)
+      }
+    }
+  }
+
   (own, yards) = (with_bits(rules, features), with_bits(yard_rules, features))
   every_mix = List.filled_by(1 << features.size, at => {
     mix = u16(at)
     Difference { mix, given: decide_by_bits(own, mix), wanted: decide_by_bits(yards, mix) }
   })
+
+  prove every at in 0..every_mix.size {
+    every_mix[at].given == decide(rules, features_in(u16(at), features))
+      and every_mix[at].wanted == decide(yard_rules, features_in(u16(at), features))
+  } by {
+    bits_decide_alike(rules, features, u16(at), features_in(u16(at), features))
+    bits_decide_alike(yard_rules, features, u16(at), features_in(u16(at), features))
+  }
+
+  prove every mix: List<Feature> {
+    if is_mix_of(mix, features) {
+      every_mix[number_for(mix, features)].given == decide(rules, mix)
+        and every_mix[number_for(mix, features)].wanted == decide(yard_rules, mix)
+    }
+  } by {
+    if is_mix_of(mix, features) {
+      bits_decide_alike(rules, features, number_for(mix, features), mix)
+      bits_decide_alike(yard_rules, features, number_for(mix, features), mix)
+    }
+  }
 
   every_mix.filter(it => it.given != it.wanted)
 }
@@ -90,4 +153,40 @@ fn BitRule.matches(self, mix: u16) -> Bool {
 
 fn decide_by_bits(rules: [BitRule], mix: u16) -> Verdict {
   if rules.find_where(rule => rule.matches(mix)) is some(at) { rules[at].verdict } else { :refuse }
+}
+
+spec fn stands_for(number: u16, mix: [Feature], features: Features) -> Bool {
+  every feature: Feature {
+    ((number & bit_for(feature, features)) != 0) == mix.has(feature)
+  }
+}
+
+// Every mix has a number, so trying each number misses none.
+spec fn number_for(mix: [Feature], features: Features) -> u16 {
+  claim result < (1 << features.size)
+  claim if is_mix_of(mix, features) { stands_for(result, mix, features) }
+
+  first = mix.first() else return 0
+  proof bits_are_apart(first, features)
+  prove every feature: Feature {
+    mix.has(feature) == (feature == first or mix[1..].has(feature))
+  }
+
+  bit_for(first, features) | number_for(mix[1..], features)
+}
+
+proof fn bits_are_apart(one: Feature, features: Features) {
+  claim every other: Feature {
+    ((bit_for(one, features) & bit_for(other, features)) != 0)
+      == (one == other and features.has(one))
+  }
+}
+
+proof fn bits_decide_alike(rules: [Rule], features: Features, number: u16, mix: [Feature]) {
+  require stands_for(number, mix, features)
+  claim decide_by_bits(with_bits(rules, features), number) == decide(rules, mix)
+
+  prove every at in 0..rules.size {
+    with_bits(rules, features)[at].matches(number) == rules[at].matches(mix)
+  }
 }

@@ -32,13 +32,14 @@ export query sheet(user: User, db: State, id: Text) -> Sheet {
 // Saves the checklist as the trainee's next version, along with the load that it reveals.
 // allow(mass-assignment): a trainee sets every field of their own rules.
 export mutation run(user: User, edit db: State, edit tx: Tx, id: Text, rules: Checklist) {
-  // A run that's accepted is saved just as it was sent.
+  // A run that's accepted is saved just as it was sent, as one of the current round.
   spec next = (old db).versions.count_in(:under((id, (old tx).user_id))) + 1
   claim if succeeds {
     db.versions.row((id, tx.user_id, next)) is some(stored)
       and stored.read(private_rows.read_as(tx.user_id)) is some(saved)
       and identical(saved.rules, rules)
       and identical(saved.run_at, tx.now)
+      and saved.round == (old db).exercises.row(id)?.round
   }
 
   // A trainee is never turned away without a reason, and no other run gets in.

@@ -1,19 +1,26 @@
-// Proves that what a trainee is sent doesn't depend on the loads, or on other trainees' versions.
-// Nothing calls these. Each makes the page's call in two worlds, and compares the replies.
-import server/backend { Tx, User }
+// Proves that what a trainee is sent doesn't depend on the loads, the yard's rules or other
+// trainees' versions. Nothing calls these. Each makes the page's call in two worlds, and compares
+// the replies.
+import calls { Seen }
+import server/backend { Staff, Tx, User }
 import server/private_rows { Private }
 import server/store
 import ../share/gate { Checklist, Load }
 import ../share/progress { Version }
 import ./access
+import ./exercises { Setup }
 import ./home
 import ./practice
+import ./stages
 import ./state { State }
 
-// How the two worlds differ: in all of their loads, or in one version that's added, changed or
-// removed. If no such difference shows, then no series of them does.
+// How the two worlds differ: in all of their loads, their waiting loads or their yard's rules, or
+// in one version that's added, changed or removed. If no such difference shows, then no series of
+// them does.
 pub type Difference =
-  | loads(store.Table<(Text, Text), Private<Load>>)
+  | loads(store.Table<(Text, Text), Private<Load>>, rounds: store.Table<(Text, Text), Int>)
+  | waiting(store.Table<(Text, Text), Private<Load>>)
+  | yard_rules(store.Table<Text, Private<Checklist>>)
   | version(key: (Text, Text, Int), row: Private<Version>?)
 
 fn Difference.is_own_work(self, user: User) -> Bool {
@@ -22,7 +29,12 @@ fn Difference.is_own_work(self, user: User) -> Bool {
 
 fn Difference.apply(self, edit db: State) {
   match self {
-    :loads(others) => db.loads = copy others
+    :loads(others, rounds) => {
+      db.loads = copy others
+      db.load_rounds = copy rounds
+    }
+    :waiting(others) => db.waiting = copy others
+    :yard_rules(others) => db.yard_rules = copy others
     :version(key, some(row)) => db.versions.put(key, row)
     :version(key, none) => db.versions.remove(key)
   }
@@ -113,8 +125,8 @@ pub fn refusal_is_the_same(
   proof_only(identical(first, second))
 }
 
-// After a run, the screen can differ only if the loads do, and then only if another one was
-// revealed. So it doesn't say how many loads there are, or how many were wrong.
+// After a run, the screen can differ only if the loads in play do, and then only if another one
+// was revealed. So it doesn't say how many loads there are, or how many were wrong.
 // allow(lost-edit): the two worlds are only compared.
 pub fn run_tells_only_its_load(
   db: State,
@@ -132,7 +144,7 @@ pub fn run_tells_only_its_load(
   proof versions_are_the_same(one, other, user, id, tx.user_id)
 
   // With the same loads and the same earlier versions, the judge picks the same load.
-  prove if difference is :version(_, _)
+  prove if difference is not :loads(_, _)
       and access.versions(one, user, id, tx.user_id) returns earlier
       and progress.examples(earlier) returns seen
       and access.judge(one, id, rules, seen) returns picked
@@ -146,7 +158,7 @@ pub fn run_tells_only_its_load(
 
   proof_only(
     identical(first, second)
-      or (difference is :loads(_)
+      or (difference is :loads(_, _)
         and not identical(first.versions.last()?.revealed, second.versions.last()?.revealed))
   )
 }
@@ -168,4 +180,22 @@ fn sheet_after_run(
 ) -> practice.Sheet {
   practice.run(user, edit db, edit tx, id, rules)
   practice.sheet(user, db, id)
+}
+
+// ## A new round
+
+// It changes nothing on a trainee's screen but its number.
+pub fn round_tells_only_its_number(
+  edit db: State,
+  staff: Staff,
+  seen: Seen<Setup>,
+  user: User,
+) -> ProofOnly<Bool> fails nothing {
+  claim result
+
+  id = seen.value.id
+  before = practice.sheet(user, db, id) catch _ { return proof_only(true) }
+  stages.start_round(staff, edit db, seen) catch _ { return proof_only(true) }
+  after = practice.sheet(user, db, id) catch _ { return proof_only(false) }
+  proof_only(identical(after, practice.Sheet { ..before, round: before.round + 1 }))
 }

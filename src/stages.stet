@@ -2,7 +2,6 @@
 // decided on the whole exercise as the manager saw it.
 import calls { Seen }
 import server/backend { Staff }
-import server/private_rows { Private }
 import ./access
 import ./exercises { Setup }
 import ./state { Stage, State }
@@ -38,7 +37,7 @@ export mutation move(staff: Staff, edit db: State, seen: Seen<Setup>, stage: Sta
   exercise.stage = stage
   exercise.moves += 1
   if stage == :draft {
-    for saved in current.waiting { db.put_load(id, saved.id, saved.load) }
+    db.put_loads(id, current.waiting)
     _ = db.waiting.remove_range(:under(id))
     _ = db.load_rounds.remove_range(:under(id))
     exercise.round = 1
@@ -53,16 +52,17 @@ export mutation start_round(staff: Staff, edit db: State, seen: Seen<Setup>) {
   id = seen.value.id
   current = exercises.setup(staff, db, id)
   seen.check_unchanged(current)
-  if current.stage != :open { fail calls.invalid("A round can start only in an open exercise.") }
-  if current.waiting.is_empty() { fail calls.invalid("Add a load before you start a new round.") }
+  if current.stage != :open {
+    fail calls.invalid("A round can start only in an open exercise.")
+  }
+
+  if current.waiting.is_empty() {
+    fail calls.invalid("Add a load before you start a new round.")
+  }
 
   var exercise = access.exercise(db, staff, id)
   exercise.round += 1
-  for saved in current.waiting {
-    db.loads.insert((id, saved.id), Private(state.managers, saved.load))
-    db.load_rounds.put((id, saved.id), exercise.round)
-  }
-
+  db.put_in_play(id, current.waiting, exercise.round)
   _ = db.waiting.remove_range(:under(id))
   db.exercises.put(id, exercise)
 

@@ -128,6 +128,32 @@ pub fn State.put_load(edit self, exercise_id: Str, id: Str, take load: Load) {
   @loads.put((exercise_id, id), Private(managers, load))
 }
 
+pub fn State.put_loads(edit self, exercise_id: Str, loads: [SavedLoad]) {
+  for saved in loads {
+    invariant every key: (Text, Text) {
+      key.0 == exercise_id or identical(@loads.row(key), (old @loads).row(key))
+    }
+
+    @put_load(exercise_id, saved.id, saved.load)
+  }
+}
+
+// Adds loads that are new in this round, and leaves the earlier ones as they are.
+pub fn State.put_in_play(edit self, exercise_id: Str, loads: [SavedLoad], round: Int) {
+  for saved in loads {
+    invariant every key: (Text, Text) {
+      (identical(@loads.row(key), (old @loads).row(key))
+          and @load_rounds.row(key) == (old @load_rounds).row(key))
+        or (key.0 == exercise_id
+          and (old @loads).row(key) is none
+          and @load_rounds.row(key) == round)
+    }
+
+    @loads.insert((exercise_id, saved.id), Private(managers, saved.load))
+    @load_rounds.put((exercise_id, saved.id), round)
+  }
+}
+
 pub fn State.put_waiting(edit self, exercise_id: Str, id: Str, take load: Load) {
   @waiting.put((exercise_id, id), Private(managers, load))
 }

@@ -6,7 +6,6 @@ import ./exercises { new_draft }
 import ./main { play }
 import ./trainee_screens { add_rule }
 import ./yard_rules { set_yard_rules, small_rules, small_yard, yard_rules_of }
-import ./features
 
 with scenarios, test_tabs
 

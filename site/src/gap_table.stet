@@ -13,6 +13,7 @@ pub view GapTable(setup: Setup, rules: Checklist, on.add: Gap) {
   } else {
     []
   }
+
   live first = @found[..min(@found.size, shown_gaps)].list()
   live columns = [
     data_table.column("features", "Features", cell_class: "wrap", has_data: false),

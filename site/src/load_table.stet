@@ -95,6 +95,7 @@ fn columns_for(setup: Setup) -> List<data_table.Column> {
 view Disagreement(load: Load, yard_rules: Checklist?) {
   rules = yard_rules else return
   given = gate.decide(rules, load.features)
+
   if given != load.verdict {
     <span class="disagreement">
       <Icon name={icons.triangle_alert}/>

@@ -53,7 +53,12 @@ pub view ResultsTable(setup: Setup, trainees: [TraineeResult]) {
     data_table.column("trail", "Run by run", cell_class: "wrap", has_data: false),
     data_table.column("shortest", "Shortest pass", cell_class: "shortest-cell"),
     data_table.column("gaps", "Gaps in latest pass", hidden: @lacks_rules, cell_class: "gaps-cell"),
-    data_table.column("accepted", "Gaps wrongly accepted", hidden: @lacks_rules, cell_class: "accepted-cell"),
+    data_table.column(
+      "accepted",
+      "Gaps wrongly accepted",
+      hidden: @lacks_rules,
+      cell_class: "accepted-cell",
+    ),
     data_table.column("last_run", "Last run"),
   ]
   live table = data_table.table(@rows, row => row.id, @columns, default_sort: "name")

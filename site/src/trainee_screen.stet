@@ -42,7 +42,9 @@ view TraineeScreen(id: Text, trainee_id: Text) at "/manage/{id}/trainees/{traine
       }
     </VersionHistory>
   }
-  if @adding is some(gap) { <NewLoadDialog setup={@setup} gap={gap} on.close={@adding = none}/> }
+  if @adding is some(gap) {
+    <NewLoadDialog setup={@setup} gap={gap} on.close={@adding = none}/>
+  }
 }
 
 // The trainee was shown only one of these.

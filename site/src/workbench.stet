@@ -35,7 +35,11 @@ pub view Workbench(sheet: Sheet, edits: List<Line>?, on.edit: List<Line>?, on.ra
       </hgroup>
       <ChecklistEditor lines={@lines} features={sheet.features} on.change={on.edit(value)}/>
       <div class="row">
-        <button class="primary" disabled={not (@is_new or @is_new_round) or run.running} on.click={run()}>
+        <button
+          class="primary"
+          disabled={not (@is_new or @is_new_round) or run.running}
+          on.click={run()}
+        >
           <Icon name={icons.play}/>
           "Run the checklist"
         </button>

@@ -42,7 +42,12 @@ pub view YardRulesEditor(setup: Setup, edit unsaved: Unsaved?) {
 
     change = Edit.of(@saved, none)
     detail = "You'll see no gaps until you save new ones."
-    if await dialog.confirm("Clear the yard's rules?", detail, accept: "Clear", is_destructive: true) {
+    if await dialog.confirm(
+      "Clear the yard's rules?",
+      detail,
+      accept: "Clear",
+      is_destructive: true,
+    ) {
       await Server.yard_rules.set(setup.id, change)
       @unsaved = none
     }
@@ -63,7 +68,11 @@ pub view YardRulesEditor(setup: Setup, edit unsaved: Unsaved?) {
       />
       if @objection is some(message) { <p class="alert">{message}</p> }
       <div class="row">
-        <button class="primary" disabled={not @is_new or @is_stale or save.running} on.click={save()}>
+        <button
+          class="primary"
+          disabled={not @is_new or @is_stale or save.running}
+          on.click={save()}
+        >
           "Save the yard's rules"
         </button>
         if @is_new and @unsaved is not none {
@@ -82,7 +91,11 @@ pub view YardRulesEditor(setup: Setup, edit unsaved: Unsaved?) {
   </div>
   if @objection is none and (@saved is not none or @unsaved is not none) {
     if not setup.loads.is_empty() {
-      <ExampleList heading={loads_heading(setup)} loads={setup.loads.map(it => it.load)} rules={@rules}/>
+      <ExampleList
+        heading={loads_heading(setup)}
+        loads={setup.loads.map(it => it.load)}
+        rules={@rules}
+      />
     }
     if not setup.waiting.is_empty() {
       <ExampleList heading="Waiting loads" loads={setup.waiting.map(it => it.load)} rules={@rules}/>
