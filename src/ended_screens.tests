@@ -6,6 +6,7 @@ import ./idle { asks_for_sign_in, is_refused }
 import ./main { play }
 import ./people { invited }
 import ./stages { small_draft }
+import ./trainee_screens { add_rule }
 import ./exercises
 
 with scenarios, test_tabs
@@ -85,6 +86,24 @@ test "whoever comes next sees nothing that a manager had typed, and a visitor no
     expect tab.is_visible("Bricks") and not tab.screen().contains("Wet skip")
     tab.click("Add a load")
     expect tab.value("Name") == ""
+  })
+}
+
+// The screen asks before unsaved rules are left, which mustn't keep it there for someone else.
+test "unsaved yard's rules come back for their manager, and never show to a trainee" {
+  set_time_limit(5m)
+  play(() => {
+    ((manager, id), _) = (small_draft(), invited("ann"))
+    tab = manager.open_tab("/manage/{id}?tab=yard_rules")
+    add_rule(tab, ["steel"], "Accept")
+    move_clock(45m)
+    wait(1m)
+    expect_hidden(tab)
+    who = each("admin", "ann")
+    sign_in_by_form(tab, who, "a-password")
+    wait(5s)
+    expect not asks_for_sign_in(tab)
+    expect tab.count(css(".rule-fields")) == if who == "admin" { 1 } else { 0 }
   })
 }
 

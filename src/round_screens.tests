@@ -3,7 +3,7 @@ import test_tabs { BrowserTab, css }
 import server/scenarios { kill, start, wait }
 import ../share/gate { load, rule }
 import ./account { joined }
-import ./gaps { Class, anns_rules, bos_rules, gap_counts, gaps_shown }
+import ./gaps { Class, anns_rules, bos_rules, class_that_passed, gap_counts, gaps_shown }
 import ./main { play }
 import ./people { invited }
 import ./practice { try_rules }
@@ -54,6 +54,20 @@ test "a manager is asked before a round starts, and then everyone is working on 
     tab.visit("/")
     expect tab.texts(css(".exercise-card footer > *"))
       == ["Round 2", "Open", "5 loads · 3 started · 0 passed"]
+  })
+}
+
+test "a round is refused while a waiting load disagrees, and starts once that's mended" {
+  play(() => {
+    Class { manager, id, .. } = class_that_passed()
+    manager.send(Server.loads.add(id, load("Formwork", ["wood", "steel"], :accept)))
+    tab = manager.open_tab("/manage/{id}?tab=loads")
+    click_all(tab, ["Start round 2", "Start it"])
+    expect tab.has_text(css("#notices"), "would sort “Formwork”, but its verdict is accept")
+    tab.click("Edit Formwork")
+    tab.click(css("dialog input[value=sort]"))
+    click_all(tab, ["Save", "Start round 2", "Start it"])
+    expect as_seen(manager, id).value.round == 2
   })
 }
 

@@ -3,6 +3,7 @@ import router
 import widgets/tabs
 import ../../src/exercises
 import ../../src/results
+import ./browser_use
 import ./exercise_buttons { ExerciseButtons }
 import ./feature_list { FeatureList }
 import ./layout { BackLink, Shell }
@@ -30,8 +31,9 @@ view ManageScreen(id: Text, edit tab: Section? = none) at "/manage/{id}" in Shel
   var trial_lines = List<Line>()
   var unsaved: Unsaved? = none
 
+  // Once the sign-in has ended, whoever comes next mustn't be offered a way to stay on this screen.
   task keep_unsaved {
-    run while @unsaved is some(edits) and edits.differs_from(@setup.yard_rules)
+    run while not browser_use.has_ended and @unsaved is some(edits) and edits.differs_from(@setup.yard_rules)
 
     await router.ask_before_leaving("Leave without saving the yard's rules?")
   }
