@@ -49,11 +49,12 @@ None.
 - Two loads with the same features must have the same verdict, since no checklist could tell them apart. That goes for waiting loads too.
 - A manager can save, replace or clear the yard's rules at any stage. Once the exercise is opened, rules that get a load in play wrong are refused, naming one. An empty checklist counts as rules, which refuse everything.
 - A draft's load or a waiting one may disagree with the yard's rules. It's marked, and blocks opening or the next round, but not closing or reopening.
-- If the yard's rules change under a manager's unsaved edits, they're shown the new ones and choose which to keep.
+- If the yard's rules change under a manager's unsaved edits, they're shown the new ones and choose which to keep. They're asked before leaving the screen with such edits, which aren't kept through a reload.
 - For each passing version, managers see how many gaps it has, how many it wrongly accepts, and the first five. Wrongly accepted ones come first, then fewer features, then the exercise's order of features, as in a dictionary.
 - The results give both counts for each trainee's latest pass, even if that was in an earlier round. With no yard's rules they give none, and say how to get them.
 - "Add as a load" opens the load form with a gap's features and the yard's verdict. Where a load has that mix, waiting or not, the oldest one's name shows instead.
-- A waiting load can be edited or removed. Starting a round asks first, and needs an open exercise and a waiting load. It's refused if the loads or the yard's rules changed since the manager looked. Reopening starts no round.
+- A manager's card counts waiting loads apart from those in play.
+- A waiting load can be edited or removed. Starting a round asks first, and needs an open exercise and a waiting load. It's refused if the loads, the yard's rules or anything else about the exercise changed since the manager looked. Reopening starts no round.
 - From round 2, both roles see the round on the exercise, its card and each version. A trainee whose last run was in an earlier round is told to run again, unless the exercise is closed. Their unrun edits stay.
 - A copy, or an unstarted exercise that's put back to draft, keeps the yard's rules and every load, waiting ones too, for its round 1.
 - A newly added sample comes with yard's rules. Exercises and versions from before there were rounds are round 1, with no yard's rules.

@@ -1,6 +1,8 @@
 # Write the Gate Rules
 
-A web app for a rubble crushing yard. The manager describes practice loads, and gives each a private verdict: accept, sort or refuse. Each trainee writes an ordered checklist for the gate and runs it, and is shown one load that it gets wrong, until there are none. The manager sees every version, and how many examples each trainee needed. NOTES.md has the rules.
+A web app for a rubble crushing yard. The manager describes practice loads, and gives each a private verdict: accept, sort or refuse. Each trainee writes an ordered checklist for the gate and runs it, and is shown one load that it gets wrong, until there are none. The manager sees every version, and how many examples each trainee needed.
+
+A checklist can pass and still be wrong about a mix of features that no load has. So the manager can save the yard's own rules, see those gaps in each pass, add them as loads, and start a new round with them. NOTES.md has the rules.
 
 ## Starting it
 
@@ -40,36 +42,45 @@ The server waits 25 minutes from the last report of use, and a tab repeats its r
 - When a rule is found to be never reached, an earlier rule does match all its loads.
 
 **A trainee's figures** (share/progress.stet)
-- The examples are the different loads that were revealed before the first pass, or all of them until there is one. The status, the count of versions and the shortest pass are right too. Putting these beside the right name in the manager's results is only tested.
+- The examples are the different loads that were revealed, in any round, before the first pass of the current one, or all of them until there is one. The status and the shortest pass go by the current round. The count of versions and "Passed round N" are right too. Putting these beside the right name in the manager's results, and the count of trainees who passed, are only tested.
+
+**Gaps** (share/gaps.stet)
+- A checklist has no gaps just when it agrees with the yard's rules on every mix of the features. It has none wrongly accepted just when the yard accepts every mix that it does.
+- The list has every mix on which they differ and no other, each with both verdicts, and wrongly accepted ones come first.
+- The rest of the order, the counts above 0, and that the results use the latest pass are only tested.
 
 **Saved data** (src/state.stet). No call can break these, and each is checked on every save as well:
-- Only a manager changes an exercise or its loads, and the loads and features only in a draft. An exercise that's been started is never a draft again.
+- Only a manager changes an exercise, its loads or its yard's rules. Features and loads in play change only in a draft, or as the exercise goes back to being one. An exercise that's been started is never a draft again.
+- After opening, a load comes into play only as a new round starts, and it's listed under that round for good. Rounds go up one at a time, in an open exercise.
+- Whenever an exercise is opened, a round starts or an opened exercise's yard's rules are saved, those rules get every load in play right.
 - A trainee saves only their own next version, in an open exercise. No version is changed or removed.
-- A version reveals just the load that the judge picks from all of the exercise's loads, given all that its trainee's earlier versions revealed.
+- A version is of the current round, and reveals just the load that the judge picks from all the loads in play, given all that its trainee's earlier versions revealed.
 
-**A run** (src/practice.stet) is accepted just when it comes from a trainee who has runs left in an open exercise, differs from their last, and has rules that ask only about the exercise's features, each at most once. It's then saved just as it was sent.
+**A run** (src/practice.stet) is accepted just when it comes from a trainee who has runs left in an open exercise, differs from their last or is in a later round, and has rules that ask only about the exercise's features, each at most once. It's then saved just as it was sent.
 
 **Joining** (src/account.stet and main.stet). A call to join is always refused, and never reaches the library's sign-up by a mailed code. The compiler checks that only one function calls the library's `invite`, and that takes a manager or an admin. That no other export adds an account is only tested.
 
 **What a trainee is sent** (src/secrecy.stet and access.stet)
-- Their first screen, an exercise's screen and a run's refusal are the same whatever the loads are, and whatever other trainees have run.
-- After a run, the exercise's screen depends on the loads only through the one that was revealed, and on other trainees not at all. So it doesn't say how many loads there are, or how many were wrong.
+- Their first screen, an exercise's screen and a run's refusal are the same whatever the loads, the waiting loads and the yard's rules are, and whatever other trainees have run.
+- After a run, the exercise's screen depends on the loads in play only through the one that was revealed, and not at all on waiting loads, the yard's rules or other trainees. So it doesn't say how many loads there are, or how many were wrong.
+- Starting a round changes nothing on the exercise's screen but the round's number.
 - The functions that pick a trainee's exercises give every open and closed one, and no draft. The function that reads versions refuses all but their author and the managers.
-- The compiler checks that only three functions in src/access.stet and the store's rules can look inside a saved load or version, and that only a run can call the judge.
+- The compiler checks that only five functions in src/access.stet and the store's rules can look inside a saved load, a version or the yard's rules, and that only a run can call the judge.
 
 Those claims compare the replies of `home.cards`, `practice.sheet` and `practice.run`, which are the only exports for trainees that read loads or versions. They say nothing of a call that panics, or of how long a reply takes, and a run does take a little longer with more loads. All the proofs take the server library's word for who is calling and for how rows are stored.
 
 ## What's checked on every save, and not proved
 
-An exercise that's opened meets the conditions for being passed. Only a manager sets someone else's name.
+An exercise meets the conditions for being passed when it's opened, and when a round starts. Only a manager sets someone else's name.
 
 ## What's only tested
 
-- **The whole game,** against a plain model in src/model.tests: which runs are accepted, which load each reveals, and the manager's results.
-- **That no other route leaks.** Scenes are played in two worlds that differ in a hidden load, the number of loads, a draft or another trainee's runs, and every reply is compared. Another test lists the exports that visitors and trainees can call.
-- **Everything that the page draws.** That includes Try it agreeing with a real run, features that change under an open form, presses that could lose someone's work, a second trainee signing in on the same browser, a screen that's left open for five days, and a session that ends under one.
+- **The whole game,** against a plain model in src/model.tests: which runs are accepted, which load each reveals, when a round may start or the yard's rules be saved, and the manager's results.
+- **That no other route leaks.** Scenes are played in two worlds that differ in a hidden load, the number of loads, the yard's rules, a waiting load, what a round added, a draft or another trainee's runs, and every reply is compared. Another test lists the exports that visitors and trainees can call.
+- **Everything that the page draws.** That includes the manager's score for a version using its round's loads, Try it agreeing with a real run, features that change under an open form, presses that could lose someone's work, a second trainee signing in on the same browser, a screen that's left open for five days, and a session that ends under one.
 - **When a sign-in ends:** each kind of use, what a page does by itself, outages, what's hidden, and whose edits come back. That a screen hides as soon as its computer wakes was only tried by hand.
-- Invitations and their withdrawal, accounts from when anyone could join, roles, the wording of refusals, stale screens, races, lost replies, crashes and restarts. test/largest.py runs the largest allowed exercise through the built server.
+- That a copy, or an exercise put back to draft, keeps every load and the yard's rules, and that those follow a renamed feature. That data from before there were rounds opens as round 1 was only tried by hand.
+- Invitations and their withdrawal, accounts from when anyone could join, roles, the wording of refusals, stale screens, races, lost replies, crashes and restarts. test/largest.py runs the largest allowed exercise, with 60 rounds, through the built server.
 
 ## Where things are
 
