@@ -33,7 +33,9 @@ view ManageScreen(id: Text, edit tab: Section? = none) at "/manage/{id}" in Shel
 
   // Once the sign-in has ended, whoever comes next mustn't be offered a way to stay on this screen.
   task keep_unsaved {
-    run while not browser_use.has_ended and @unsaved is some(edits) and edits.differs_from(@setup.yard_rules)
+    run while not browser_use.has_ended
+      and @unsaved is some(edits)
+      and edits.differs_from(@setup.yard_rules)
 
     await router.ask_before_leaving("Leave without saving the yard's rules?")
   }
