@@ -1,7 +1,8 @@
 # Notes
 
 ## Open questions
-None.
+- Should a trainee be told to run again while the exercise is closed? They can't run then, so for now they read only that it's closed, and are told when it reopens.
+- Should a load that's revealed after a pass, while a trainee looks for a shorter checklist, count as an example in the next round? As the rule is worded it does, so the pass's message warns of that.
 
 ## Rules that always hold
 
