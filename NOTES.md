@@ -1,18 +1,17 @@
 # Notes
 
 ## Open questions
-- Should a trainee be told to run again while the exercise is closed? They can't run then, so for now they read only that it's closed, and are told when it reopens.
-- Should a load that's revealed after a pass, while a trainee looks for a shorter checklist, count as an example in the next round? As the rule is worded it does, so the pass's message warns of that.
+- Should a round be taken back once a trainee has run a checklist in it? The ticket doesn't say, and for now that's refused, so one early run leaves a copy as the only cure. Allowing it would break rules that always hold: that version's score would change, its round would have runs on different loads, and its trainee could still be sent a load that's waiting. To allow it, say what becomes of those versions.
 
 ## Rules that always hold
 
 ### Who sees and does what
 - A **trainee** sees the open and closed exercises: each one's title, briefing and features. They run checklists in the open ones.
 - A trainee sees only their own checklists, and only the loads that were revealed to them. They aren't told how many loads there are, or how many they got wrong.
-- Nothing that a trainee is sent depends on the yard's rules or a waiting load. A new round tells them only its number.
+- Nothing that a trainee is sent depends on the yard's rules or a waiting load. Starting a round, or taking one back, tells them only the round's number.
 - A **manager** writes the exercises, sees every load and verdict, the yard's rules and the gaps, and sees each trainee's versions and how many examples they needed. Managers share all the exercises. They invite and disable trainees.
 - An **admin** is a manager who also gives out roles.
-- Only a manager can change an exercise, its loads or its yard's rules, or start a round. Only a trainee can save a version, and only as themselves.
+- Only a manager can change an exercise, its loads or its yard's rules, or start or take back a round. Only a trainee can save a version, and only as themselves.
 - Someone who isn't signed in sees nothing.
 - Apart from an admin whom the server's settings name, nobody gets an account unless a manager or an admin invited them. A withdrawn invitation lets nobody in. Those who joined by themselves, when that was possible, keep their accounts and their work.
 
@@ -36,7 +35,8 @@
 - A version is never changed or removed, and a trainee's versions are numbered from 1 with no gaps.
 - All runs in a round are judged on the same loads, and nothing later changes a version's outcome or score. The manager's score for a version uses its round's loads.
 - Opening an exercise puts its loads **in play**, as round 1. A load that's added while it's open or closed is **waiting**, until a manager starts the next round. That puts all the waiting loads in play, beside the earlier ones.
-- Features and loads in play change only in a draft, and an exercise can't go back to being one once anyone has run a checklist. So to correct a load in play, a manager makes a copy, which is a new exercise and counts from nothing.
+- **Taking back** the current round makes the loads that it put in play wait again. It loses no load, and leaves the earlier rounds' loads in play. A round in which anyone has run a checklist is never taken back.
+- Apart from that, features and loads in play change only in a draft, and an exercise can't go back to being one once anyone has run a checklist. So to correct a load that a run was judged on, a manager makes a copy, which is a new exercise and counts from nothing.
 - No exercise is opened, and no round is started, that can't be passed.
 - Nothing is run in an exercise that isn't open.
 
@@ -44,7 +44,7 @@
 - A rule asks that a load has some features and lacks others, and matches if all of that is so. A rule that asks nothing matches every load. An empty checklist can be run, and refuses everything.
 - "Wrongly accepted" means that the checklist accepts a load that the manager would sort or refuse.
 - Among equally urgent mistakes, a load that the trainee has already seen, in any round, is revealed again before a new one. After that, the load that was added first is.
-- "Examples needed" counts the different loads that were revealed to a trainee, in any round, before their first pass of the current one. They may go on to look for a shorter checklist, which changes neither that count nor the pass until the next round.
+- "Examples needed" counts the different loads that were revealed to a trainee, in any round, before their first pass of the current one. They may go on to look for a shorter checklist, which changes neither that count nor the pass until the next round. The pass's message warns that the loads they're shown will count then.
 - "Passed", "Shortest pass" and the count of trainees who passed go by the current round. Someone who only passed earlier is "Working on it", with "Passed round N" for their latest.
 - Running the same checklist twice in a row in one round is refused, and makes no version.
 - Two loads with the same features must have the same verdict, since no checklist could tell them apart. That goes for waiting loads too.
@@ -56,6 +56,9 @@
 - "Add as a load" opens the load form with a gap's features and the yard's verdict. Where a load has that mix, waiting or not, the oldest one's name shows instead.
 - A manager's card counts waiting loads apart from those in play.
 - A waiting load can be edited or removed. Starting a round asks first, and needs an open exercise and a waiting load. It's refused if the loads, the yard's rules or anything else about the exercise changed since the manager looked. Reopening starts no round.
+- From round 2, a manager can take back the current round of an open or closed exercise, and then the one before, down to round 1. They're asked first, and told how many loads will wait again. It's refused if the exercise changed since they looked, even if the round was only taken back and started again. If a trainee has run in it, the refusal says so.
+- After that, every screen and figure goes by the round before, and the next round has the number of the one that was taken back. The stage, the yard's rules and trainees' unrun edits stay.
+- The Loads tab lists waiting loads first, and then those in play, each in the order that they were added, unless the manager sorts it.
 - From round 2, both roles see the round on the exercise, its card and each version. A trainee whose last run was in an earlier round is told to run again, unless the exercise is closed. Their unrun edits stay.
 - A copy, or an unstarted exercise that's put back to draft, keeps the yard's rules and every load, waiting ones too, for its round 1.
 - A newly added sample comes with yard's rules. Exercises and versions from before there were rounds are round 1, with no yard's rules.
