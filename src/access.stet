@@ -92,6 +92,10 @@ pub fn versions(db: State, user: User, exercise_id: Str, trainee_id: Str) -> Lis
   db.versions_in(exercise_id, private_rows.read_as(trainee_id))
 }
 
+pub fn is_run_in(db: State, _manager: Staff, exercise_id: Str, round: Int) -> Bool {
+  db.is_run_in(exercise_id, round)
+}
+
 // Returns the ids of those who have run a checklist in an exercise.
 pub fn starters(db: State, user: User, exercise_id: Str) -> List<Text> {
   roles.check_at_least(user.role, :manager)

@@ -8,7 +8,7 @@ import ./account { joined, signed_in }
 import ./main { play }
 import ./people { invited }
 import ./practice { passing_rules, try_rules }
-import ./stages { as_seen, move_to, next_round, open_exercise, small_draft }
+import ./stages { as_seen, move_to, next_round, open_exercise, small_draft, take_back }
 import ./yard_rules { set_yard_rules }
 import ./home
 import ./loads
@@ -186,6 +186,8 @@ fn guess_at_a_load(manager: TestClient, trainee: TestClient, id: Str) {
       and e.kind is (:forbidden | :signed_out)
     expect outsider.send(Server.stages.start_round(as_seen(manager, id))) fails e
       and e.kind is (:forbidden | :signed_out)
+    expect outsider.send(Server.stages.take_back_round(as_seen(manager, id))) fails e
+      and e.kind is (:forbidden | :signed_out)
   }
 }
 
@@ -242,6 +244,8 @@ fn edit_a_copy(manager: TestClient, original_id: Str, name: Str) {
   set_yard_rules(manager, id, passing_rules())
   move_to(manager, id, :open)
   manager.send(Server.loads.add(id, load("Shed for {name}", ["wood"], :sort)))
+  next_round(manager, id)
+  take_back(manager, id)
   next_round(manager, id)
   move_to(manager, id, :draft)
 }

@@ -27,6 +27,7 @@ claim never uses private_rows.read_as except [
   access.judge,
   access.yard_rules,
   access.versions,
+  access.is_run_in,
   state.State.rules,
 ]
 

@@ -1,5 +1,5 @@
-// Opening an exercise to trainees, starting a round, closing it, and deleting a draft. Each is
-// decided on the whole exercise as the manager saw it.
+// Opening an exercise to trainees, starting a round or taking it back, closing it, and deleting a
+// draft. Each is decided on the whole exercise as the manager saw it.
 import calls { Seen }
 import server/backend { Staff }
 import ./access
@@ -72,6 +72,27 @@ export mutation start_round(staff: Staff, edit db: State, seen: Seen<Setup>) {
     access.loads(db, staff, id),
     "Change one or the other before you start the round.",
   )
+}
+
+// Makes the current round's loads wait again, and goes back to the round before.
+// allow(mass-assignment): the setup that was seen is only compared.
+export mutation take_back_round(staff: Staff, edit db: State, seen: Seen<Setup>) {
+  id = seen.value.id
+  seen.check_unchanged(exercises.setup(staff, db, id))
+  var exercise = access.exercise(db, staff, id)
+  if exercise.round <= 1 { fail calls.invalid("Round 1 can't be taken back.") }
+
+  // A version keeps its round and its score for good, so the loads that judged it stay in play.
+  if access.is_run_in(db, staff, id, exercise.round) {
+    fail calls.invalid(
+      "A trainee has run a checklist in round {exercise.round}, so it can't be taken back. To correct one of its loads, copy the exercise."
+    )
+  }
+
+  db.take_out_of_play(id, exercise.round)
+  exercise.round -= 1
+  exercise.moves += 1
+  db.exercises.put(id, exercise)
 }
 
 // allow(mass-assignment): the setup that was seen is only compared.

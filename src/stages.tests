@@ -18,6 +18,10 @@ pub fn next_round(manager: TestClient, id: Str) {
   manager.send(Server.stages.start_round(as_seen(manager, id)))
 }
 
+pub fn take_back(manager: TestClient, id: Str) {
+  manager.send(Server.stages.take_back_round(as_seen(manager, id)))
+}
+
 pub fn as_seen(manager: TestClient, id: Str) -> Seen<Setup> {
   Seen.of(manager.send(Server.exercises.setup(id)))
 }

@@ -26,7 +26,8 @@ pub data Details { title: Title, briefing: Briefing = "" }
 // Trainees can't see a draft, and can only read an exercise that's closed.
 pub type Stage = draft | open | closed
 
-// `moves` counts its changes of stage, so that a late Close can't undo a newer Reopen.
+// `moves` counts its changes of stage and the rounds taken back, so that a late Close can't undo a
+// newer Reopen, nor a late take-back a round that's been started again.
 pub data Exercise {
   details: Details,
   features: Features = [],
@@ -118,6 +119,18 @@ pub fn State.versions_in(self, exercise_id: Str, reader: Reader) -> List<Version
 // Whether anyone has run a checklist in this exercise.
 pub fn State.is_started(self, exercise_id: Str) -> Bool { @versions.count_under(exercise_id) > 0 }
 
+// Whether anyone has run a checklist in this round. It looks inside every trainee's versions.
+pub fn State.is_run_in(self, exercise_id: Str, round: Int) -> Bool {
+  @versions.all().under(exercise_id).values().any(stored => {
+    stored.read(private_rows.read_as(stored.owner))?.round == round
+  })
+}
+
+// Returns the keys of the loads that a round after the first put in play.
+fn State.added_in(self, exercise_id: Str, round: Int) -> List<(Text, Text)> {
+  @load_rounds.all().under(exercise_id).keys().filter(key => @load_rounds.get(key) == round)
+}
+
 fn State.stage_of(self, exercise_id: Str) -> Stage {
   @exercises.get(exercise_id)?.stage else :draft
 }
@@ -151,6 +164,15 @@ pub fn State.put_in_play(edit self, exercise_id: Str, loads: [SavedLoad], round:
 
     @loads.insert((exercise_id, saved.id), Private(managers, saved.load))
     @load_rounds.put((exercise_id, saved.id), round)
+  }
+}
+
+// Makes a round's loads wait again. They keep their ids, and so the order that they were added in.
+pub fn State.take_out_of_play(edit self, exercise_id: Str, round: Int) {
+  for key in @added_in(exercise_id, round) {
+    @waiting.insert(key, @loads.get(key) else panic("only a load in play is listed under a round"))
+    @loads.remove(key)
+    @load_rounds.remove(key)
   }
 }
 
@@ -207,7 +229,7 @@ pub State is saved_state.Stored {
     proved require kept_managers
 
     kept_fixed = tx.keeps_rule(
-      "only a draft's loads and features can change, though a new round adds loads",
+      "only a draft's loads and features can change, though a round's loads come and go with it",
       only_drafts_change(before, after),
     )
     proved require kept_fixed
@@ -217,6 +239,12 @@ pub State is saved_state.Stored {
       rounds_go_in_order(before, after),
     )
     proved require kept_rounds
+
+    kept_runs = tx.keeps_rule(
+      "a round is taken back whole, and only if nobody has run a checklist in it",
+      only_unrun_rounds_go_back(before, after),
+    )
+    proved require kept_runs
 
     kept_opened = tx.keeps_rule(
       "an exercise that's been started is never a draft again",
@@ -261,6 +289,7 @@ fn only_drafts_change(before: State, after: State) -> Bool {
     before.stage_of(key.0) == :draft
       or after.stage_of(key.0) == :draft
       or (was is none and is_for_new_round(before, after, key))
+      or is_taken_back(before, after, key)
   })
     and after.exercises.all_changes(before.exercises, (_, was, now) => {
       previous = was else return true
@@ -274,17 +303,40 @@ fn is_for_new_round(before: State, after: State, key: (Text, Text)) -> Bool {
   round > before.round_of(key.0) and after.load_rounds.get(key) == round
 }
 
+// Whether this change takes back the load's round, and leaves the load waiting, just as it was.
+fn is_taken_back(before: State, after: State, key: (Text, Text)) -> Bool {
+  round = before.round_of(key.0)
+  after.round_of(key.0) < round
+    and before.load_rounds.get(key) == round
+    and not after.loads.has(key)
+    and after.waiting.get(key) == before.loads.get(key)
+}
+
 fn rounds_go_in_order(before: State, after: State) -> Bool {
   after.exercises.all_changes(before.exercises, (id, _, now) => {
     exercise = now else return true
     exercise.round == before.round_of(id)
       or (exercise.stage == :draft and exercise.round == 1)
       or (before.stage_of(id) == :open and exercise.round - 1 == before.round_of(id))
+      or (before.round_of(id) > 1 and exercise.round == before.round_of(id) - 1)
   })
     and after.load_rounds.all_changes(before.load_rounds, (key, _, now) => {
-      if now is none { return after.stage_of(key.0) == :draft }
+      if now is none {
+        return after.stage_of(key.0) == :draft or is_taken_back(before, after, key)
+      }
+
       not before.loads.has(key) and is_for_new_round(before, after, key)
     })
+}
+
+// Otherwise a version's score could change, or one round's runs be judged on different loads.
+fn only_unrun_rounds_go_back(before: State, after: State) -> Bool {
+  after.exercises.all_changes(before.exercises, (id, _, _) => {
+    round = before.round_of(id)
+    after.round_of(id) >= round
+      or after.stage_of(id) == :draft
+      or (not after.is_run_in(id, round) and after.added_in(id, round).is_empty())
+  })
 }
 
 fn stays_opened(before: State, after: State) -> Bool {
@@ -316,8 +368,8 @@ fn all_can_be_passed(before: State, after: State) -> Bool {
 fn yard_rules_stay_right(before: State, after: State) -> Bool {
   after.yard_rules.all_changes(before.yard_rules, (id, _, _) => after.has_right_yard_rules(id))
     and after.exercises.all_changes(before.exercises, (id, _, _) => {
-      has_same_loads = before.stage_of(id) != :draft and before.round_of(id) == after.round_of(id)
-      has_same_loads or after.has_right_yard_rules(id)
+      has_no_new_loads = before.stage_of(id) != :draft and after.round_of(id) <= before.round_of(id)
+      has_no_new_loads or after.has_right_yard_rules(id)
     })
 }
 

@@ -114,6 +114,57 @@ test "rounds come in order, and a load keeps its round" {
   })
 }
 
+// The open exercise is in round 3, whose loads are "3" and "4". Round 2 added "2".
+fn in_round_three() -> State {
+  var db = sample_state()
+  start_round(edit db, "open", "2", load("Bricks", [], :accept))
+  start_round(edit db, "open", "3", load("Rubble", [], :accept), 3)
+  db.put_load("open", "4", load("Shed", ["wood"], :sort))
+  db.load_rounds.put(("open", "4"), 3)
+  db
+}
+
+fn go_back(edit db: State, round: Int, waiting_ids: [Str]) {
+  _ = db.exercises.update("open", exercise => { exercise.round = round })
+  for id in waiting_ids {
+    db.waiting.put(("open", id), db.loads.get(("open", id)) else panic("it's in play"))
+    db.loads.remove(("open", id))
+    db.load_rounds.remove(("open", id))
+  }
+}
+
+test "a manager takes back one round at a time, with all of its loads and no others" {
+  expect not is_allowed_on(in_round_three(), "ann", db => go_back(edit db, 2, ["3", "4"]))
+
+  round = each(1, 2, 3)
+  ids: List<Str> = each([], ["3"], ["3", "4"], ["2", "3", "4"], ["1", "3", "4"])
+  expect is_allowed_on(in_round_three(), "mo", db => go_back(edit db, round, ids))
+    == ((round == 2 and ids == ["3", "4"]) or (round == 3 and ids.is_empty()))
+}
+
+test "a load that's taken back waits just as it was, and is no longer in play" {
+  key = ("open", "3")
+  rubble = load("Rubble", [], :accept)
+  expect not is_allowed_on(in_round_three(), "mo", db => {
+    go_back(edit db, 2, ["3", "4"])
+    match each("lost", "changed", "in play", "listed") {
+      "lost" => db.waiting.remove(key)
+      "changed" => db.put_waiting(key.0, key.1, Load { ..rubble, verdict: :sort })
+      "in play" => db.put_load(key.0, key.1, rubble)
+      else => db.load_rounds.put(key, 3)
+    }
+  })
+}
+
+test "a round isn't taken back once anyone has run a checklist in it" {
+  (id, round) = (each("open", "closed"), each(2, 3))
+  var before = in_round_three()
+  version = Version { rules: [], revealed: none, run_at: Moment.epoch(), round }
+  before.versions.put((id, "bo", 1), Private("bo", version))
+  expect is_allowed_on(before, "mo", db => go_back(edit db, 2, ["3", "4"]))
+    == ((id, round) != ("open", 3))
+}
+
 test "no round starts that can't be passed, or that the yard's rules get wrong" {
   verdict = each(gate.Verdict.all)
   expect is_allowed("mo", db => start_round(edit db, "open", "2", load("Shed", ["wood"], verdict)))

@@ -1,0 +1,149 @@
+// Taking back a round, on the server.
+import tasks
+import server/scenarios { TestClient, anonymous }
+import ../share/gate { Load, load, rule }
+import ./account { joined }
+import ./gaps { anns_rules }
+import ./main { play }
+import ./practice { try_rules, versions_of }
+import ./stages { as_seen, move_to, next_round, take_back }
+import ./waiting { load_names }
+import ./yard_rules { set_yard_rules, small_yard }
+import ./exercises
+import ./loads
+import ./state
+
+with scenarios
+
+// Returns a manager, and the id of "Small", which is open and has no yard's rules.
+pub fn small() -> (TestClient, Text) {
+  (manager, id) = small_yard()
+  set_yard_rules(manager, id, none)
+  (manager, id)
+}
+
+pub fn start_round_with(manager: TestClient, id: Str, added: [Load]) {
+  for it in added { manager.send(Server.loads.add(id, it)) }
+  next_round(manager, id)
+}
+
+pub fn stud_wall() -> Load { load("Stud wall", ["wood", "plaster"], :refuse) }
+pub fn formwork() -> Load { load("Formwork", ["wood", "steel"], :sort) }
+pub fn lintels() -> Load { load("Lintels", ["steel"], :accept) }
+
+test "taking back a round leaves the exercise as it was before that round started" {
+  play(() => {
+    ((manager, id), (_, other_id)) = (small_yard(), small_yard())
+    for it in [id, other_id] {
+      start_round_with(manager, it, [stud_wall()])
+      manager.send(Server.loads.add(it, lintels()))
+      manager.send(Server.loads.add(it, formwork()))
+    }
+
+    before = as_seen(manager, id).value
+    for it in [id, other_id] { next_round(manager, it) }
+    expect try_rules(joined("ann"), other_id, []) == "Bricks"
+    (stage, other) = (each(state.Stage.open, state.Stage.closed), as_seen(manager, other_id).value)
+    move_to(manager, id, stage)
+    take_back(manager, id)
+    after = as_seen(manager, id).value
+    expect after == exercises.Setup { ..before, stage, moves: after.moves }
+    expect as_seen(manager, other_id).value == other
+  })
+}
+
+test "round 1 can't be taken back" {
+  play(() => {
+    (manager, id) = small_yard(each(state.Stage.all))
+    expect take_back(manager, id) fails e and e.message == "Round 1 can't be taken back."
+  })
+}
+
+test "a round isn't taken back once a trainee has run a checklist in it, whatever came of that" {
+  play(() => {
+    ((manager, id), ann, bo) = (small(), joined("ann"), joined("bo"))
+    expect try_rules(ann, id, anns_rules()) is none
+    start_round_with(manager, id, [stud_wall()])
+    (rules, revealed): (List<gate.Rule>, Text?) = each(
+      ([], "Bricks"),
+      (anns_rules(), "Stud wall"),
+      ([rule(["plaster"], :refuse)] + anns_rules(), none),
+    )
+    expect try_rules(each(ann, bo), id, rules) == revealed
+
+    // A later round can still go, since nobody has run in that.
+    start_round_with(manager, id, [formwork()])
+    take_back(manager, id)
+    before = as_seen(manager, id).value
+    expect take_back(manager, id) fails e
+      and e.message.starts_with("A trainee has run a checklist in round 2")
+    expect as_seen(manager, id).value == before
+  })
+}
+
+test "a round isn't taken back if the exercise has changed since it was seen" {
+  play(() => {
+    (manager, id) = small_yard()
+    start_round_with(manager, id, [stud_wall()])
+    seen = as_seen(manager, id)
+    match each("add", "clear", "close", "start", "start again") {
+      "add" => manager.send(Server.loads.add(id, lintels()))
+      "clear" => set_yard_rules(manager, id, none)
+      "close" => move_to(manager, id, :closed)
+      "start" => start_round_with(manager, id, [lintels()])
+      else => {
+        take_back(manager, id)
+        next_round(manager, id)
+      }
+    }
+
+    expect manager.send(Server.stages.take_back_round(seen)) fails e
+      and e.code == "changed_elsewhere"
+  })
+}
+
+test "a late start doesn't bring back a round that was taken back" {
+  play(() => {
+    (manager, id) = small()
+    manager.send(Server.loads.add(id, stud_wall()))
+    seen = as_seen(manager, id)
+    next_round(manager, id)
+    take_back(manager, id)
+    expect manager.send(Server.stages.start_round(seen)) fails e and e.code == "changed_elsewhere"
+  })
+}
+
+test "if two managers take back a round as a trainee runs, it goes once, or stays with the run" {
+  play(() => {
+    simulate(only: [], () => {
+      ((manager, id), ann) = (small(), joined("ann"))
+      start_round_with(manager, id, [lintels()])
+      start_round_with(manager, id, [stud_wall()])
+      (seen, runner) = (as_seen(manager, id), each(0..3))
+      replies = tasks.map_index(3, i => if i == runner {
+        ann.post_call(Server.practice.run(id, anns_rules()))
+      } else {
+        manager.post_call(Server.stages.take_back_round(seen))
+      })
+
+      (round, version) = (as_seen(manager, id).value.round, copy versions_of(ann, id)[0])
+      accepted = replies.count(reply => reply.status() == 200)
+      expect version.round == round
+      expect (round, accepted, version.has_passed()) is ((2, 2, true) | (3, 1, false))
+    })
+  })
+}
+
+test "only a manager can take back a round" {
+  play(() => {
+    (manager, id) = small()
+    start_round_with(manager, id, [lintels()])
+    seen = as_seen(manager, id)
+    for (outsider, status) in [(joined("ann"), 403), (anonymous(), 401)] {
+      expect outsider.post_call(Server.stages.take_back_round(seen)).status() == status
+    }
+
+    expect as_seen(manager, id).value.round == 2
+    expect load_names(manager, id) == (["Bricks", "Fence", "Ceiling", "Lintels"], [])
+  })
+}
