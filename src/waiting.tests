@@ -31,7 +31,7 @@ test "a load that's added once it's opened waits, and can be edited or removed" 
     expect tab.texts(css("tr:has(.waiting) .load-name")) == ["Formwork"]
     expect tab.texts(css("tr:has(.disagreement) .load-name")) == ["Formwork"]
     expect tab.texts(css("tr:has(.load-buttons) .load-name")) == ["Formwork"]
-    expect tab.texts(css("tbody .reveals-cell")) == ["0", "0", "0", ""]
+    expect tab.texts(css("tbody .reveals-cell")) == ["", "0", "0", "0"]
     expect manager.open_tab("/").texts(css(".summary"))
       == ["3 loads and 1 waiting · 0 started · 0 passed"]
 
@@ -42,6 +42,33 @@ test "a load that's added once it's opened waits, and can be edited or removed" 
     tab.click("Remove Formwork")
     tab.click("Remove")
     expect load_names(manager, id) == (["Bricks", "Fence", "Ceiling"], [])
+  })
+}
+
+test "waiting loads are listed first, until the manager sorts the table" with test_tabs {
+  play(() => {
+    (manager, id) = small_yard()
+    manager.send(Server.loads.add(id, load("Stud wall", ["wood", "plaster"], :refuse)))
+    manager.send(Server.loads.add(id, load("Lintels", ["steel"], :accept)))
+    tab = manager.open_tab("/manage/{id}?tab=loads")
+    expect tab.texts(css(".load-name")) == ["Stud wall", "Lintels", "Bricks", "Fence", "Ceiling"]
+    tab.click("Load")
+    expect tab.texts(css(".load-name")) == ["Bricks", "Ceiling", "Fence", "Lintels", "Stud wall"]
+    tab.click("Load")
+    expect tab.texts(css(".load-name")) == ["Stud wall", "Lintels", "Fence", "Ceiling", "Bricks"]
+    tab.click("Load")
+    expect tab.texts(css(".load-name")) == ["Stud wall", "Lintels", "Bricks", "Fence", "Ceiling"]
+  })
+}
+
+test "the loads are still listed if the column that sorted them goes" with test_tabs {
+  play(() => {
+    (manager, id) = small_yard()
+    tab = manager.open_tab("/manage/{id}?tab=loads")
+    tab.click("Trainees shown it")
+    tab.click("More")
+    tab.click("Back to draft")
+    expect tab.texts(css(".load-name")) == ["Bricks", "Fence", "Ceiling"]
   })
 }
 
@@ -76,7 +103,8 @@ test "a waiting load can't contradict one in play, or another that's waiting" {
   })
 }
 
-test "waiting loads count toward the 60" {
+test "waiting loads count toward the 60, which are all listed however they're sorted"
+    with test_tabs {
   play(() => {
     (manager, id) = small_yard()
     for number in 4..=60 {
@@ -85,6 +113,9 @@ test "waiting loads count toward the 60" {
 
     expect manager.send(Server.loads.add(id, load("One more", [], :accept))) fails e
       and e.message == "An exercise can have up to 60 loads."
+    tab = manager.open_tab("/manage/{id}?tab=loads")
+    tab.click("Verdict")
+    expect tab.count(css(".load-name")) == 60
   })
 }
 

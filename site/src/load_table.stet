@@ -31,10 +31,11 @@ fn LoadRow.new(saved: SavedLoad, is_waiting: Bool, trainees: [TraineeResult]) ->
 pub view LoadTable(setup: Setup, trainees: [TraineeResult]) {
   var is_adding = false
   var editing_id: Text? = none
-  live all = setup.loads + setup.waiting
+  var query = data_table.Query { page_size: 100 }
+  live all = setup.waiting + setup.loads
   live rows = @all.map(saved => LoadRow(saved, setup.waiting.has(saved), trainees))
   live columns = columns_for(setup)
-  live table = data_table.table(@rows, row => row.id, @columns, data_table.Query { page_size: 100 })
+  live table = data_table.table(@rows, row => row.id, @columns, @query, on.query: @query = value)
 
   <section class="stack">
     <header>
