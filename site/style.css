@@ -43,6 +43,7 @@ h1, h2, h3, .briefing { overflow-wrap: anywhere }
 .workbench { display: grid; gap: 2rem 2.5rem; align-items: start }
 @media (min-width: 60rem) { .workbench { grid-template-columns: minmax(0, 1fr) 24rem } }
 .workbench { padding-bottom: .75rem }
+.alert + .workbench { margin-top: 2rem }
 #result, #editor { scroll-margin-block: 5rem }
 .editor ul:not(:has(li)) { display: none }
 .editor { display: grid; gap: .5rem; outline: 0 }

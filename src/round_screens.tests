@@ -121,6 +121,18 @@ test "a trainee is told to run again, and may do so unchanged" {
   })
 }
 
+test "the notice to run again leaves room above the heading that follows it" {
+  play(() => {
+    Class { manager, id, ann, .. } = class_with_waiting_loads()
+    next_round(manager, id)
+    tab = ann.open_tab("/exercises/{id}")
+    tab.resize(each(390, 1280), 800)
+    notice = tab.bounding_box(css(".alert"))
+    heading = tab.bounding_box(css("h2", text: "Your checklist"))
+    expect heading.y - (notice.y + notice.height) >= 24.0
+  })
+}
+
 test "a trainee's unrun edits stay through a new round" {
   play(() => {
     Class { manager, id, ann, .. } = class_with_waiting_loads()
