@@ -17,7 +17,7 @@ import ./loads
 
 with scenarios, test_tabs
 
-const run_again = "The manager has added loads. Run your checklist again."
+pub const run_again = "The manager has added loads. Run your checklist again."
 
 test "until there's a second round, no screen names one" {
   play(() => {
@@ -36,6 +36,7 @@ test "a manager is asked before a round starts, and then everyone is working on 
     tab = manager.open_tab("/manage/{id}")
     tab.click("Start round 2")
     expect tab.has_text(css("dialog"), "This puts 2 waiting loads in play")
+    expect not tab.has_text(css("dialog"), "for good")
     tab.click("Cancel")
     expect as_seen(manager, id).value.round == 1
     tab.click("Start round 2")
@@ -257,6 +258,6 @@ test "a copy starts again from a draft, with every load and the yard's rules" {
   })
 }
 
-fn click_all(tab: BrowserTab, labels: [Str]) {
+pub fn click_all(tab: BrowserTab, labels: [Str]) {
   for label in labels { tab.click(label) }
 }

@@ -28,9 +28,21 @@ pub view ExerciseButtons(setup: Setup, is_started: Bool) {
     // It's taken before asking, so that a yes to this round can't start the one after.
     (seen, round) = (@decision.seen, setup.round + 1)
     waiting = setup.waiting.size.with_noun("waiting load", "waiting loads")
-    detail = "This puts {waiting} in play for good, and everyone has to pass again."
+    detail = "This puts {waiting} in play, and everyone has to pass again. You can take the round back until a trainee runs a checklist in it."
     if await dialog.confirm("Start round {round}?", detail, accept: "Start it") {
       await Server.stages.start_round(seen)
+    }
+  }
+
+  action take_back_round() {
+    skip if running
+
+    // It's taken before asking, so that a yes to this round can't take back the one before.
+    (seen, round) = (@decision.seen, setup.round)
+    loads = setup.loads.count(saved => saved.round == round).with_noun("load", "loads")
+    detail = "{loads} will wait again, and everyone goes back to round {round - 1}."
+    if await dialog.confirm("Take back round {round}?", detail, accept: "Take it back") {
+      await Server.stages.take_back_round(seen)
     }
   }
 
@@ -73,6 +85,9 @@ pub view ExerciseButtons(setup: Setup, is_started: Bool) {
       view label() { <Icon name={icons.ellipsis}/> }
       <MenuItem on.click={@is_describing = true}>"Edit title and briefing"</MenuItem>
       <MenuItem on.click={duplicate()}>"Copy to a new draft"</MenuItem>
+      if setup.round > 1 {
+        <MenuItem on.click={take_back_round()}>"Take back round {setup.round}"</MenuItem>
+      }
       if setup.stage == :draft {
         <MenuItem on.click={delete()}>"Delete draft"</MenuItem>
       } else if not is_started {
