@@ -176,6 +176,24 @@ test "a new round doesn't tell a trainee what it added, or how much" with scenar
   })
 }
 
+test "a round that's taken back doesn't tell a trainee what it had added" with scenarios {
+  set_time_limit(5m)
+  two_worlds.run(play, worlds => {
+    ((manager, id), ann) = (open_exercise(), joined("ann"))
+    manager.send(Server.loads.add(id, load("Beams", ["steel"], :sort)))
+    _ = worlds.secretly(
+      owner: manager,
+      outsiders: [copy ann, anonymous()],
+      () => manager.post_call(Server.loads.add(id, load("Barn", ["steel", "wood"], :accept))),
+    )
+
+    next_round(manager, id)
+    take_back(manager, id)
+    expect try_rules(ann, id, passing_rules()) is none
+    guess_at_a_load(manager, ann, id)
+  })
+}
+
 // An edit or a decision names what it was made on, so it could confirm a guess. two_worlds can't
 // make one up.
 fn guess_at_a_load(manager: TestClient, trainee: TestClient, id: Str) {

@@ -167,6 +167,8 @@ type Step =
   | run_again(Trainee)
   | add_load(Truck)
   | start_round
+  | start_round_with(Truck)
+  | take_back_round
   | set_yard_rules(PlainRules?)
   | set_right_yard_rules(first: PlainRule?)
   | close_or_reopen
@@ -194,12 +196,20 @@ test "the server agrees with a plain model of the rules" (
         :pass(who, spare) => (Int(who), yard.solution(spare))
         :run_again(who) => (Int(who), runs[Int(who)].last()?.rules else [])
         :add_load(truck) => {
-          yard.trucks.push(truck)
-          manager.send(Server.loads.add(id, yard.load(yard.trucks.size - 1)))
+          yard.add_load(manager, id, truck)
           continue
         }
         :start_round => {
           yard.start_round(manager, id, is_open)
+          continue
+        }
+        :start_round_with(truck) => {
+          yard.add_load(manager, id, truck)
+          yard.start_round(manager, id, is_open)
+          continue
+        }
+        :take_back_round => {
+          yard.take_back_round(manager, id, runs)
           continue
         }
         :set_yard_rules(rules) => {
@@ -235,11 +245,24 @@ test "the server agrees with a plain model of the rules" (
   })
 }
 
+fn Yard.add_load(edit self, manager: TestClient, id: Str, truck: Truck) {
+  @trucks.push(truck)
+  manager.send(Server.loads.add(id, @load(@trucks.size - 1)))
+}
+
 fn Yard.start_round(edit self, manager: TestClient, id: Str, is_open: Bool) {
   may_start = is_open and @trucks.size > @in_play() and @agrees(@rules, @trucks.size)
   reply = manager.post_call(Server.stages.start_round(as_seen(manager, id)))
   expect reply.status() == if may_start { 200 } else { 400 }
   if may_start { @rounds.push(@trucks.size) }
+}
+
+fn Yard.take_back_round(edit self, manager: TestClient, id: Str, all_runs: [List<Run>]) {
+  round = @rounds.size
+  may_take_back = round > 1 and all_runs.all(runs => runs.all(run => run.round != round))
+  reply = manager.post_call(Server.stages.take_back_round(as_seen(manager, id)))
+  expect reply.status() == if may_take_back { 200 } else { 400 }
+  if may_take_back { @rounds.truncate(round - 1) }
 }
 
 fn Yard.set_rules(edit self, manager: TestClient, id: Str, take rules: List<PlainRule>?) {
@@ -258,8 +281,11 @@ fn expect_own_view(trainee: TestClient, id: Str, yard: Yard, runs: [Run]) {
 }
 
 fn expect_managers_view(manager: TestClient, id: Str, yard: Yard, all_runs: [List<Run>]) {
-  (saved, results) =
-    (manager.send(Server.exercises.setup(id)).loads, manager.send(Server.results.of_exercise(id)))
+  (setup, results) = (as_seen(manager, id).value, manager.send(Server.results.of_exercise(id)))
+  saved = setup.loads
+  expect setup.round == yard.rounds.size
+  expect (saved + setup.waiting).map(it => it.load)
+    == List.filled_by(yard.trucks.size, at => yard.load(at))
   expect results.map(it => it.name) == ["ann", "bo"]
   for at, count in yard.rounds {
     expect saved.filter(it => it.round <= at + 1).map(it => it.load)

@@ -6,6 +6,7 @@ import os
 import re
 import subprocess
 import time
+import urllib.error
 import urllib.request
 
 URL = os.environ["URL"]
@@ -89,6 +90,20 @@ def teach_in_rounds(manager, id, loads):
         manager("stages/start_round", seen=manager("exercises/setup", id=id))
 
 
+def take_back(manager, id):
+    manager("stages/take_back_round", seen=manager("exercises/setup", id=id))
+
+
+def take_back_every_round(manager, id, loads):
+    """Goes down to round 1, and removes the loads that are then waiting."""
+    for _ in loads[1:]:
+        take_back(manager, id)
+    setup = manager("exercises/setup", id=id)
+    assert setup["round"] == 1 and [saved["load"] for saved in setup["waiting"]] == loads[1:]
+    for saved in setup["waiting"]:
+        manager("loads/remove", exercise_id=id, seen=saved)
+
+
 def practice(trainee, id, loads):
     """Gets each load wrong in turn, and passes with the last run that's allowed."""
     right = [rule_for(load) for load in loads]
@@ -113,11 +128,18 @@ try:
     yard_rules = [rule_for(load) for load in loads[:59]] + [lacking]
     manager("yard_rules/set", exercise_id=id, change={"was": None, "now": yard_rules})
     teach_in_rounds(manager, id, loads[1:])
+    take_back_every_round(manager, id, loads)
+    teach_in_rounds(manager, id, loads[1:])
     practice(trainee, id, loads)
 
     stop(server)
     server = start()
     wait_until_ready()
+    try:
+        take_back(manager, id)
+        raise AssertionError("a round that's been run in was taken back")
+    except urllib.error.HTTPError as refusal:
+        assert refusal.code == 400 and b"has run a checklist in round 60" in refusal.read()
     revealed = [version.get("revealed") for version in trainee("practice/sheet", id=id)["versions"]]
     assert revealed == [loads[run % 60] for run in range(199)] + [None]
     [result] = manager("results/of_exercise", id=id)
