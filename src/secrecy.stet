@@ -182,9 +182,9 @@ fn sheet_after_run(
   practice.sheet(user, db, id)
 }
 
-// ## A new round
+// ## Rounds
 
-// It changes nothing on a trainee's screen but its number.
+// Starting one changes nothing on a trainee's screen but its number.
 pub fn round_tells_only_its_number(
   edit db: State,
   staff: Staff,
@@ -198,4 +198,20 @@ pub fn round_tells_only_its_number(
   stages.start_round(staff, edit db, seen) catch _ { return proof_only(true) }
   after = practice.sheet(user, db, id) catch _ { return proof_only(false) }
   proof_only(identical(after, practice.Sheet { ..before, round: before.round + 1 }))
+}
+
+// Nor does taking one back.
+pub fn taking_back_tells_only_the_number(
+  edit db: State,
+  staff: Staff,
+  seen: Seen<Setup>,
+  user: User,
+) -> ProofOnly<Bool> fails nothing {
+  claim result
+
+  id = seen.value.id
+  before = practice.sheet(user, db, id) catch _ { return proof_only(true) }
+  stages.take_back_round(staff, edit db, seen) catch _ { return proof_only(true) }
+  after = practice.sheet(user, db, id) catch _ { return proof_only(false) }
+  proof_only(identical(after, practice.Sheet { ..before, round: before.round - 1 }))
 }

@@ -2,6 +2,7 @@
 // draft. Each is decided on the whole exercise as the manager saw it.
 import calls { Seen }
 import server/backend { Staff }
+import server/private_rows
 import ./access
 import ./exercises { Setup }
 import ./state { Stage, State }
@@ -77,6 +78,38 @@ export mutation start_round(staff: Staff, edit db: State, seen: Seen<Setup>) {
 // Makes the current round's loads wait again, and goes back to the round before.
 // allow(mass-assignment): the setup that was seen is only compared.
 export mutation take_back_round(staff: Staff, edit db: State, seen: Seen<Setup>) {
+  spec was = (old db).exercises.row(seen.value.id)
+  claim if succeeds {
+    was is some(before)
+      and db.exercises.row(seen.value.id) is some(after)
+      and after.round == before.round - 1
+      and after.round >= 1
+      and after.stage == before.stage
+  }
+
+  // Just that round's loads go from play to waiting, each as it was. So no load is lost, and the
+  // earlier rounds' stay in play.
+  claim every key: (Text, Text) {
+    if succeeds and key.0 == seen.value.id and (old db).load_rounds.row(key) == was?.round {
+      db.loads.row(key) is none and identical(db.waiting.row(key), (old db).loads.row(key))
+    } else {
+      identical(db.loads.row(key), (old db).loads.row(key))
+    }
+  }
+
+  claim every key: (Text, Text) {
+    if (old db).waiting.row(key) is some(stored) { identical(db.waiting.row(key), some(stored)) }
+  }
+
+  // Nobody is left with a version that was judged on a load that's no longer in play.
+  claim every key: (Text, Text, Int) {
+    if succeeds and key.0 == seen.value.id and db.versions.row(key) is some(stored) {
+      stored.read(private_rows.read_as(stored.owner))?.round != was?.round
+    }
+  }
+
+  claim identical(db.yard_rules, (old db).yard_rules)
+
   id = seen.value.id
   seen.check_unchanged(exercises.setup(staff, db, id))
   var exercise = access.exercise(db, staff, id)

@@ -128,6 +128,10 @@ pub fn State.is_run_in(self, exercise_id: Str, round: Int) -> Bool {
 
 // Returns the keys of the loads that a round after the first put in play.
 fn State.added_in(self, exercise_id: Str, round: Int) -> List<(Text, Text)> {
+  claim every key: (Text, Text) {
+    result.has(key) == (key.0 == exercise_id and @load_rounds.row(key) == round)
+  }
+
   @load_rounds.all().under(exercise_id).keys().filter(key => @load_rounds.get(key) == round)
 }
 
@@ -169,11 +173,41 @@ pub fn State.put_in_play(edit self, exercise_id: Str, loads: [SavedLoad], round:
 
 // Makes a round's loads wait again. They keep their ids, and so the order that they were added in.
 pub fn State.take_out_of_play(edit self, exercise_id: Str, round: Int) {
-  for key in @added_in(exercise_id, round) {
+  claim every key: (Text, Text) {
+    if key.0 == exercise_id and (old @load_rounds).row(key) == round {
+      has_gone_to_wait(old self, self, key)
+    } else {
+      is_left_alone(old self, self, key)
+    }
+  }
+
+  keys = @added_in(exercise_id, round)
+  for done, key in keys {
+    invariant every other: (Text, Text) {
+      if keys[..done].has(other) {
+        has_gone_to_wait(old self, self, other)
+      } else {
+        is_left_alone(old self, self, other)
+      }
+    }
+
     @waiting.insert(key, @loads.get(key) else panic("only a load in play is listed under a round"))
     @loads.remove(key)
     @load_rounds.remove(key)
   }
+}
+
+spec fn has_gone_to_wait(before: State, after: State, key: (Text, Text)) -> Bool {
+  before.waiting.row(key) is none
+    and identical(after.waiting.row(key), before.loads.row(key))
+    and after.loads.row(key) is none
+    and after.load_rounds.row(key) is none
+}
+
+spec fn is_left_alone(before: State, after: State, key: (Text, Text)) -> Bool {
+  identical(after.waiting.row(key), before.waiting.row(key))
+    and identical(after.loads.row(key), before.loads.row(key))
+    and after.load_rounds.row(key) == before.load_rounds.row(key)
 }
 
 pub fn State.put_waiting(edit self, exercise_id: Str, id: Str, take load: Load) {
