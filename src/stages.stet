@@ -101,7 +101,7 @@ export mutation take_back_round(staff: Staff, edit db: State, seen: Seen<Setup>)
     if (old db).waiting.row(key) is some(stored) { identical(db.waiting.row(key), some(stored)) }
   }
 
-  // Nobody is left with a version that was judged on a load that's no longer in play.
+  // No trainee is left with a version in the round that has gone.
   claim every key: (Text, Text, Int) {
     if succeeds and key.0 == seen.value.id and db.versions.row(key) is some(stored) {
       stored.read(private_rows.read_as(stored.owner))?.round != was?.round

@@ -121,8 +121,10 @@ pub fn State.is_started(self, exercise_id: Str) -> Bool { @versions.count_under(
 
 // Whether anyone has run a checklist in this round. It looks inside every trainee's versions.
 pub fn State.is_run_in(self, exercise_id: Str, round: Int) -> Bool {
-  @versions.all().under(exercise_id).values().any(stored => {
-    stored.read(private_rows.read_as(stored.owner))?.round == round
+  // This goes by key, since `values` would copy all the checklists at once.
+  @versions.all().under(exercise_id).keys().any(key => {
+    @versions.get(key) is some(stored)
+      and stored.read(private_rows.read_as(stored.owner))?.round == round
   })
 }
 
