@@ -2,7 +2,7 @@
 
 A web app for a rubble crushing yard. The manager describes practice loads, and gives each a private verdict: accept, sort or refuse. Each trainee writes an ordered checklist for the gate and runs it, and is shown one load that it gets wrong, until there are none. The manager sees every version, and how many examples each trainee needed.
 
-A checklist can pass and still be wrong about a mix of features that no load has. So the manager can save the yard's own rules, see those gaps in each pass, add them as loads, and start a new round with them. NOTES.md has the rules.
+A checklist can pass and still be wrong about a mix of features that no load has. So the manager can save the yard's own rules, see those gaps in each pass, add them as loads, and start a new round with them. A round that was started by mistake can be taken back, from the exercise's **More** menu, until a trainee runs a checklist in it. NOTES.md has the rules.
 
 ## Starting it
 
@@ -50,22 +50,25 @@ The server waits 25 minutes from the last report of use, and a tab repeats its r
 - The rest of the order, the counts above 0, and that the results use the latest pass are only tested.
 
 **Saved data** (src/state.stet). No call can break these, and each is checked on every save as well:
-- Only a manager changes an exercise, its loads or its yard's rules. Features and loads in play change only in a draft, or as the exercise goes back to being one. An exercise that's been started is never a draft again.
-- After opening, a load comes into play only as a new round starts, and it's listed under that round for good. Rounds go up one at a time, in an open exercise.
+- Only a manager changes an exercise, its loads or its yard's rules. Features change only in a draft. So do loads in play, except as the exercise goes back to being one, or a round starts or is taken back. An exercise that's been started is never a draft again.
+- After opening, a load comes into play only as a new round starts, and it's listed under that round. Rounds go up one at a time, in an open exercise.
+- Unless the exercise goes back to being a draft, rounds go down one at a time, and never below 1 or from a round in which anyone has run a checklist. All of that round's loads then wait, unchanged, and no other load leaves play.
 - Whenever an exercise is opened, a round starts or an opened exercise's yard's rules are saved, those rules get every load in play right.
 - A trainee saves only their own next version, in an open exercise. No version is changed or removed.
 - A version is of the current round, and reveals just the load that the judge picks from all the loads in play, given all that its trainee's earlier versions revealed.
 
 **A run** (src/practice.stet) is accepted just when it comes from a trainee who has runs left in an open exercise, differs from their last or is in a later round, and has rules that ask only about the exercise's features, each at most once. It's then saved just as it was sent.
 
+**Taking back a round** (src/stages.stet) goes back just one. It loses no load, leaves the earlier rounds' loads in play, and keeps the stage and the yard's rules. That it's accepted whenever it should be, that it's refused on a stale screen, and the order of the waiting loads are only tested.
+
 **Joining** (src/account.stet and main.stet). A call to join is always refused, and never reaches the library's sign-up by a mailed code. The compiler checks that only one function calls the library's `invite`, and that takes a manager or an admin. That no other export adds an account is only tested.
 
 **What a trainee is sent** (src/secrecy.stet and access.stet)
 - Their first screen, an exercise's screen and a run's refusal are the same whatever the loads, the waiting loads and the yard's rules are, and whatever other trainees have run.
 - After a run, the exercise's screen depends on the loads in play only through the one that was revealed, and not at all on waiting loads, the yard's rules or other trainees. So it doesn't say how many loads there are, or how many were wrong.
-- Starting a round changes nothing on the exercise's screen but the round's number.
+- Starting a round, or taking one back, changes nothing on the exercise's screen but the round's number.
 - The functions that pick a trainee's exercises give every open and closed one, and no draft. The function that reads versions refuses all but their author and the managers.
-- The compiler checks that only five functions in src/access.stet and the store's rules can look inside a saved load, a version or the yard's rules, and that only a run can call the judge.
+- The compiler checks that only six functions in src/access.stet and the store's rules can look inside a saved load, a version or the yard's rules, and that only a run can call the judge.
 
 Those claims compare the replies of `home.cards`, `practice.sheet` and `practice.run`, which are the only exports for trainees that read loads or versions. They say nothing of a call that panics, or of how long a reply takes, and a run does take a little longer with more loads. All the proofs take the server library's word for who is calling and for how rows are stored.
 
@@ -75,12 +78,12 @@ An exercise meets the conditions for being passed when it's opened, and when a r
 
 ## What's only tested
 
-- **The whole game,** against a plain model in src/model.tests: which runs are accepted, which load each reveals, when a round may start or the yard's rules be saved, and the manager's results.
+- **The whole game,** against a plain model in src/model.tests: which runs are accepted, which load each reveals, when a round may start or be taken back or the yard's rules be saved, and the manager's results.
 - **That no other route leaks.** Scenes are played in two worlds that differ in a hidden load, the number of loads, the yard's rules, a waiting load, what a round added, a draft or another trainee's runs, and every reply is compared. Another test lists the exports that visitors and trainees can call.
 - **Everything that the page draws.** That includes the manager's score for a version using its round's loads, Try it agreeing with a real run, features that change under an open form, presses that could lose someone's work, a second trainee signing in on the same browser, a screen that's left open for five days, and a session that ends under one.
 - **When a sign-in ends:** each kind of use, what a page does by itself, outages, what's hidden, and whose edits come back. That a screen hides as soon as its computer wakes was only tried by hand.
 - That a copy, or an exercise put back to draft, keeps every load and the yard's rules, and that those follow a renamed feature. That data from before there were rounds opens as round 1 was only tried by hand.
-- Invitations and their withdrawal, accounts from when anyone could join, roles, the wording of refusals, stale screens, races, lost replies, crashes and restarts. test/largest.py runs the largest allowed exercise, with 60 rounds, through the built server.
+- Invitations and their withdrawal, accounts from when anyone could join, roles, the wording of refusals, stale screens, races, lost replies, crashes and restarts. test/largest.py runs the largest allowed exercise, with 60 rounds, through the built server, and takes them back down to round 1.
 
 ## Where things are
 
