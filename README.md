@@ -34,15 +34,18 @@ The server waits 25 minutes from the last report of use, and a tab repeats its r
 
 ## What's proved
 
+These are proved of the rules and the server. That a screen hands them the right data, and shows their answers, is only tested.
+
 **Judging** (share/gate.stet, judging.stet and passing.stet)
 - The first matching rule decides a load, and a load with no match is refused.
 - The judge passes a checklist just when it gets every load right. Otherwise it picks a load that the checklist gets wrong, and a wrongly accepted one if there is any. Among those that are as urgent, it prefers one that's been seen, and then the first in its list. That the list is in the order of adding is only tested.
 - A load is marked right just when the checklist gives the manager's verdict, and wrongly accepted just when the checklist accepts it and the manager doesn't. A version gets the mark of the load that it revealed.
-- If an exercise's loads are within the limits, use only its features and don't contradict one another, some checklist within the limits passes. If no feature is listed twice, it's one that a trainee may run. That features have different names, and don't read alike, is only tested.
-- When a rule is found to be never reached, an earlier rule does match all its loads.
+- There's a checklist that a trainee may run and that passes, so long as the loads are within the limits, use only the exercise's features and don't contradict one another, and no two features have the same name. That their names differ, and don't read alike, is only tested.
+- If the editor says that a rule is never reached, an earlier rule does match all its loads.
 
 **A trainee's figures** (share/progress.stet)
-- The examples are the different loads that were revealed, in any round, before the first pass of the current one, or all of them until there is one. The status and the shortest pass go by the current round. The count of versions and "Passed round N" are right too. Putting these beside the right name in the manager's results, and the count of trainees who passed, are only tested.
+- The examples are the different loads that were revealed, in any round, before the first pass of the current one, or all of them until there is one. The status and the shortest pass go by the current round. The count of versions and "Passed round N" are right too.
+- That the results and the cards work these out for the right trainee and round is only tested, as is the count of trainees who passed.
 
 **Gaps** (share/gaps.stet)
 - A checklist has no gaps just when it agrees with the yard's rules on every mix of the features. It has none wrongly accepted just when the yard accepts every mix that it does.
@@ -50,10 +53,12 @@ The server waits 25 minutes from the last report of use, and a tab repeats its r
 - The rest of the order, the counts above 0, and that the results use the latest pass are only tested.
 
 **Saved data** (src/state.stet). No call can break these, and each is checked on every save as well:
-- Only a manager changes an exercise, its loads or its yard's rules. Features change only in a draft. So do loads in play, except as the exercise goes back to being one, or a round starts or is taken back. An exercise that's been started is never a draft again.
-- After opening, a load comes into play only as a new round starts, and it's listed under that round. Rounds go up one at a time, in an open exercise.
-- Unless the exercise goes back to being a draft, rounds go down one at a time, and never below 1 or from a round in which anyone has run a checklist. All of that round's loads then wait, unchanged, and no other load leaves play.
-- Whenever an exercise is opened, a round starts or an opened exercise's yard's rules are saved, those rules get every load in play right.
+- Only a manager changes an exercise, its loads or its yard's rules.
+- Features change only in a draft. Once an exercise is opened, its loads in play change only when a round starts or is taken back, or it's put back to draft.
+- An exercise in which anyone has run a checklist is never a draft again. Finding out whether anyone has is only tested.
+- Rounds start one at a time, in an open exercise, and a load that comes into play is saved under its round. That a new round puts every waiting load in play, unchanged, is only tested, and so is looking up a load's round.
+- Rounds are taken back one at a time, and never round 1 or one in which anyone has run a checklist. All of that round's loads then wait, unchanged, and no other load leaves play.
+- The yard's rules get every load in play right, whenever an exercise is opened, a round starts, or they're saved in an opened exercise. Looking them up for that check is only tested.
 - A trainee saves only their own next version, in an open exercise. No version is changed or removed.
 - A version is of the current round, and reveals just the load that the judge picks from all the loads in play, given all that its trainee's earlier versions revealed.
 
@@ -64,9 +69,9 @@ The server waits 25 minutes from the last report of use, and a tab repeats its r
 **Joining** (src/account.stet and main.stet). A call to join is always refused, and never reaches the library's sign-up by a mailed code. The compiler checks that only one function calls the library's `invite`, and that takes a manager or an admin. That no other export adds an account is only tested.
 
 **What a trainee is sent** (src/secrecy.stet and access.stet)
-- Their first screen, an exercise's screen and a run's refusal are the same whatever the loads, the waiting loads and the yard's rules are, and whatever other trainees have run.
-- After a run, the exercise's screen depends on the loads in play only through the one that was revealed, and not at all on waiting loads, the yard's rules or other trainees. So it doesn't say how many loads there are, or how many were wrong.
-- Starting a round, or taking one back, changes nothing on the exercise's screen but the round's number.
+- Their first screen, an exercise's screen and a run's refusal hold no load but those in their own versions. They're the same whatever the other loads and the yard's rules are, and whatever other trainees have run.
+- A run tells them only the load that it reveals, or that there's none. So it doesn't say how many loads there are, or how many were wrong. Waiting loads, the yard's rules and other trainees make no difference to it.
+- When a round starts or is taken back, all that changes in what they're sent of the exercise is the round's number. Their status and figures follow from that.
 - The functions that pick a trainee's exercises give every open and closed one, and no draft. The function that reads versions refuses all but their author and the managers.
 - The compiler checks that only six functions in src/access.stet and the store's rules can look inside a saved load, a version or the yard's rules, and that only a run can call the judge.
 
