@@ -27,3 +27,40 @@ Two bugs, which each lose unsaved work with no warning. I saw both in Chromium, 
 - **The page.** Double clicks, two tabs, reloads and Back in the middle of an edit, a run while the server was down, and another manager's changes under an open form or question.
 - **Sign-ins, in real time.** Three open tabs were hidden after 35 minutes, though the server crashed in between. With the tab closed, the sign-in had ended by 27. The trainees' edits came back.
 - **The proofs.** With four slips planted in a scratch copy, `stet prove` still passed, and the tests caught each one. A new round dropped a waiting load, a load's round was misread, one run didn't count as a start, and the yard's rules weren't found. README.md now says that those jobs are only tested.
+
+## 2027-01-09, a second review, at a378f1f
+
+Three more bugs, which I saw in Chromium against the built server. The first puts a wrong count of examples on a trainee's record for good, and the other two are small. I found no leak, and no loss of saved data. The code hasn't changed since the review above, so its two bugs are still open. Small is the ticket's exercise: Bricks (no features, accept), Fence (wood, sort) and Ceiling (plaster, refuse).
+
+### Bugs
+
+**1. A feature that's typed but not picked stays on the screen, and the rule is run without it.**
+- **Input.** In Small, Ann writes [wood → sort] and adds a second rule. She types `no plaster` in its field, tabs on to the verdict, and chooses Accept. The rule now reads "For no plaster, Accept", with no warning. She presses **Run the checklist**.
+- **Right answer.** The checklist on her screen gets all three loads right, so she passes with 0 examples. Or else the run is held until she picks the feature, or the field stops showing what isn't in the rule.
+- **What it did.** It saved [wood → sort; any load → accept] as version 1, emptied the field, and showed her Ceiling, wrongly accepted. She then typed the same words, pressed Enter, and passed, with "Examples needed" at 1. A version is never changed, so that count stays.
+- **Also seen** when she left the field by a click, and for a second feature beside one that was picked. The yard's rules lose it too: [steel + `missing paperwork`, typed → refuse] was saved as [steel → refuse], and gaps are counted from those rules.
+
+**2. A manager's load form is closed under her when another manager opens the draft.**
+- **Input.** A manager goes to a draft from its card, and presses no tab. She presses **Add a load**, types a name and a reason, ticks wood, and chooses Sort. Another manager opens the exercise to trainees.
+- **Right answer.** Her form stays, and the load waits once it's saved. That's what happens if she has pressed another tab and then **Loads** beforehand.
+- **What it did.** Her screen jumped to **Trainees**, and the form was gone. A notice quoted the name and the reason, but her ticks and verdict were lost.
+
+**3. A version's changes are marked wrongly when a rule is there twice.**
+- **Input.** Ann runs [any load → accept; wood → sort], and is told that rule 2 is never reached. She writes it again at the top, and runs [wood → sort; any load → accept; wood → sort]. Then she removes the last rule, and runs that.
+- **Right answer.** Version 2 marks one rule "New", and version 3 marks one "Removed". README.md says that changes are marked in the list.
+- **What it did.** Version 2 marks the added rule "Moved", though nothing moved. Version 3 has no mark, as if it were the same as version 2. The manager's screen marks them in the same way.
+
+### For the owner to decide
+- **Should signing out in one tab ask about unsaved yard's rules in another?** It throws them away without asking. It does ask in the tab that has them.
+- **Should People say when an invitation can't work?** It shows just "invited" when the mail relay refused the address, and when the person was disabled and enabled again. In the second case their link is dead, and "Get a new link" mailed nothing, even ten minutes later.
+- **Should a load that's entered twice, exactly alike, be refused?** If Ann was shown Fence in round 1 and a second Fence comes in round 2, "Trainees shown it" is 1 for both, though she hasn't run since.
+- **Should Enter pick the feature that was typed in full?** If "treated wood" comes before "wood" in the exercise, typing `wood` and Enter picks "treated wood". The rule does show what was picked.
+
+### What I tried
+- **The editor, by real keys and pointer.** Typing and picking features, dragging rules, moving them by keyboard, and a feature that's renamed under a trainee's edits. Edits outlasted a change of password, a slow first load and a killed browser.
+- **The managers' screens.** An exercise with no features, bad addresses, sorting and paging the results, a phone's width, Escape and Back in a form, a load that goes into play while it's edited, and a 45-second outage under a save.
+- **Accounts.** Odd and repeated addresses, a manager who's demoted or disabled with the loads on screen, two admins who demote each other at once 100 times, restarts with another ADMIN_EMAIL, calls from another site, and Back after an offline sign-out.
+- **Mail,** through a relay on this machine that was down at first and refused one address, with the server killed in between. The good invitations arrived once each, and a withdrawn one wasn't sent.
+- **Saved data.** Data from c26c2dd, before there were rounds, opened as round 1 with the same results. Going back to that build, a second server on the same folder, and a journal that was cut short were each refused, with the reason.
+- **Years of use.** With 40 exercises, 30 trainees and 30,000 versions, a run, the results and the cards each took under 50 ms.
+- **Not tried:** `out/backup`, since `stet deploy docker` needs a tool that this machine lacks.
