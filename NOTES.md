@@ -1,7 +1,7 @@
 # Notes
 
 ## Open questions
-- Should a round be taken back once a trainee has run a checklist in it? The ticket doesn't say, and for now that's refused, so one early run leaves a copy as the only cure. Allowing it would break rules that always hold: that version's score would change, its round would have runs on different loads, and its trainee could still be sent a load that's waiting. To allow it, say what becomes of those versions.
+None.
 
 ## Rules that always hold
 
@@ -51,12 +51,13 @@
 - A manager can save, replace or clear the yard's rules at any stage. Once the exercise is opened, rules that get a load in play wrong are refused, naming one. An empty checklist counts as rules, which refuse everything.
 - A draft's load or a waiting one may disagree with the yard's rules. It's marked, and blocks opening or the next round, but not closing or reopening.
 - If the yard's rules change under a manager's unsaved edits, they're shown the new ones and choose which to keep. They're asked before leaving the screen with such edits, which aren't kept through a reload.
+- Signing out in one tab doesn't ask about unsaved yard's rules in another, and they're lost.
 - For each passing version, managers see how many gaps it has, how many it wrongly accepts, and the first five. Wrongly accepted ones come first, then fewer features, then the exercise's order of features, as in a dictionary.
 - The results give both counts for each trainee's latest pass, even if that was in an earlier round. With no yard's rules they give none, and say how to get them.
 - "Add as a load" opens the load form with a gap's features and the yard's verdict. Where a load has that mix, waiting or not, the oldest one's name shows instead.
 - A manager's card counts waiting loads apart from those in play.
 - A waiting load can be edited or removed. Starting a round asks first, and needs an open exercise and a waiting load. It's refused if the loads, the yard's rules or anything else about the exercise changed since the manager looked. Reopening starts no round.
-- From round 2, a manager can take back the current round of an open or closed exercise, and then the one before, down to round 1. They're asked first, and told how many loads will wait again. It's refused if the exercise changed since they looked, even if the round was only taken back and started again. If a trainee has run in it, the refusal says so.
+- From round 2, a manager can take back the current round of an open or closed exercise, and then the one before, down to round 1. They're asked first, and told how many loads will wait again. It's refused if the exercise changed since they looked, even if the round was only taken back and started again. If a trainee has run in it, the menu still offers it, and the refusal says why.
 - After that, every screen and figure goes by the round before, and the next round has the number of the one that was taken back. The stage, the yard's rules and trainees' unrun edits stay.
 - The Loads tab lists waiting loads first, and then those in play, each in the order that they were added, unless the manager sorts it.
 - From round 2, both roles see the round on the exercise, its card and each version. A trainee whose last run was in an earlier round is told to run again, unless the exercise is closed. Their unrun edits stay.
@@ -67,6 +68,7 @@
 - An exercise needs at least one load to be opened. Its title and briefing can be edited at any stage.
 - A manager can try a checklist on any exercise. That saves nothing, and isn't in the results. A checklist that asks about a feature that's been renamed or removed isn't judged, for them or for a trainee, until that's taken out.
 - The results list everyone who has started, even if they've since left, and every other trainee who can sign in. If that's nobody, they point the manager to People.
+- People says "invited" even if the mail failed, or the person was disabled meanwhile. The cure is to invite them again.
 - A former manager counts as a trainee, with no mark.
 - A run's timing isn't hidden, though it takes a little longer with more loads.
 - Only a draft can be deleted. A closed exercise can still be read, and can be opened again.
