@@ -1,10 +1,11 @@
 // Words that are typed in a rule's field, and not picked.
 import test_tabs { BrowserTab, css, role }
 import server/scenarios
-import ../share/gate { rule }
+import ../share/gate { Rule, Verdict, rule }
 import ./account { joined }
 import ./main { play }
-import ./practice { versions_of }
+import ./practice { try_rules, versions_of }
+import ./round_screens { click_all }
 import ./trainee_screens { add_rule }
 import ./yard_rules { small_rules, small_yard, yard_rules_of }
 
@@ -81,4 +82,115 @@ test "Try it marks an unfinished rule, and judges no load until it's finished" {
     expect marked(tab).is_empty() and tab.texts(css("#result h2")) == ["Bricks"]
     expect tab.is_visible("As it stands, the checklist gets 2 of 3 right.")
   })
+}
+
+// ## Whatever is done in an editor
+
+// Counts round the rules that there are.
+type Place = Int where 0 <= it < 4
+
+table Words | text: Str {
+  whole     | "no plaster"
+  part      | "ste"
+  unknown   | "glass"
+  spaces    | "  "
+  nothing   | ""
+}
+
+type Step =
+  | write(Place, Words)
+  | write_and_enter(Place, Words)
+  | add(Words)
+  | backspace(Place)
+  | choose(Place, Verdict)
+  | remove(Place)
+  | move_up(Place)
+  | discard
+  | leave_and_return
+  | send
+
+type Steps = List<Step> where 2 <= it.size <= 8
+
+test "a checklist is run or saved just as its editor shows it, or else refused" (
+  is_trainee: Bool,
+  steps: Steps,
+) {
+  set_time_limit(5m)
+  play(() => {
+    // A draft takes any yard's rules, even those that get a load wrong.
+    ((manager, id), ann) = (small_yard(if is_trainee { :open } else { :draft }), joined("ann"))
+    if is_trainee { _ = try_rules(ann, id, small_rules()) }
+    (tab, button): (BrowserTab, Str) = if is_trainee {
+      (ann.open_tab("/exercises/{id}"), "Run the checklist")
+    } else {
+      (manager.open_tab("/manage/{id}?tab=yard_rules"), "Save the yard's rules")
+    }
+
+    var expected = small_rules()
+    for step in steps + [Step.send] {
+      before = on_screen(tab)
+      step.do_in(tab, button, is_trainee)
+      if step is not :send { continue }
+      if before.find_where(it => not it.1.is_blank()) is some(at) {
+        expect tab.count(css("#notices"), showing: "Rule {at + 1} is unfinished.") == 1
+        expect on_screen(tab) == before
+        expect marked(tab).size == before.count(it => not it.1.is_blank())
+      } else {
+        expected = before.map(it => it.0)
+      }
+
+      saved = if is_trainee {
+        versions_of(ann, id).last()?.rules
+      } else {
+        yard_rules_of(manager, id)
+      }
+
+      expect saved == expected
+    }
+  })
+}
+
+// Reads each rule from the editor, with the words in its field.
+fn on_screen(tab: BrowserTab) -> List<(Rule, Text)> {
+  List.filled_by(tab.count(css(".rule-fields")), at => {
+    chips = tab.texts(css(".rule-fields:has(#features-{at + 1}) .chip"))
+    verdict = Verdict.from_name(tab.value("Verdict of rule {at + 1}")) else panic("not a verdict")
+    (rule(chips.map(it => it.cut_text(" ×").0), verdict), tab.value("Features of rule {at + 1}"))
+  })
+}
+
+fn Step.do_in(self, tab: BrowserTab, button: Str, is_trainee: Bool) {
+  count = tab.count(css(".rule-fields"))
+  match self {
+    :add(words) => {
+      tab.click("Add a rule")
+      tab.type("Features of rule {count + 1}", words.text)
+    }
+    :discard => if tab.is_visible("Discard edits") {
+      tab.click("Discard edits")
+      expect on_screen(tab).all(it => it.1.is_empty())
+    }
+    :leave_and_return => {
+      before = on_screen(tab)
+      if is_trainee { tab.reload() } else { click_all(tab, ["Loads", "Yard's rules"]) }
+      expect on_screen(tab) == before
+    }
+    :send => if tab.is_enabled(button) { tab.click(button) }
+    _ if count == 0 => {}
+    :write(place, words) => tab.type("Features of rule {place % count + 1}", words.text)
+    :write_and_enter(place, words) => {
+      tab.type("Features of rule {place % count + 1}", words.text)
+      tab.press("enter")
+    }
+    :backspace(place) => tab.press_in("Features of rule {place % count + 1}", "backspace")
+    :choose(place, verdict) => tab.type("Verdict of rule {place % count + 1}", verdict.label)
+    :remove(place) => tab.click("Remove rule {place % count + 1}")
+    :move_up(place) => {
+      tab.press_in("Move rule {place % count + 1}", "space")
+      tab.press("up")
+      tab.press("space")
+    }
+  }
+
+  tab.focus(css("#editor"))  // An open list could cover the next step's button.
 }
