@@ -96,7 +96,7 @@ An exercise meets the conditions for being passed when it's opened, and when a r
 - src/ is the server. state.stet has the saved data and its rules, and access.stet says who may see what. The tests of the screens are here too, since they run against the real server.
 - site/ is the page, which starts in site/src/app.stet.
 
-The page uses Stet's look, data tables, sortable list, multi-select, tabs, menus, dialogs and toasts. It leaves out extra/diff_view, which repeated a version's rules and called them paragraphs, so changes are marked in the list itself. It leaves out extra/undo, since any version can be put back in the editor. People is the starter's own list.
+The page uses Stet's look, data tables, sortable list, combobox, tabs, menus, dialogs and toasts. It leaves out the combobox's MultiSelect, which can't be given its text, so a rule's unpicked words couldn't be put back after a reload. site/src/condition_picker.stet draws the chips instead. It leaves out extra/diff_view, which repeated a version's rules and called them paragraphs, so changes are marked in the list itself. It leaves out extra/undo, since any version can be put back in the editor. People is the starter's own list.
 
 ## Putting it online
 Stet's pages are experimental, and `stet doc KNOWN.pages` lists their known bugs.

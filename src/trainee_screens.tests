@@ -293,3 +293,44 @@ test "whose verdict a card shows, and just when a version was run, can be read w
     expect tab.has_text(css(".version-detail"), run_at)
   })
 }
+
+test "a rule's features are picked and removed by the keys, and a screen reader is told" {
+  play(() => {
+    (_, id) = open_exercise()
+    tab = joined("ann").open_tab("/exercises/{id}")
+    tab.click("Add a rule")
+    for key in ["down", "down", "enter", "down", "enter", "down", "enter"] { tab.press(key) }
+    expect tab.texts(css(".editor .chip")) == ["no wood ×", "plaster ×", "steel ×"]
+    expect tab.screen().contains("Added: steel")
+
+    moves: List<(Str, Str)> = [
+      ("left", "Remove: steel"),
+      ("right", "Features of rule 1"),
+      ("left", "Remove: steel"),
+      ("end", "Features of rule 1"),
+      ("left", "Remove: steel"),
+      ("home", "Remove: no wood"),
+      ("left", "Remove: no wood"),
+      ("right", "Remove: plaster"),
+      ("delete", "Features of rule 1"),
+      ("shift+tab", "Move rule 1"),
+    ]
+    for (key, focused) in moves {
+      tab.press(key)
+      expect tab.is_focused(focused)
+    }
+
+    expect tab.screen().contains("Removed: plaster")
+
+    // A Backspace that's held down stops at the chips.
+    tab.type("Features of rule 1", "m")
+    tab.key_down("backspace")
+    tab.key_repeat("backspace")
+    tab.key_up("backspace")
+    expect tab.texts(css(".editor .chip")) == ["no wood ×", "steel ×"]
+    tab.press("backspace")
+    expect tab.texts(css(".editor .chip")) == ["no wood ×"]
+    tab.click("Remove: no wood")
+    expect tab.count(css(".editor .chip")) == 0 and tab.is_focused("Features of rule 1")
+  })
+}

@@ -1,10 +1,9 @@
 // Where a checklist is written. Its caller keeps the lines, and is told of each change.
 import icons { Icon }
-import text_search
 import extra/sortable { Sortable }
-import widgets/combobox { MultiSelect, Option }
-import ../../share/gate { Condition, Feature, Rule, Verdict }
-import ./lines { Line, rules_of, unasked, words_for }
+import ../../share/gate { Feature, Rule, Verdict }
+import ./condition_picker { ConditionPicker }
+import ./lines { Line, rules_of }
 import ./tags { FeatureTags, VerdictBadge }
 
 pub view ChecklistEditor(lines: List<Line>, features: [Feature], on.change: List<Line>) {
@@ -40,10 +39,10 @@ pub view ChecklistEditor(lines: List<Line>, features: [Feature], on.change: List
         at = position_of(line, lines) else return
         <RuleFields
           number={at + 1}
-          rule={line.rule}
+          line={line}
           features={features}
           shadowed_by={gate.shadowed_by(rules_of(lines), at)}
-          on.change={put(Line { id: line.id, rule: value })}
+          on.change={put(value)}
           on.remove={on.change(lines.filter(other => other.id != line.id))}
         />
       }
@@ -60,23 +59,25 @@ fn position_of(line: Line, lines: [Line]) -> Size? { lines.find_where(it => it.i
 
 view RuleFields(
   number: Int,
-  rule: Rule,
+  line: Line,
   features: [Feature],
   shadowed_by: Size?,
-  on.change: Rule,
+  on.change: Line,
   on.remove,
 ) {
+  rule = line.rule
+
   <div class="rule-fields">
     <span class="rule-number">{number}</span>
     <span class="rule-if">
       if rule.conditions.is_empty() { "For" } else { "If it has" }
     </span>
-    <ConditionPicker number={number} rule={rule} features={features} on.change={on.change(value)}/>
+    <ConditionPicker number={number} line={line} features={features} on.change={on.change(value)}/>
     <select
       class="verdict-{rule.verdict.name}"
       aria-label="Verdict of rule {number}"
       value={rule.verdict}
-      on.change={on.change(Rule { ..rule, verdict: value })}
+      on.change={on.change(Line { ..line, rule: Rule { ..rule, verdict: value } })}
     >
       for verdict in Verdict.all { <option value={verdict.name}>{verdict.label}</option> }
     </select>
@@ -90,32 +91,4 @@ view RuleFields(
       </p>
     }
   </div>
-}
-
-view ConditionPicker(number: Int, rule: Rule, features: [Feature], on.change: Rule) {
-  var search = ""
-  live offered = unasked(rule, features).filter(it => text_search.contains(words_for(it), @search))
-
-  fn choose(chosen: [Option]) {
-    known = rule.conditions + unasked(rule, features)
-    picked = chosen.filter_map(option => known.first_where(it => words_for(it) == option.value))
-    conditions = gate.Conditions.of(picked) else return
-    on.change(Rule { ..rule, conditions })
-  }
-
-  <div class="rule-conditions">
-    <MultiSelect
-      id="features-{number}"
-      aria-label="Features of rule {number}"
-      placeholder={if rule.conditions.is_empty() { "any load, or pick features…" } else { "and…" }}
-      chosen={rule.conditions.map(option_for)}
-      options={@offered.map(option_for)}
-      on.search={@search = value}
-      on.change={choose(value)}
-    />
-  </div>
-}
-
-fn option_for(condition: Condition) -> Option {
-  Option { value: words_for(condition), label: words_for(condition) }
 }

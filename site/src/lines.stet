@@ -2,8 +2,9 @@
 import json { Json }
 import ../../share/gate { Condition, Feature, Rule }
 
-// A rule, with an id that stays with it as it's moved.
-pub data Line { key id: Int, rule: Rule }
+// A rule, with an id that stays with it as it's moved. `typed` is what's in its field, and
+// hasn't been picked.
+pub data Line { key id: Int, rule: Rule, typed: Text = "" }
 
 pub Line is Json
 
