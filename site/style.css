@@ -59,6 +59,10 @@ h1, h2, h3, .briefing { overflow-wrap: anywhere }
   .rule-fields select { grid-area: 3 / 1 / auto / -1; width: 100% }
   .rule-hint { grid-column: 1 / -1 }
 }
+/* The mark takes no room. It comes as the field is left, and would move a button from under a press. */
+.rule-conditions { position: relative }
+.rule-conditions:has(.unfinished) .multi-select { border-color: var(--warning) }
+.unfinished { position: absolute; top: -.45rem; inset-inline-end: .5rem; padding-inline: .35rem; border-radius: 4px; background: var(--warning); color: var(--background); font-size: .75rem; font-weight: 600; line-height: 1rem; white-space: nowrap; pointer-events: none }
 /* Each feature is offered beside its opposite. */
 .rule-conditions [role=listbox]:has([role=option]) { display: grid; grid-template-columns: 1fr 1fr }
 .add-rule { padding-block: .6rem; border: 1px dashed var(--input) }

@@ -155,6 +155,8 @@ test "a trainee is warned of a rule that's never reached" {
     add_rule(tab, ["plaster", "wood"], "Refuse")
     expect tab.texts(css(".rule-hint"))
       == ["Rule 3 is never reached, since rule 2 takes its loads first."]
+    tab.type("Features of rule 2", "no plaster")
+    expect tab.count(css(".rule-hint")) == 0
   })
 }
 

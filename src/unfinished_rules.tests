@@ -84,6 +84,27 @@ test "Try it marks an unfinished rule, and judges no load until it's finished" {
   })
 }
 
+test "words alone are an edit, which outlasts a link, and isn't replaced or left unasked" {
+  play(() => {
+    ((manager, id), ann) = (small_yard(), joined("ann"))
+    _ = try_rules(ann, id, small_rules())
+    tab = ann.open_tab("/exercises/{id}")
+    tab.type("Features of rule 2", "steel")
+    tab.click("Gate Rules")
+    tab.back()
+    click_all(tab, ["Put this version in the editor", "Keep my edits"])
+    expect on_screen(tab).map(it => it.1) == ["", "steel", ""] and marked(tab) == ["2"]
+    click_all(tab, ["Put this version in the editor", "Replace them"])
+    tab.reload()
+    expect on_screen(tab).map(it => it.1) == ["", "", ""] and tab.is_disabled("Run the checklist")
+
+    office = manager.open_tab("/manage/{id}?tab=yard_rules")
+    office.type("Features of rule 2", "steel")
+    office.click("Gate Rules")
+    expect office.browser_messages() == ["Leave without saving the yard's rules?"]
+  })
+}
+
 // ## Whatever is done in an editor
 
 // Counts round the rules that there are.

@@ -3,10 +3,12 @@ import icons { Icon }
 import extra/sortable { Sortable }
 import ../../share/gate { Feature, Rule, Verdict }
 import ./condition_picker { ConditionPicker }
-import ./lines { Line, rules_of }
+import ./lines { Line }
 import ./tags { FeatureTags, VerdictBadge }
 
 pub view ChecklistEditor(lines: List<Line>, features: [Feature], on.change: List<Line>) {
+  live picked = lines.map(line => line.rule)
+
   fn add() {
     (id, number) = (Random.below(1 << 50), lines.size + 1)
     on.change(lines + [Line { id, rule: Rule { conditions: [], verdict: :sort } }])
@@ -21,6 +23,12 @@ pub view ChecklistEditor(lines: List<Line>, features: [Feature], on.change: List
     var moved = copy lines
     dropped.apply(edit moved, line => line.id)
     on.change(moved)
+  }
+
+  // An unfinished rule may ask more than has been picked, so it isn't blamed.
+  fn shadowed_by(at: Size) -> Size? {
+    earlier = try gate.shadowed_by(@picked, at)
+    if lines[earlier].is_unfinished() { none } else { earlier }
   }
 
   <div id="editor" class="editor" tabindex="-1">
@@ -41,7 +49,7 @@ pub view ChecklistEditor(lines: List<Line>, features: [Feature], on.change: List
           number={at + 1}
           line={line}
           features={features}
-          shadowed_by={gate.shadowed_by(rules_of(lines), at)}
+          shadowed_by={shadowed_by(at)}
           on.change={put(value)}
           on.remove={on.change(lines.filter(other => other.id != line.id))}
         />

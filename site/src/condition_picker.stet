@@ -7,8 +7,11 @@ import ./lines { Line, unasked, words_for }
 
 pub view ConditionPicker(number: Int, line: Line, features: [Feature], on.change: Line) {
   var news = ""  // for a screen reader
+  var is_in_field = false
+  live is_marked = line.is_unfinished() and not @is_in_field
   live picked = line.rule.conditions
-  live offered = unasked(line.rule, features).filter(it => text_search.contains(words_for(it), line.typed))
+  live offered =
+    unasked(line.rule, features).filter(it => text_search.contains(words_for(it), line.typed))
 
   fn pick(condition: Condition) {
     conditions = gate.Conditions.of(@picked + [condition]) else return
@@ -60,6 +63,7 @@ pub view ConditionPicker(number: Int, line: Line, features: [Feature], on.change
       <Combobox
         id="features-{number}"
         aria-label="Features of rule {number}"
+        aria-describedby={if @is_marked { "unfinished-{number}" }}
         placeholder={if @picked.is_empty() { "any load, or pick features…" } else { "and…" }}
         text={line.typed}
         options={@offered}
@@ -67,10 +71,15 @@ pub view ConditionPicker(number: Int, line: Line, features: [Feature], on.change
         on.input={on.change(Line { ..line, typed: value })}
         on.pick={pick(value)}
         on.keydown={press_in_field(event)}
+        on.focus={@is_in_field = true}
+        on.blur={@is_in_field = false}
       >
         view row(condition) { {words_for(condition)} }
       </Combobox>
     </div>
+    if @is_marked {
+      <small id="unfinished-{number}" class="unfinished">"Unfinished: pick it or delete it"</small>
+    }
     <span class="sr-only" aria-live="polite">{@news}</span>
   </div>
 }

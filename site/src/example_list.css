@@ -4,3 +4,4 @@ ul { display: grid; grid-template-columns: repeat(auto-fill, minmax(min(16rem, 1
 .example .check { display: flex; align-items: center; gap: .35rem; margin-top: auto; padding-top: .5rem; border-top: 1px dashed var(--border); color: var(--success); font-weight: 500 }
 .wrong { border-color: var(--destructive) }
 .wrong .check { color: var(--destructive) }
+.untried .check { color: var(--muted-foreground) }

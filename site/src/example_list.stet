@@ -4,28 +4,34 @@ import ../../share/gate { Load, Rule }
 import ./result_panel { decided_by, mistake_name }
 import ./tags { FeatureTags, VerdictBadge }
 
-pub view ExampleList(heading: Str, loads: [Load], rules: [Rule]) {
-  live right = loads.count(load => gate.decide(rules, load.features) == load.verdict)
-
+// `rules` is none while one is unfinished.
+pub view ExampleList(heading: Str, loads: [Load], rules: [Rule]?) {
   <section class="stack examples">
     <hgroup>
       <h2>{heading}</h2>
-      <p role="status">"As it stands, the checklist gets {@right} of {loads.size} right."</p>
+      <p role="status">
+        if rules is some(finished) {
+          right = loads.count(load => gate.decide(finished, load.features) == load.verdict)
+          "As it stands, the checklist gets {right} of {loads.size} right."
+        } else {
+          "They're tried once every rule is finished."
+        }
+      </p>
     </hgroup>
     <ExampleCards loads={loads} rules={rules}/>
   </section>
 }
 
-pub view ExampleCards(loads: [Load], rules: [Rule]) {
+pub view ExampleCards(loads: [Load], rules: [Rule]?) {
   <ul>
     for at, load in loads key at { <ExampleCard load={load} rules={rules}/> }
   </ul>
 }
 
-view ExampleCard(load: Load, rules: [Rule]) {
-  live is_right = gate.decide(rules, load.features) == load.verdict
+view ExampleCard(load: Load, rules: [Rule]?) {
+  live is_wrong = rules is some(finished) and gate.decide(finished, load.features) != load.verdict
 
-  <li class="example" class.wrong={not @is_right}>
+  <li class="example" class.wrong={@is_wrong} class.untried={rules is none}>
     <span class="load-name">{load.name}</span>
     <FeatureTags features={load.features}/>
     <p class="row">
@@ -34,12 +40,16 @@ view ExampleCard(load: Load, rules: [Rule]) {
     </p>
     if not load.reason.is_blank() { <p class="muted">{load.reason}</p> }
     <p class="check">
-      if @is_right {
-        <Icon name={icons.check}/>
-        "Right, {decided_by(rules, load)}"
-      } else {
-        <Icon name={icons.x}/>
-        "{mistake_name(rules, load)}, {decided_by(rules, load)}"
+      match rules {
+        none => "Not tried yet"
+        some(finished) if @is_wrong => {
+          <Icon name={icons.x}/>
+          "{mistake_name(finished, load)}, {decided_by(finished, load)}"
+        }
+        some(finished) => {
+          <Icon name={icons.check}/>
+          "Right, {decided_by(finished, load)}"
+        }
       }
     </p>
   </li>

@@ -1,6 +1,7 @@
 // A checklist while it's being edited.
+import calls
 import json { Json }
-import ../../share/gate { Condition, Feature, Rule }
+import ../../share/gate { Checklist, Condition, Feature, Rule }
 
 // A rule, with an id that stays with it as it's moved. `typed` is what's in its field, and
 // hasn't been picked.
@@ -12,7 +13,45 @@ pub fn lines_of(rules: [Rule]) -> List<Line> {
   List.filled_by(rules.size, at => Line { id: at, rule: rules[at] })
 }
 
-pub fn rules_of(lines: [Line]) -> List<Rule> { lines.map(line => line.rule) }
+pub fn Line.is_unfinished(self) -> Bool { not @typed.is_blank() }
+
+// Returns the number of the first rule that's unfinished.
+pub fn first_unfinished(lines: [Line]) -> Int? {
+  claim if result is some(number) {
+    1 <= number <= lines.size
+      and not lines[number - 1].typed.is_blank()
+      and every earlier in 0..number - 1 { lines[earlier].typed.is_blank() }
+  }
+
+  (try lines.find_where(line => line.is_unfinished())) + 1
+}
+
+// Returns the checklist that the editor shows, or none while a rule is unfinished.
+pub fn rules_of(lines: [Line]) -> List<Rule>? {
+  if first_unfinished(lines) is none { lines.map(line => line.rule) } else { none }
+}
+
+// The same for running or saving, with a refusal in place of none.
+pub fn rules_to_send(lines: [Line]) -> List<Rule> {
+  // No word that's in the editor is left out, and every rule goes as it's written.
+  claim succeeds == every line in lines { line.typed.is_blank() }
+  claim if succeeds {
+    result.size == lines.size and every at, line in lines { result[at] == line.rule }
+  }
+
+  if first_unfinished(lines) is some(number) {
+    fail calls.invalid(
+      "Rule {number} is unfinished. Pick a feature from its list, or delete the words."
+    )
+  }
+
+  lines.map(line => line.rule)
+}
+
+// Whether the editor shows these rules, and nothing more.
+pub fn shows(lines: [Line], rules: Checklist?) -> Bool {
+  rules_of(lines) is some(shown) and rules == shown
+}
 
 // Such as "wood" or "no steel". The server keeps features from reading like one another.
 pub fn words_for(condition: Condition) -> Text {

@@ -6,7 +6,7 @@ import ../../share/gate { Rule }
 import ../../share/progress
 import ../../src/practice
 import ./layout { BackLink, Shell }
-import ./lines { Line, lines_of, rules_of }
+import ./lines { Line, lines_of, shows }
 import ./standing_figures { StandingFigures, StatusBadge }
 import ./tags { RoundBadge }
 import ./unrun_edits
@@ -30,7 +30,7 @@ view PracticeScreen(id: Text) at "/exercises/{id}" in Shell {
 
   fn put_in_editor(rules: List<Rule>) {
     would_lose = @unrun.value.lines is some(lines)
-      and not @sheet.versions.any(version => version.rules == rules_of(lines))
+      and not @sheet.versions.any(version => shows(lines, version.rules))
     if would_lose {
       agreed = await dialog.confirm(
         "Replace the edits that you haven't run?",

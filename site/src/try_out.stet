@@ -4,13 +4,13 @@ import ../../share/judging
 import ../../src/exercises { Setup }
 import ./checklist_editor { ChecklistEditor }
 import ./example_list { ExampleList }
-import ./lines { Line, rules_of }
+import ./lines { Line, first_unfinished, rules_of }
 import ./result_panel { Mistake }
 
 pub view TryOut(setup: Setup, edit lines: List<Line>) {
   live rules = rules_of(@lines)
   live loads = setup.loads.map(saved => saved.load)
-  live objection = gate.objection(@rules, setup.features)
+  live objection = gate.objection(@lines.map(line => line.rule), setup.features)
 
   <div class="workbench">
     <section class="stack">
@@ -23,8 +23,13 @@ pub view TryOut(setup: Setup, edit lines: List<Line>) {
     <div id="result" class="ticket">
       if @objection is some(message) {
         <div class="ticket-body"><h2>"This checklist can't be run"</h2><p>{message}</p></div>
-      } else if judging.load_to_reveal(@rules, @loads, []) is some(load) {
-        <Mistake load={load} rules={@rules} heading="Shown on a first run"/>
+      } else if first_unfinished(@lines) is some(number) {
+        <div class="ticket-body">
+          <h2>"Waiting for rule {number}"</h2>
+          <p>"Pick a feature from its list, or delete the words."</p>
+        </div>
+      } else if @rules is some(rules) and judging.load_to_reveal(rules, @loads, []) is some(load) {
+        <Mistake load={load} rules={rules} heading="Shown on a first run"/>
       } else {
         <div class="ticket-body">
           <h2>

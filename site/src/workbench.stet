@@ -4,14 +4,14 @@ import ../../share/progress
 import ../../src/practice { Sheet }
 import ./checklist_editor { ChecklistEditor }
 import ./example_list { ExampleList }
-import ./lines { Line, lines_of, rules_of }
+import ./lines { Line, lines_of, rules_of, rules_to_send, shows }
 import ./result_panel { ResultPanel }
 
 // `edits` is what hasn't been run yet. With none, the editor shows the latest version.
 pub view Workbench(sheet: Sheet, edits: List<Line>?, on.edit: List<Line>?, on.ran: List<Line>) {
   live latest = sheet.versions.last()?.rules
   live lines = edits else lines_of(@latest else [])
-  live is_new = @latest != rules_of(@lines)
+  live is_new = not shows(@lines, @latest)
   live is_new_round = sheet.versions.last() is some(version) and version.round < sheet.round
   live examples = progress.examples(sheet.versions).reversed()
 
@@ -19,7 +19,7 @@ pub view Workbench(sheet: Sheet, edits: List<Line>?, on.edit: List<Line>?, on.ra
     skip if running
 
     sent = copy @lines
-    await Server.practice.run(sheet.id, rules_of(sent))
+    await Server.practice.run(sheet.id, rules_to_send(sent))
     await on.ran(sent)
     Window.focus("result")
   }

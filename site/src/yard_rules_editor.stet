@@ -6,22 +6,22 @@ import ../../src/exercises { Setup }
 import ../../src/yard_rules
 import ./checklist_editor { ChecklistEditor }
 import ./example_list { ExampleList }
-import ./lines { Line, lines_of, rules_of }
+import ./lines { Line, lines_of, rules_of, rules_to_send, shows }
 import ./rule_list { RuleList }
 import ./try_out { loads_heading }
 
 // Edits that haven't been saved, and what the yard's rules were when they began.
 pub data Unsaved { was: Checklist?, lines: List<Line> }
 
-pub fn Unsaved.differs_from(self, saved: Checklist?) -> Bool { saved != rules_of(@lines) }
+pub fn Unsaved.differs_from(self, saved: Checklist?) -> Bool { not shows(@lines, saved) }
 
 pub view YardRulesEditor(setup: Setup, edit unsaved: Unsaved?) {
   live saved = setup.yard_rules
   live lines = @unsaved?.lines else lines_of(@saved else [])
   live rules = rules_of(@lines)
-  live is_new = @saved != @rules
+  live is_new = not shows(@lines, @saved)
   live is_stale = @is_new and @unsaved is some(edits) and edits.was != @saved
-  live objection = gate.objection(@rules, setup.features)
+  live objection = gate.objection(@lines.map(line => line.rule), setup.features)
 
   fn began_from() -> Checklist? {
     if @is_new and @unsaved is some(edits) { edits.was } else { @saved }
@@ -31,10 +31,11 @@ pub view YardRulesEditor(setup: Setup, edit unsaved: Unsaved?) {
     skip if running
 
     sent = copy @lines
-    await Server.yard_rules.set(setup.id, Edit.of(began_from(), some(rules_of(sent))))
+    finished = rules_to_send(sent)
+    await Server.yard_rules.set(setup.id, Edit.of(began_from(), some(copy finished)))
 
     // Anything that was edited while the save was on its way stays.
-    @unsaved = if @lines == sent { none } else { Unsaved { was: rules_of(sent), lines: @lines } }
+    @unsaved = if @lines == sent { none } else { Unsaved { was: finished, lines: @lines } }
   }
 
   action clear() {
