@@ -105,6 +105,25 @@ test "words alone are an edit, which outlasts a link, and isn't replaced or left
   })
 }
 
+test "a press of Run while a rule is lifted puts the rule back, and runs nothing" {
+  play(() => {
+    ((_, id), ann) = (small_yard(), joined("ann"))
+    tab = ann.open_tab("/exercises/{id}")
+    add_rule(tab, [], "Accept")
+    add_rule(tab, ["wood"], "Sort")
+    tab.press_in("Move rule 2", "space")
+    tab.press("up")
+    expect tab.bounding_box("Move rule 2").y < tab.bounding_box("Move rule 1").y
+    tab.point_at(css("#editor + .row"), 20.0, 10.0)
+    tab.pointer_down()
+    tab.pointer_up()
+    expect versions_of(ann, id).is_empty()
+    expect tab.bounding_box("Move rule 1").y < tab.bounding_box("Move rule 2").y
+    tab.click("Run the checklist")
+    expect versions_of(ann, id).map(it => it.rules) == [[rule([], :accept), rule(["wood"], :sort)]]
+  })
+}
+
 // ## Whatever is done in an editor
 
 // Counts round the rules that there are.
