@@ -45,7 +45,8 @@ None.
 - A rule asks that a load has some features and lacks others, and matches if all of that is so. A rule that asks nothing matches every load. An empty checklist can be run, and refuses everything.
 - A rule is **unfinished** while its field holds words that aren't picked, and spaces alone don't count. Running the checklist or saving the yard's rules is then refused, naming the first such rule, and the words stay. The rule is marked once its field is left, in Try it too.
 - Those words are edits like any other, so they're kept, discarded and asked about with the rest. While there are any, Try it and the loads under an editor give no result.
- that the checklist accepts a load that the manager would sort or refuse.
+- While a rule is lifted to be moved, a press on Run or Save only puts it back.
+- "Wrongly accepted" means that the checklist accepts a load that the manager would sort or refuse.
 - Among equally urgent mistakes, a load that the trainee has already seen, in any round, is revealed again before a new one. After that, the load that was added first is.
 - "Examples needed" counts the different loads that were revealed to a trainee, in any round, before their first pass of the current one. They may go on to look for a shorter checklist, which changes neither that count nor the pass until the next round. The pass's message warns that the loads they're shown will count then.
 - "Passed", "Shortest pass" and the count of trainees who passed go by the current round. Someone who only passed earlier is "Working on it", with "Passed round N" for their latest.

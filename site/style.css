@@ -47,6 +47,8 @@ h1, h2, h3, .briefing { overflow-wrap: anywhere }
 #result, #editor { scroll-margin-block: 5rem }
 .editor ul:not(:has(li)) { display: none }
 .editor { display: grid; gap: .5rem; outline: 0 }
+/* A lifted rule is drawn where it isn't yet. So a press on Run or Save only puts it back. */
+.editor.moving ~ .row { pointer-events: none }
 .rule-fields { display: grid; grid-template-columns: auto 3.4rem minmax(0, 1fr) auto auto; align-items: center; gap: .5rem; flex: 1; min-width: 0 }
 .rule-fields select { width: 6.2rem; border-color: var(--ink); background-color: var(--fill); color: var(--ink); font-weight: 600 }
 .rule-number { display: inline-grid; place-items: center; flex: none; width: 1.5rem; height: 1.5rem; border-radius: 4px; background: var(--foreground); color: var(--background); font-size: .85em; font-weight: 700 }

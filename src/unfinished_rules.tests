@@ -114,7 +114,8 @@ test "a press of Run while a rule is lifted puts the rule back, and runs nothing
     tab.press_in("Move rule 2", "space")
     tab.press("up")
     expect tab.bounding_box("Move rule 2").y < tab.bounding_box("Move rule 1").y
-    tab.point_at(css("#editor + .row"), 20.0, 10.0)
+    (bench, button) = (tab.bounding_box(css(".workbench")), tab.bounding_box("Run the checklist"))
+    tab.point_at(css(".workbench"), button.x - bench.x + 20.0, button.y - bench.y + 10.0)
     tab.pointer_down()
     tab.pointer_up()
     expect versions_of(ann, id).is_empty()

@@ -1,6 +1,6 @@
 // Where a checklist is written. Its caller keeps the lines, and is told of each change.
 import icons { Icon }
-import extra/sortable { Sortable }
+import extra/sortable
 import ../../share/gate { Feature, Rule, Verdict }
 import ./condition_picker { ConditionPicker }
 import ./lines { Line }
@@ -8,6 +8,12 @@ import ./tags { FeatureTags, VerdictBadge }
 
 pub view ChecklistEditor(lines: List<Line>, features: [Feature], on.change: List<Line>) {
   live picked = lines.map(line => line.rule)
+  live board = sortable.board(
+    [lines],
+    line => line.id,
+    line => "rule {(position_of(line, lines) else lines.size) + 1}",
+    on.move: move(value),
+  )
 
   fn add() {
     (id, number) = (Random.below(1 << 50), lines.size + 1)
@@ -31,18 +37,11 @@ pub view ChecklistEditor(lines: List<Line>, features: [Feature], on.change: List
     if lines[earlier].is_unfinished() { none } else { earlier }
   }
 
-  <div id="editor" class="editor" tabindex="-1">
+  <div id="editor" class="editor" class.moving={@board.holding is not none} tabindex="-1">
     <p class="feature-key">
       <span class="muted">"Look out for"</span><FeatureTags features={features}/>
     </p>
-    <Sortable
-      items={lines}
-      id={line => line.id}
-      name={line => "rule {(position_of(line, lines) else lines.size) + 1}"}
-      label="Rules"
-      by_handle_only={true}
-      on.move={move(value)}
-    >
+    <sortable.Column board={@board} index={0} label="Rules" by_handle_only={true}>
       view row(line) {
         at = position_of(line, lines) else return
         <RuleFields
@@ -54,7 +53,7 @@ pub view ChecklistEditor(lines: List<Line>, features: [Feature], on.change: List
           on.remove={on.change(lines.filter(other => other.id != line.id))}
         />
       }
-    </Sortable>
+    </sortable.Column>
     <button class="add-rule ghost" disabled={lines.size >= gate.max_rules} on.click={add()}>
       <Icon name={icons.plus}/>
       "Add a rule"
