@@ -1,0 +1,45 @@
+// Which feature Enter picks in a rule's field.
+import test_tabs { BrowserTab, css }
+import server/scenarios
+import ./account { joined }
+import ./main { play }
+import ./stages { move_to }
+import ./yard_rules { small_yard }
+import ./features
+
+with scenarios, test_tabs
+
+// Returns Ann's screen for Small, with these features added.
+fn editor_with(added: [Str]) -> BrowserTab {
+  (manager, id) = small_yard(:draft)
+  for name in added { manager.send(Server.features.add(id, Text(name))) }
+  move_to(manager, id, :open)
+  joined("ann").open_tab("/exercises/{id}")
+}
+
+test "Enter picks a name that's typed in full, and otherwise the first that has the words" {
+  play(() => {
+    tab = editor_with(["wet slabs", "slabs"])
+    for at, words in ["slabs", "no slabs", "wet"] {
+      tab.click("Add a rule")
+      tab.type("Features of rule {at + 1}", words)
+      tab.press("enter")
+    }
+
+    expect tab.texts(css(".editor .chip")) == ["slabs ×", "no slabs ×", "wet slabs ×"]
+  })
+}
+
+test "Enter picks no other feature in place of one that the rule already asks about" {
+  play(() => {
+    tab = editor_with(["slabs", "wet slabs"])
+    tab.click("Add a rule")
+    for words in ["no slabs", "slabs"] {
+      tab.type("Features of rule 1", words)
+      tab.press("enter")
+    }
+
+    expect tab.texts(css(".editor .chip")) == ["no slabs ×"]
+    expect tab.value("Features of rule 1") == "slabs"
+  })
+}
