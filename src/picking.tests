@@ -43,3 +43,23 @@ test "Enter picks no other feature in place of one that the rule already asks ab
     expect tab.value("Features of rule 1") == "slabs"
   })
 }
+
+test "every name picks itself, in any order of features, and whatever its capitals and spacing" {
+  set_time_limit(5m)
+  play(() => {
+    // Each is inside another, or inside another's opposite, or differs from one only by an accent.
+    names: List<Str> = ["piano slabs", "slabs", "slab", "wet slabs", "no", "pavé", "pave", "Ash"]
+    tab = editor_with(if each(false, true) { names.reversed() } else { copy names })
+    is_sloppy = each(false, true)
+    tab.click("Add a rule")
+    for name in names {
+      for words in [Text(name), "no {name}"] {
+        sloppy: Text = " {words.upper_ascii().replace(" ", "  ")} "
+        tab.type("Features of rule 1", if is_sloppy { sloppy } else { copy words })
+        tab.press("enter")
+        expect tab.texts(css(".editor .chip")) == ["{words} ×"]
+        tab.press("backspace")
+      }
+    }
+  })
+}
