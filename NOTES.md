@@ -45,6 +45,7 @@ None.
 - A rule asks that a load has some features and lacks others, and matches if all of that is so. A rule that asks nothing matches every load. An empty checklist can be run, and refuses everything.
 - A rule is **unfinished** while its field holds words that aren't picked, and spaces alone don't count. Running the checklist or saving the yard's rules is then refused, naming the first such rule, and the words stay. The rule is marked once its field is left, in Try it too.
 - Those words are edits like any other, so they're kept, discarded and asked about with the rest. While there are any, Try it and the loads under an editor give no result.
+- In a rule's field, Enter picks a name that's typed in full, whatever its capitals and spacing, or nothing if the rule already asks about that feature. Otherwise it picks the first that has the words.
 - While a rule is lifted to be moved, a press on Run or Save only puts it back.
 - "Wrongly accepted" means that the checklist accepts a load that the manager would sort or refuse.
 - Among equally urgent mistakes, a load that the trainee has already seen, in any round, is revealed again before a new one. After that, the load that was added first is.

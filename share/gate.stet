@@ -1,6 +1,7 @@
 // Loads, rules, and how a checklist of rules decides a load. The server judges with these, and the
 // page uses them to show what a checklist does with the loads that it knows.
 import json { Json }
+import unicode
 
 pub const max_features = 12
 pub const max_loads = 60
@@ -17,6 +18,17 @@ pub table Verdict | label: Str {
 // A form shows the message that follows each `where`.
 pub type Feature = Text
   where not it.is_blank() and it.char_count() <= 30, "Name the feature in up to 30 characters."
+
+// Two names are the same if this is. A page shows any run of spaces as one, and some characters not
+// at all.
+pub fn as_read(name: Str) -> Text {
+  var shown = ""
+  for c in name.chars {
+    if not unicode.is_default_ignorable(c) { shown.push_char(c) }
+  }
+
+  unicode.name_key(unicode.words(shown).join(" "))
+}
 
 pub type Features = List<Feature>
   where it.size <= max_features, "An exercise can have up to 12 features."

@@ -2,7 +2,7 @@
 import calls
 import unicode
 import server/backend { Staff }
-import ../share/gate { Checklist, Feature, Features, Load }
+import ../share/gate { Checklist, Feature, Features, Load, as_read }
 import ./access
 import ./state { State }
 
@@ -76,16 +76,6 @@ fn new_name(typed: Str, others: [Feature]) -> Feature {
   }
 
   name
-}
-
-// A page shows any run of spaces as one, and some characters not at all.
-fn as_read(name: Str) -> Text {
-  var shown = ""
-  for c in name.chars {
-    if not unicode.is_default_ignorable(c) { shown.push_char(c) }
-  }
-
-  unicode.name_key(unicode.words(shown).join(" "))
 }
 
 fn replaced(features: Features, from: Feature, to: Feature) -> Features {

@@ -3,15 +3,22 @@
 import text_search
 import widgets/combobox { Combobox }
 import ../../share/gate { Condition, Feature, Rule }
-import ./lines { Line, unasked, words_for }
+import ./lines { Line, named_by, unasked, words_for }
 
 pub view ConditionPicker(number: Int, line: Line, features: [Feature], on.change: Line) {
   var news = ""  // for a screen reader
   var is_in_field = false
   live is_marked = line.is_unfinished() and not @is_in_field
   live picked = line.rule.conditions
-  live offered =
-    unasked(line.rule, features).filter(it => text_search.contains(words_for(it), line.typed))
+  live named = named_by(line.typed, features)
+
+  // Enter picks the first, so a name that's typed in full goes there, with its opposite beside it.
+  live offered = unasked(line.rule, features)
+    .filter(it => it == @named or text_search.contains(words_for(it), line.typed))
+    .sorted_by(it => it.feature != @named?.feature)
+
+  // Enter then picks nothing, since it would be another feature.
+  live is_already_asked = @named is some(condition) and not @offered.has(condition)
 
   fn pick(condition: Condition) {
     conditions = gate.Conditions.of(@picked + [condition]) else return
@@ -67,7 +74,7 @@ pub view ConditionPicker(number: Int, line: Line, features: [Feature], on.change
         placeholder={if @picked.is_empty() { "any load, or pick features…" } else { "and…" }}
         text={line.typed}
         options={@offered}
-        mode={:auto_highlight}
+        mode={if @is_already_asked { :suggest } else { :auto_highlight }}
         on.input={on.change(Line { ..line, typed: value })}
         on.pick={pick(value)}
         on.keydown={press_in_field(event)}

@@ -61,5 +61,16 @@ pub fn words_for(condition: Condition) -> Text {
 // What a rule could still ask. It asks about each feature only once.
 pub fn unasked(rule: Rule, features: [Feature]) -> List<Condition> {
   left = features.filter(feature => not rule.conditions.any(asked => asked.feature == feature))
-  left.flat_map(feature => [true, false].map(is_present => Condition { feature, is_present }))
+  conditions_on(left)
+}
+
+// Returns the condition whose whole name has been typed.
+pub fn named_by(typed: Str, features: [Feature]) -> Condition? {
+  if typed.is_blank() { return none }
+  name = gate.as_read(typed)
+  conditions_on(features).first_where(it => gate.as_read(words_for(it)) == name)
+}
+
+fn conditions_on(features: [Feature]) -> List<Condition> {
+  features.flat_map(feature => [true, false].map(is_present => Condition { feature, is_present }))
 }
