@@ -1,6 +1,6 @@
 // Browsers that are shared, and screens that are left open.
 import test_tabs { BrowserTab, css, open_tab }
-import server/scenarios { checkpoint, move_clock, wait }
+import server/scenarios { anonymous, checkpoint, move_clock, wait }
 import ../share/gate { rule }
 import ./account { joined, mailed_code, sign_in_by_form, signed_in }
 import ./main { play }
@@ -8,6 +8,8 @@ import ./people { invited }
 import ./practice { try_rules, versions_of }
 import ./stages { move_to, open_exercise }
 import ./trainee_screens { add_rule }
+import ./yard_rules { small_yard }
+import ./reset
 
 with scenarios, test_tabs
 
@@ -26,6 +28,27 @@ fn left_by_ann(id: Str) -> BrowserTab {
 fn expect_fresh_start(tab: BrowserTab, name: Str) {
   expect tab.has_text(css(".account"), name) and tab.is_visible("The first truck is waiting")
   expect tab.count(css(".rule-fields")) == 0 and not tab.screen().contains("Ceiling")
+}
+
+fn accept_invitation(tab: BrowserTab, name: Str) {
+  since = checkpoint()
+  signed_in("admin").send(Server.people.invite(name, "{name}@example.com", :trainee))
+  follow_link(tab, mailed_code(name, since))
+}
+
+fn reset_password(tab: BrowserTab, name: Str) {
+  since = checkpoint()
+  anonymous().send(Server.reset.send_link("{name}@example.com"))
+  follow_link(tab, mailed_code(name, since))
+}
+
+// This ends the sign-in of whoever is there.
+fn follow_link(tab: BrowserTab, code: Str) {
+  tab.visit("/reset#{code}")
+  tab.type("Password", "a-password")
+  tab.click("Set password")
+  tab.click("Sign in with it")
+  expect tab.is_visible("Welcome back") and not tab.is_visible("Sign out")
 }
 
 test "signing out erases the edits that weren't run, so the next trainee sees none" {
@@ -83,12 +106,7 @@ test "a sign-in that runs out costs a trainee no edits, whoever uses the browser
         tab.visit("/exercises/{id}")
       }
       "a newcomer" => {
-        since = checkpoint()
-        signed_in("admin").send(Server.people.invite("cy", "cy@example.com", :trainee))
-        tab.visit("/reset#{mailed_code("cy", since)}")
-        tab.type("Password", "a-password")
-        tab.click("Set password")
-        tab.click("Sign in with it")  // This signs out whoever is there.
+        accept_invitation(tab, "cy")
         tab.visit("/exercises/{id}")
       }
       else => {}
@@ -99,12 +117,46 @@ test "a sign-in that runs out costs a trainee no edits, whoever uses the browser
   })
 }
 
+test "a mailed link ends a trainee's sign-in, and only Sign out erases her edits" {
+  set_time_limit(5m)
+  play(() => {
+    ((_, id), _) = (small_yard(), joined("ann"))
+    tab = open_tab("/")
+    come_back(tab, "ann", id)
+    add_rule(tab, ["steel"], "Sort")
+    accept_invitation(tab, "cy")
+    come_back(tab, "cy", id)
+    expect_fresh_start(tab, "cy")
+    tab.click("Sign out")
+    come_back(tab, "ann", id)
+    expect tab.texts(css(".editor .chip")) == ["steel ×"]
+
+    reset_password(tab, "ann")
+    come_back(tab, "ann", id)
+    expect tab.texts(css(".editor .chip")) == ["steel ×"]
+    expect tab.value("Verdict of rule 1") == "sort"
+    tab.click("Sign out")
+    come_back(tab, "ann", id)
+    expect_fresh_start(tab, "ann")
+  })
+}
+
+fn come_back(tab: BrowserTab, name: Str, id: Str) {
+  sign_in_by_form(tab, name, "a-password")
+  tab.visit("/exercises/{id}")
+}
+
 test "edits that an earlier build stored come back, and don't replace later ones" {
   play(() => {
     ((_, id), ann) = (open_exercise(), joined("ann"))
     tab = ann.open_tab("/")
     steel = `{"conditions":[{"feature":"steel","is_present":true}],"verdict":"sort"}`
     tab.store(:local, "checklist {id}", `{"lines":[{"id":1,"rule":` + steel + "}]}")
+    if each(false, true) {
+      accept_invitation(tab, "cy")
+      sign_in_by_form(tab, "ann", "a-password")
+    }
+
     tab.visit("/exercises/{id}")
     expect tab.texts(css(".editor .chip")) == ["steel ×"]
     add_rule(tab, ["wood"], "Sort")
