@@ -13,6 +13,8 @@ limits site
   may connect to self
   // A bare sign-out would leave a trainee's edits on the device.
   only site/src/unrun_edits may use Server.sign_out
+  // Only the Sign out button may erase them.
+  only site/src/layout may use site/src/unrun_edits.erase_and_sign_out
   // A bare Dialog drops what was typed in it at a stray click.
   only site/src/form_dialog may use widgets/dialog.Dialog
 
