@@ -19,7 +19,7 @@ None.
 - Use means opening a page of the app, or a key press, click or touch in any of its tabs in that browser. A screen that updates by itself isn't use, and use in one browser keeps no other signed in.
 - A sign-in lasts at least 20 minutes after its last use, and its screens go on updating for that long. That's so for every role, up to the limit of 30 days.
 - Once a browser has gone unused for 45 minutes, it shows no load, verdict or checklist, and can fetch none, until someone signs in.
-- A sign-in that runs out costs a trainee none of their edits.
+- A trainee's unrun edits stay in that browser until they choose Sign out, and nobody else sees them. So a sign-in that runs out costs them none.
 
 ### How a checklist is judged
 - A checklist is never run or saved as anything other than what its editor shows.
@@ -79,7 +79,8 @@ None.
 - Only a draft can be deleted. A closed exercise can still be read, and can be opened again.
 - An exercise has up to 12 features and 60 loads, waiting ones included. A checklist has up to 60 rules, and a trainee has up to 200 versions in an exercise, over all its rounds. One who has used them all can't be given more.
 - If anything has been entered in a dialog, Escape or a click outside it asks before closing it. Cancel doesn't.
-- Edits that haven't been run stay in that browser until the trainee signs out, even if their sign-in runs out and others use it meanwhile. Neither the manager nor anyone else who signs in there sees them. The trainee is asked before an old version replaces them.
+- A trainee is asked before an old version replaces their unrun edits.
+- After an invitation or a reset, "Sign in with it" ends the sign-in of whoever is in that browser, and keeps their unrun edits.
 - Use keeps a sign-in only once the server hears of it. Someone who works on through a long outage keeps their screen, and is asked to sign in when it's over.
 - A sign-in from before the idle limit may keep its 30 days, until that browser signs out.
 - A sign-in that ends isn't a sign-out. Every open screen is hidden, with any dialog or menu, stops updating, and asks for a sign-in. It comes back with its edits when the same person signs in. What a manager had typed in a form may be lost if someone else signs in there first.

@@ -37,7 +37,7 @@ view ChoosePassword() at "/reset" in Doorstep {
   if @is_set and router.fragment().is_empty() {
     <p role="status">"Your password has been set."</p>
     // Someone else may be signed in on this browser.
-    <button class="primary" autofocus on.click={unrun_edits.erase_and_sign_out()}>
+    <button class="primary" autofocus on.click={unrun_edits.keep_and_end_sign_in()}>
       "Sign in with it"
     </button>
   } else {

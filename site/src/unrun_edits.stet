@@ -6,9 +6,15 @@ const prefix = "checklist "
 
 pub fn key(exercise_id: Str) -> Text { "{prefix}{exercise_id}" }
 
-// Use this in place of `Server.sign_out`.
+// For someone who has chosen Sign out.
 pub fn erase_and_sign_out() {
   for stored in keys_in(:unsent) { _ = Storage.set(:unsent, stored, none) }
+  Server.sign_out("/")
+}
+
+// For ending the sign-in of someone who hasn't.
+pub fn keep_and_end_sign_in() {
+  move_from_local()
   Server.sign_out("/")
 }
 
