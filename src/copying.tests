@@ -1,5 +1,5 @@
 // What becomes of unsaved yard's rules when their exercise is copied.
-import test_tabs { BrowserTab, css, role }
+import test_tabs { css, role }
 import server/scenarios { TestClient, wait }
 import ./main { play }
 import ./round_screens { click_all }
@@ -8,8 +8,6 @@ import ./yard_rules { small_rules, small_yard, yard_rules_of }
 import ./home
 
 with scenarios, test_tabs
-
-const with_steel: List<Text> = ["plaster ×", "wood ×", "steel ×"]
 
 fn exercise_ids(manager: TestClient) -> List<Text> {
   manager.send(Server.home.cards()).map(card => card.id)
@@ -33,5 +31,39 @@ test "a manager is asked before a copy loses her unsaved yard's rules, from any 
     // There are no unsaved edits now.
     click_all(tab, ["More", "Copy to a new draft"])
     expect tab.texts(css("h1")) == ["Small (copy) (copy)"] and tab.browser_messages().is_empty()
+  })
+}
+
+// These two find the screen's controls by themselves, so they cover those that are added later.
+test "no single press outside the editor loses unsaved yard's rules, but for Discard edits" {
+  set_time_limit(5m)
+  play(() => {
+    (manager, id) = small_yard(each(:draft, :open))
+    tab = manager.open_tab("/manage/{id}?tab=yard_rules")
+    tab.type("Features of rule 3", "steel")
+    tab.press("tab")
+    is_in_menu = each(false, true)
+    if is_in_menu { tab.click("More") }
+    controls = if is_in_menu { "[role=menuitem]" } else { ".shell :is(a, button):not(#editor *)" }
+    label = each(tab.texts(css(controls)).filter(it => it is not ("" | "Discard edits")))
+    tab.click(css(if label == "Exercises" { ".back" } else { controls }, text: label))
+    tab.press("escape")
+    tab.click("Yard's rules")
+    expect tab.value("Features of rule 3") == "steel"
+  })
+}
+
+test "nothing in the menu loses an edit that's made while its call is on its way" {
+  set_time_limit(5m)
+  play(() => {
+    (manager, id) = small_yard()
+    tab = manager.open_tab("/manage/{id}?tab=yard_rules")
+    tab.set_network(:late_request(5s), optional: true)
+    tab.click("More")
+    tab.click(each(tab.texts(role(:menuitem))))
+    tab.press("escape")
+    tab.click("Remove rule 1")
+    wait(20s)
+    expect tab.texts(css(".editor .chip")) == ["wood ×"]
   })
 }
