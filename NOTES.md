@@ -56,6 +56,7 @@ None.
 - A manager can save, replace or clear the yard's rules at any stage. Once the exercise is opened, rules that get a load in play wrong are refused, naming one. An empty checklist counts as rules, which refuse everything.
 - A draft's load or a waiting one may disagree with the yard's rules. It's marked, and blocks opening or the next round, but not closing or reopening.
 - If the yard's rules change under a manager's unsaved edits, they're shown the new ones and choose which to keep. They're asked before leaving the screen with such edits, which aren't kept through a reload.
+- Copying an exercise asks about such edits too. No makes no copy, and yes goes to a copy that has the saved rules. A manager who edits them while the copy is being made stays where they are.
 - Signing out in one tab doesn't ask about unsaved yard's rules in another, and they're lost.
 - For each passing version, managers see how many gaps it has, how many it wrongly accepts, and the first five. Wrongly accepted ones come first, then fewer features, then the exercise's order of features, as in a dictionary.
 - The results give both counts for each trainee's latest pass, even if that was in an earlier round. With no yard's rules they give none, and say how to get them.

@@ -4,12 +4,11 @@ import icons { Icon }
 import router
 import widgets/dialog
 import widgets/menus { Menu, MenuItem }
-import widgets/toasts
 import ../../src/exercises { Setup }
 import ../../src/stages
 import ./details_forms { DetailsDialog }
 
-pub view ExerciseButtons(setup: Setup, is_started: Bool) {
+pub view ExerciseButtons(setup: Setup, is_started: Bool, on.duplicate) {
   live decision = calls.deciding_on(setup)
   var is_describing = false
 
@@ -46,14 +45,6 @@ pub view ExerciseButtons(setup: Setup, is_started: Bool) {
     }
   }
 
-  action duplicate() {
-    skip if running
-
-    id = await Server.exercises.duplicate(setup.id)
-    toasts.show("You're now in the copy. Trainees won't see it until you open it.")
-    router.push("/manage/{id}")
-  }
-
   action delete() {
     skip if running
 
@@ -84,7 +75,7 @@ pub view ExerciseButtons(setup: Setup, is_started: Bool) {
     <Menu aria-label="More" class="icon">
       view label() { <Icon name={icons.ellipsis}/> }
       <MenuItem on.click={@is_describing = true}>"Edit title and briefing"</MenuItem>
-      <MenuItem on.click={duplicate()}>"Copy to a new draft"</MenuItem>
+      <MenuItem on.click={on.duplicate()}>"Copy to a new draft"</MenuItem>
       if setup.round > 1 {
         <MenuItem on.click={take_back_round()}>"Take back round {setup.round}"</MenuItem>
       }

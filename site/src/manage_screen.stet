@@ -1,6 +1,8 @@
 // A manager's screen for one exercise.
 import router
+import widgets/dialog
 import widgets/tabs
+import widgets/toasts
 import ../../src/exercises
 import ../../src/results
 import ./browser_use
@@ -30,14 +32,45 @@ view ManageScreen(id: Text, edit tab: Section? = none) at "/manage/{id}" in Shel
   // These are kept here so that they last while the loads are edited.
   var trial_lines = List<Line>()
   var unsaved: Unsaved? = none
+  live at_risk = if @unsaved is some(edits) and edits.differs_from(@setup.yard_rules) {
+    some(edits.lines)
+  } else {
+    none
+  }
 
   // Once the sign-in has ended, whoever comes next mustn't be offered a way to stay on this screen.
   task keep_unsaved {
-    run while not browser_use.has_ended
-      and @unsaved is some(edits)
-      and edits.differs_from(@setup.yard_rules)
+    run while not browser_use.has_ended and @at_risk is not none
 
     await router.ask_before_leaving("Leave without saving the yard's rules?")
+  }
+
+  // `ask_before_leaving` doesn't hear of a move that code makes.
+  action duplicate() {
+    skip if running
+
+    given_up = copy @at_risk
+    if given_up is not none {
+      agreed = await dialog.confirm(
+        "Copy without saving the yard's rules?",
+        "The copy gets only what's saved, and your edits will be lost.",
+        accept: "Discard and copy",
+        decline: "Keep my edits",
+        is_destructive: true,
+      )
+      if not agreed { return }
+    }
+
+    copy_id = await Server.exercises.duplicate(id)
+
+    // Anything that was edited while the call was on its way stays.
+    if @at_risk is not none and @at_risk != given_up {
+      toasts.show("The copy is under Exercises. It doesn't have your edits.")
+      return
+    }
+
+    toasts.show("You're now in the copy. Trainees won't see it until you open it.")
+    router.push("/manage/{copy_id}")
   }
 
   <title>{@setup.details.title}</title>
@@ -51,7 +84,11 @@ view ManageScreen(id: Text, edit tab: Section? = none) at "/manage/{id}" in Shel
       </div>
       <p class="briefing">{@setup.details.briefing}</p>
     </hgroup>
-    <ExerciseButtons setup={@setup} is_started={@trainees.any(it => it.standing.versions > 0)}/>
+    <ExerciseButtons
+      setup={@setup}
+      is_started={@trainees.any(it => it.standing.versions > 0)}
+      on.duplicate={duplicate()}
+    />
   </header>
   <tabs.Tabs
     id="sections"
