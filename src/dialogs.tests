@@ -1,9 +1,13 @@
-// What happens to a manager's typing when a dialog is closed.
+// What happens to a manager's typing when a dialog is closed, or the exercise changes under it.
 import test_tabs { BrowserTab, css }
-import server/scenarios
+import server/scenarios { wait }
+import ../share/gate { Load }
 import ./account { signed_in }
 import ./main { play }
-import ./stages { small_draft }
+import ./people { invited }
+import ./round_screens { click_all }
+import ./stages { as_seen, move_to, small_draft }
+import ./yard_rules { small_yard }
 import ./exercises
 
 with scenarios, test_tabs
@@ -53,5 +57,42 @@ test "Escape closes a dialog at once if nothing was entered, and otherwise asks 
     tab.press_in(field, "escape")
     tab.click("Discard")
     expect tab.count(css("dialog")) == 0 and manager.send(Server.exercises.setup(id)) == before
+  })
+}
+
+fn section(tab: BrowserTab) -> Text { tab.texts(css("[role=tab][aria-selected=true]")).join(", ") }
+
+fn enter_pallets(tab: BrowserTab) {
+  tab.click("Add a load")
+  tab.type("Name", "Pallets")
+  click_all(tab, [css("dialog input[value=wood]"), css("dialog input[value=sort]")])
+  tab.type("Reason", "Timber")
+}
+
+const pallets = Load { name: "Pallets", features: ["wood"], verdict: :sort, reason: "Timber" }
+
+test "a load's form stays when another manager opens the draft, and the load then waits" {
+  play(() => {
+    ((manager, id), (other, _)) = (small_yard(:draft), invited("bo", :manager))
+    tab = manager.open_tab("/")
+    tab.click(css("a", showing: "Small"))
+    enter_pallets(tab)
+    move_to(other, id, :open)
+    wait(5s)
+    expect tab.count(css("dialog"), showing: "It will wait") == 1
+    tab.click("Save")
+    setup = as_seen(manager, id).value
+    expect section(tab) == "Loads" and setup.loads.size == 3
+    expect setup.waiting.map(it => it.load) == [pallets]
+  })
+}
+
+test "a manager who opens a draft herself goes on to Trainees, unless she chose her tab" {
+  play(() => {
+    (manager, id) = small_yard(:draft)
+    (query, after) = each(("", "Trainees"), ("?tab=loads", "Loads"))
+    tab = manager.open_tab("/manage/{id}{query}")
+    click_all(tab, ["Open to trainees", "Open it"])
+    expect section(tab) == after
   })
 }
