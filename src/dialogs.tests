@@ -7,6 +7,7 @@ import ./main { play }
 import ./people { invited }
 import ./round_screens { click_all }
 import ./stages { as_seen, move_to, small_draft }
+import ./state { Stage }
 import ./yard_rules { small_yard }
 import ./exercises
 
@@ -94,5 +95,41 @@ test "a manager who opens a draft herself goes on to Trainees, unless she chose 
     tab = manager.open_tab("/manage/{id}{query}")
     click_all(tab, ["Open to trainees", "Open it"])
     expect section(tab) == after
+  })
+}
+
+test "a manager's tab and form stay through any change of stage, however she came to Loads" {
+  set_time_limit(5m)
+  play(() => {
+    (manager, id) = small_yard(each(:draft, :open))
+    tab = manager.open_tab("/manage/{id}{each("", "?tab=trainees", "?tab=loads")}")
+    move_to(manager, id, :draft)
+    wait(5s)
+    has_form = each(false, true)
+    if has_form { enter_pallets(tab) }
+    for stage in [Stage.open, :closed, :draft, :open] {
+      move_to(manager, id, stage)
+      wait(5s)
+      expect section(tab) == "Loads"
+    }
+
+    if has_form {
+      tab.click("Save")
+      expect as_seen(manager, id).value.waiting.map(it => it.load) == [pallets]
+    }
+  })
+}
+
+test "a form that she opens while her own opening is on its way stays too" {
+  play(() => {
+    (manager, id) = small_yard(:draft)
+    tab = manager.open_tab("/manage/{id}")
+    tab.set_network(:late_request(5s))
+    click_all(tab, ["Open to trainees", "Open it"])
+    enter_pallets(tab)
+    wait(20s)
+    tab.set_network(:ok)
+    tab.click("Save")
+    expect as_seen(manager, id).value.waiting.map(it => it.load) == [pallets]
   })
 }
