@@ -65,6 +65,7 @@ None.
 - A waiting load can be edited or removed. Starting a round asks first, and needs an open exercise and a waiting load. It's refused if the loads, the yard's rules or anything else about the exercise changed since the manager looked. Reopening starts no round.
 - From round 2, a manager can take back the current round of an open or closed exercise, and then the one before, down to round 1. They're asked first, and told how many loads will wait again. It's refused if the exercise changed since they looked, even if the round was only taken back and started again. If a trainee has run in it, the menu still offers it, and the refusal says why.
 - After that, every screen and figure goes by the round before, and the next round has the number of the one that was taken back. The stage, the yard's rules and trainees' unrun edits stay.
+- When another manager opens a draft, a manager's tab and form stay, and a new load waits once it's saved. The one who opens it goes on to Trainees, unless they chose their tab or have a form open.
 - The Loads tab lists waiting loads first, and then those in play, each in the order that they were added, unless the manager sorts it.
 - From round 2, both roles see the round on the exercise, its card and each version. A trainee whose last run was in an earlier round is told to run again, unless the exercise is closed. Their unrun edits stay.
 - A copy, or an unstarted exercise that's put back to draft, keeps the yard's rules and every load, waiting ones too, for its round 1.

@@ -8,7 +8,7 @@ import ../../src/exercises { Setup }
 import ../../src/stages
 import ./details_forms { DetailsDialog }
 
-pub view ExerciseButtons(setup: Setup, is_started: Bool, on.duplicate) {
+pub view ExerciseButtons(setup: Setup, is_started: Bool, on.opened, on.duplicate) {
   live decision = calls.deciding_on(setup)
   var is_describing = false
 
@@ -18,6 +18,7 @@ pub view ExerciseButtons(setup: Setup, is_started: Bool, on.duplicate) {
     detail = "Once a trainee has run a checklist, its features and these loads can't be changed. You can add more loads in a new round."
     if await dialog.confirm("Open this exercise to trainees?", detail, accept: "Open it") {
       await Server.stages.move(@decision.seen, :open)
+      await on.opened()
     }
   }
 

@@ -23,3 +23,5 @@ pub view FormDialog(form_id: Str, label: Str, on.close, children: view()) {
 
   <dialog.Dialog aria-label={label} on.close={dismiss()}>children()</dialog.Dialog>
 }
+
+pub fn is_open() -> Bool { not Window.find("dialog form", "id").is_empty() }

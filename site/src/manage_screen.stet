@@ -8,6 +8,7 @@ import ../../src/results
 import ./browser_use
 import ./exercise_buttons { ExerciseButtons }
 import ./feature_list { FeatureList }
+import ./form_dialog
 import ./layout { BackLink, Shell }
 import ./lines { Line }
 import ./load_table { LoadTable }
@@ -27,7 +28,25 @@ view ManageScreen(id: Text, edit tab: Section? = none) at "/manage/{id}" in Shel
   live setup = await Server.exercises.setup(id)
   live trainees = await Server.results.of_exercise(id)
   live sections = Section.all.filter(it => it != :trainees or @setup.stage != :draft)
-  live section = @sections.first_where(it => it == @tab) else @sections[0]
+
+  // Loads stands in for Trainees in a draft. It goes on doing so until this manager moves on, so
+  // that another's opening doesn't close a form.
+  var stays_on_loads = false
+  live section = match @tab else :trainees {
+    :trainees if @setup.stage == :draft or @stays_on_loads => Section.loads
+    chosen => chosen
+  }
+
+  task stay_on_loads {
+    run while @setup.stage == :draft and not @stays_on_loads
+
+    @stays_on_loads = true
+  }
+
+  fn select(chosen: Section) {
+    @tab = chosen
+    @stays_on_loads = false
+  }
 
   // These are kept here so that they last while the loads are edited.
   var trial_lines = List<Line>()
@@ -87,6 +106,7 @@ view ManageScreen(id: Text, edit tab: Section? = none) at "/manage/{id}" in Shel
     <ExerciseButtons
       setup={@setup}
       is_started={@trainees.any(it => it.standing.versions > 0)}
+      on.opened={@stays_on_loads = form_dialog.is_open()}
       on.duplicate={duplicate()}
     />
   </header>
@@ -95,7 +115,7 @@ view ManageScreen(id: Text, edit tab: Section? = none) at "/manage/{id}" in Shel
     aria-label="Sections"
     items={@sections}
     selected={@section}
-    on.select={@tab = value}
+    on.select={select(value)}
   >
     view label(listed) { {listed.label} }
   </tabs.Tabs>
