@@ -1,12 +1,14 @@
 import test_tabs { css, role }
-import server/scenarios { TestClient, wait }
-import ../share/gate { rule }
+import server/scenarios { TestClient, kill, start, wait }
+import ../share/gate { load, rule }
 import ./account { joined, signed_in }
 import ./main { play }
 import ./people { invited }
 import ./practice { passing_rules, try_rules }
-import ./stages { move_to, open_exercise }
+import ./stages { move_to, next_round, open_exercise }
+import ./yard_rules { small_yard }
 import ./exercises
+import ./loads
 
 with scenarios
 
@@ -44,6 +46,31 @@ test "a manager sees how each trainee is doing, and which loads catch them out" 
     tab.click(role(:tab, "Loads"))
     expect tab.texts(css("tbody .load-name"))[..3] == ["Bricks", "Fence", "Ceiling"]
     expect tab.texts(css("tbody .reveals-cell")) == ["2", "0", "1", "0", "0"]
+  })
+}
+
+test "of a load that's entered twice, only the first counts as shown" with test_tabs {
+  play(() => {
+    ((manager, id), ann, bo) = (small_yard(), joined("ann"), joined("bo"))
+    expect try_rules(ann, id, [rule([], :accept)]) == "Fence"
+    manager.send(Server.loads.add(id, load("Fence", ["wood"], :sort)))
+    next_round(manager, id)
+    tab = manager.open_tab("/manage/{id}?tab=loads")
+    expect tab.texts(css("tbody .reveals-cell")) == ["0", "1", "0", "0"]
+
+    expect try_rules(bo, id, [rule([], :accept)]) == "Fence"
+    wait(5s)
+    expect tab.texts(css("tbody .reveals-cell")) == ["0", "2", "0", "0"]
+    kill()
+    start([])
+    tab.reload()
+    for heading in [
+      "Load", "Load", "Verdict", "Verdict", "Trainees shown it", "Trainees shown it",
+    ] {
+      tab.click(css("th button", showing: heading))
+      expect tab.texts(css("tbody tr", showing: "Fence")).sorted()
+        == ["Fence Round 2 wood Sort 0", "Fence wood Sort 2"]
+    }
   })
 }
 
