@@ -16,8 +16,9 @@ import ./stages { as_seen, move_to }
 import ./yard_rules
 import ./loads
 
-// With only two features, loads and rules often overlap.
-data Truck { wood: Bool, steel: Bool }
+// With only two features, loads and rules often overlap. Skips all have the same name, so two can
+// be exactly alike.
+data Truck { wood: Bool, steel: Bool, is_skip: Bool = false }
 
 // None doesn't ask about that feature.
 data PlainRule { wood: Bool?, steel: Bool?, verdict: Verdict }
@@ -143,7 +144,8 @@ fn Yard.load(self, at: Int) -> Load {
   if truck.steel { features.push("steel") }
 
   // The names run backward, so that their order isn't the order of adding.
-  Load { name: "Load {99 - at}", features, verdict: @verdict(truck) }
+  name: Text = if truck.is_skip { "Skip" } else { "Load {99 - at}" }
+  Load { name, features, verdict: @verdict(truck) }
 }
 
 fn real_rules(rules: [PlainRule]) -> gate.Checklist {
