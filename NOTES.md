@@ -53,6 +53,7 @@ None.
 - "Passed", "Shortest pass" and the count of trainees who passed go by the current round. Someone who only passed earlier is "Working on it", with "Passed round N" for their latest.
 - Running the same checklist twice in a row in one round is refused, and makes no version.
 - Two loads with the same features must have the same verdict, since no checklist could tell them apart. That goes for waiting loads too.
+- A load may be entered twice, exactly alike. Only the one that was added first is ever revealed, so "Trainees shown it" is 0 for the other.
 - A manager can save, replace or clear the yard's rules at any stage. Once the exercise is opened, rules that get a load in play wrong are refused, naming one. An empty checklist counts as rules, which refuse everything.
 - A draft's load or a waiting one may disagree with the yard's rules. It's marked, and blocks opening or the next round, but not closing or reopening.
 - If the yard's rules change under a manager's unsaved edits, they're shown the new ones and choose which to keep. They're asked before leaving the screen with such edits, which aren't kept through a reload.

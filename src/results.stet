@@ -40,14 +40,16 @@ fn is_active_trainee(member: Member) -> Bool {
 }
 
 fn result_of(db: State, member: Member, versions: [Version], setup: Setup) -> TraineeResult {
+  // Of loads that are exactly alike, only the one that was added first is ever revealed.
   examples = progress.examples(versions)
+    .filter_map(load => setup.loads.first_where(it => it.load == load)?.id)
   TraineeResult {
     id: member.id,
     name: account.name_of(db, member.id),
     email: member.name,
     standing: progress.standing(versions, setup.round),
     trail: versions.map(version => version.outcome()),
-    examples: setup.loads.filter(saved => examples.has(saved.load)).map(saved => saved.id),
+    examples,
     gaps: latest_gaps(versions, setup),
     last_run: versions.last()?.run_at,
   }
