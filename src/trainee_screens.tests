@@ -6,6 +6,7 @@ import ./account { joined }
 import ./main { play }
 import ./practice { passing_rules, try_rules, versions_of }
 import ./stages { move_to, open_exercise }
+import ./yard_rules { small_yard }
 
 with scenarios, test_tabs
 
@@ -191,6 +192,25 @@ test "a trainee reads their figures and an old version, and goes on from it" {
     expect tab.is_visible("Version 2 · seen before")
     tab.click("Put this version in the editor")
     expect tab.texts(css(".editor .chip")) == ["wood ×", "no steel ×"]
+  })
+}
+
+test "an extra copy of a rule is marked New, and a copy fewer Removed, for both roles" {
+  play(() => {
+    ((manager, id), ann) = (small_yard(), joined("ann"))
+    (all, wood) = (rule([], :accept), rule(["wood"], :sort))
+    versions: List<List<gate.Rule>> = [[all, wood], [wood, all, wood], [wood, all], [all, wood]]
+    for rules in versions { _ = try_rules(ann, id, rules) }
+    office = manager.open_tab("/manage/{id}")
+    office.click("ann")
+    for tab in [ann.open_tab("/exercises/{id}"), office] {
+      expect tab.texts(css(".rule-list small")) == ["Moved"]
+      tab.click(css("[role=tab]", showing: "Version 2"))
+      expect tab.texts(css(".rule-list li:has(small)")) == ["1 wood New Sort"]
+      tab.click(css("[role=tab]", showing: "Version 3"))
+      expect tab.texts(css(".rule-list li"))
+        == ["1 wood Sort", "2 Any load Accept", "– wood Removed Sort", "If no rule matches Refuse"]
+    }
   })
 }
 
