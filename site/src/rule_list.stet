@@ -1,25 +1,12 @@
 // A checklist to read, marked with how it differs from the one before.
-import diff
 import ../../share/gate { Rule }
 import ./lines { words_for }
+import ./marks { MarkedRule, marked }
 import ./tags { VerdictBadge }
 
 pub view RuleList(rules: [Rule], earlier: [Rule]) {
   <ol class="rule-list">
-    for row, change in diff.items(earlier, rules) key row {
-      match change {
-        :same(_, at) => <RuleRow rule={rules[at]} number={at + 1}/>
-        :added(at) => <RuleRow
-          class="added"
-          rule={rules[at]}
-          number={at + 1}
-          note={if earlier.has(rules[at]) { "Moved" } else { "New" }}
-        />
-        :removed(at) => if not rules.has(earlier[at]) {
-          <RuleRow class="removed" rule={earlier[at]} number={none} note="Removed"/>
-        }
-      }
-    }
+    for at, row in marked(rules, earlier) key at { <RuleRow row={row}/> }
     <li class="muted">
       <span class="tags">"If no rule matches"</span>
       <VerdictBadge verdict={:refuse}/>
@@ -27,8 +14,10 @@ pub view RuleList(rules: [Rule], earlier: [Rule]) {
   </ol>
 }
 
-view RuleRow(rule: Rule, number: Int?, note: Str = "", ...li) {
-  <li ...>
+view RuleRow(row: MarkedRule) {
+  MarkedRule { rule, number, mark } = row
+
+  <li class.added={mark is :added | :moved} class.removed={mark == :removed}>
     <span class="rule-number">
       if number is some(shown) { "{shown}" } else { "–" }
     </span>
@@ -38,7 +27,7 @@ view RuleRow(rule: Rule, number: Int?, note: Str = "", ...li) {
       }
       if rule.conditions.is_empty() { "Any load" }
     </span>
-    if not note.is_empty() { <small>{note}</small> }
+    if mark != :same { <small>{mark.label}</small> }
     <VerdictBadge verdict={rule.verdict}/>
   </li>
 }
