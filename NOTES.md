@@ -51,6 +51,7 @@ None.
 - Among equally urgent mistakes, a load that the trainee has already seen, in any round, is revealed again before a new one. After that, the load that was added first is.
 - "Examples needed" counts the different loads that were revealed to a trainee, in any round, before their first pass of the current one. They may go on to look for a shorter checklist, which changes neither that count nor the pass until the next round. The pass's message warns that the loads they're shown will count then.
 - "Passed", "Shortest pass" and the count of trainees who passed go by the current round. Someone who only passed earlier is "Working on it", with "Passed round N" for their latest.
+- A version is marked with how it differs from the one before, for both roles. Each extra copy of a rule is "New", each copy fewer is "Removed", and one that only changed its place is "Moved".
 - Running the same checklist twice in a row in one round is refused, and makes no version.
 - Two loads with the same features must have the same verdict, since no checklist could tell them apart. That goes for waiting loads too.
 - A load may be entered twice, exactly alike. Only the one that was added first is ever revealed, so "Trainees shown it" is 0 for the other.
