@@ -59,6 +59,21 @@ test "a withdrawn invitation lets nobody in, even once its address is invited ag
   })
 }
 
+test "someone who was disabled before they accepted gets in by being invited again"
+    with scenarios, test_tabs {
+  play(() => {
+    admin = signed_in("admin")
+    office = admin.open_tab("/people")
+    _ = invite_bo(office)
+    for is_disabled in [true, false] {
+      admin.send(Server.people.set_disabled(id_of(admin, "bo"), is_disabled))
+    }
+
+    anonymous().send(Server.reset.set_password(invite_bo(office), "a-password"))
+    expect signed_in("bo").send(Server.account.my_name()) == "Bo"
+  })
+}
+
 // Returns the code in his link.
 fn invite_bo(office: BrowserTab) -> Text {
   since = checkpoint()
