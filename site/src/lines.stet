@@ -1,7 +1,7 @@
 // A checklist while it's being edited.
 import calls
 import json { Json }
-import ../../share/gate { Checklist, Condition, Feature, Rule }
+import ../../share/gate { Condition, Feature, Rule }
 
 // A rule, with an id that stays with it as it's moved. `typed` is what's in its field, and
 // hasn't been picked.
@@ -49,7 +49,7 @@ pub fn rules_to_send(lines: [Line]) -> List<Rule> {
 }
 
 // Whether the editor shows these rules, and nothing more.
-pub fn shows(lines: [Line], rules: Checklist?) -> Bool {
+pub fn shows(lines: [Line], rules: [Rule]?) -> Bool {
   rules_of(lines) is some(shown) and rules == shown
 }
 
