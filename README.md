@@ -43,6 +43,8 @@ These are proved of the rules and the server. That a screen hands them the right
 - There's a checklist that a trainee may run and that passes, so long as the loads are within the limits, use only the exercise's features and don't contradict one another, and no two features have the same name. That their names differ, and don't read alike, is only tested.
 - If the editor says that a rule is never reached, an earlier rule does match all its loads.
 
+**Sending a checklist** (site/src/lines.stet). The function that makes a checklist from an editor's rules refuses just when one has words that aren't picked, and otherwise gives every rule as it's written. That Run and Save go through it, and that the refusal names the first such rule, is only tested.
+
 **A trainee's figures** (share/progress.stet)
 - The examples are the different loads that were revealed, in any round, before the first pass of the current one, or all of them until there is one. The status and the shortest pass go by the current round. The count of versions and "Passed round N" are right too.
 - That the results and the cards work these out for the right trainee and round is only tested, as is the count of trainees who passed.
@@ -83,9 +85,11 @@ An exercise meets the conditions for being passed when it's opened, and when a r
 
 ## What's only tested
 
-- **The whole game,** against a plain model in src/model.tests: which runs are accepted, which load each reveals, when a round may start or be taken back or the yard's rules be saved, and the manager's results.
+- **The whole game,** against a plain model in src/model.tests: which runs are accepted, which load each reveals, when a round may start or be taken back or the yard's rules be saved, and the manager's results, with loads that are entered twice.
 - **That no other route leaks.** Scenes are played in two worlds that differ in a hidden load, the number of loads, the yard's rules, a waiting load, what a round added, a draft or another trainee's runs, and every reply is compared. Another test lists the exports that visitors and trainees can call.
 - **Everything that the page draws.** That includes the manager's score for a version using its round's loads, Try it agreeing with a real run, features that change under an open form, presses that could lose someone's work, a second trainee signing in on the same browser, a screen that's left open for five days, and a session that ends under one.
+- **The editor.** Drawn steps check that what's run or saved is what's on the screen. Which feature Enter picks, the mark on an unfinished rule, and a version's "New", "Moved" and "Removed" are tested too.
+- **That unsaved work stays** through a mailed link, a copy, and another manager opening the draft. The compiler checks that only the layout, which has Sign out, calls the function that erases a trainee's edits.
 - **When a sign-in ends:** each kind of use, what a page does by itself, outages, what's hidden, and whose edits come back. That a screen hides as soon as its computer wakes was only tried by hand.
 - That a copy, or an exercise put back to draft, keeps every load and the yard's rules, and that those follow a renamed feature. That data from before there were rounds opens as round 1 was only tried by hand.
 - Invitations and their withdrawal, accounts from when anyone could join, roles, the wording of refusals, stale screens, races, lost replies, crashes and restarts. test/largest.py runs the largest allowed exercise, with 60 rounds, through the built server, and takes them back down to round 1.
