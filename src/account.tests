@@ -64,6 +64,10 @@ test "a visitor is told to ask for an invitation, and can't get an account from 
       expect post_join("eve", code).contains("You need an invitation")
     }
 
+    // `Server.account.join` would follow a renamed parameter, as an old page can't.
+    old_call = `{"name":"Eve","email":"eve@example.com","password":"a-password","code":"1234"}`
+    expect anonymous().post("/_calls/account/join", old_call).contains("You need an invitation")
+
     anonymous().send(Server.reset.send_link("eve@example.com"))
     wait(1m)
     expect since.outgoing_calls("MAIL").is_empty()

@@ -1,9 +1,13 @@
 // Scenes run the real main on a simulated network, disk and clock.
+import smtp
 import server/email_codes
+import server/jobs
+import server/mail
 import server/members
 import server/scenarios
 import server/verbs { Verbs }
 import ./account { joined }  // so that stet eval has it
+import ./mail_settings
 
 // Put any settings that the server needs here, as in "LIMIT=5".
 fn scene_settings() -> List<Text> {
@@ -48,6 +52,7 @@ fn earlier_main() {
         routes.add(edit router)
         router.write("POST /earlier/mail_code/:name", mail_code)
         router.write("POST /earlier/join/:name", join)
+        router.background(() => email_codes.send_codes(database, send_code))
       },
     )
   }
@@ -56,6 +61,18 @@ fn earlier_main() {
 fn mail_code(_: http.Anyone<http.NoLimit>, request: http.Request, name: Text) -> http.Response {
   email_codes.request(request, "{name}@example.com", database)
   http.empty(204)
+}
+
+fn send_code(address: smtp.Address, code: Str) {
+  mailer = mail_settings.mailer()
+  message = smtp.Mail {
+    sender: smtp.Mailbox { name: "", address: mailer.sender },
+    to: [smtp.Mailbox { name: "", address }],
+    subject: "Your code to join",
+    text: "{code}\n",
+  }
+
+  with mail.Transport = mailer.relay { jobs.require_sent(mail.try_send("", message)) }
 }
 
 fn join(_: http.Anyone<http.NoLimit>, request: http.Request, name: Text) -> http.Response {

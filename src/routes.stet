@@ -38,7 +38,6 @@ pub fn add(edit router: backend.Router) {
   yard_rules.add_routes(edit router)
   backend.add_sign_out(edit router, database)
   router.write("POST /in_use", note_use)
-  router.background(() => account_mail.send_codes(database))
   router.background(() => account_mail.send_links(database))
 }
 
