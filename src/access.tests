@@ -4,15 +4,16 @@ import server/request_search
 import server/scenarios { TestClient, anonymous, served_routes }
 import server/two_worlds
 import ../share/gate { load, rule }
-import ./account { joined, signed_in }
-import ./main { play }
-import ./people { invited }
-import ./practice { passing_rules, try_rules }
-import ./stages { as_seen, move_to, next_round, open_exercise, small_draft, take_back }
-import ./yard_rules { set_yard_rules }
+import ./exercises
+import ./helpers/accounts { invited, joined, signed_in }
+import ./helpers/actions { as_seen, move_to, next_round, set_yard_rules, take_back, try_rules }
+import ./helpers/fixtures { open_exercise, passing_rules, small_draft }
 import ./home
 import ./loads
-import ./exercises
+import ./main { play }
+import ./people
+import ./practice
+import ./stages
 
 // This fails if a user can see or change what's another's, or use what's only for staff. It finds
 // each export by itself.

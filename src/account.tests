@@ -1,42 +1,15 @@
-// Scenes get their users from `joined` and `signed_in`, and from people.tests.
-import test_tabs { BrowserTab, css, open_tab }
-import server/scenarios {
-  Checkpoint, Reply, TestClient, anonymous, as_user, becomes_true, checkpoint, last_as_reply, wait,
-}
+import test_tabs { css, open_tab }
+import server/scenarios { Reply, anonymous, checkpoint, wait }
 import ../share/gate { rule }
+import ./helpers/accounts { expect_no_account, joined, mailed_code, signed_in }
+import ./helpers/actions { try_rules, versions_of }
+import ./helpers/fixtures { open_exercise, passing_rules }
+import ./helpers/screens { sign_in_by_form }
 import ./main { play, play_from_earlier, upgrade }
-import ./people { invited }
-import ./practice { passing_rules, try_rules, versions_of }
-import ./stages { open_exercise }
 import ./reset
-
-// `Server.FILE.NAME(…)` makes the call that the page would. A client's `send` sends it and returns
-// the result, or fails as it would on the page. `post_call` returns the whole reply.
-pub fn joined(name: Str) -> TestClient { invited(name).0 }
 
 fn post_join(name: Str, code: Text?) -> Reply {
   anonymous().post_call(Server.account.join(name, "{name}@example.com", "a-password", code))
-}
-
-// Returns the code in the newest mail to them, which starts with that or with a link that ends in
-// it.
-pub fn mailed_code(name: Str, since: Checkpoint) -> Text {
-  to_them: Text = "MAIL {name.lower_ascii()}@example.com"
-  expect becomes_true(20s, () => not since.outgoing_calls(to_them).is_empty())
-  line = copy last_as_reply(since.outgoing_calls(to_them)).body.lines()[0]
-  Text(line.cut('#').1 else line)
-}
-
-// The settings in `play` add an admin, who is `signed_in("admin")`.
-pub fn signed_in(name: Str) -> TestClient {
-  signing_in = Server.account.sign_in("{name}@example.com", "a-password")
-  as_user(name).with_login(anonymous().post_call(signing_in))
-}
-
-pub fn sign_in_by_form(tab: BrowserTab, name: Str, password: Str) {
-  tab.type("Email", "{name}@example.com")
-  tab.type("Password", password)
-  tab.click("Sign in")
 }
 
 test "signing in takes the right password, which its owner can change" with scenarios, test_tabs {
@@ -99,11 +72,4 @@ test "someone who joined by themselves keeps their password and their versions" 
     expect try_rules(ann, id, passing_rules()) is none
     expect versions_of(ann, id).map(it => it.rules.size) == [0, 1, 4]
   })
-}
-
-pub fn expect_no_account(name: Str) {
-  email: Text = "{name}@example.com"
-  expect anonymous().send(Server.account.sign_in(email, "a-password")) fails e
-    and e.message == "Those details don't match an account."
-  expect not signed_in("admin").send(Server.people.list()).any(it => it.email == email)
 }

@@ -1,11 +1,11 @@
 // What becomes of unsaved yard's rules when their exercise is copied.
 import test_tabs { css, role }
 import server/scenarios { TestClient, wait }
-import ./main { play }
-import ./round_screens { click_all }
-import ./trainee_screens { add_rule }
-import ./yard_rules { small_rules, small_yard, yard_rules_of }
+import ./helpers/actions { yard_rules_of }
+import ./helpers/fixtures { small_rules, small_yard }
+import ./helpers/screens { add_rule, click_all }
 import ./home
+import ./main { play }
 
 with scenarios, test_tabs
 

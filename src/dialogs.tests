@@ -2,14 +2,13 @@
 import test_tabs { BrowserTab, css }
 import server/scenarios { wait }
 import ../share/gate { Load }
-import ./account { signed_in }
-import ./main { play }
-import ./people { invited }
-import ./round_screens { click_all }
-import ./stages { as_seen, move_to, small_draft }
-import ./state { Stage }
-import ./yard_rules { small_yard }
 import ./exercises
+import ./helpers/accounts { invited, signed_in }
+import ./helpers/actions { as_seen, move_to }
+import ./helpers/fixtures { small_draft, small_yard }
+import ./helpers/screens { click_all }
+import ./main { play }
+import ./state { Stage }
 
 with scenarios, test_tabs
 

@@ -1,13 +1,11 @@
 // What a browser shows once its sign-in has run out, and what comes back.
-import test_tabs { BrowserTab, css, open_tab, role }
+import test_tabs { BrowserTab, css, open_tab }
 import server/scenarios { kill, move_clock, start, wait }
-import ./account { sign_in_by_form }
-import ./idle { asks_for_sign_in, is_refused }
-import ./main { play }
-import ./people { invited }
-import ./stages { small_draft }
-import ./trainee_screens { add_rule }
 import ./exercises
+import ./helpers/accounts { invited, is_refused }
+import ./helpers/fixtures { small_draft }
+import ./helpers/screens { add_rule, asks_for_sign_in, sign_in_by_form }
+import ./main { play }
 
 with scenarios, test_tabs
 

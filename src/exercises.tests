@@ -1,21 +1,13 @@
 import test_tabs { css }
-import server/scenarios { TestClient, wait }
+import server/scenarios { wait }
 import ../share/gate { Verdict, rule }
-import ./account { joined, signed_in }
-import ./features { FeatureChange }
+import ./helpers/accounts { joined, signed_in }
+import ./helpers/actions { FeatureChange, move_to, try_rules }
+import ./helpers/fixtures { new_draft, open_exercise, small_draft }
+import ./helpers/screens { add_rule }
 import ./main { play }
-import ./practice { try_rules }
-import ./stages { move_to, open_exercise, small_draft }
-import ./trainee_screens { add_rule }
 
 with scenarios
-
-// Returns a manager, and the id of an exercise that they've just started.
-pub fn new_draft() -> (TestClient, Text) {
-  manager = signed_in("admin")
-  id = manager.send(Server.exercises.create(Details { title: "Monday's loads" }))
-  (manager, id)
-}
 
 test "a manager starts an exercise, but not without a title" with test_tabs {
   play(() => {

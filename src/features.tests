@@ -1,27 +1,9 @@
 import test_tabs { css }
-import server/scenarios { TestClient }
-import ./exercises { new_draft }
+import server/scenarios
+import ./helpers/fixtures { new_draft }
 import ./main { play }
 
 with scenarios
-
-// What can happen to the features of a `small_draft` under an open screen. No load has steel.
-pub type FeatureChange = nothing | add | rename_used | rename_unused | remove | swap_names
-
-pub fn FeatureChange.make(self, manager: TestClient, id: Str) {
-  match self {
-    :nothing => {}
-    :add => manager.send(Server.features.add(id, "glass"))
-    :rename_used => manager.send(Server.features.rename(id, "wood", "timber"))
-    :rename_unused => manager.send(Server.features.rename(id, "steel", "iron"))
-    :remove => manager.send(Server.features.remove(id, "steel"))
-    :swap_names => {
-      manager.send(Server.features.rename(id, "wood", "spare"))
-      manager.send(Server.features.rename(id, "steel", "wood"))
-      manager.send(Server.features.rename(id, "spare", "steel"))
-    }
-  }
-}
 
 test "a manager adds, renames and removes features" with test_tabs {
   play(() => {

@@ -1,48 +1,17 @@
 // What managers see of the gaps in a pass.
-import test_tabs { BrowserTab, css }
-import server/scenarios { TestClient, wait }
-import ../share/gate { Checklist, load, rule }
-import ./account { joined, signed_in }
-import ./exercises { new_draft }
-import ./main { play }
-import ./practice { try_rules }
-import ./stages { move_to }
-import ./yard_rules { sample_rules, set_yard_rules, small_rules, small_yard }
+import test_tabs { css }
+import server/scenarios { wait }
+import ../share/gate { load, rule }
+import ./exercises
 import ./features
+import ./helpers/accounts { joined, signed_in }
+import ./helpers/actions { move_to, set_yard_rules, try_rules }
+import ./helpers/fixtures { bos_rules, class_that_passed, new_draft, sample_rules, small_rules }
+import ./helpers/screens { gap_counts, gaps_shown }
 import ./loads
+import ./main { play }
 
 with scenarios, test_tabs
-
-pub fn anns_rules() -> Checklist {
-  [rule(["wood"], :sort), rule(["plaster"], :refuse), rule([], :accept)]
-}
-
-pub fn bos_rules() -> Checklist {
-  [rule(["wood", "steel"], :accept), rule(["steel"], :refuse)] + anns_rules()
-}
-
-pub data Class { manager: TestClient, id: Text, ann: TestClient, bo: TestClient, cy: TestClient }
-
-// The ticket's first case, in which all three trainees pass "Small".
-pub fn class_that_passed() -> Class {
-  ((manager, id), ann, bo, cy) = (small_yard(), joined("ann"), joined("bo"), joined("cy"))
-  expect try_rules(ann, id, [rule([], :accept)]) == "Fence"
-  expect try_rules(ann, id, [rule(["wood"], :sort), rule([], :accept)]) == "Ceiling"
-  expect try_rules(ann, id, anns_rules()) is none
-  expect try_rules(bo, id, bos_rules()) is none
-  expect try_rules(cy, id, small_rules()) is none
-  Class { manager, id, ann, bo, cy }
-}
-
-// Returns the heading and the rows of the open version's gaps.
-pub fn gaps_shown(tab: BrowserTab) -> List<Text> {
-  tab.texts(css(".gaps h3")) + tab.texts(css(".gaps tbody tr"))
-}
-
-// Returns each trainee's count of gaps in the results, and how many are wrongly accepted.
-pub fn gap_counts(tab: BrowserTab) -> (List<Text>, List<Text>) {
-  (tab.texts(css("tbody .gaps-cell")), tab.texts(css("tbody .accepted-cell")))
-}
 
 test "a manager sees each pass's gaps, and no trainee does" {
   play(() => {

@@ -1,9 +1,9 @@
 import test_tabs { css }
 import server/scenarios
-import ./account { joined, signed_in }
+import ./helpers/accounts { joined, signed_in }
+import ./helpers/actions { move_to, try_rules }
+import ./helpers/fixtures { open_exercise, passing_rules, small_draft }
 import ./main { play }
-import ./practice { passing_rules, try_rules }
-import ./stages { move_to, open_exercise, small_draft }
 
 with scenarios, test_tabs
 

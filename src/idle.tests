@@ -1,20 +1,14 @@
 // When a sign-in that's been left ends, and what counts as using it.
-import test_tabs { BrowserTab, css, role }
-import server/scenarios { TestClient, kill, move_clock, start, wait }
+import test_tabs { css }
+import server/scenarios { kill, move_clock, start, wait }
 import ../share/gate { rule }
-import ./account { joined, signed_in }
+import ./helpers/accounts { is_refused, joined, signed_in }
+import ./helpers/actions { try_rules, versions_of }
+import ./helpers/fixtures { open_exercise }
+import ./helpers/screens { asks_for_sign_in }
 import ./main { play }
-import ./practice { try_rules, versions_of }
-import ./stages { move_to, open_exercise }
 
 with scenarios, test_tabs
-
-pub fn asks_for_sign_in(tab: BrowserTab) -> Bool { tab.is_visible("Sign in") }
-
-// Asking is itself a request, so it keeps a session that's still alive.
-pub fn is_refused(client: TestClient) -> Bool {
-  client.post_call(Server.account.my_name()).status() == 401
-}
 
 test "with its only tab closed, a sign-in is there after 20 minutes and gone after 45" {
   play(() => {

@@ -2,10 +2,10 @@ import tasks
 import test_tabs { css }
 import server/scenarios { TestClient, wait }
 import ../share/gate { load }
-import ./exercises { new_draft }
-import ./features { FeatureChange }
+import ./exercises
+import ./helpers/actions { FeatureChange }
+import ./helpers/fixtures { new_draft, small_draft }
 import ./main { play }
-import ./stages { small_draft }
 
 with scenarios
 

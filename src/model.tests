@@ -6,15 +6,16 @@ import ../share/gaps { GapCount }
 import ../share/gate { Condition, Load, Rule, Verdict }
 import ../share/judging { Outcome }
 import ../share/progress { Standing }
-import ./account { joined }
-import ./exercises { new_draft }
+import ./helpers/accounts { joined }
+import ./helpers/actions { as_seen, move_to, versions_of }
+import ./helpers/fixtures { new_draft }
 import ./home { Turnout }
-import ./main { play }
-import ./practice { versions_of }
-import ./results
-import ./stages { as_seen, move_to }
-import ./yard_rules
 import ./loads
+import ./main { play }
+import ./practice
+import ./results
+import ./stages
+import ./yard_rules
 
 // With only two features, loads and rules often overlap. Skips all have the same name, so two can
 // be exactly alike.

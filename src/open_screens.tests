@@ -2,13 +2,12 @@
 import test_tabs { BrowserTab, css, open_tab }
 import server/scenarios { anonymous, checkpoint, move_clock, wait }
 import ../share/gate { rule }
-import ./account { joined, mailed_code, sign_in_by_form, signed_in }
+import ./helpers/accounts { invited, joined, mailed_code, signed_in }
+import ./helpers/actions { move_to, try_rules, versions_of }
+import ./helpers/fixtures { open_exercise, small_yard }
+import ./helpers/screens { add_rule, sign_in_by_form }
 import ./main { play }
-import ./people { invited }
-import ./practice { try_rules, versions_of }
-import ./stages { move_to, open_exercise }
-import ./trainee_screens { add_rule }
-import ./yard_rules { small_yard }
+import ./people
 import ./reset
 
 with scenarios, test_tabs

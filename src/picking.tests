@@ -1,11 +1,11 @@
 // Which feature Enter picks in a rule's field.
 import test_tabs { BrowserTab, css }
 import server/scenarios
-import ./account { joined }
-import ./main { play }
-import ./stages { move_to }
-import ./yard_rules { small_yard }
 import ./features
+import ./helpers/accounts { joined }
+import ./helpers/actions { move_to }
+import ./helpers/fixtures { small_yard }
+import ./main { play }
 
 with scenarios, test_tabs
 

@@ -1,32 +1,14 @@
 import tasks
-import server/scenarios { TestClient, anonymous, kill, start }
-import ../share/gate { Rule, rule }
-import ./account { joined }
-import ./main { play }
-import ./stages { move_to, open_exercise, small_draft }
+import server/scenarios { anonymous, kill, start }
+import ../share/gate { rule }
 import ./exercises
+import ./helpers/accounts { joined }
+import ./helpers/actions { move_to, try_rules, versions_of }
+import ./helpers/fixtures { open_exercise, passing_rules, small_draft }
+import ./main { play }
+import ./stages
 
 with scenarios
-
-// This passes the exercise from `open_exercise`.
-pub fn passing_rules() -> List<Rule> {
-  [
-    rule(["plaster"], :refuse),
-    rule(["missing paperwork"], :refuse),
-    rule(["wood"], :sort),
-    rule([], :accept),
-  ]
-}
-
-// Runs a checklist, and returns the name of the load that it reveals.
-pub fn try_rules(trainee: TestClient, id: Str, rules: List<Rule>) -> Text? {
-  trainee.send(Server.practice.run(id, rules))
-  versions_of(trainee, id).last()?.revealed?.name
-}
-
-pub fn versions_of(trainee: TestClient, id: Str) -> List<Version> {
-  trainee.send(Server.practice.sheet(id)).versions
-}
 
 test "each run reveals one mistake, with wrongly accepted loads first, until the list passes" {
   play(() => {

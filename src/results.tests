@@ -1,14 +1,13 @@
 import test_tabs { css, role }
 import server/scenarios { TestClient, kill, start, wait }
 import ../share/gate { load, rule }
-import ./account { joined, signed_in }
-import ./main { play }
-import ./people { invited }
-import ./practice { passing_rules, try_rules }
-import ./stages { move_to, next_round, open_exercise }
-import ./yard_rules { small_yard }
 import ./exercises
+import ./helpers/accounts { invited, joined, signed_in }
+import ./helpers/actions { move_to, next_round, try_rules }
+import ./helpers/fixtures { open_exercise, passing_rules, small_yard }
 import ./loads
+import ./main { play }
+import ./people
 
 with scenarios
 

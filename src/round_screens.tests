@@ -1,23 +1,21 @@
 // What both roles see of rounds. Most of these follow the ticket's cases.
-import test_tabs { BrowserTab, css }
+import test_tabs { css }
 import server/scenarios { kill, start, wait }
 import ../share/gate { load, rule }
-import ./account { joined }
-import ./gaps { Class, anns_rules, bos_rules, class_that_passed, gap_counts, gaps_shown }
-import ./main { play }
-import ./people { invited }
-import ./practice { try_rules }
-import ./rounds { class_with_waiting_loads }
-import ./stages { as_seen, move_to, next_round }
-import ./trainee_screens { add_rule }
-import ./waiting { load_names }
-import ./yard_rules { set_yard_rules, small_rules, yard_rules_of }
+import ./helpers/accounts { invited, joined }
+import ./helpers/actions {
+  as_seen, load_names, move_to, next_round, set_yard_rules, try_rules, yard_rules_of,
+}
+import ./helpers/fixtures {
+  Class, anns_rules, bos_rules, class_that_passed, class_with_waiting_loads, small_rules,
+}
+import ./helpers/screens { add_rule, click_all, gap_counts, gaps_shown, run_again }
 import ./home
 import ./loads
+import ./main { play }
+import ./practice
 
 with scenarios, test_tabs
-
-pub const run_again = "The manager has added loads. Run your checklist again."
 
 test "until there's a second round, no screen names one" {
   play(() => {
@@ -256,8 +254,4 @@ test "a copy starts again from a draft, with every load and the yard's rules" {
     expect tab.texts(css(".stage, .round")) == ["Open"]
     expect gap_counts(tab) == ([], []) and tab.count(css(".no-yard-rules")) == 1
   })
-}
-
-pub fn click_all(tab: BrowserTab, labels: [Str]) {
-  for label in labels { tab.click(label) }
 }

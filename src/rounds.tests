@@ -3,25 +3,21 @@ import calls { Edit, Seen }
 import tasks
 import server/scenarios { anonymous }
 import ../share/gate { load, rule }
-import ./account { joined }
-import ./gaps { Class, anns_rules, bos_rules, class_that_passed }
-import ./main { play }
-import ./practice { try_rules, versions_of }
-import ./stages { as_seen, move_to, next_round }
-import ./waiting { load_names }
-import ./yard_rules { set_yard_rules, small_rules, small_yard }
 import ./exercises
+import ./helpers/accounts { joined }
+import ./helpers/actions {
+  as_seen, load_names, move_to, next_round, set_yard_rules, try_rules, versions_of,
+}
+import ./helpers/fixtures {
+  Class, anns_rules, bos_rules, class_with_waiting_loads, small_rules, small_yard,
+}
 import ./loads
+import ./main { play }
+import ./practice
+import ./stages
+import ./yard_rules
 
 with scenarios
-
-// The end of the ticket's second case, with Stud wall and Formwork waiting.
-pub fn class_with_waiting_loads() -> Class {
-  class = class_that_passed()
-  class.manager.send(Server.loads.add(class.id, load("Stud wall", ["wood", "plaster"], :refuse)))
-  class.manager.send(Server.loads.add(class.id, load("Formwork", ["wood", "steel"], :sort)))
-  class
-}
 
 test "a round puts all the waiting loads in play, and a checklist may then be run unchanged, once" {
   play(() => {

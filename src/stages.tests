@@ -1,53 +1,15 @@
 import calls { Edit }
 import test_tabs { css }
-import server/scenarios { TestClient }
+import server/scenarios
 import ../share/gate { load }
-import ./exercises { new_draft }
-import ./main { play }
-import ./loads
 import ./features
+import ./helpers/actions { as_seen, move_to }
+import ./helpers/fixtures { new_draft, open_exercise, small_draft }
 import ./home
+import ./loads
+import ./main { play }
 
 with scenarios
-
-pub fn move_to(manager: TestClient, id: Str, stage: Stage) {
-  manager.send(Server.stages.move(as_seen(manager, id), stage))
-}
-
-pub fn next_round(manager: TestClient, id: Str) {
-  manager.send(Server.stages.start_round(as_seen(manager, id)))
-}
-
-pub fn take_back(manager: TestClient, id: Str) {
-  manager.send(Server.stages.take_back_round(as_seen(manager, id)))
-}
-
-pub fn as_seen(manager: TestClient, id: Str) -> Seen<Setup> {
-  Seen.of(manager.send(Server.exercises.setup(id)))
-}
-
-// Returns a manager, and the id of a draft with five loads. The shortest checklist that passes is
-// "plaster: refuse, missing paperwork: refuse, wood: sort, any load: accept".
-pub fn small_draft() -> (TestClient, Text) {
-  (manager, id) = new_draft()
-  for it in [
-    load("Bricks", [], :accept),
-    load("Fence", ["wood"], :sort),
-    gate.Load { ..load("Ceiling", ["plaster"], :refuse), reason: "Gypsum spoils the batch." },
-    load("Stud wall", ["wood", "plaster"], :refuse),
-    load("Stray skip", ["missing paperwork"], :refuse),
-  ] {
-    manager.send(Server.loads.add(id, it))
-  }
-
-  (manager, id)
-}
-
-pub fn open_exercise() -> (TestClient, Text) {
-  (manager, id) = small_draft()
-  move_to(manager, id, :open)
-  (manager, id)
-}
 
 test "a manager opens an exercise, closes it, and takes it back to a draft" with test_tabs {
   play(() => {

@@ -1,35 +1,21 @@
 // Taking back a round, on the server.
 import tasks
-import server/scenarios { TestClient, anonymous }
-import ../share/gate { Load, load, rule }
-import ./account { joined }
-import ./gaps { anns_rules }
-import ./main { play }
-import ./practice { try_rules, versions_of }
-import ./stages { as_seen, move_to, next_round, take_back }
-import ./waiting { load_names }
-import ./yard_rules { set_yard_rules, small_yard }
+import server/scenarios { anonymous }
+import ../share/gate { rule }
 import ./exercises
+import ./helpers/accounts { joined }
+import ./helpers/actions {
+  as_seen, load_names, move_to, next_round, set_yard_rules, start_round_with, take_back, try_rules,
+  versions_of,
+}
+import ./helpers/fixtures { anns_rules, formwork, lintels, small, small_yard, stud_wall }
 import ./loads
+import ./main { play }
+import ./practice
+import ./stages
 import ./state
 
 with scenarios
-
-// Returns a manager, and the id of "Small", which is open and has no yard's rules.
-pub fn small() -> (TestClient, Text) {
-  (manager, id) = small_yard()
-  set_yard_rules(manager, id, none)
-  (manager, id)
-}
-
-pub fn start_round_with(manager: TestClient, id: Str, added: [Load]) {
-  for it in added { manager.send(Server.loads.add(id, it)) }
-  next_round(manager, id)
-}
-
-pub fn stud_wall() -> Load { load("Stud wall", ["wood", "plaster"], :refuse) }
-pub fn formwork() -> Load { load("Formwork", ["wood", "steel"], :sort) }
-pub fn lintels() -> Load { load("Lintels", ["steel"], :accept) }
 
 test "taking back a round leaves the exercise as it was before that round started" {
   play(() => {

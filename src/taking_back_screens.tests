@@ -2,17 +2,14 @@
 import test_tabs { BrowserTab, css }
 import server/scenarios { TestClient, kill, start, wait }
 import ../share/gate { Load, rule }
-import ./account { joined }
-import ./gaps { anns_rules }
-import ./main { play }
-import ./people { invited }
-import ./practice { try_rules }
-import ./round_screens { click_all, run_again }
-import ./stages { as_seen, take_back }
-import ./taking_back { formwork, lintels, small, start_round_with, stud_wall }
-import ./trainee_screens { add_rule }
-import ./yard_rules { set_yard_rules, small_rules, yard_rules_of }
+import ./helpers/accounts { invited, joined }
+import ./helpers/actions {
+  as_seen, set_yard_rules, start_round_with, take_back, try_rules, yard_rules_of,
+}
+import ./helpers/fixtures { anns_rules, formwork, lintels, small, small_rules, stud_wall }
+import ./helpers/screens { add_rule, click_all, run_again }
 import ./loads
+import ./main { play }
 
 with scenarios, test_tabs
 

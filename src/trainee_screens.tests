@@ -2,24 +2,13 @@
 import test_tabs { BrowserTab, css, role }
 import server/scenarios { wait }
 import ../share/gate { rule }
-import ./account { joined }
+import ./helpers/accounts { joined }
+import ./helpers/actions { move_to, try_rules, versions_of }
+import ./helpers/fixtures { open_exercise, passing_rules, small_yard }
+import ./helpers/screens { add_rule }
 import ./main { play }
-import ./practice { passing_rules, try_rules, versions_of }
-import ./stages { move_to, open_exercise }
-import ./yard_rules { small_yard }
 
 with scenarios, test_tabs
-
-pub fn add_rule(tab: BrowserTab, asked: [Str], verdict: Str) {
-  tab.click("Add a rule")
-  number = tab.count(css(".rule-fields"))
-  for words in asked {
-    tab.type("Features of rule {number}", words)
-    tab.click(role(:option, words))
-  }
-
-  tab.type("Verdict of rule {number}", verdict)
-}
 
 test "a trainee writes rules, is shown a mistake, and mends them until they pass" {
   play(() => {

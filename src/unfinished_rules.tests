@@ -2,12 +2,11 @@
 import test_tabs { BrowserTab, css, role }
 import server/scenarios
 import ../share/gate { Rule, Verdict, rule }
-import ./account { joined }
+import ./helpers/accounts { joined }
+import ./helpers/actions { try_rules, versions_of, yard_rules_of }
+import ./helpers/fixtures { small_rules, small_yard }
+import ./helpers/screens { add_rule, click_all }
 import ./main { play }
-import ./practice { try_rules, versions_of }
-import ./round_screens { click_all }
-import ./trainee_screens { add_rule }
-import ./yard_rules { small_rules, small_yard, yard_rules_of }
 
 with scenarios, test_tabs
 

@@ -1,24 +1,17 @@
 // Loads that are added once an exercise has been opened.
 import calls { Edit, Seen }
 import test_tabs { css }
-import server/scenarios { TestClient }
+import server/scenarios
 import ../share/gate { load, rule }
-import ./account { joined }
-import ./main { play }
-import ./practice { try_rules }
-import ./stages { move_to }
-import ./trainee_screens { add_rule }
-import ./yard_rules { set_yard_rules, small_rules, small_yard, yard_rules_of }
 import ./exercises
+import ./helpers/accounts { joined }
+import ./helpers/actions { load_names, move_to, set_yard_rules, try_rules, yard_rules_of }
+import ./helpers/fixtures { small_rules, small_yard }
+import ./helpers/screens { add_rule }
 import ./loads
+import ./main { play }
 
 with scenarios
-
-// Returns the names of a draft's loads or those in play, and of those that are waiting.
-pub fn load_names(manager: TestClient, id: Str) -> (List<Text>, List<Text>) {
-  setup = manager.send(Server.exercises.setup(id))
-  (setup.loads.map(it => Text(it.load.name)), setup.waiting.map(it => Text(it.load.name)))
-}
 
 test "a load that's added once it's opened waits, and can be edited or removed" with test_tabs {
   play(() => {

@@ -1,42 +1,14 @@
 import tasks
-import server/scenarios { TestClient, kill, start }
-import ../share/gate { Rule, load, rule }
-import ./account { joined, signed_in }
-import ./exercises { new_draft }
-import ./main { play }
-import ./practice { try_rules }
-import ./stages { move_to }
+import server/scenarios { kill, start }
+import ../share/gate { rule }
+import ./exercises
 import ./features
-import ./loads
+import ./helpers/accounts { joined }
+import ./helpers/actions { move_to, set_yard_rules, try_rules, yard_rules_of }
+import ./helpers/fixtures { new_draft, sample_rules, small_rules, small_yard }
+import ./main { play }
 
 with scenarios
-
-pub fn yard_rules_of(manager: TestClient, id: Str) -> Checklist? {
-  manager.send(Server.exercises.setup(id)).yard_rules
-}
-
-pub fn set_yard_rules(manager: TestClient, id: Str, rules: Checklist?) {
-  _ = manager.send(Server.yard_rules.set(id, Edit.of(yard_rules_of(manager, id), rules)))
-}
-
-pub fn small_rules() -> Checklist {
-  [rule(["plaster"], :refuse), rule(["wood"], :sort), rule([], :accept)]
-}
-
-// Returns a manager, and the id of an exercise with wood, plaster and steel, three loads, and
-// `small_rules` as its yard's rules.
-pub fn small_yard(stage: state.Stage = :open) -> (TestClient, Text) {
-  manager = signed_in("admin")
-  id = manager.send(Server.exercises.create(state.Details { title: "Small" }))
-  manager.send(Server.features.remove(id, "missing paperwork"))
-  manager.send(Server.loads.add(id, load("Bricks", [], :accept)))
-  manager.send(Server.loads.add(id, load("Fence", ["wood"], :sort)))
-  manager.send(Server.loads.add(id, load("Ceiling", ["plaster"], :refuse)))
-  set_yard_rules(manager, id, small_rules())
-  if stage != :draft { move_to(manager, id, :open) }
-  move_to(manager, id, stage)
-  (manager, id)
-}
 
 test "a manager replaces and clears the yard's rules at any stage, and they outlast a restart" {
   play(() => {
@@ -117,18 +89,6 @@ test "a copy has yard's rules of its own, which start as the original's" {
     set_yard_rules(manager, copy_id, none)
     expect yard_rules_of(manager, id) == small_rules()
   })
-}
-
-pub fn sample_rules() -> Checklist {
-  [
-    rule(["suspected asbestos"], :refuse),
-    rule(["missing paperwork"], :refuse),
-    rule(["plaster", "standing water"], :refuse),
-    rule(["wood"], :sort),
-    rule(["plaster"], :sort),
-    rule(["steel", "big slabs"], :sort),
-    rule([], :accept),
-  ]
 }
 
 test "the sample comes with yard's rules, and a new exercise with none" {

@@ -1,11 +1,11 @@
 // What a manager does and sees of the yard's rules through the page.
 import test_tabs { css }
 import server/scenarios { wait }
-import ../share/gate { Load, load, rule }
-import ./exercises { new_draft }
+import ../share/gate { rule }
+import ./helpers/actions { set_yard_rules, yard_rules_of }
+import ./helpers/fixtures { new_draft, small_rules, small_yard }
+import ./helpers/screens { add_rule }
 import ./main { play }
-import ./trainee_screens { add_rule }
-import ./yard_rules { set_yard_rules, small_rules, small_yard, yard_rules_of }
 
 with scenarios, test_tabs
 

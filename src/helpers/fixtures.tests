@@ -1,0 +1,130 @@
+// The exercises, loads and checklists that scenes start from.
+import server/scenarios { TestClient }
+import ../../share/gate { Checklist, Load, Rule, load, rule }
+import ../exercises
+import ../features
+import ../loads
+import ../state { Details }
+import ./accounts { joined, signed_in }
+import ./actions { move_to, set_yard_rules, try_rules }
+
+// ## Loads
+
+pub fn stud_wall() -> Load { load("Stud wall", ["wood", "plaster"], :refuse) }
+
+pub fn formwork() -> Load { load("Formwork", ["wood", "steel"], :sort) }
+
+pub fn lintels() -> Load { load("Lintels", ["steel"], :accept) }
+
+// ## The exercise Small
+
+// Returns a manager, and the id of an exercise with wood, plaster and steel, three loads, and
+// `small_rules` as its yard's rules.
+pub fn small_yard(stage: state.Stage = :open) -> (TestClient, Text) {
+  manager = signed_in("admin")
+  id = manager.send(Server.exercises.create(state.Details { title: "Small" }))
+  manager.send(Server.features.remove(id, "missing paperwork"))
+  manager.send(Server.loads.add(id, load("Bricks", [], :accept)))
+  manager.send(Server.loads.add(id, load("Fence", ["wood"], :sort)))
+  manager.send(Server.loads.add(id, load("Ceiling", ["plaster"], :refuse)))
+  set_yard_rules(manager, id, small_rules())
+  if stage != :draft { move_to(manager, id, :open) }
+  move_to(manager, id, stage)
+  (manager, id)
+}
+
+// Returns a manager, and the id of "Small", which is open and has no yard's rules.
+pub fn small() -> (TestClient, Text) {
+  (manager, id) = small_yard()
+  set_yard_rules(manager, id, none)
+  (manager, id)
+}
+
+pub fn small_rules() -> Checklist {
+  [rule(["plaster"], :refuse), rule(["wood"], :sort), rule([], :accept)]
+}
+
+pub fn anns_rules() -> Checklist {
+  [rule(["wood"], :sort), rule(["plaster"], :refuse), rule([], :accept)]
+}
+
+pub fn bos_rules() -> Checklist {
+  [rule(["wood", "steel"], :accept), rule(["steel"], :refuse)] + anns_rules()
+}
+
+pub data Class { manager: TestClient, id: Text, ann: TestClient, bo: TestClient, cy: TestClient }
+
+// The ticket's first case, in which all three trainees pass "Small".
+pub fn class_that_passed() -> Class {
+  ((manager, id), ann, bo, cy) = (small_yard(), joined("ann"), joined("bo"), joined("cy"))
+  expect try_rules(ann, id, [rule([], :accept)]) == "Fence"
+  expect try_rules(ann, id, [rule(["wood"], :sort), rule([], :accept)]) == "Ceiling"
+  expect try_rules(ann, id, anns_rules()) is none
+  expect try_rules(bo, id, bos_rules()) is none
+  expect try_rules(cy, id, small_rules()) is none
+  Class { manager, id, ann, bo, cy }
+}
+
+// The end of the ticket's second case, with Stud wall and Formwork waiting.
+pub fn class_with_waiting_loads() -> Class {
+  class = class_that_passed()
+  class.manager.send(Server.loads.add(class.id, load("Stud wall", ["wood", "plaster"], :refuse)))
+  class.manager.send(Server.loads.add(class.id, load("Formwork", ["wood", "steel"], :sort)))
+  class
+}
+
+// ## The exercise Monday's loads
+
+// Returns a manager, and the id of an exercise that they've just started.
+pub fn new_draft() -> (TestClient, Text) {
+  manager = signed_in("admin")
+  id = manager.send(Server.exercises.create(Details { title: "Monday's loads" }))
+  (manager, id)
+}
+
+// Returns a manager, and the id of a draft with five loads. The shortest checklist that passes is
+// "plaster: refuse, missing paperwork: refuse, wood: sort, any load: accept".
+pub fn small_draft() -> (TestClient, Text) {
+  (manager, id) = new_draft()
+  for it in [
+    load("Bricks", [], :accept),
+    load("Fence", ["wood"], :sort),
+    gate.Load { ..load("Ceiling", ["plaster"], :refuse), reason: "Gypsum spoils the batch." },
+    load("Stud wall", ["wood", "plaster"], :refuse),
+    load("Stray skip", ["missing paperwork"], :refuse),
+  ] {
+    manager.send(Server.loads.add(id, it))
+  }
+
+  (manager, id)
+}
+
+pub fn open_exercise() -> (TestClient, Text) {
+  (manager, id) = small_draft()
+  move_to(manager, id, :open)
+  (manager, id)
+}
+
+// This passes the exercise from `open_exercise`.
+pub fn passing_rules() -> List<Rule> {
+  [
+    rule(["plaster"], :refuse),
+    rule(["missing paperwork"], :refuse),
+    rule(["wood"], :sort),
+    rule([], :accept),
+  ]
+}
+
+// ## The sample
+
+pub fn sample_rules() -> Checklist {
+  [
+    rule(["suspected asbestos"], :refuse),
+    rule(["missing paperwork"], :refuse),
+    rule(["plaster", "standing water"], :refuse),
+    rule(["wood"], :sort),
+    rule(["plaster"], :sort),
+    rule(["steel", "big slabs"], :sort),
+    rule([], :accept),
+  ]
+}
