@@ -2,7 +2,7 @@ import ./gate { Condition, rule }
 
 const small: Features = ["wood", "plaster", "steel"]
 
-fn small_rules() -> List<Rule> {
+fn small_yard_rules() -> List<Rule> {
   [rule(["plaster"], :refuse), rule(["wood"], :sort), rule([], :accept)]
 }
 
@@ -12,13 +12,13 @@ fn described(gaps: [Gap]) -> List<Text> {
 
 test "wrongly accepted gaps come first, and then those with fewer features" {
   anns: List<Rule> = [rule(["wood"], :sort), rule(["plaster"], :refuse), rule([], :accept)]
-  expect count(anns, small_rules(), small) == GapCount { all: 2, wrongly_accepted: 0 }
-  expect described(list(anns, small_rules(), small))
+  expect count(anns, small_yard_rules(), small) == GapCount { all: 2, wrongly_accepted: 0 }
+  expect described(list(anns, small_yard_rules(), small))
     == ["wood + plaster: sort, refuse", "wood + plaster + steel: sort, refuse"]
 
   bos = [rule(["wood", "steel"], :accept), rule(["steel"], :refuse)] + anns
-  expect count(bos, small_rules(), small) == GapCount { all: 4, wrongly_accepted: 2 }
-  expect described(list(bos, small_rules(), small)) == [
+  expect count(bos, small_yard_rules(), small) == GapCount { all: 4, wrongly_accepted: 2 }
+  expect described(list(bos, small_yard_rules(), small)) == [
     "wood + steel: accept, sort",
     "wood + plaster + steel: accept, refuse",
     "steel: refuse, accept",
@@ -28,7 +28,7 @@ test "wrongly accepted gaps come first, and then those with fewer features" {
 
 test "a checklist that's worded differently, but decides alike, has no gaps" {
   reworded = [rule(["no wood", "no plaster"], :accept), rule(["no plaster"], :sort)]
-  expect count(reworded, small_rules(), small) == GapCount { all: 0, wrongly_accepted: 0 }
+  expect count(reworded, small_yard_rules(), small) == GapCount { all: 0, wrongly_accepted: 0 }
 }
 
 test "the mix with no features can be a gap, even where there are no features" {

@@ -5,9 +5,9 @@ import server/scenarios { TestClient, anonymous, served_routes }
 import server/two_worlds
 import ../share/gate { load, rule }
 import ./exercises
-import ./helpers/accounts { invited, joined, signed_in }
+import ./helpers/accounts { id_of, invited, signed_in }
 import ./helpers/actions { as_seen, move_to, next_round, set_yard_rules, take_back, try_rules }
-import ./helpers/fixtures { open_exercise, passing_rules, small_draft }
+import ./helpers/fixtures { monday_exercise, monday_solution }
 import ./home
 import ./loads
 import ./main { play }
@@ -38,7 +38,7 @@ test "visitors and trainees are let into just these exports" with scenarios {
       "home/cards", "practice/run", "practice/sheet",
     ]
     expect exports_open_to(anonymous()) == for_anyone
-    expect exports_open_to(joined("ann")) == (for_anyone + for_trainees).sorted()
+    expect exports_open_to(invited("ann")) == (for_anyone + for_trainees).sorted()
   })
 }
 
@@ -55,7 +55,7 @@ fn exports_open_to(client: TestClient) -> List<Text> {
 test "only staff can tell what a member's email address is" with scenarios {
   set_time_limit(5m)
   two_worlds.run(play, worlds => {
-    (admin, (bo, _)) = (signed_in("admin"), invited("bo"))
+    (admin, bo) = (signed_in("admin"), invited("bo"))
     _ = worlds.secretly_either(
       owner: admin,
       outsiders: [bo, anonymous()],
@@ -68,7 +68,7 @@ test "only staff can tell what a member's email address is" with scenarios {
 test "a trainee can't tell what's in a load that hasn't been revealed to them" with scenarios {
   set_time_limit(5m)
   two_worlds.run(play, worlds => {
-    ((manager, id), ann) = (small_draft(), joined("ann"))
+    ((manager, id), ann) = (monday_exercise(:draft), invited("ann"))
 
     // Ann's first mistakes come earlier in the list, so this one stays hidden.
     _ = worlds.secretly_either(
@@ -87,7 +87,7 @@ test "a trainee can't tell what's in a load that hasn't been revealed to them" w
 test "a trainee can't tell how many loads there are, or how many they got wrong" with scenarios {
   set_time_limit(5m)
   two_worlds.run(play, worlds => {
-    ((manager, id), ann) = (small_draft(), joined("ann"))
+    ((manager, id), ann) = (monday_exercise(:draft), invited("ann"))
 
     // Each of Ann's checklists that fails gets some of these wrong, and some right.
     _ = worlds.secretly(owner: manager, outsiders: [copy ann, anonymous()], () => {
@@ -102,14 +102,14 @@ test "a trainee can't tell how many loads there are, or how many they got wrong"
     expect try_rules(ann, id, []) fails e and e.kind is :invalid
     expect try_rules(ann, id, [rule(["glass"], :sort)]) fails e and e.kind is :invalid
     expect try_rules(ann, id, [rule([], :accept)]) == "Fence"
-    expect try_rules(ann, id, passing_rules()) is none
+    expect try_rules(ann, id, monday_solution()) is none
   })
 }
 
 test "a trainee can't tell that there's a draft" with scenarios {
   set_time_limit(5m)
   two_worlds.run(play, worlds => {
-    ((manager, id), ann) = (open_exercise(), joined("ann"))
+    ((manager, id), ann) = (monday_exercise(), invited("ann"))
     created = worlds.secretly(
       owner: manager,
       outsiders: [copy ann, anonymous()],
@@ -124,37 +124,37 @@ test "a trainee can't tell that there's a draft" with scenarios {
 test "a trainee can't tell what another has run, or was shown" with scenarios {
   set_time_limit(5m)
   two_worlds.run(play, worlds => {
-    ((_, id), ann, bo) = (open_exercise(), joined("ann"), joined("bo"))
-    (_, second_id) = open_exercise()
+    ((_, id), ann, bo) = (monday_exercise(), invited("ann"), invited("bo"))
+    (_, second_id) = monday_exercise()
     expect try_rules(bo, id, []) == "Bricks"
 
     // Ann is shown loads that Bo never is, passes, and starts an exercise that he hasn't.
     _ = worlds.secretly(owner: ann, outsiders: [copy bo, anonymous()], () => {
       _ = ann.post_call(Server.practice.run(second_id, []))
       _ = ann.post_call(Server.practice.run(id, [rule(["missing paperwork"], :accept)]))
-      _ = ann.post_call(Server.practice.run(id, passing_rules()))
+      _ = ann.post_call(Server.practice.run(id, monday_solution()))
       ann.post_call(Server.practice.run(id, [rule(["plaster"], :accept)]))
     })
 
     expect try_rules(bo, id, [rule([], :accept)]) == "Fence"
-    expect try_rules(bo, id, passing_rules()) is none
+    expect try_rules(bo, id, monday_solution()) is none
   })
 }
 
 test "a trainee can't tell that there are yard's rules, or a waiting load" with scenarios {
   set_time_limit(5m)
   two_worlds.run(play, worlds => {
-    ((manager, id), ann) = (open_exercise(), joined("ann"))
+    ((manager, id), ann) = (monday_exercise(), invited("ann"))
 
     // Ann's pass has gaps, and gets this load wrong.
     _ = worlds.secretly(owner: manager, outsiders: [copy ann, anonymous()], () => {
-      set_yard_rules(manager, id, passing_rules()[..3] + [rule(["no steel"], :accept)])
+      set_yard_rules(manager, id, monday_solution()[..3] + [rule(["no steel"], :accept)])
       manager.post_call(Server.loads.add(id, load("Beams", ["steel"], :refuse)))
     })
 
     expect try_rules(ann, id, [rule(["steel"], :accept)]) == "Bricks"
-    expect try_rules(ann, id, passing_rules()) is none
-    expect try_rules(ann, id, passing_rules()) fails e and e.kind is :invalid
+    expect try_rules(ann, id, monday_solution()) is none
+    expect try_rules(ann, id, monday_solution()) fails e and e.kind is :invalid
     guess_at_a_load(manager, ann, id)
   })
 }
@@ -162,8 +162,8 @@ test "a trainee can't tell that there are yard's rules, or a waiting load" with 
 test "a new round doesn't tell a trainee what it added, or how much" with scenarios {
   set_time_limit(5m)
   two_worlds.run(play, worlds => {
-    ((manager, id), ann) = (open_exercise(), joined("ann"))
-    expect try_rules(ann, id, passing_rules()) is none
+    ((manager, id), ann) = (monday_exercise(), invited("ann"))
+    expect try_rules(ann, id, monday_solution()) is none
     manager.send(Server.loads.add(id, load("Beams", ["steel"], :sort)))
     _ = worlds.secretly(
       owner: manager,
@@ -172,7 +172,7 @@ test "a new round doesn't tell a trainee what it added, or how much" with scenar
     )
 
     next_round(manager, id)
-    expect try_rules(ann, id, passing_rules()) == "Beams"
+    expect try_rules(ann, id, monday_solution()) == "Beams"
     guess_at_a_load(manager, ann, id)
   })
 }
@@ -180,7 +180,7 @@ test "a new round doesn't tell a trainee what it added, or how much" with scenar
 test "a round that's taken back doesn't tell a trainee what it had added" with scenarios {
   set_time_limit(5m)
   two_worlds.run(play, worlds => {
-    ((manager, id), ann) = (open_exercise(), joined("ann"))
+    ((manager, id), ann) = (monday_exercise(), invited("ann"))
     manager.send(Server.loads.add(id, load("Beams", ["steel"], :sort)))
     _ = worlds.secretly(
       owner: manager,
@@ -190,7 +190,7 @@ test "a round that's taken back doesn't tell a trainee what it had added" with s
 
     next_round(manager, id)
     take_back(manager, id)
-    expect try_rules(ann, id, passing_rules()) is none
+    expect try_rules(ann, id, monday_solution()) is none
     guess_at_a_load(manager, ann, id)
   })
 }
@@ -218,7 +218,7 @@ test "no request panics or breaks a rule" (seed: request_search.Seed) with scena
 // Both users work on the same exercise, as trainees at one yard do.
 fn play_with_exercise(scene: fn()) {
   play(() => {
-    _ = open_exercise()
+    _ = monday_exercise()
     scene()
   })
 }
@@ -232,14 +232,14 @@ const only_for_admins = """
 // This is called for each of two users, on one server. If the test can't make an export work, it
 // prints a line to add here, and a release waits for that.
 fn set_up_users(name: Str) -> Customer {
-  (user, signed_out, admin) = (joined(name), joined("old-{name}"), signed_in("admin"))
+  (user, signed_out, admin) = (invited(name), invited("old-{name}"), signed_in("admin"))
   expect signed_out.post("/_calls/sign_out", "").status() == 204
-  ((clerk, _), (leaver, leaver_id)) =
-    (invited("clerk-{name}", :manager), invited("left-{name}", :manager))
+  (clerk, leaver) = (invited("clerk-{name}", :manager), invited("left-{name}", :manager))
+  leaver_id = id_of(admin, "left-{name}")
   id = copy user.send(Server.home.cards())[0].id
   move_to(admin, id, :closed)
   move_to(admin, id, :open)
-  user.send(Server.practice.run(id, passing_rules()))
+  user.send(Server.practice.run(id, monday_solution()))
   edit_a_copy(admin, id, name)
   Customer {
     people: [user],
@@ -260,7 +260,7 @@ fn edit_a_copy(manager: TestClient, original_id: Str, name: Str) {
   change = Edit.of(saved[0].load, load("Bricks for {name}", [], :accept))
   _ = manager.send(Server.loads.update(id, saved[0].id, change))
   manager.send(Server.loads.remove(id, Seen.of(saved[1])))
-  set_yard_rules(manager, id, passing_rules())
+  set_yard_rules(manager, id, monday_solution())
   move_to(manager, id, :open)
   manager.send(Server.loads.add(id, load("Shed for {name}", ["wood"], :sort)))
   next_round(manager, id)

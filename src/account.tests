@@ -1,9 +1,9 @@
 import test_tabs { css, open_tab }
 import server/scenarios { Reply, anonymous, checkpoint, wait }
 import ../share/gate { rule }
-import ./helpers/accounts { expect_no_account, joined, mailed_code, signed_in }
+import ./helpers/accounts { expect_no_account, invited, mailed_code, signed_in }
 import ./helpers/actions { try_rules, versions_of }
-import ./helpers/fixtures { open_exercise, passing_rules }
+import ./helpers/fixtures { monday_exercise, monday_solution }
 import ./helpers/screens { sign_in_by_form }
 import ./main { play, play_from_earlier, upgrade }
 import ./reset
@@ -14,7 +14,7 @@ fn post_join(name: Str, code: Text?) -> Reply {
 
 test "signing in takes the right password, which its owner can change" with scenarios, test_tabs {
   play(() => {
-    (_, tab) = (joined("ann"), open_tab("/"))
+    (_, tab) = (invited("ann"), open_tab("/"))
     sign_in_by_form(tab, "ann", "a-wrong-one")
     expect tab.is_visible("Those details don't match an account.")
     sign_in_by_form(tab, "ann", "a-password")
@@ -62,14 +62,14 @@ test "a code to join that was mailed earlier is no use" with scenarios {
 test "someone who joined by themselves keeps their password and their versions" with scenarios {
   play_from_earlier(() => {
     expect anonymous().post("/earlier/join/ann", "").status() == 204
-    ((_, id), before) = (open_exercise(), signed_in("ann"))
+    ((_, id), before) = (monday_exercise(), signed_in("ann"))
     expect try_rules(before, id, []) == "Bricks"
     expect try_rules(before, id, [rule([], :accept)]) == "Fence"
     upgrade()
 
     ann = signed_in("ann")
     expect versions_of(ann, id).map(it => it.rules.size) == [0, 1]
-    expect try_rules(ann, id, passing_rules()) is none
+    expect try_rules(ann, id, monday_solution()) is none
     expect versions_of(ann, id).map(it => it.rules.size) == [0, 1, 4]
   })
 }

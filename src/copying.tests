@@ -2,7 +2,7 @@
 import test_tabs { css, role }
 import server/scenarios { TestClient, wait }
 import ./helpers/actions { yard_rules_of }
-import ./helpers/fixtures { small_rules, small_yard }
+import ./helpers/fixtures { small_exercise, small_yard_rules }
 import ./helpers/screens { add_rule, click_all }
 import ./home
 import ./main { play }
@@ -15,7 +15,7 @@ fn exercise_ids(manager: TestClient) -> List<Text> {
 
 test "a manager is asked before a copy loses her unsaved yard's rules, from any tab" {
   play(() => {
-    (manager, id) = small_yard()
+    (manager, id) = small_exercise()
     tab = manager.open_tab("/manage/{id}?tab=yard_rules")
     add_rule(tab, ["steel"], "Accept")
     click_all(tab, [each("Yard's rules", "Loads"), "More", "Copy to a new draft"])
@@ -25,7 +25,7 @@ test "a manager is asked before a copy loses her unsaved yard's rules, from any 
 
     click_all(tab, ["More", "Copy to a new draft", "Discard and copy"])
     expect tab.texts(css("h1")) == ["Small (copy)"]
-    expect exercise_ids(manager).map(it => yard_rules_of(manager, it) == small_rules())
+    expect exercise_ids(manager).map(it => yard_rules_of(manager, it) == small_yard_rules())
       == [true, true]
 
     // There are no unsaved edits now.
@@ -38,7 +38,7 @@ test "a manager is asked before a copy loses her unsaved yard's rules, from any 
 test "no single press outside the editor loses unsaved yard's rules, but for Discard edits" {
   set_time_limit(5m)
   play(() => {
-    (manager, id) = small_yard(each(:draft, :open))
+    (manager, id) = small_exercise(each(:draft, :open))
     tab = manager.open_tab("/manage/{id}?tab=yard_rules")
     tab.type("Features of rule 3", "steel")
     tab.press("tab")
@@ -56,7 +56,7 @@ test "no single press outside the editor loses unsaved yard's rules, but for Dis
 test "nothing in the menu loses an edit that's made while its call is on its way" {
   set_time_limit(5m)
   play(() => {
-    (manager, id) = small_yard()
+    (manager, id) = small_exercise()
     tab = manager.open_tab("/manage/{id}?tab=yard_rules")
     tab.set_network(:late_request(5s), optional: true)
     tab.click("More")

@@ -5,7 +5,7 @@ import ../share/gate { Load }
 import ./exercises
 import ./helpers/accounts { invited, signed_in }
 import ./helpers/actions { as_seen, move_to }
-import ./helpers/fixtures { small_draft, small_yard }
+import ./helpers/fixtures { monday_exercise, small_exercise }
 import ./helpers/screens { click_all }
 import ./main { play }
 import ./state { Stage }
@@ -33,7 +33,7 @@ test "a stray click beside the dialog doesn't throw away a briefing" {
 test "Escape closes a dialog at once if nothing was entered, and otherwise asks first" {
   set_time_limit(5m)
   play(() => {
-    (manager, id) = small_draft()
+    (manager, id) = monday_exercise(:draft)
     before = manager.send(Server.exercises.setup(id))
     (presses, field): (List<Str>, Str) = each(
       (["Gate Rules", "New exercise"], "Title"),
@@ -73,7 +73,7 @@ const pallets = Load { name: "Pallets", features: ["wood"], verdict: :sort, reas
 
 test "a load's form stays when another manager opens the draft, and the load then waits" {
   play(() => {
-    ((manager, id), (other, _)) = (small_yard(:draft), invited("bo", :manager))
+    ((manager, id), other) = (small_exercise(:draft), invited("bo", :manager))
     tab = manager.open_tab("/")
     tab.click(css("a", showing: "Small"))
     enter_pallets(tab)
@@ -89,7 +89,7 @@ test "a load's form stays when another manager opens the draft, and the load the
 
 test "a manager who opens a draft herself goes on to Trainees, unless she chose her tab" {
   play(() => {
-    (manager, id) = small_yard(:draft)
+    (manager, id) = small_exercise(:draft)
     (query, after) = each(("", "Trainees"), ("?tab=loads", "Loads"))
     tab = manager.open_tab("/manage/{id}{query}")
     click_all(tab, ["Open to trainees", "Open it"])
@@ -100,7 +100,7 @@ test "a manager who opens a draft herself goes on to Trainees, unless she chose 
 test "a manager's tab and form stay through any change of stage, however she came to Loads" {
   set_time_limit(5m)
   play(() => {
-    (manager, id) = small_yard(each(:draft, :open))
+    (manager, id) = small_exercise(each(:draft, :open))
     tab = manager.open_tab("/manage/{id}{each("", "?tab=trainees", "?tab=loads")}")
     move_to(manager, id, :draft)
     wait(5s)
@@ -121,7 +121,7 @@ test "a manager's tab and form stay through any change of stage, however she cam
 
 test "a form that she opens while her own opening is on its way stays too" {
   play(() => {
-    (manager, id) = small_yard(:draft)
+    (manager, id) = small_exercise(:draft)
     tab = manager.open_tab("/manage/{id}")
     tab.set_network(:late_request(5s))
     click_all(tab, ["Open to trainees", "Open it"])

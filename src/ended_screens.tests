@@ -3,7 +3,7 @@ import test_tabs { BrowserTab, css, open_tab }
 import server/scenarios { kill, move_clock, start, wait }
 import ./exercises
 import ./helpers/accounts { invited, is_refused }
-import ./helpers/fixtures { small_draft }
+import ./helpers/fixtures { monday_exercise }
 import ./helpers/screens { add_rule, asks_for_sign_in, sign_in_by_form }
 import ./main { play }
 
@@ -23,7 +23,7 @@ fn expect_hidden(tab: BrowserTab) {
 test "a manager's dialog is hidden when she walks away, and is back when she signs in" {
   set_time_limit(5m)
   play(() => {
-    (manager, id) = small_draft()
+    (manager, id) = monday_exercise(:draft)
     tab = manager.open_tab("/manage/{id}?tab=loads")
     tab.click("Add a load")
     tab.type("Name", "Wet skip")
@@ -44,7 +44,7 @@ test "a manager's dialog is hidden when she walks away, and is back when she sig
 test "a menu, a question or a refusal that was left on the screen is hidden with it" {
   set_time_limit(10m)
   play(() => {
-    (manager, id) = small_draft()
+    (manager, id) = monday_exercise(:draft)
     tab = manager.open_tab("/manage/{id}?tab=loads")
     (press, shown) = each(
       ("More", "Delete draft"),
@@ -68,7 +68,7 @@ test "a menu, a question or a refusal that was left on the screen is hidden with
 test "whoever comes next sees nothing that a manager had typed, and a visitor nothing at all" {
   set_time_limit(5m)
   play(() => {
-    ((manager, id), _) = (small_draft(), invited("bo", :manager))
+    ((manager, id), _) = (monday_exercise(:draft), invited("bo", :manager))
     tab = manager.open_tab("/manage/{id}?tab=loads")
     tab.click("Add a load")
     tab.type("Name", "Wet skip")
@@ -91,7 +91,7 @@ test "whoever comes next sees nothing that a manager had typed, and a visitor no
 test "unsaved yard's rules come back for their manager, and never show to a trainee" {
   set_time_limit(5m)
   play(() => {
-    ((manager, id), _) = (small_draft(), invited("ann"))
+    ((manager, id), _) = (monday_exercise(:draft), invited("ann"))
     tab = manager.open_tab("/manage/{id}?tab=yard_rules")
     add_rule(tab, ["steel"], "Accept")
     move_clock(45m)
@@ -110,7 +110,7 @@ type Deafness = offline | behind_another | server_down
 test "a screen that can't hear from the server hides itself, and comes back with its typing" {
   set_time_limit(10m)
   play(() => {
-    (manager, id) = small_draft()
+    (manager, id) = monday_exercise(:draft)
     tab = manager.open_tab("/manage/{id}?tab=loads")
     tab.click("Add a load")
     tab.type("Name", "Wet skip")
@@ -141,7 +141,7 @@ test "a screen that can't hear from the server hides itself, and comes back with
 test "offline, use in one tab keeps both showing, and no press brings them back once they're hidden" {
   set_time_limit(5m)
   play(() => {
-    (manager, id) = small_draft()
+    (manager, id) = monday_exercise(:draft)
     (used, untouched) = (manager.open_tab("/"), manager.open_tab("/manage/{id}"))
     used.set_network(:offline)
     for _ in 0..4 {
@@ -163,7 +163,7 @@ test "offline, use in one tab keeps both showing, and no press brings them back 
 test "a tab that hid itself behind another comes back for its own manager, and for nobody else" {
   set_time_limit(5m)
   play(() => {
-    ((manager, id), _) = (small_draft(), invited("bo"))
+    ((manager, id), _) = (monday_exercise(:draft), invited("bo"))
     behind = manager.open_tab("/manage/{id}")
     behind.hide()
     wait(45m)
@@ -183,7 +183,7 @@ test "a tab that hid itself behind another comes back for its own manager, and f
 test "a screen that hid itself while its session lived on comes back just for its own manager" {
   set_time_limit(5m)
   play(() => {
-    ((manager, id), _) = (small_draft(), invited("bo"))
+    ((manager, id), _) = (monday_exercise(:draft), invited("bo"))
     tab = manager.open_tab("/manage/{id}?tab=loads")
     tab.click("Add a load")
     tab.type("Name", "Wet skip")

@@ -1,9 +1,9 @@
 import test_tabs { css }
 import server/scenarios { wait }
 import ../share/gate { Verdict, rule }
-import ./helpers/accounts { joined, signed_in }
+import ./helpers/accounts { invited, signed_in }
 import ./helpers/actions { FeatureChange, move_to, try_rules }
-import ./helpers/fixtures { new_draft, open_exercise, small_draft }
+import ./helpers/fixtures { empty_draft, monday_exercise }
 import ./helpers/screens { add_rule }
 import ./main { play }
 
@@ -27,13 +27,13 @@ test "a manager starts an exercise, but not without a title" with test_tabs {
 test "a trainee can't start an exercise" {
   play(() => {
     creating = Server.exercises.create(Details { title: "Mine" })
-    expect joined("ann").send(creating) fails e and e.kind is :forbidden
+    expect invited("ann").send(creating) fails e and e.kind is :forbidden
   })
 }
 
 test "a manager's edit doesn't overwrite another's until they say so" with test_tabs {
   play(() => {
-    (manager, id) = new_draft()
+    (manager, id) = empty_draft()
     tab = manager.open_tab("/manage/{id}")
     tab.click("More")
     tab.click("Edit title and briefing")
@@ -61,7 +61,7 @@ test "the sample comes as a draft that's ready to open" with test_tabs {
 
 test "a copy is a draft with the same loads in the same order" with test_tabs {
   play(() => {
-    (manager, id) = open_exercise()
+    (manager, id) = monday_exercise()
     tab = manager.open_tab("/manage/{id}")
     tab.click("More")
     tab.click("Copy to a new draft")
@@ -77,7 +77,7 @@ test "a copy is a draft with the same loads in the same order" with test_tabs {
 
 test "a manager tries a checklist on a draft, and sees what a trainee would" with test_tabs {
   play(() => {
-    (manager, id) = small_draft()
+    (manager, id) = monday_exercise(:draft)
     tab = manager.open_tab("/manage/{id}")
     tab.click("Try it")
     expect tab.texts(css("#result h2")) == ["Bricks"]
@@ -91,7 +91,7 @@ test "a manager tries a checklist on a draft, and sees what a trainee would" wit
 
 test "a trial checklist isn't judged by a feature that has since been renamed" with test_tabs {
   play(() => {
-    (manager, id) = small_draft()
+    (manager, id) = monday_exercise(:draft)
     tab = manager.open_tab("/manage/{id}")
     tab.click("Try it")
     add_rule(tab, ["no wood", "no plaster", "no missing paperwork"], "Accept")
@@ -109,7 +109,7 @@ test "a trial checklist isn't judged by a feature that has since been renamed" w
 test "Try it says what a trainee's first run does, however the features change" with test_tabs {
   set_time_limit(5m)
   play(() => {
-    ((manager, id), ann) = (small_draft(), joined("ann"))
+    ((manager, id), ann) = (monday_exercise(:draft), invited("ann"))
     (asked, change) = (each("wood", "no wood", "steel", "no steel"), each(FeatureChange.all))
     tab = manager.open_tab("/manage/{id}?tab=try_out")
     var rules = List<gate.Rule>()

@@ -1,13 +1,13 @@
 import test_tabs { css }
 import server/scenarios
-import ./helpers/fixtures { new_draft }
+import ./helpers/fixtures { empty_draft }
 import ./main { play }
 
 with scenarios
 
 test "a manager adds, renames and removes features" with test_tabs {
   play(() => {
-    (manager, id) = new_draft()
+    (manager, id) = empty_draft()
     tab = manager.open_tab("/manage/{id}")
     tab.type("New feature", "\u{a0}")
     tab.click("Add feature")
@@ -25,7 +25,7 @@ test "a manager adds, renames and removes features" with test_tabs {
 
 test "a feature can't read as another does" {
   play(() => {
-    (manager, id) = new_draft()
+    (manager, id) = empty_draft()
     refused = ["Wood ", "no wood"]
     for name in refused {
       expect manager.send(Server.features.add(id, name)) fails e and e.field == "name"
@@ -40,7 +40,7 @@ test "a feature can't read as another does" {
 
 test "an exercise has up to 12 features" {
   play(() => {
-    (manager, id) = new_draft()
+    (manager, id) = empty_draft()
     for number in 5..=12 { manager.send(Server.features.add(id, "feature {number}")) }
     expect manager.send(Server.features.add(id, "one more")) fails e
       and e.message == "An exercise can have up to 12 features."
@@ -49,7 +49,7 @@ test "an exercise has up to 12 features" {
 
 test "a doubled space doesn't make a second “no wood”" {
   play(() => {
-    (manager, id) = new_draft()
+    (manager, id) = empty_draft()
     expect manager.send(Server.features.add(id, "no  wood")) fails e
       and e.message == "A rule can already ask that by using “wood”."
   })

@@ -4,9 +4,11 @@ import server/scenarios { wait }
 import ../share/gate { load, rule }
 import ./exercises
 import ./features
-import ./helpers/accounts { joined, signed_in }
+import ./helpers/accounts { invited, signed_in }
 import ./helpers/actions { move_to, set_yard_rules, try_rules }
-import ./helpers/fixtures { bos_rules, class_that_passed, new_draft, sample_rules, small_rules }
+import ./helpers/fixtures {
+  bos_rules, class_that_passed, empty_draft, sample_yard_rules, small_yard_rules,
+}
 import ./helpers/screens { gap_counts, gaps_shown }
 import ./loads
 import ./main { play }
@@ -53,7 +55,7 @@ test "the results count the gaps of the latest pass, by the present yard's rules
   play(() => {
     class = class_that_passed()
     tab = class.manager.open_tab("/manage/{class.id}")
-    _ = try_rules(joined("di"), class.id, [])
+    _ = try_rules(invited("di"), class.id, [])
     _ = try_rules(class.cy, class.id, bos_rules())
     _ = try_rules(class.cy, class.id, [])
     wait(5s)
@@ -64,7 +66,7 @@ test "the results count the gaps of the latest pass, by the present yard's rules
     set_yard_rules(class.manager, class.id, none)
     wait(5s)
     expect gap_counts(tab) == ([], [])
-    set_yard_rules(class.manager, class.id, small_rules())
+    set_yard_rules(class.manager, class.id, small_yard_rules())
     wait(5s)
     expect gap_counts(tab) == (["2", "4", "4", ""], ["0", "2", "2", ""])
   })
@@ -119,8 +121,8 @@ test "a checklist can pass the sample, and accept big slabs with suspected asbes
     manager = signed_in("admin")
     id = manager.send(Server.exercises.create_sample())
     move_to(manager, id, :open)
-    rules = [rule(["big slabs", "no steel"], :accept)] + sample_rules()
-    expect try_rules(joined("ann"), id, rules) is none
+    rules = [rule(["big slabs", "no steel"], :accept)] + sample_yard_rules()
+    expect try_rules(invited("ann"), id, rules) is none
     tab = manager.open_tab("/manage/{id}")
     expect gap_counts(tab) == (["30"], ["30"])
     tab.click("ann")
@@ -137,7 +139,7 @@ test "a checklist can pass the sample, and accept big slabs with suspected asbes
 
 test "with twelve features, a pass can have 4,095 gaps" {
   play(() => {
-    (manager, id) = new_draft()
+    (manager, id) = empty_draft()
     for usual in manager.send(Server.exercises.setup(id)).features {
       manager.send(Server.features.remove(id, usual))
     }
@@ -147,7 +149,7 @@ test "with twelve features, a pass can have 4,095 gaps" {
     asked = List.filled_by(12, at => "no f{at + 1}")
     set_yard_rules(manager, id, [rule(asked.map(it => it[..]), :accept)])
     move_to(manager, id, :open)
-    expect try_rules(joined("ann"), id, [rule([], :accept)]) is none
+    expect try_rules(invited("ann"), id, [rule([], :accept)]) is none
 
     tab = manager.open_tab("/manage/{id}")
     expect gap_counts(tab) == (["4,095"], ["4,095"])

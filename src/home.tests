@@ -1,26 +1,26 @@
 import test_tabs { css }
 import server/scenarios
-import ./helpers/accounts { joined, signed_in }
+import ./helpers/accounts { invited, signed_in }
 import ./helpers/actions { move_to, try_rules }
-import ./helpers/fixtures { open_exercise, passing_rules, small_draft }
+import ./helpers/fixtures { monday_exercise, monday_solution }
 import ./main { play }
 
 with scenarios, test_tabs
 
 test "a new yard tells each person what comes next" {
   play(() => {
-    expect joined("ann").open_tab("/").is_visible("No exercise is open yet")
+    expect invited("ann").open_tab("/").is_visible("No exercise is open yet")
     expect signed_in("admin").open_tab("/").is_visible("Set your first exercise")
   })
 }
 
 test "a trainee's list has no drafts and only their own figures, and a manager's has everyone's" {
   play(() => {
-    (ann, bo, cy) = (joined("ann"), joined("bo"), joined("cy"))
+    (ann, bo, cy) = (invited("ann"), invited("bo"), invited("cy"))
     ((manager, first), (_, closed), _, _) =
-      (open_exercise(), open_exercise(), open_exercise(), small_draft())
+      (monday_exercise(), monday_exercise(), monday_exercise(), monday_exercise(:draft))
     for trainee in [copy ann, copy bo, copy cy] { _ = try_rules(trainee, first, []) }
-    _ = try_rules(ann, first, passing_rules())
+    _ = try_rules(ann, first, monday_solution())
     _ = try_rules(ann, first, [])  // This doesn't take her pass away.
     _ = try_rules(bo, closed, [])
     move_to(manager, closed, :closed)

@@ -2,9 +2,9 @@
 import test_tabs { css }
 import server/scenarios { kill, move_clock, start, wait }
 import ../share/gate { rule }
-import ./helpers/accounts { is_refused, joined, signed_in }
+import ./helpers/accounts { invited, is_refused, signed_in }
 import ./helpers/actions { try_rules, versions_of }
-import ./helpers/fixtures { open_exercise }
+import ./helpers/fixtures { monday_exercise }
 import ./helpers/screens { asks_for_sign_in }
 import ./main { play }
 
@@ -12,7 +12,7 @@ with scenarios, test_tabs
 
 test "with its only tab closed, a sign-in is there after 20 minutes and gone after 45" {
   play(() => {
-    client = if each(false, true) { signed_in("admin") } else { joined("ann") }
+    client = if each(false, true) { signed_in("admin") } else { invited("ann") }
     client.open_tab("/").close()
     away = each(19m, 20m, 45m)
     wait(away)
@@ -25,7 +25,7 @@ test "with its only tab closed, a sign-in is there after 20 minutes and gone aft
 test "an edit every 15 minutes keeps both of a trainee's tabs signed in for two hours" {
   set_time_limit(5m)
   play(() => {
-    ((_, id), ann) = (open_exercise(), joined("ann"))
+    ((_, id), ann) = (monday_exercise(), invited("ann"))
     (untouched, tab) = (ann.open_tab("/"), ann.open_tab("/exercises/{id}"))
     for _ in 0..8 {
       wait(15m)
@@ -42,7 +42,7 @@ test "an edit every 15 minutes keeps both of a trainee's tabs signed in for two 
 test "results that update by themselves end, while their manager works on another computer" {
   set_time_limit(5m)
   play(() => {
-    ((first, id), ann) = (open_exercise(), joined("ann"))
+    ((first, id), ann) = (monday_exercise(), invited("ann"))
     (left, used) =
       (first.open_tab("/manage/{id}"), signed_in("admin").open_tab("/", browser: "second"))
     for runs in 1..=9 {
@@ -64,7 +64,7 @@ type Use = key | key_in_dialog | click | touch | back | page_with_no_account | n
 test "each kind of use keeps a sign-in for 20 minutes more, and for less than 45" {
   set_time_limit(10m)
   play(() => {
-    (manager, id) = open_exercise()
+    (manager, id) = monday_exercise()
     kind = each(Use.all)
     tab = manager.open_tab("/people")
     tab.click("Exercises")
@@ -88,7 +88,7 @@ test "each kind of use keeps a sign-in for 20 minutes more, and for less than 45
 
 test "a use counts from its own time, though its tab is closed before the next report" {
   play(() => {
-    ann = joined("ann")
+    ann = invited("ann")
     tab = ann.open_tab("/")
     wait(59s)
     tab.press("a")
@@ -100,7 +100,7 @@ test "a use counts from its own time, though its tab is closed before the next r
 
 test "a use still counts if the server restarts or crashes just after it" {
   play(() => {
-    ann = joined("ann")
+    ann = invited("ann")
     tab = ann.open_tab("/")
     wait(19m)
     tab.press("a")
@@ -114,7 +114,7 @@ test "a use still counts if the server restarts or crashes just after it" {
 test "a use while the network is down counts once it's back, but never past the 45 minutes" {
   set_time_limit(5m)
   play(() => {
-    ann = joined("ann")
+    ann = invited("ann")
     tab = ann.open_tab("/")
     (before, outage, is_kept) = each((19m, 5m, true), (2m, 9m, false), (2m, 22m, false))
     wait(before)
@@ -132,7 +132,7 @@ type Event = tab_shown | network_back | restart | more_tabs | save_in_doubt
 test "nothing that a page does by itself keeps its sign-in" {
   set_time_limit(10m)
   play(() => {
-    (manager, id) = open_exercise()
+    (manager, id) = monday_exercise()
     event = each(Event.all)
     tab = manager.open_tab("/manage/{id}")
     match event {
@@ -163,7 +163,7 @@ test "nothing that a page does by itself keeps its sign-in" {
 test "a sign-in that's always in use still ends after 30 days" {
   set_time_limit(5m)
   play(() => {
-    ann = joined("ann")
+    ann = invited("ann")
     for _ in 1..(30 * 72) {
       move_clock(20m)
       expect not is_refused(ann)

@@ -4,7 +4,7 @@ import server/scenarios { TestClient, wait }
 import ../share/gate { load }
 import ./exercises
 import ./helpers/actions { FeatureChange }
-import ./helpers/fixtures { new_draft, small_draft }
+import ./helpers/fixtures { empty_draft, monday_exercise }
 import ./main { play }
 
 with scenarios
@@ -15,7 +15,7 @@ fn saved_loads(manager: TestClient, id: Str) -> List<SavedLoad> {
 
 test "a manager adds a load, edits it and removes it" with test_tabs {
   play(() => {
-    (manager, id) = new_draft()
+    (manager, id) = empty_draft()
     tab = manager.open_tab("/manage/{id}")
     tab.click("Add a load")
     tab.type("Name", "Stud wall")
@@ -46,7 +46,7 @@ test "a manager adds a load, edits it and removes it" with test_tabs {
 
 test "two loads with the same features can't have different verdicts" {
   play(() => {
-    (manager, id) = new_draft()
+    (manager, id) = empty_draft()
     manager.send(Server.loads.add(id, load("Shed", ["wood", "steel"], :sort)))
     manager.send(Server.loads.add(id, load("Barn", ["steel", "wood"], :sort)))
     expect manager.send(
@@ -62,7 +62,7 @@ test "two loads with the same features can't have different verdicts" {
 test "of three contradicting loads that are added at once, one is saved" {
   play(() => {
     simulate(only: [], () => {
-      (manager, id) = new_draft()
+      (manager, id) = empty_draft()
       replies = tasks.map_index(3, i => {
         manager.post_call(Server.loads.add(id, load("Shed", ["wood"], gate.Verdict.all[i])))
       })
@@ -75,7 +75,7 @@ test "of three contradicting loads that are added at once, one is saved" {
 
 test "a load isn't edited or removed from a screen that's out of date" {
   play(() => {
-    (manager, id) = new_draft()
+    (manager, id) = empty_draft()
     manager.send(Server.loads.add(id, load("Shed", ["wood"], :sort)))
     shed = copy saved_loads(manager, id)[0]
     change = Server.loads.update(id, shed.id, Edit.of(shed.load, load("Barn", [], :accept)))
@@ -88,7 +88,7 @@ test "a load isn't edited or removed from a screen that's out of date" {
 
 test "loads have only the exercise's features, through a renaming or a removal" {
   play(() => {
-    (manager, id) = new_draft()
+    (manager, id) = empty_draft()
     expect manager.send(Server.loads.add(id, load("Window", ["glass"], :sort))) fails e
       and e.message == "“glass” is no longer one of this exercise's features."
 
@@ -102,7 +102,7 @@ test "loads have only the exercise's features, through a renaming or a removal" 
 
 test "an exercise has up to 60 loads" {
   play(() => {
-    (manager, id) = new_draft()
+    (manager, id) = empty_draft()
     for number in 1..=60 {
       manager.send(Server.loads.add(id, load("Load {number}", [], :accept)))
     }
@@ -114,7 +114,7 @@ test "an exercise has up to 60 loads" {
 
 test "a load can still be saved if a feature that's ticked for it is renamed" with test_tabs {
   play(() => {
-    (manager, id) = new_draft()
+    (manager, id) = empty_draft()
     tab = manager.open_tab("/manage/{id}")
     tab.click("Add a load")
     tab.type("Name", "Beams")
@@ -134,7 +134,7 @@ test "a load can still be saved if a feature that's ticked for it is renamed" wi
 test "a load's form saves just the boxes that show, however the features change" with test_tabs {
   set_time_limit(5m)
   play(() => {
-    (manager, id) = small_draft()
+    (manager, id) = monday_exercise(:draft)
     tab = manager.open_tab("/manage/{id}")
     is_new = each(true, false)
     tab.click(if is_new { "Add a load" } else { "Edit Fence" })

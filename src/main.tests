@@ -6,7 +6,7 @@ import server/mail
 import server/members
 import server/scenarios
 import server/verbs { Verbs }
-import ./helpers/accounts { joined }  // so that stet eval has it
+import ./helpers/accounts { invited }  // so that stet eval has it
 import ./mail_settings
 
 // Put any settings that the server needs here, as in "LIMIT=5".

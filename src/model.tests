@@ -6,9 +6,9 @@ import ../share/gaps { GapCount }
 import ../share/gate { Condition, Load, Rule, Verdict }
 import ../share/judging { Outcome }
 import ../share/progress { Standing }
-import ./helpers/accounts { joined }
+import ./helpers/accounts { invited }
 import ./helpers/actions { as_seen, move_to, versions_of }
-import ./helpers/fixtures { new_draft }
+import ./helpers/fixtures { empty_draft }
 import ./home { Turnout }
 import ./loads
 import ./main { play }
@@ -186,7 +186,7 @@ test "the server agrees with a plain model of the rules" (
 ) with scenarios {
   set_time_limit(3m)
   play(() => {
-    ((manager, id), trainees) = (new_draft(), Trainee.all.map(it => joined(it.name)))
+    ((manager, id), trainees) = (empty_draft(), Trainee.all.map(it => invited(it.name)))
     var yard = Yard { verdicts, trucks, rounds: [trucks.size] }
     for at in 0..yard.trucks.size { manager.send(Server.loads.add(id, yard.load(at))) }
     move_to(manager, id, :open)

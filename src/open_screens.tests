@@ -2,9 +2,9 @@
 import test_tabs { BrowserTab, css, open_tab }
 import server/scenarios { anonymous, checkpoint, move_clock, wait }
 import ../share/gate { rule }
-import ./helpers/accounts { invited, joined, mailed_code, signed_in }
+import ./helpers/accounts { id_of, invited, mailed_code, signed_in }
 import ./helpers/actions { move_to, try_rules, versions_of }
-import ./helpers/fixtures { open_exercise, small_yard }
+import ./helpers/fixtures { monday_exercise, small_exercise }
 import ./helpers/screens { add_rule, sign_in_by_form }
 import ./main { play }
 import ./people
@@ -52,7 +52,7 @@ fn follow_link(tab: BrowserTab, code: Str) {
 
 test "signing out erases the edits that weren't run, so the next trainee sees none" {
   play(() => {
-    ((_, id), _, bo) = (open_exercise(), joined("ann"), joined("bo"))
+    ((_, id), _, bo) = (monday_exercise(), invited("ann"), invited("bo"))
     tab = left_by_ann(id)
     other_tab = open_tab("/exercises/{id}")
     expect other_tab.texts(css(".editor .chip")) == ["plaster ×", "steel ×"]
@@ -75,9 +75,9 @@ test "signing out erases the edits that weren't run, so the next trainee sees no
 
 test "if a session ends by itself, the next trainee to sign in sees none of its work" {
   play(() => {
-    ((manager, id), (_, ann_id), bo) = (open_exercise(), invited("ann"), joined("bo"))
+    ((manager, id), _, bo) = (monday_exercise(), invited("ann"), invited("bo"))
     tab = left_by_ann(id)
-    manager.send(Server.people.set_disabled(ann_id, true))
+    manager.send(Server.people.set_disabled(id_of(manager, "ann"), true))
     wait(1m)
     expect tab.is_visible("Your session has ended.") and not tab.is_visible("Ceiling")
     if each(false, true) { tab.reload() }  // Bo signs in over her screen, or on a new one.
@@ -91,7 +91,7 @@ test "if a session ends by itself, the next trainee to sign in sees none of its 
 test "a sign-in that runs out costs a trainee no edits, whoever uses the browser meanwhile" {
   set_time_limit(5m)
   play(() => {
-    ((_, id), _, _) = (open_exercise(), joined("ann"), joined("bo"))
+    ((_, id), _, _) = (monday_exercise(), invited("ann"), invited("bo"))
     tab = left_by_ann(id)
     wait(1h)
     expect tab.is_visible("Your session has ended.") and not tab.is_visible(css(".editor .chip"))
@@ -119,7 +119,7 @@ test "a sign-in that runs out costs a trainee no edits, whoever uses the browser
 test "a mailed link ends a trainee's sign-in, and only Sign out erases her edits" {
   set_time_limit(5m)
   play(() => {
-    ((_, id), _) = (small_yard(), joined("ann"))
+    ((_, id), _) = (small_exercise(), invited("ann"))
     tab = open_tab("/")
     come_back(tab, "ann", id)
     add_rule(tab, ["steel"], "Sort")
@@ -147,7 +147,7 @@ fn come_back(tab: BrowserTab, name: Str, id: Str) {
 
 test "edits that an earlier build stored come back, and don't replace later ones" {
   play(() => {
-    ((_, id), ann) = (open_exercise(), joined("ann"))
+    ((_, id), ann) = (monday_exercise(), invited("ann"))
     tab = ann.open_tab("/")
     steel = `{"conditions":[{"feature":"steel","is_present":true}],"verdict":"sort"}`
     tab.store(:local, "checklist {id}", `{"lines":[{"id":1,"rule":` + steel + "}]}")
@@ -166,9 +166,9 @@ test "edits that an earlier build stored come back, and don't replace later ones
 
 test "a screen whose session has ended doesn't come back for someone who signs in beside it" {
   play(() => {
-    ((manager, id), (_, ann_id), _) = (open_exercise(), invited("ann"), joined("bo"))
+    ((manager, id), _, _) = (monday_exercise(), invited("ann"), invited("bo"))
     left = left_by_ann(id)
-    manager.send(Server.people.set_disabled(ann_id, true))
+    manager.send(Server.people.set_disabled(id_of(manager, "ann"), true))
     wait(1m)
     beside = open_tab("/exercises/{id}")
     sign_in_by_form(beside, "bo", "a-password")
@@ -181,7 +181,7 @@ test "a screen whose session has ended doesn't come back for someone who signs i
 test "a screen that's left open for five days keeps its edits, and then follows and runs again" {
   set_time_limit(10m)
   play(() => {
-    ((_, id), _) = (open_exercise(), joined("ann"))
+    ((_, id), _) = (monday_exercise(), invited("ann"))
     tab = left_by_ann(id)
 
     // In a jump, the page's timers all run while the server's clock stands still. If the page is
@@ -203,7 +203,7 @@ test "a screen that's left open for five days keeps its edits, and then follows 
 
 test "after a month the screen hides its work until its trainee signs in again" {
   play(() => {
-    ((_, id), _) = (open_exercise(), joined("ann"))
+    ((_, id), _) = (monday_exercise(), invited("ann"))
     tab = left_by_ann(id)
     move_clock(24h * 31)
     wait(1m)
@@ -215,16 +215,16 @@ test "after a month the screen hides its work until its trainee signs in again" 
 
 test "a screen whose session has ended stops asking, and follows again after a sign-in" {
   play(() => {
-    ((manager, id), (_, ann_id)) = (open_exercise(), invited("ann"))
+    ((manager, id), _) = (monday_exercise(), invited("ann"))
     tab = left_by_ann(id)
-    manager.send(Server.people.set_disabled(ann_id, true))
+    manager.send(Server.people.set_disabled(id_of(manager, "ann"), true))
     wait(2m)
     since = checkpoint()
     wait(5m)
     expect not since.was_logged("status 401")
 
     // She signs in over this screen, or in another tab.
-    manager.send(Server.people.set_disabled(ann_id, false))
+    manager.send(Server.people.set_disabled(id_of(manager, "ann"), false))
     sign_in_by_form(if each(false, true) { open_tab("/") } else { tab }, "ann", "a-password")
     move_to(manager, id, :closed)
     wait(5s)
@@ -234,7 +234,7 @@ test "a screen whose session has ended stops asking, and follows again after a s
 
 test "a trainee's browser never receives a hidden load, or another trainee's work" {
   play(() => {
-    ((manager, id), _, bo) = (open_exercise(), joined("ann"), joined("bo"))
+    ((manager, id), _, bo) = (monday_exercise(), invited("ann"), invited("bo"))
     tab = left_by_ann(id)
     home = open_tab("/")
     expect try_rules(bo, id, [rule(["missing paperwork"], :accept)]) == "Stray skip"

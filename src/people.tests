@@ -28,7 +28,7 @@ test "an admin invites someone as a manager, demotes them, and disables them"
 test "a withdrawn invitation lets nobody in, even once its address is invited again"
     with scenarios, test_tabs {
   play(() => {
-    (manager, _) = invited("ann", :manager)
+    manager = invited("ann", :manager)
     office = manager.open_tab("/people")
     old_code = invite_bo(office)
     office.click("Delete bo@example.com")
@@ -72,7 +72,7 @@ fn invite_bo(office: BrowserTab) -> Text {
 
 test "a manager can't give a role, or change their equals or an admin" with scenarios {
   play(() => {
-    ((ann, _), _) = (invited("ann", :manager), invited("bo", :manager))
+    (ann, _) = (invited("ann", :manager), invited("bo", :manager))
     inviting = Server.people.invite("cy", "cy@example.com", :manager)
     expect ann.send(inviting) fails e and e.kind is :forbidden
     for person in ann.send(Server.people.list()) {
@@ -83,9 +83,10 @@ test "a manager can't give a role, or change their equals or an admin" with scen
 
 test "an admin can disable another, even the first, but not themselves" with scenarios {
   play(() => {
-    ((ann, ann_id), first) = (invited("ann", :admin), signed_in("admin"))
+    (ann, first) = (invited("ann", :admin), signed_in("admin"))
     ann.send(Server.people.set_disabled(id_of(ann, "admin"), true))
     expect first.send(Server.people.list()) fails e and e.kind is :signed_out
+    ann_id = id_of(ann, "ann")
     expect ann.send(Server.people.set_disabled(ann_id, true)) fails e and e.kind is :forbidden
   })
 }

@@ -2,19 +2,19 @@
 import test_tabs { BrowserTab, css }
 import server/scenarios
 import ./features
-import ./helpers/accounts { joined }
+import ./helpers/accounts { invited }
 import ./helpers/actions { move_to }
-import ./helpers/fixtures { small_yard }
+import ./helpers/fixtures { small_exercise }
 import ./main { play }
 
 with scenarios, test_tabs
 
 // Returns Ann's screen for Small, with these features added.
 fn editor_with(added: [Str]) -> BrowserTab {
-  (manager, id) = small_yard(:draft)
+  (manager, id) = small_exercise(:draft)
   for name in added { manager.send(Server.features.add(id, Text(name))) }
   move_to(manager, id, :open)
-  joined("ann").open_tab("/exercises/{id}")
+  invited("ann").open_tab("/exercises/{id}")
 }
 
 test "Enter picks a name that's typed in full, and otherwise the first that has the words" {

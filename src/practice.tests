@@ -2,9 +2,9 @@ import tasks
 import server/scenarios { anonymous, kill, start }
 import ../share/gate { rule }
 import ./exercises
-import ./helpers/accounts { joined }
+import ./helpers/accounts { invited }
 import ./helpers/actions { move_to, try_rules, versions_of }
-import ./helpers/fixtures { open_exercise, passing_rules, small_draft }
+import ./helpers/fixtures { monday_exercise, monday_solution }
 import ./main { play }
 import ./stages
 
@@ -12,20 +12,20 @@ with scenarios
 
 test "each run reveals one mistake, with wrongly accepted loads first, until the list passes" {
   play(() => {
-    ((_, id), ann) = (open_exercise(), joined("ann"))
+    ((_, id), ann) = (monday_exercise(), invited("ann"))
     expect try_rules(ann, id, [rule(["plaster"], :accept)]) == "Ceiling"
     expect try_rules(ann, id, []) == "Bricks"
     expect try_rules(ann, id, [rule(["no plaster"], :accept)]) == "Fence"
     expect try_rules(ann, id, [rule(["wood"], :sort), rule(["no plaster"], :accept)])
       == "Stray skip"
-    expect try_rules(ann, id, passing_rules()) is none
+    expect try_rules(ann, id, monday_solution()) is none
     expect versions_of(ann, id).size == 5
   })
 }
 
 test "a load that a trainee has seen comes up again before a new one, but only for them" {
   play(() => {
-    ((_, id), ann, bo) = (open_exercise(), joined("ann"), joined("bo"))
+    ((_, id), ann, bo) = (monday_exercise(), invited("ann"), invited("bo"))
     expect try_rules(ann, id, [rule(["plaster"], :accept)]) == "Ceiling"
     expect try_rules(ann, id, [rule([], :accept)]) == "Ceiling"
     expect try_rules(bo, id, [rule([], :accept)]) == "Fence"
@@ -35,7 +35,7 @@ test "a load that a trainee has seen comes up again before a new one, but only f
 
 test "a checklist that's unchanged or makes no sense is refused, and isn't a version" {
   play(() => {
-    ((_, id), ann) = (open_exercise(), joined("ann"))
+    ((_, id), ann) = (monday_exercise(), invited("ann"))
     _ = try_rules(ann, id, [])
     expect try_rules(ann, id, []) fails e
       and e.message == "You've just run this checklist, as version 1. Change something first."
@@ -48,14 +48,14 @@ test "a checklist that's unchanged or makes no sense is refused, and isn't a ver
 
 test "a draft is hidden, and a closed exercise can be read but not run" {
   play(() => {
-    ((manager, id), ann) = (small_draft(), joined("ann"))
+    ((manager, id), ann) = (monday_exercise(:draft), invited("ann"))
     expect versions_of(ann, id) fails e and e.kind is :not_found
     expect try_rules(ann, id, []) fails e and e.kind is :not_found
 
     move_to(manager, id, :open)
     _ = try_rules(ann, id, [])
     move_to(manager, id, :closed)
-    expect try_rules(ann, id, passing_rules()) fails e
+    expect try_rules(ann, id, monday_solution()) fails e
       and e.message == "The manager has closed this exercise."
     expect versions_of(ann, id).size == 1
   })
@@ -63,7 +63,7 @@ test "a draft is hidden, and a closed exercise can be read but not run" {
 
 test "neither a manager nor a visitor can run a checklist" {
   play(() => {
-    (manager, id) = open_exercise()
+    (manager, id) = monday_exercise()
     expect try_rules(manager, id, []) fails e and e.kind is :forbidden
     expect try_rules(anonymous(), id, []) fails e and e.kind is :signed_out
   })
@@ -71,19 +71,19 @@ test "neither a manager nor a visitor can run a checklist" {
 
 test "a trainee has up to 200 runs" {
   play(() => {
-    ((_, id), ann) = (open_exercise(), joined("ann"))
+    ((_, id), ann) = (monday_exercise(), invited("ann"))
     for count in 0..200 {
       ann.send(Server.practice.run(id, List.filled(count % 2, rule([], :sort))))
     }
 
-    expect try_rules(ann, id, passing_rules()) fails e and e.message.contains("all 200 runs")
+    expect try_rules(ann, id, monday_solution()) fails e and e.message.contains("all 200 runs")
   })
 }
 
 test "runs from several devices at once each become a version" {
   play(() => {
     simulate(only: [], () => {
-      ((_, id), ann, bo) = (open_exercise(), joined("ann"), joined("bo"))
+      ((_, id), ann, bo) = (monday_exercise(), invited("ann"), invited("bo"))
       devices = [copy ann, copy ann, copy ann, copy bo]
       replies = tasks.map_index(4, i => {
         devices[i].post_call(Server.practice.run(id, List.filled(i, rule([], :sort))))
@@ -99,7 +99,7 @@ test "runs from several devices at once each become a version" {
 test "if a first run races with going back to a draft, just one of them works" {
   play(() => {
     simulate(only: [], () => {
-      ((manager, id), ann) = (open_exercise(), joined("ann"))
+      ((manager, id), ann) = (monday_exercise(), invited("ann"))
       seen = calls.Seen.of(manager.send(Server.exercises.setup(id)))
       replies = tasks.map_index(2, i => match i {
         0 => manager.post_call(Server.stages.move(seen, :draft))
@@ -114,7 +114,7 @@ test "if a first run races with going back to a draft, just one of them works" {
 
 test "a run is saved once, even if the server crashes or its disk fails, and outlasts a restart" {
   play(() => {
-    ((_, id), ann) = (open_exercise(), joined("ann"))
+    ((_, id), ann) = (monday_exercise(), invited("ann"))
     same_call = ann.with_header("idempotency-key", "first-run")
     _ = simulate(() => same_call.post_call(Server.practice.run(id, [])))
     same_call.send(Server.practice.run(id, []))

@@ -2,9 +2,9 @@ import test_tabs { css, role }
 import server/scenarios { TestClient, kill, start, wait }
 import ../share/gate { load, rule }
 import ./exercises
-import ./helpers/accounts { invited, joined, signed_in }
+import ./helpers/accounts { id_of, invited, signed_in }
 import ./helpers/actions { move_to, next_round, try_rules }
-import ./helpers/fixtures { open_exercise, passing_rules, small_yard }
+import ./helpers/fixtures { monday_exercise, monday_solution, small_exercise }
 import ./loads
 import ./main { play }
 import ./people
@@ -13,14 +13,14 @@ with scenarios
 
 // Ann sees Ceiling twice and Bricks once, and passes. Bo has seen Bricks, and Cy hasn't started.
 fn busy_exercise() -> (TestClient, Text) {
-  (_, id) = open_exercise()
-  (bo, ann, _) = (joined("bo"), joined("ann"), joined("cy"))
+  (_, id) = monday_exercise()
+  (bo, ann, _) = (invited("bo"), invited("ann"), invited("cy"))
   _ = try_rules(bo, id, [])
   _ = try_rules(ann, id, [rule(["plaster"], :accept)])
   _ = try_rules(ann, id, [rule([], :accept)])
   _ = try_rules(ann, id, [])
   wait(3h)
-  _ = try_rules(signed_in("ann"), id, passing_rules())
+  _ = try_rules(signed_in("ann"), id, monday_solution())
   wait(10m)
   (signed_in("admin"), id)
 }
@@ -50,7 +50,7 @@ test "a manager sees how each trainee is doing, and which loads catch them out" 
 
 test "of a load that's entered twice, only the first counts as shown" with test_tabs {
   play(() => {
-    ((manager, id), ann, bo) = (small_yard(), joined("ann"), joined("bo"))
+    ((manager, id), ann, bo) = (small_exercise(), invited("ann"), invited("bo"))
     expect try_rules(ann, id, [rule([], :accept)]) == "Fence"
     manager.send(Server.loads.add(id, load("Fence", ["wood"], :sort)))
     next_round(manager, id)
@@ -75,9 +75,9 @@ test "of a load that's entered twice, only the first counts as shown" with test_
 
 test "the results follow a trainee's runs as they happen" with test_tabs {
   play(() => {
-    ((manager, id), ann) = (open_exercise(), joined("ann"))
+    ((manager, id), ann) = (monday_exercise(), invited("ann"))
     tab = manager.open_tab("/manage/{id}")
-    _ = try_rules(ann, id, passing_rules())
+    _ = try_rules(ann, id, monday_solution())
     wait(5s)
     expect tab.texts(css("tbody .standing")) == ["Passed"]
     expect tab.texts(css("tbody .examples-cell")) == ["0"]
@@ -86,7 +86,7 @@ test "the results follow a trainee's runs as they happen" with test_tabs {
 
 test "with no trainee to list, the results point to People" with test_tabs {
   play(() => {
-    (manager, id) = open_exercise()
+    (manager, id) = monday_exercise()
     tab = manager.open_tab("/manage/{id}")
     expect tab.texts(css(".empty")) == ["No trainee has joined yet. Invite them under People."]
     tab.click(css(".empty a"))
@@ -101,10 +101,13 @@ test "with no trainee to list, the results point to People" with test_tabs {
 
 test "someone who has left is listed only if they had started" {
   play(() => {
-    (manager, id) = open_exercise()
-    ((ann, ann_id), (_, bo_id)) = (invited("ann"), invited("bo"))
+    (manager, id) = monday_exercise()
+    (ann, _) = (invited("ann"), invited("bo"))
     _ = try_rules(ann, id, [])
-    for gone in [ann_id, bo_id] { manager.send(Server.people.set_disabled(gone, true)) }
+    for gone in ["ann", "bo"] {
+      manager.send(Server.people.set_disabled(id_of(manager, gone), true))
+    }
+
     expect manager.send(Server.results.of_exercise(id)).map(it => it.name) == ["ann"]
   })
 }
@@ -121,7 +124,8 @@ test "an exercise that's been started can't go back to a draft" with test_tabs {
 
 test "a trainee can't read the results, even their own, or the loads" {
   play(() => {
-    ((_, id), (ann, ann_id)) = (open_exercise(), invited("ann"))
+    ((manager, id), ann) = (monday_exercise(), invited("ann"))
+    ann_id = id_of(manager, "ann")
     expect ann.send(Server.results.of_exercise(id)) fails e and e.kind is :forbidden
     expect ann.send(Server.results.of_trainee(id, ann_id)) fails e and e.kind is :forbidden
     expect ann.send(Server.exercises.setup(id)) fails e and e.kind is :forbidden

@@ -2,12 +2,12 @@
 import test_tabs { css }
 import server/scenarios { kill, start, wait }
 import ../share/gate { load, rule }
-import ./helpers/accounts { invited, joined }
+import ./helpers/accounts { invited }
 import ./helpers/actions {
   as_seen, load_names, move_to, next_round, set_yard_rules, try_rules, yard_rules_of,
 }
 import ./helpers/fixtures {
-  Class, anns_rules, bos_rules, class_that_passed, class_with_waiting_loads, small_rules,
+  Class, anns_rules, bos_rules, class_that_passed, class_with_waiting_loads, small_yard_rules,
 }
 import ./helpers/screens { add_rule, click_all, gap_counts, gaps_shown, run_again }
 import ./home
@@ -30,7 +30,7 @@ test "until there's a second round, no screen names one" {
 test "a manager is asked before a round starts, and then everyone is working on it again" {
   play(() => {
     Class { manager, id, .. } = class_with_waiting_loads()
-    _ = joined("di")
+    _ = invited("di")
     tab = manager.open_tab("/manage/{id}")
     tab.click("Start round 2")
     expect tab.has_text(css("dialog"), "This puts 2 waiting loads in play")
@@ -73,7 +73,7 @@ test "a round is refused while a waiting load disagrees, and starts once that's 
 test "a second manager who confirms on an older screen starts no further round" {
   play(() => {
     Class { manager, id, .. } = class_with_waiting_loads()
-    tab = invited("mo", :manager).0.open_tab("/manage/{id}")
+    tab = invited("mo", :manager).open_tab("/manage/{id}")
     tab.click("Start round 2")
     next_round(manager, id)
     is_more_waiting = each(false, true)
@@ -116,7 +116,7 @@ test "a trainee is told to run again, and may do so unchanged" {
     expect tab.texts(css(".stats > div"))
       == ["Examples needed 0", "Versions 2", "Shortest pass 3 rules"]
     expect tab.texts(css("[role=tab]")) == ["Version 2 Round 2 Passed", "Version 1 Round 1 Passed"]
-    expect not joined("di").open_tab("/exercises/{id}").is_visible(run_again)
+    expect not invited("di").open_tab("/exercises/{id}").is_visible(run_again)
   })
 }
 
@@ -149,7 +149,7 @@ test "a trainee's unrun edits stay through a new round" {
 fn class_in_round_two() -> Class {
   class = class_with_waiting_loads()
   next_round(class.manager, class.id)
-  expect try_rules(class.cy, class.id, small_rules()) is none
+  expect try_rules(class.cy, class.id, small_yard_rules()) is none
   expect try_rules(class.bo, class.id, bos_rules()) == "Formwork"
   expect try_rules(class.ann, class.id, anns_rules()) == "Stud wall"
   mended = [rule(["wood", "plaster"], :refuse)] + anns_rules()
@@ -201,7 +201,7 @@ fn class_with_lintels() -> Class {
   class = class_in_round_two()
   Class { manager, id, cy, .. } = class
   expect set_yard_rules(manager, id, anns_rules()) fails e and e.message.contains("“Stud wall”")
-  expect yard_rules_of(manager, id) == small_rules()
+  expect yard_rules_of(manager, id) == small_yard_rules()
   sent = (cy.send(Server.practice.sheet(id)), cy.send(Server.home.cards()))
   set_yard_rules(manager, id, sorting("steel"))
   expect (cy.send(Server.practice.sheet(id)), cy.send(Server.home.cards())) == sent

@@ -4,12 +4,12 @@ import tasks
 import server/scenarios { anonymous }
 import ../share/gate { load, rule }
 import ./exercises
-import ./helpers/accounts { joined }
+import ./helpers/accounts { invited }
 import ./helpers/actions {
   as_seen, load_names, move_to, next_round, set_yard_rules, try_rules, versions_of,
 }
 import ./helpers/fixtures {
-  Class, anns_rules, bos_rules, class_with_waiting_loads, small_rules, small_yard,
+  Class, anns_rules, bos_rules, class_with_waiting_loads, small_exercise, small_yard_rules,
 }
 import ./loads
 import ./main { play }
@@ -26,7 +26,7 @@ test "a round puts all the waiting loads in play, and a checklist may then be ru
     next_round(manager, id)
     expect load_names(manager, id) == (["Bricks", "Fence", "Ceiling", "Stud wall", "Formwork"], [])
 
-    expect try_rules(cy, id, small_rules()) is none
+    expect try_rules(cy, id, small_yard_rules()) is none
     expect try_rules(bo, id, bos_rules()) == "Formwork"
     expect try_rules(ann, id, anns_rules()) == "Stud wall"
     expect try_rules(ann, id, anns_rules()) fails e and e.message.starts_with("You've just run")
@@ -41,7 +41,7 @@ test "a round puts all the waiting loads in play, and a checklist may then be ru
 
 test "a load that was revealed in an earlier round still counts as seen" {
   play(() => {
-    ((manager, id), ann, bo) = (small_yard(), joined("ann"), joined("bo"))
+    ((manager, id), ann, bo) = (small_exercise(), invited("ann"), invited("bo"))
     expect try_rules(ann, id, [rule(["wood"], :sort), rule([], :accept)]) == "Ceiling"
     manager.send(Server.loads.add(id, load("Shed", ["wood", "steel"], :sort)))
     next_round(manager, id)
@@ -52,7 +52,7 @@ test "a load that was revealed in an earlier round still counts as seen" {
 
 test "a round needs an open exercise, and a waiting load that the yard's rules get right" {
   play(() => {
-    (manager, id) = small_yard(:draft)
+    (manager, id) = small_exercise(:draft)
     expect next_round(manager, id) fails e and e.message.contains("only in an open exercise")
     move_to(manager, id, :open)
     expect next_round(manager, id) fails e and e.message.starts_with("Add a load")
@@ -84,7 +84,7 @@ test "a round isn't started if the loads or the yard's rules have changed since 
         _ = manager.send(Server.loads.update(id, formwork.id, change))
       }
       "remove" => manager.send(Server.loads.remove(id, Seen.of(formwork)))
-      "replace" => set_yard_rules(manager, id, small_rules() + [rule([], :sort)])
+      "replace" => set_yard_rules(manager, id, small_yard_rules() + [rule([], :sort)])
       else => set_yard_rules(manager, id, none)
     }
 
@@ -95,7 +95,7 @@ test "a round isn't started if the loads or the yard's rules have changed since 
 test "if two managers start a round as a trainee runs, one starts, and the run is of one round" {
   play(() => {
     simulate(only: [], () => {
-      ((manager, id), ann) = (small_yard(), joined("ann"))
+      ((manager, id), ann) = (small_exercise(), invited("ann"))
       manager.send(Server.loads.add(id, load("Stud wall", ["wood", "plaster"], :refuse)))
       seen = as_seen(manager, id)
       replies = tasks.map_index(3, i => match i {
@@ -113,7 +113,7 @@ test "if two managers start a round as a trainee runs, one starts, and the run i
 
 test "a copy, or an unstarted exercise that's put back to draft, has every load in its round 1" {
   play(() => {
-    (manager, id) = small_yard()
+    (manager, id) = small_exercise()
     manager.send(Server.loads.add(id, load("Shed", ["wood"], :sort)))
     next_round(manager, id)
     manager.send(Server.loads.add(id, load("Beams", ["steel"], :accept)))
@@ -128,14 +128,14 @@ test "a copy, or an unstarted exercise that's put back to draft, has every load 
 
 test "the 200 runs cover all rounds" {
   play(() => {
-    ((manager, id), ann) = (small_yard(), joined("ann"))
+    ((manager, id), ann) = (small_exercise(), invited("ann"))
     for count in 0..200 {
       ann.send(Server.practice.run(id, List.filled(count % 2, rule([], :sort))))
     }
 
     manager.send(Server.loads.add(id, load("Shed", ["wood"], :sort)))
     next_round(manager, id)
-    expect try_rules(ann, id, small_rules()) fails e and e.message.contains("all 200 runs")
+    expect try_rules(ann, id, small_yard_rules()) fails e and e.message.contains("all 200 runs")
   })
 }
 
@@ -146,8 +146,8 @@ test "only a manager can read, save or clear the yard's rules, or start a round"
     for (outsider, status) in [(ann, 403), (anonymous(), 401)] {
       replies = [
         outsider.post_call(Server.exercises.setup(id)),
-        outsider.post_call(Server.yard_rules.set(id, Edit.of(some(small_rules()), some([])))),
-        outsider.post_call(Server.yard_rules.set(id, Edit.of(some(small_rules()), none))),
+        outsider.post_call(Server.yard_rules.set(id, Edit.of(some(small_yard_rules()), some([])))),
+        outsider.post_call(Server.yard_rules.set(id, Edit.of(some(small_yard_rules()), none))),
         outsider.post_call(Server.stages.start_round(seen)),
       ]
       expect replies.all(reply => reply.status() == status)

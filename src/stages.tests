@@ -4,7 +4,7 @@ import server/scenarios
 import ../share/gate { load }
 import ./features
 import ./helpers/actions { as_seen, move_to }
-import ./helpers/fixtures { new_draft, open_exercise, small_draft }
+import ./helpers/fixtures { empty_draft, monday_exercise }
 import ./home
 import ./loads
 import ./main { play }
@@ -13,7 +13,7 @@ with scenarios
 
 test "a manager opens an exercise, closes it, and takes it back to a draft" with test_tabs {
   play(() => {
-    (manager, id) = small_draft()
+    (manager, id) = monday_exercise(:draft)
     tab = manager.open_tab("/manage/{id}")
     expect tab.is_visible("1 to accept, 1 to sort, 3 to refuse")
     tab.click("Open to trainees")
@@ -35,7 +35,7 @@ test "a manager opens an exercise, closes it, and takes it back to a draft" with
 
 test "an exercise with no loads can't be opened, and a draft can't be closed" {
   play(() => {
-    (manager, id) = new_draft()
+    (manager, id) = empty_draft()
     expect move_to(manager, id, :open) fails e
       and e.message == "Add a load before you open the exercise."
     expect move_to(manager, id, :closed) fails e and e.message.starts_with("A draft hasn't")
@@ -44,7 +44,7 @@ test "an exercise with no loads can't be opened, and a draft can't be closed" {
 
 test "once it's open or closed, nothing changes an exercise's features or its loads in play" {
   play(() => {
-    (manager, id) = open_exercise()
+    (manager, id) = monday_exercise()
     move_to(manager, id, each(:open, :closed))
     bricks = copy as_seen(manager, id).value.loads[0]
     refusals = [
@@ -61,7 +61,7 @@ test "once it's open or closed, nothing changes an exercise's features or its lo
 
 test "a draft isn't opened or deleted if a load has been added since it was seen" {
   play(() => {
-    (manager, id) = small_draft()
+    (manager, id) = monday_exercise(:draft)
     seen = as_seen(manager, id)
     manager.send(Server.loads.add(id, load("Beam", ["steel"], :sort)))
     expect manager.send(Server.stages.move(seen, :open)) fails e and e.code == "changed_elsewhere"
@@ -71,7 +71,7 @@ test "a draft isn't opened or deleted if a load has been added since it was seen
 
 test "a late Close doesn't undo a newer Reopen" {
   play(() => {
-    (manager, id) = open_exercise()
+    (manager, id) = monday_exercise()
     late_close = Server.stages.move(as_seen(manager, id), :closed)
     move_to(manager, id, :closed)
     move_to(manager, id, :open)

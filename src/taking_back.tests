@@ -3,12 +3,14 @@ import tasks
 import server/scenarios { anonymous }
 import ../share/gate { rule }
 import ./exercises
-import ./helpers/accounts { joined }
+import ./helpers/accounts { invited }
 import ./helpers/actions {
   as_seen, load_names, move_to, next_round, set_yard_rules, start_round_with, take_back, try_rules,
   versions_of,
 }
-import ./helpers/fixtures { anns_rules, formwork, lintels, small, small_yard, stud_wall }
+import ./helpers/fixtures {
+  anns_rules, formwork, lintels, small_exercise, small_without_yard_rules, stud_wall,
+}
 import ./loads
 import ./main { play }
 import ./practice
@@ -19,7 +21,7 @@ with scenarios
 
 test "taking back a round leaves the exercise as it was before that round started" {
   play(() => {
-    ((manager, id), (_, other_id)) = (small_yard(), small_yard())
+    ((manager, id), (_, other_id)) = (small_exercise(), small_exercise())
     for it in [id, other_id] {
       start_round_with(manager, it, [stud_wall()])
       manager.send(Server.loads.add(it, lintels()))
@@ -28,7 +30,7 @@ test "taking back a round leaves the exercise as it was before that round starte
 
     before = as_seen(manager, id).value
     for it in [id, other_id] { next_round(manager, it) }
-    expect try_rules(joined("ann"), other_id, []) == "Bricks"
+    expect try_rules(invited("ann"), other_id, []) == "Bricks"
     (stage, other) = (each(state.Stage.open, state.Stage.closed), as_seen(manager, other_id).value)
     move_to(manager, id, stage)
     take_back(manager, id)
@@ -40,14 +42,14 @@ test "taking back a round leaves the exercise as it was before that round starte
 
 test "round 1 can't be taken back" {
   play(() => {
-    (manager, id) = small_yard(each(state.Stage.all))
+    (manager, id) = small_exercise(each(state.Stage.all))
     expect take_back(manager, id) fails e and e.message == "Round 1 can't be taken back."
   })
 }
 
 test "a round isn't taken back once a trainee has run a checklist in it, whatever came of that" {
   play(() => {
-    ((manager, id), ann, bo) = (small(), joined("ann"), joined("bo"))
+    ((manager, id), ann, bo) = (small_without_yard_rules(), invited("ann"), invited("bo"))
     expect try_rules(ann, id, anns_rules()) is none
     start_round_with(manager, id, [stud_wall()])
     (rules, revealed): (List<gate.Rule>, Text?) = each(
@@ -69,7 +71,7 @@ test "a round isn't taken back once a trainee has run a checklist in it, whateve
 
 test "a round isn't taken back if the exercise has changed since it was seen" {
   play(() => {
-    (manager, id) = small_yard()
+    (manager, id) = small_exercise()
     start_round_with(manager, id, [stud_wall()])
     seen = as_seen(manager, id)
     match each("add", "clear", "close", "start", "start again") {
@@ -90,7 +92,7 @@ test "a round isn't taken back if the exercise has changed since it was seen" {
 
 test "a late start doesn't bring back a round that was taken back" {
   play(() => {
-    (manager, id) = small()
+    (manager, id) = small_without_yard_rules()
     manager.send(Server.loads.add(id, stud_wall()))
     seen = as_seen(manager, id)
     next_round(manager, id)
@@ -102,7 +104,7 @@ test "a late start doesn't bring back a round that was taken back" {
 test "if two managers take back a round as a trainee runs, it goes once, or stays with the run" {
   play(() => {
     simulate(only: [], () => {
-      ((manager, id), ann) = (small(), joined("ann"))
+      ((manager, id), ann) = (small_without_yard_rules(), invited("ann"))
       start_round_with(manager, id, [lintels()])
       start_round_with(manager, id, [stud_wall()])
       (seen, runner) = (as_seen(manager, id), each(0..3))
@@ -122,10 +124,10 @@ test "if two managers take back a round as a trainee runs, it goes once, or stay
 
 test "only a manager can take back a round" {
   play(() => {
-    (manager, id) = small()
+    (manager, id) = small_without_yard_rules()
     start_round_with(manager, id, [lintels()])
     seen = as_seen(manager, id)
-    for (outsider, status) in [(joined("ann"), 403), (anonymous(), 401)] {
+    for (outsider, status) in [(invited("ann"), 403), (anonymous(), 401)] {
       expect outsider.post_call(Server.stages.take_back_round(seen)).status() == status
     }
 

@@ -2,11 +2,13 @@
 import test_tabs { BrowserTab, css }
 import server/scenarios { TestClient, kill, start, wait }
 import ../share/gate { Load, rule }
-import ./helpers/accounts { invited, joined }
+import ./helpers/accounts { invited }
 import ./helpers/actions {
   as_seen, set_yard_rules, start_round_with, take_back, try_rules, yard_rules_of,
 }
-import ./helpers/fixtures { anns_rules, formwork, lintels, small, small_rules, stud_wall }
+import ./helpers/fixtures {
+  anns_rules, formwork, lintels, small_without_yard_rules, small_yard_rules, stud_wall,
+}
 import ./helpers/screens { add_rule, click_all, run_again }
 import ./loads
 import ./main { play }
@@ -18,7 +20,7 @@ data Yard { manager: TestClient, id: Text, ann: TestClient, office: BrowserTab, 
 
 // Ann has passed round 1, and round 2 has started with the wrong verdict for Stud wall.
 fn yard_with_a_slip() -> Yard {
-  ((manager, id), ann) = (small(), joined("ann"))
+  ((manager, id), ann) = (small_without_yard_rules(), invited("ann"))
   expect try_rules(ann, id, [rule([], :accept)]) == "Fence"
   expect try_rules(ann, id, anns_rules()) is none
   start_round_with(manager, id, [Load { ..stud_wall(), verdict: :accept }, lintels()])
@@ -116,11 +118,11 @@ test "a manager is told why a round that's been run in stays, and the run keeps 
 
 test "of two managers who confirm, only the first takes back a round, and round 1 stays" {
   play(() => {
-    (manager, id) = small()
+    (manager, id) = small_without_yard_rules()
     start_round_with(manager, id, [stud_wall()])
     start_round_with(manager, id, [formwork()])
     first = manager.open_tab("/manage/{id}?tab=loads")
-    second = invited("mo", :manager).0.open_tab("/manage/{id}")
+    second = invited("mo", :manager).open_tab("/manage/{id}")
     for tab in [first, second] { click_all(tab, ["More", "Take back round 3"]) }
     first.click("Take it back")
     wait(each(0s, 5s))
@@ -137,8 +139,8 @@ test "of two managers who confirm, only the first takes back a round, and round 
 
 test "the yard's rules stay, and no longer have to agree with a load that's taken back" {
   play(() => {
-    (manager, id) = small()
-    set_yard_rules(manager, id, small_rules())
+    (manager, id) = small_without_yard_rules()
+    set_yard_rules(manager, id, small_yard_rules())
     start_round_with(manager, id, [stud_wall()])
     expect set_yard_rules(manager, id, anns_rules()) fails e and e.message.contains("“Stud wall”")
     tab = manager.open_tab("/manage/{id}?tab=try_out")
@@ -148,7 +150,7 @@ test "the yard's rules stay, and no longer have to agree with a load that's take
     expect tab.texts(css("#result h2")) == ["Stud wall"]
 
     click_all(tab, ["More", "Take back round 2", "Take it back"])
-    expect yard_rules_of(manager, id) == small_rules()
+    expect yard_rules_of(manager, id) == small_yard_rules()
     expect tab.texts(css("#result h2")) == ["This checklist would pass"]
     set_yard_rules(manager, id, anns_rules())
     tab.visit("/manage/{id}?tab=loads")
@@ -160,7 +162,7 @@ test "the yard's rules stay, and no longer have to agree with a load that's take
 
 test "a take-back whose reply is lost takes back only one round" {
   play(() => {
-    (manager, id) = small()
+    (manager, id) = small_without_yard_rules()
     start_round_with(manager, id, [stud_wall()])
     start_round_with(manager, id, [formwork()])
     tab = manager.open_tab("/manage/{id}")

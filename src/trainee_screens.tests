@@ -2,9 +2,9 @@
 import test_tabs { BrowserTab, css, role }
 import server/scenarios { wait }
 import ../share/gate { rule }
-import ./helpers/accounts { joined }
+import ./helpers/accounts { invited }
 import ./helpers/actions { move_to, try_rules, versions_of }
-import ./helpers/fixtures { open_exercise, passing_rules, small_yard }
+import ./helpers/fixtures { monday_exercise, monday_solution, small_exercise }
 import ./helpers/screens { add_rule }
 import ./main { play }
 
@@ -12,8 +12,8 @@ with scenarios, test_tabs
 
 test "a trainee writes rules, is shown a mistake, and mends them until they pass" {
   play(() => {
-    (_, id) = open_exercise()
-    tab = joined("ann").open_tab("/exercises/{id}")
+    (_, id) = monday_exercise()
+    tab = invited("ann").open_tab("/exercises/{id}")
     add_rule(tab, ["wood", "no plaster"], "Sort")
     add_rule(tab, ["no missing paperwork"], "Accept")
     tab.click("Run the checklist")
@@ -41,7 +41,7 @@ test "a trainee writes rules, is shown a mistake, and mends them until they pass
 
 test "a version's caption says when it ran, from just now on" {
   play(() => {
-    ((_, id), ann) = (open_exercise(), joined("ann"))
+    ((_, id), ann) = (monday_exercise(), invited("ann"))
     _ = try_rules(ann, id, [rule([], :accept)])
     wait(5m)
     tab = ann.open_tab("/exercises/{id}")
@@ -65,8 +65,8 @@ fn caption(tab: BrowserTab) -> Text {
 
 test "an empty checklist refuses a load because no rule matches" {
   play(() => {
-    (_, id) = open_exercise()
-    tab = joined("ann").open_tab("/exercises/{id}")
+    (_, id) = monday_exercise()
+    tab = invited("ann").open_tab("/exercises/{id}")
     tab.click("Run the checklist")
     expect tab.texts(css("#result .badge")) == ["Wrongly refused"]
     expect tab.texts(css("#result dd")) == ["Refuse", "with no match", "Accept"]
@@ -76,7 +76,7 @@ test "an empty checklist refuses a load because no rule matches" {
 
 test "edits last through a reload and another device's run, until they're discarded" {
   play(() => {
-    ((_, id), ann) = (open_exercise(), joined("ann"))
+    ((_, id), ann) = (monday_exercise(), invited("ann"))
     tab = ann.open_tab("/exercises/{id}")
     add_rule(tab, ["steel"], "Accept")
     add_rule(tab, ["wood"], "Sort")
@@ -93,7 +93,7 @@ test "edits last through a reload and another device's run, until they're discar
 
 test "a press of Run makes one version, whatever the network does" {
   play(() => {
-    ((_, id), ann) = (open_exercise(), joined("ann"))
+    ((_, id), ann) = (monday_exercise(), invited("ann"))
     tab = ann.open_tab("/exercises/{id}")
     add_rule(tab, [], "Accept")
     tab.set_network(each(:lost_request(1), :lost_reply(1), :repeat(5s)))
@@ -105,7 +105,7 @@ test "a press of Run makes one version, whatever the network does" {
 
 test "a trainee whose run arrives after the exercise has closed is told so" {
   play(() => {
-    ((manager, id), ann) = (open_exercise(), joined("ann"))
+    ((manager, id), ann) = (monday_exercise(), invited("ann"))
     tab = ann.open_tab("/exercises/{id}")
     tab.set_network(:late_request(5s))
     tab.click("Run the checklist")
@@ -118,7 +118,7 @@ test "a trainee whose run arrives after the exercise has closed is told so" {
 
 test "the loads that a trainee has seen are checked against their edits, with no run" {
   play(() => {
-    ((_, id), ann) = (open_exercise(), joined("ann"))
+    ((_, id), ann) = (monday_exercise(), invited("ann"))
     _ = try_rules(ann, id, [])
     _ = try_rules(ann, id, [rule(["plaster"], :accept)])
     _ = try_rules(ann, id, [rule([], :accept)])
@@ -138,8 +138,8 @@ test "the loads that a trainee has seen are checked against their edits, with no
 
 test "a trainee is warned of a rule that's never reached" {
   play(() => {
-    (_, id) = open_exercise()
-    tab = joined("ann").open_tab("/exercises/{id}")
+    (_, id) = monday_exercise()
+    tab = invited("ann").open_tab("/exercises/{id}")
     add_rule(tab, ["steel"], "Accept")
     add_rule(tab, ["wood"], "Sort")
     add_rule(tab, ["plaster", "wood"], "Refuse")
@@ -152,14 +152,14 @@ test "a trainee is warned of a rule that's never reached" {
 
 test "a trainee reads their figures and an old version, and goes on from it" {
   play(() => {
-    ((_, id), ann) = (open_exercise(), joined("ann"))
+    ((_, id), ann) = (monday_exercise(), invited("ann"))
     _ = try_rules(ann, id, [rule(["plaster"], :accept)])
     _ = try_rules(ann, id, [rule(["wood", "no steel"], :sort), rule([], :accept)])
     _ = try_rules(ann, id, [])
     tab = ann.open_tab("/exercises/{id}")
     expect tab.texts(css(".stats > div")) == ["Examples so far 2", "Versions 3"]
 
-    _ = try_rules(ann, id, passing_rules())
+    _ = try_rules(ann, id, monday_solution())
     _ = try_rules(ann, id, [rule([], :accept)])
     _ = try_rules(ann, id, [rule(["no plaster"], :accept)])
     wait(5s)
@@ -186,7 +186,7 @@ test "a trainee reads their figures and an old version, and goes on from it" {
 
 test "an extra copy of a rule is marked New, and a copy fewer Removed, for both roles" {
   play(() => {
-    ((manager, id), ann) = (small_yard(), joined("ann"))
+    ((manager, id), ann) = (small_exercise(), invited("ann"))
     (all, wood) = (rule([], :accept), rule(["wood"], :sort))
     versions: List<List<gate.Rule>> = [[all, wood], [wood, all, wood], [wood, all], [all, wood]]
     for rules in versions { _ = try_rules(ann, id, rules) }
@@ -205,7 +205,7 @@ test "an extra copy of a rule is marked New, and a copy fewer Removed, for both 
 
 test "the editor has room for its features on a phone" {
   play(() => {
-    ((_, id), ann) = (open_exercise(), joined("ann"))
+    ((_, id), ann) = (monday_exercise(), invited("ann"))
     _ = try_rules(ann, id, [rule(["no missing paperwork", "wood"], :accept)])
     tab = ann.open_tab("/exercises/{id}")
     tab.resize(360, 800)
@@ -216,12 +216,12 @@ test "the editor has room for its features on a phone" {
 
 test "a wrongly sorted load is named so, and a pass says how many rules it took" {
   play(() => {
-    ((_, id), ann) = (open_exercise(), joined("ann"))
+    ((_, id), ann) = (monday_exercise(), invited("ann"))
     _ = try_rules(ann, id, [rule([], :sort)])
     tab = ann.open_tab("/exercises/{id}")
     expect tab.texts(css("#result .badge")) == ["Wrongly sorted"]
     expect tab.count(css(".gate.raised .lit.verdict-sort")) == 1
-    _ = try_rules(ann, id, passing_rules())
+    _ = try_rules(ann, id, monday_solution())
     wait(5s)
     expect tab.has_text(css("#result"), "using 4 rules.")
   })
@@ -229,7 +229,7 @@ test "a wrongly sorted load is named so, and a pass says how many rules it took"
 
 test "an edit that's made while a run is on its way stays in the editor" {
   play(() => {
-    ((_, id), ann) = (open_exercise(), joined("ann"))
+    ((_, id), ann) = (monday_exercise(), invited("ann"))
     tab = ann.open_tab("/exercises/{id}")
     add_rule(tab, ["wood"], "Sort")
     tab.set_network(:late_request(5s))
@@ -243,7 +243,7 @@ test "an edit that's made while a run is on its way stays in the editor" {
 
 test "once its edits have been run, the editor follows another device's versions" {
   play(() => {
-    ((_, id), ann) = (open_exercise(), joined("ann"))
+    ((_, id), ann) = (monday_exercise(), invited("ann"))
     tab = ann.open_tab("/exercises/{id}")
     add_rule(tab, ["wood"], "Sort")
     tab.click("Run the checklist")
@@ -255,7 +255,7 @@ test "once its edits have been run, the editor follows another device's versions
 
 test "an old version replaces edits that haven't been run only if the trainee agrees" {
   play(() => {
-    ((_, id), ann) = (open_exercise(), joined("ann"))
+    ((_, id), ann) = (monday_exercise(), invited("ann"))
     _ = try_rules(ann, id, [rule(["plaster"], :accept)])
     _ = try_rules(ann, id, [rule(["wood"], :sort)])
     tab = ann.open_tab("/exercises/{id}")
@@ -281,7 +281,7 @@ test "an old version replaces edits that haven't been run only if the trainee ag
 test "no single press outside the editor loses a trainee's edits, but for Discard edits" {
   set_time_limit(5m)
   play(() => {
-    ((_, id), ann) = (open_exercise(), joined("ann"))
+    ((_, id), ann) = (monday_exercise(), invited("ann"))
     _ = try_rules(ann, id, [])
     _ = try_rules(ann, id, [rule(["wood"], :sort)])
     tab = ann.open_tab("/exercises/{id}")
@@ -296,7 +296,7 @@ test "no single press outside the editor loses a trainee's edits, but for Discar
 
 test "whose verdict a card shows, and just when a version was run, can be read without a mouse" {
   play(() => {
-    ((_, id), ann) = (open_exercise(), joined("ann"))
+    ((_, id), ann) = (monday_exercise(), invited("ann"))
     _ = try_rules(ann, id, [])
     tab = ann.open_tab("/exercises/{id}")
     expect tab.texts(css(".example .row")) == ["The manager says Accept"]
@@ -307,8 +307,8 @@ test "whose verdict a card shows, and just when a version was run, can be read w
 
 test "a rule's features are picked and removed by the keys, and a screen reader is told" {
   play(() => {
-    (_, id) = open_exercise()
-    tab = joined("ann").open_tab("/exercises/{id}")
+    (_, id) = monday_exercise()
+    tab = invited("ann").open_tab("/exercises/{id}")
     tab.click("Add a rule")
     for key in ["down", "down", "enter", "down", "enter", "down", "enter"] { tab.press(key) }
     expect tab.texts(css(".editor .chip")) == ["no wood ×", "plaster ×", "steel ×"]

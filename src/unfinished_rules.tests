@@ -2,9 +2,9 @@
 import test_tabs { BrowserTab, css, role }
 import server/scenarios
 import ../share/gate { Rule, Verdict, rule }
-import ./helpers/accounts { joined }
+import ./helpers/accounts { invited }
 import ./helpers/actions { try_rules, versions_of, yard_rules_of }
-import ./helpers/fixtures { small_rules, small_yard }
+import ./helpers/fixtures { small_exercise, small_yard_rules }
 import ./helpers/screens { add_rule, click_all }
 import ./main { play }
 
@@ -18,7 +18,7 @@ fn marked(tab: BrowserTab) -> List<Text> {
 test "a run is refused while a rule has words that aren't picked, and they stay" {
   set_time_limit(5m)
   play(() => {
-    ((_, id), ann) = (small_yard(), joined("ann"))
+    ((_, id), ann) = (small_exercise(), invited("ann"))
     tab = ann.open_tab("/exercises/{id}")
     add_rule(tab, ["wood"], "Sort")
     add_rule(tab, [], "Accept")
@@ -50,23 +50,23 @@ test "a run is refused while a rule has words that aren't picked, and they stay"
 
 test "the yard's rules aren't saved until the words beside a picked feature are deleted" {
   play(() => {
-    (manager, id) = small_yard()
+    (manager, id) = small_exercise()
     tab = manager.open_tab("/manage/{id}?tab=yard_rules")
     add_rule(tab, ["steel"], "Refuse")
     tab.type("Features of rule 4", "wood")
     tab.click("Save the yard's rules")
-    expect yard_rules_of(manager, id) == small_rules()
+    expect yard_rules_of(manager, id) == small_yard_rules()
     expect tab.has_text(css("#notices"), "Rule 4 is unfinished.")
 
     tab.type("Features of rule 4", each("", "  "))
     tab.click("Save the yard's rules")
-    expect yard_rules_of(manager, id) == small_rules() + [rule(["steel"], :refuse)]
+    expect yard_rules_of(manager, id) == small_yard_rules() + [rule(["steel"], :refuse)]
   })
 }
 
 test "Try it marks an unfinished rule, and judges no load until it's finished" {
   play(() => {
-    (manager, id) = small_yard()
+    (manager, id) = small_exercise()
     tab = manager.open_tab("/manage/{id}?tab=try_out")
     tab.click("Add a rule")
     tab.type("Features of rule 1", "wood")
@@ -85,8 +85,8 @@ test "Try it marks an unfinished rule, and judges no load until it's finished" {
 
 test "words alone are an edit, which outlasts a link, and isn't replaced or left unasked" {
   play(() => {
-    ((manager, id), ann) = (small_yard(), joined("ann"))
-    _ = try_rules(ann, id, small_rules())
+    ((manager, id), ann) = (small_exercise(), invited("ann"))
+    _ = try_rules(ann, id, small_yard_rules())
     tab = ann.open_tab("/exercises/{id}")
     tab.type("Features of rule 2", "steel")
     tab.click("Gate Rules")
@@ -106,7 +106,7 @@ test "words alone are an edit, which outlasts a link, and isn't replaced or left
 
 test "a press of Run while a rule is lifted puts the rule back, and runs nothing" {
   play(() => {
-    ((_, id), ann) = (small_yard(), joined("ann"))
+    ((_, id), ann) = (small_exercise(), invited("ann"))
     tab = ann.open_tab("/exercises/{id}")
     add_rule(tab, [], "Accept")
     add_rule(tab, ["wood"], "Sort")
@@ -158,15 +158,15 @@ test "a checklist is run or saved just as its editor shows it, or else refused" 
   set_time_limit(5m)
   play(() => {
     // A draft takes any yard's rules, even those that get a load wrong.
-    ((manager, id), ann) = (small_yard(if is_trainee { :open } else { :draft }), joined("ann"))
-    if is_trainee { _ = try_rules(ann, id, small_rules()) }
+    ((manager, id), ann) = (small_exercise(if is_trainee { :open } else { :draft }), invited("ann"))
+    if is_trainee { _ = try_rules(ann, id, small_yard_rules()) }
     (tab, button): (BrowserTab, Str) = if is_trainee {
       (ann.open_tab("/exercises/{id}"), "Run the checklist")
     } else {
       (manager.open_tab("/manage/{id}?tab=yard_rules"), "Save the yard's rules")
     }
 
-    var expected = small_rules()
+    var expected = small_yard_rules()
     for step in steps + [Step.send] {
       before = on_screen(tab)
       step.do_in(tab, button, is_trainee)

@@ -4,9 +4,9 @@ import test_tabs { css }
 import server/scenarios
 import ../share/gate { load, rule }
 import ./exercises
-import ./helpers/accounts { joined }
+import ./helpers/accounts { invited }
 import ./helpers/actions { load_names, move_to, set_yard_rules, try_rules, yard_rules_of }
-import ./helpers/fixtures { small_rules, small_yard }
+import ./helpers/fixtures { small_exercise, small_yard_rules }
 import ./helpers/screens { add_rule }
 import ./loads
 import ./main { play }
@@ -15,7 +15,7 @@ with scenarios
 
 test "a load that's added once it's opened waits, and can be edited or removed" with test_tabs {
   play(() => {
-    (manager, id) = small_yard(each(:open, :closed))
+    (manager, id) = small_exercise(each(:open, :closed))
     tab = manager.open_tab("/manage/{id}?tab=loads")
     tab.click("Add a load")
     tab.type("Name", "Formwork")
@@ -40,7 +40,7 @@ test "a load that's added once it's opened waits, and can be edited or removed" 
 
 test "waiting loads are listed first, until the manager sorts the table" with test_tabs {
   play(() => {
-    (manager, id) = small_yard()
+    (manager, id) = small_exercise()
     manager.send(Server.loads.add(id, load("Stud wall", ["wood", "plaster"], :refuse)))
     manager.send(Server.loads.add(id, load("Lintels", ["steel"], :accept)))
     tab = manager.open_tab("/manage/{id}?tab=loads")
@@ -56,7 +56,7 @@ test "waiting loads are listed first, until the manager sorts the table" with te
 
 test "the loads are still listed if the column that sorted them goes" with test_tabs {
   play(() => {
-    (manager, id) = small_yard()
+    (manager, id) = small_exercise()
     tab = manager.open_tab("/manage/{id}?tab=loads")
     tab.click("Trainees shown it")
     tab.click("More")
@@ -67,7 +67,7 @@ test "the loads are still listed if the column that sorted them goes" with test_
 
 test "a waiting load judges nobody, even in Try it" with test_tabs {
   play(() => {
-    ((manager, id), ann) = (small_yard(), joined("ann"))
+    ((manager, id), ann) = (small_exercise(), invited("ann"))
     manager.send(Server.loads.add(id, load("Stud wall", ["wood", "plaster"], :refuse)))
     expect try_rules(ann, id, [rule(["wood"], :sort), rule(["no plaster"], :accept)]) is none
 
@@ -81,7 +81,7 @@ test "a waiting load judges nobody, even in Try it" with test_tabs {
 
 test "a waiting load can't contradict one in play, or another that's waiting" {
   play(() => {
-    (manager, id) = small_yard()
+    (manager, id) = small_exercise()
     manager.send(Server.loads.add(id, load("Stud wall", ["wood", "plaster"], :refuse)))
     manager.send(Server.loads.add(id, load("Beams", ["steel"], :accept)))
     beams = copy manager.send(Server.exercises.setup(id)).waiting[1]
@@ -99,7 +99,7 @@ test "a waiting load can't contradict one in play, or another that's waiting" {
 test "waiting loads count toward the 60, which are all listed however they're sorted"
     with test_tabs {
   play(() => {
-    (manager, id) = small_yard()
+    (manager, id) = small_exercise()
     for number in 4..=60 {
       manager.send(Server.loads.add(id, load("Load {number}", [], :accept)))
     }
@@ -114,10 +114,10 @@ test "waiting loads count toward the 60, which are all listed however they're so
 
 test "a waiting load that disagrees blocks neither closing, reopening nor new yard's rules" {
   play(() => {
-    (manager, id) = small_yard()
+    (manager, id) = small_exercise()
     manager.send(Server.loads.add(id, load("Lintels", ["steel"], :sort)))
     move_to(manager, id, :closed)
-    set_yard_rules(manager, id, [rule(["steel"], :refuse)] + small_rules())
+    set_yard_rules(manager, id, [rule(["steel"], :refuse)] + small_yard_rules())
     move_to(manager, id, :open)
     expect load_names(manager, id) == (["Bricks", "Fence", "Ceiling"], ["Lintels"])
   })
@@ -125,13 +125,13 @@ test "a waiting load that disagrees blocks neither closing, reopening nor new ya
 
 test "a copy, or an exercise that's put back to draft, keeps its waiting loads as its own" {
   play(() => {
-    (manager, id) = small_yard()
+    (manager, id) = small_exercise()
     manager.send(Server.loads.add(id, load("Lintels", ["steel"], :sort)))
     copy_id = manager.send(Server.exercises.duplicate(id))
     move_to(manager, id, :draft)
     draft_id = each(id, copy_id)
     expect load_names(manager, draft_id) == (["Bricks", "Fence", "Ceiling", "Lintels"], [])
-    expect yard_rules_of(manager, draft_id) == small_rules()
+    expect yard_rules_of(manager, draft_id) == small_yard_rules()
     expect move_to(manager, draft_id, :open) fails e and e.message.contains("“Lintels”")
 
     lintels = copy manager.send(Server.exercises.setup(draft_id)).loads[3]

@@ -3,7 +3,7 @@ import test_tabs { css }
 import server/scenarios { wait }
 import ../share/gate { rule }
 import ./helpers/actions { set_yard_rules, yard_rules_of }
-import ./helpers/fixtures { new_draft, small_rules, small_yard }
+import ./helpers/fixtures { empty_draft, small_exercise, small_yard_rules }
 import ./helpers/screens { add_rule }
 import ./main { play }
 
@@ -11,7 +11,7 @@ with scenarios, test_tabs
 
 test "a manager writes the yard's rules, changes them and clears them" {
   play(() => {
-    (manager, id) = new_draft()
+    (manager, id) = empty_draft()
     tab = manager.open_tab("/manage/{id}")
     tab.click("Yard's rules")
     expect tab.is_visible("None are saved yet.")
@@ -36,7 +36,7 @@ test "a manager writes the yard's rules, changes them and clears them" {
 
 test "rules that are refused stay in the editor, and a link asks before losing them" {
   play(() => {
-    (manager, id) = small_yard()
+    (manager, id) = small_exercise()
     tab = manager.open_tab("/manage/{id}?tab=yard_rules")
     tab.click("Remove rule 1")
     expect tab.texts(css(".example.wrong .load-name")) == ["Ceiling"]
@@ -54,7 +54,7 @@ test "rules that are refused stay in the editor, and a link asks before losing t
 
 test "a manager's edits don't replace another's rules until they say so" {
   play(() => {
-    (manager, id) = small_yard(:draft)
+    (manager, id) = small_exercise(:draft)
     tab = manager.open_tab("/manage/{id}?tab=yard_rules")
     tab.click("Remove rule 1")
     tab.click("Loads")
@@ -72,7 +72,7 @@ test "a manager's edits don't replace another's rules until they say so" {
 
 test "rules that were saved while a manager was asked aren't cleared" {
   play(() => {
-    (manager, id) = small_yard(:draft)
+    (manager, id) = small_exercise(:draft)
     tab = manager.open_tab("/manage/{id}?tab=yard_rules")
     tab.click("Clear the yard's rules")
     set_yard_rules(manager, id, [rule(["steel"], :sort)])
@@ -84,14 +84,14 @@ test "rules that were saved while a manager was asked aren't cleared" {
 
 test "an edit that's made while the rules are being saved stays, and can be saved next" {
   play(() => {
-    (manager, id) = small_yard(:draft)
+    (manager, id) = small_exercise(:draft)
     tab = manager.open_tab("/manage/{id}?tab=yard_rules")
     tab.click("Remove rule 1")
     tab.set_network(:late_request(5s))
     tab.click("Save the yard's rules")
     tab.click("Remove rule 1")
     wait(20s)
-    expect yard_rules_of(manager, id) == small_rules()[1..].list()
+    expect yard_rules_of(manager, id) == small_yard_rules()[1..].list()
     tab.set_network(:ok)
     tab.click("Save the yard's rules")
     expect yard_rules_of(manager, id) == [rule([], :accept)]
@@ -100,7 +100,7 @@ test "an edit that's made while the rules are being saved stays, and can be save
 
 test "a draft's load that disagrees with the yard's rules is saved and marked, and blocks opening" {
   play(() => {
-    (manager, id) = small_yard(:draft)
+    (manager, id) = small_exercise(:draft)
     tab = manager.open_tab("/manage/{id}")
     expect tab.count(css(".disagreement")) == 0
     tab.click("Edit Fence")

@@ -13,18 +13,18 @@ pub fn signed_in(name: Str) -> TestClient {
   as_user(name).with_login(anonymous().post_call(signing_in))
 }
 
-// Returns someone whom the admin has invited, and their account's id.
-pub fn invited(name: Str, role: Role = :trainee) -> (TestClient, Text) {
+// Returns someone whom the admin has invited, and who has chosen a password and signed in.
+pub fn invited(name: Str, role: Role = :trainee) -> TestClient {
   (admin, since) = (signed_in("admin"), checkpoint())
   admin.send(Server.people.invite(name, "{name}@example.com", role))
   anonymous().send(Server.reset.set_password(mailed_code(name, since), "a-password"))
-  (signed_in(name), id_of(admin, name))
+  client = signed_in(name)
+  _ = id_of(admin, name)  // The searches in access.tests try each id that a scene has been sent.
+  client
 }
 
-pub fn joined(name: Str) -> TestClient { invited(name).0 }
-
-pub fn id_of(staff: TestClient, name: Str) -> Text {
-  everyone = staff.send(Server.people.list())
+pub fn id_of(manager: TestClient, name: Str) -> Text {
+  everyone = manager.send(Server.people.list())
   copy (everyone.first_where(it => it.email == "{name}@example.com") else panic("not listed")).id
 }
 

@@ -52,7 +52,7 @@ pub fn set_yard_rules(manager: TestClient, id: Str, rules: Checklist?) {
   _ = manager.send(Server.yard_rules.set(id, Edit.of(yard_rules_of(manager, id), rules)))
 }
 
-// What can happen to the features of a `small_draft` under an open screen. No load has steel.
+// What can happen to the features of Monday's draft under an open screen. No load has steel.
 pub type FeatureChange = nothing | add | rename_used | rename_unused | remove | swap_names
 
 pub fn FeatureChange.make(self, manager: TestClient, id: Str) {

@@ -4,9 +4,15 @@ import ../../share/gate { Checklist, Load, Rule, load, rule }
 import ../exercises
 import ../features
 import ../loads
-import ../state { Details }
-import ./accounts { joined, signed_in }
+import ../state { Details, Stage }
+import ./accounts { invited, signed_in }
 import ./actions { move_to, set_yard_rules, try_rules }
+
+// A draft has to be opened before it can be closed.
+fn bring_to(manager: TestClient, id: Str, stage: Stage) {
+  if stage == :closed { move_to(manager, id, :open) }
+  move_to(manager, id, stage)
+}
 
 // ## Loads
 
@@ -18,36 +24,36 @@ pub fn lintels() -> Load { load("Lintels", ["steel"], :accept) }
 
 // ## The exercise Small
 
-// Returns a manager, and the id of an exercise with wood, plaster and steel, three loads, and
-// `small_rules` as its yard's rules.
-pub fn small_yard(stage: state.Stage = :open) -> (TestClient, Text) {
+// Returns a manager, and the id of an exercise with wood, plaster and steel, three loads, and the
+// yard's rules below.
+pub fn small_exercise(stage: Stage = :open) -> (TestClient, Text) {
   manager = signed_in("admin")
-  id = manager.send(Server.exercises.create(state.Details { title: "Small" }))
+  id = manager.send(Server.exercises.create(Details { title: "Small" }))
   manager.send(Server.features.remove(id, "missing paperwork"))
   manager.send(Server.loads.add(id, load("Bricks", [], :accept)))
   manager.send(Server.loads.add(id, load("Fence", ["wood"], :sort)))
   manager.send(Server.loads.add(id, load("Ceiling", ["plaster"], :refuse)))
-  set_yard_rules(manager, id, small_rules())
-  if stage != :draft { move_to(manager, id, :open) }
-  move_to(manager, id, stage)
+  set_yard_rules(manager, id, small_yard_rules())
+  bring_to(manager, id, stage)
   (manager, id)
 }
 
-// Returns a manager, and the id of "Small", which is open and has no yard's rules.
-pub fn small() -> (TestClient, Text) {
-  (manager, id) = small_yard()
+pub fn small_without_yard_rules() -> (TestClient, Text) {
+  (manager, id) = small_exercise()
   set_yard_rules(manager, id, none)
   (manager, id)
 }
 
-pub fn small_rules() -> Checklist {
+pub fn small_yard_rules() -> Checklist {
   [rule(["plaster"], :refuse), rule(["wood"], :sort), rule([], :accept)]
 }
 
+// This passes Small, but sorts a load that has both wood and plaster.
 pub fn anns_rules() -> Checklist {
   [rule(["wood"], :sort), rule(["plaster"], :refuse), rule([], :accept)]
 }
 
+// This passes it too, and also gets loads with steel wrong.
 pub fn bos_rules() -> Checklist {
   [rule(["wood", "steel"], :accept), rule(["steel"], :refuse)] + anns_rules()
 }
@@ -56,12 +62,12 @@ pub data Class { manager: TestClient, id: Text, ann: TestClient, bo: TestClient,
 
 // The ticket's first case, in which all three trainees pass "Small".
 pub fn class_that_passed() -> Class {
-  ((manager, id), ann, bo, cy) = (small_yard(), joined("ann"), joined("bo"), joined("cy"))
+  ((manager, id), ann, bo, cy) = (small_exercise(), invited("ann"), invited("bo"), invited("cy"))
   expect try_rules(ann, id, [rule([], :accept)]) == "Fence"
   expect try_rules(ann, id, [rule(["wood"], :sort), rule([], :accept)]) == "Ceiling"
   expect try_rules(ann, id, anns_rules()) is none
   expect try_rules(bo, id, bos_rules()) is none
-  expect try_rules(cy, id, small_rules()) is none
+  expect try_rules(cy, id, small_yard_rules()) is none
   Class { manager, id, ann, bo, cy }
 }
 
@@ -75,38 +81,32 @@ pub fn class_with_waiting_loads() -> Class {
 
 // ## The exercise Monday's loads
 
-// Returns a manager, and the id of an exercise that they've just started.
-pub fn new_draft() -> (TestClient, Text) {
+// Returns a manager, and the id of a draft that has the usual four features, and no loads yet.
+pub fn empty_draft() -> (TestClient, Text) {
   manager = signed_in("admin")
   id = manager.send(Server.exercises.create(Details { title: "Monday's loads" }))
   (manager, id)
 }
 
-// Returns a manager, and the id of a draft with five loads. The shortest checklist that passes is
-// "plaster: refuse, missing paperwork: refuse, wood: sort, any load: accept".
-pub fn small_draft() -> (TestClient, Text) {
-  (manager, id) = new_draft()
+// The same with five loads, and no yard's rules.
+pub fn monday_exercise(stage: Stage = :open) -> (TestClient, Text) {
+  (manager, id) = empty_draft()
   for it in [
     load("Bricks", [], :accept),
     load("Fence", ["wood"], :sort),
-    gate.Load { ..load("Ceiling", ["plaster"], :refuse), reason: "Gypsum spoils the batch." },
+    Load { ..load("Ceiling", ["plaster"], :refuse), reason: "Gypsum spoils the batch." },
     load("Stud wall", ["wood", "plaster"], :refuse),
     load("Stray skip", ["missing paperwork"], :refuse),
   ] {
     manager.send(Server.loads.add(id, it))
   }
 
+  bring_to(manager, id, stage)
   (manager, id)
 }
 
-pub fn open_exercise() -> (TestClient, Text) {
-  (manager, id) = small_draft()
-  move_to(manager, id, :open)
-  (manager, id)
-}
-
-// This passes the exercise from `open_exercise`.
-pub fn passing_rules() -> List<Rule> {
+// The shortest checklist that passes it.
+pub fn monday_solution() -> List<Rule> {
   [
     rule(["plaster"], :refuse),
     rule(["missing paperwork"], :refuse),
@@ -117,7 +117,7 @@ pub fn passing_rules() -> List<Rule> {
 
 // ## The sample
 
-pub fn sample_rules() -> Checklist {
+pub fn sample_yard_rules() -> Checklist {
   [
     rule(["suspected asbestos"], :refuse),
     rule(["missing paperwork"], :refuse),
