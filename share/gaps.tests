@@ -50,7 +50,7 @@ data PlainRule { asked: (Bool?, Bool?, Bool?, Bool?), verdict: Verdict }
 
 const letters: Features = ["d", "c", "b", "a"]
 
-// Every mix of the letters, in the order that the ticket gives.
+// Every mix of the letters: fewer first, and then as in a dictionary whose alphabet is `letters`.
 const mixes: List<Text> = [
   "", "d", "c", "b", "a", "dc", "db", "da", "cb", "ca", "ba", "dcb", "dca", "dba", "cba", "dcba",
 ]

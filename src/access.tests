@@ -6,7 +6,7 @@ import server/two_worlds
 import ../share/gate { load, rule }
 import ./exercises
 import ./helpers/accounts { id_of, invited, signed_in }
-import ./helpers/actions { as_seen, move_to, next_round, set_yard_rules, take_back, try_rules }
+import ./helpers/actions { as_seen, move_to, next_round, set_yard_rules, setup_of, take_back, try_rules }
 import ./helpers/fixtures { monday_exercise, monday_solution }
 import ./home
 import ./loads
@@ -198,7 +198,7 @@ test "a round that's taken back doesn't tell a trainee what it had added" with s
 // An edit or a decision names what it was made on, so it could confirm a guess. two_worlds can't
 // make one up.
 fn guess_at_a_load(manager: TestClient, trainee: TestClient, id: Str) {
-  load_id = copy manager.send(Server.exercises.setup(id)).loads[0].id
+  load_id = copy setup_of(manager, id).loads[0].id
   guess = Edit.of(load("Beams", ["steel"], :sort), load("Beams", ["steel"], :accept))
   for outsider in [copy trainee, anonymous()] {
     expect outsider.send(Server.loads.update(id, load_id, guess)) fails e
@@ -256,7 +256,7 @@ fn set_up_users(name: Str) -> Customer {
 // Gives the searches a draft to work on, and calls that they can copy.
 fn edit_a_copy(manager: TestClient, original_id: Str, name: Str) {
   id = manager.send(Server.exercises.duplicate(original_id))
-  saved = manager.send(Server.exercises.setup(id)).loads
+  saved = setup_of(manager, id).loads
   change = Edit.of(saved[0].load, load("Bricks for {name}", [], :accept))
   _ = manager.send(Server.loads.update(id, saved[0].id, change))
   manager.send(Server.loads.remove(id, Seen.of(saved[1])))

@@ -2,9 +2,8 @@
 import test_tabs { BrowserTab, css }
 import server/scenarios { wait }
 import ../share/gate { Load }
-import ./exercises
 import ./helpers/accounts { invited, signed_in }
-import ./helpers/actions { as_seen, move_to }
+import ./helpers/actions { move_to, setup_of }
 import ./helpers/fixtures { monday_exercise, small_exercise }
 import ./helpers/screens { click_all }
 import ./main { play }
@@ -34,7 +33,7 @@ test "Escape closes a dialog at once if nothing was entered, and otherwise asks 
   set_time_limit(5m)
   play(() => {
     (manager, id) = monday_exercise(:draft)
-    before = manager.send(Server.exercises.setup(id))
+    before = setup_of(manager, id)
     (presses, field): (List<Str>, Str) = each(
       (["Gate Rules", "New exercise"], "Title"),
       (["More", "Edit title and briefing"], "Briefing for trainees"),
@@ -56,7 +55,7 @@ test "Escape closes a dialog at once if nothing was entered, and otherwise asks 
     expect tab.value(field) == "My words"
     tab.press_in(field, "escape")
     tab.click("Discard")
-    expect tab.count(css("dialog")) == 0 and manager.send(Server.exercises.setup(id)) == before
+    expect tab.count(css("dialog")) == 0 and setup_of(manager, id) == before
   })
 }
 
@@ -81,7 +80,7 @@ test "a load's form stays when another manager opens the draft, and the load the
     wait(5s)
     expect tab.count(css("dialog"), showing: "It will wait") == 1
     tab.click("Save")
-    setup = as_seen(manager, id).value
+    setup = setup_of(manager, id)
     expect section(tab) == "Loads" and setup.loads.size == 3
     expect setup.waiting.map(it => it.load) == [pallets]
   })
@@ -114,7 +113,7 @@ test "a manager's tab and form stay through any change of stage, however she cam
 
     if has_form {
       tab.click("Save")
-      expect as_seen(manager, id).value.waiting.map(it => it.load) == [pallets]
+      expect setup_of(manager, id).waiting.map(it => it.load) == [pallets]
     }
   })
 }
@@ -129,6 +128,6 @@ test "a form that she opens while her own opening is on its way stays too" {
     wait(20s)
     tab.set_network(:ok)
     tab.click("Save")
-    expect as_seen(manager, id).value.waiting.map(it => it.load) == [pallets]
+    expect setup_of(manager, id).waiting.map(it => it.load) == [pallets]
   })
 }

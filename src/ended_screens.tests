@@ -1,8 +1,8 @@
 // What a browser shows once its sign-in has run out, and what comes back.
 import test_tabs { BrowserTab, css, open_tab }
 import server/scenarios { kill, move_clock, start, wait }
-import ./exercises
 import ./helpers/accounts { invited, is_refused }
+import ./helpers/actions { setup_of }
 import ./helpers/fixtures { monday_exercise }
 import ./helpers/screens { add_rule, asks_for_sign_in, sign_in_by_form }
 import ./main { play }
@@ -34,7 +34,7 @@ test "a manager's dialog is hidden when she walks away, and is back when she sig
 
     wait(26m)
     expect_hidden(tab)
-    expect manager.send(Server.exercises.setup(id)) fails e and e.kind is :signed_out
+    expect setup_of(manager, id) fails e and e.kind is :signed_out
     sign_in_by_form(tab, "admin", "a-password")
     expect tab.value("Name") == "Wet skip"
     expect tab.screen() == as_left

@@ -2,7 +2,7 @@ import test_tabs { css }
 import server/scenarios { wait }
 import ../share/gate { Verdict, rule }
 import ./helpers/accounts { invited, signed_in }
-import ./helpers/actions { FeatureChange, move_to, try_rules }
+import ./helpers/actions { FeatureChange, move_to, setup_of, try_rules }
 import ./helpers/fixtures { empty_draft, monday_exercise }
 import ./helpers/screens { add_rule }
 import ./main { play }
@@ -41,7 +41,7 @@ test "a manager's edit doesn't overwrite another's until they say so" with test_
     theirs = Edit.of(Details { title: "Monday's loads" }, Details { title: "Theirs" })
     _ = manager.send(Server.exercises.describe(id, theirs))
     tab.click("Save")
-    expect manager.send(Server.exercises.setup(id)).details.title == "Theirs"
+    expect setup_of(manager, id).details.title == "Theirs"
     tab.click("Keep mine")
     tab.click("Save")
     expect tab.texts(css("h1")) == ["Mine"]
@@ -71,7 +71,7 @@ test "a copy is a draft with the same loads in the same order" with test_tabs {
 
     tab.click("Remove Fence")
     tab.click("Remove")
-    expect manager.send(Server.exercises.setup(id)).loads.size == 5
+    expect setup_of(manager, id).loads.size == 5
   })
 }
 

@@ -5,10 +5,8 @@ import ../share/gate { load, rule }
 import ./exercises
 import ./features
 import ./helpers/accounts { invited, signed_in }
-import ./helpers/actions { move_to, set_yard_rules, try_rules }
-import ./helpers/fixtures {
-  bos_rules, class_that_passed, empty_draft, sample_yard_rules, small_yard_rules,
-}
+import ./helpers/actions { move_to, set_yard_rules, setup_of, try_rules }
+import ./helpers/fixtures { bos_rules, class_that_passed, empty_draft, sample_yard_rules, small_yard_rules, stud_wall }
 import ./helpers/screens { gap_counts, gaps_shown }
 import ./loads
 import ./main { play }
@@ -100,8 +98,7 @@ test "a gap is added as a load, whose name then shows for everyone who has that 
     _ = try_rules(class.ann, class.id, [])
     wait(5s)
     tab.click("Save")
-    expect class.manager.send(Server.exercises.setup(class.id)).waiting.map(it => it.load)
-      == [load("Stud wall", ["wood", "plaster"], :refuse)]
+    expect setup_of(class.manager, class.id).waiting.map(it => it.load) == [stud_wall()]
     tab.click(css("[role=tab]", showing: "Version 3"))
     expect tab.texts(css("tbody .gap-load")) == ["Stud wall Waiting", "Add as a load"]
 
@@ -140,9 +137,7 @@ test "a checklist can pass the sample, and accept big slabs with suspected asbes
 test "with twelve features, a pass can have 4,095 gaps" {
   play(() => {
     (manager, id) = empty_draft()
-    for usual in manager.send(Server.exercises.setup(id)).features {
-      manager.send(Server.features.remove(id, usual))
-    }
+    for usual in setup_of(manager, id).features { manager.send(Server.features.remove(id, usual)) }
 
     for number in 1..=12 { manager.send(Server.features.add(id, "f{number}")) }
     manager.send(Server.loads.add(id, load("Bricks", [], :accept)))

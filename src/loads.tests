@@ -2,16 +2,13 @@ import tasks
 import test_tabs { css }
 import server/scenarios { TestClient, wait }
 import ../share/gate { load }
-import ./exercises
-import ./helpers/actions { FeatureChange }
+import ./helpers/actions { FeatureChange, setup_of }
 import ./helpers/fixtures { empty_draft, monday_exercise }
 import ./main { play }
 
 with scenarios
 
-fn saved_loads(manager: TestClient, id: Str) -> List<SavedLoad> {
-  manager.send(Server.exercises.setup(id)).loads
-}
+fn saved_loads(manager: TestClient, id: Str) -> List<SavedLoad> { setup_of(manager, id).loads }
 
 test "a manager adds a load, edits it and removes it" with test_tabs {
   play(() => {
@@ -150,7 +147,7 @@ test "a load's form saves just the boxes that show, however the features change"
       tab.click(css("dialog label", text: words))
     }
 
-    offered = manager.send(Server.exercises.setup(id)).features
+    offered = setup_of(manager, id).features
     wanted = [copy offered[0], copy offered[offered.size - 1]]
     for feature in wanted { tab.click(css("dialog label", text: feature)) }
     for _ in 0..2 {  // The first Save stops if the saved load has changed.

@@ -7,7 +7,7 @@ import ../share/gate { Condition, Load, Rule, Verdict }
 import ../share/judging { Outcome }
 import ../share/progress { Standing }
 import ./helpers/accounts { invited }
-import ./helpers/actions { as_seen, move_to, versions_of }
+import ./helpers/actions { as_seen, move_to, setup_of, versions_of }
 import ./helpers/fixtures { empty_draft }
 import ./home { Turnout }
 import ./loads
@@ -284,7 +284,7 @@ fn expect_own_view(trainee: TestClient, id: Str, yard: Yard, runs: [Run]) {
 }
 
 fn expect_managers_view(manager: TestClient, id: Str, yard: Yard, all_runs: [List<Run>]) {
-  (setup, results) = (as_seen(manager, id).value, manager.send(Server.results.of_exercise(id)))
+  (setup, results) = (setup_of(manager, id), manager.send(Server.results.of_exercise(id)))
   saved = setup.loads
   expect setup.round == yard.rounds.size
   expect (saved + setup.waiting).map(it => it.load)

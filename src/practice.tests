@@ -1,9 +1,8 @@
 import tasks
 import server/scenarios { anonymous, kill, start }
 import ../share/gate { rule }
-import ./exercises
 import ./helpers/accounts { invited }
-import ./helpers/actions { move_to, try_rules, versions_of }
+import ./helpers/actions { as_seen, move_to, try_rules, versions_of }
 import ./helpers/fixtures { monday_exercise, monday_solution }
 import ./main { play }
 import ./stages
@@ -100,7 +99,7 @@ test "if a first run races with going back to a draft, just one of them works" {
   play(() => {
     simulate(only: [], () => {
       ((manager, id), ann) = (monday_exercise(), invited("ann"))
-      seen = calls.Seen.of(manager.send(Server.exercises.setup(id)))
+      seen = as_seen(manager, id)
       replies = tasks.map_index(2, i => match i {
         0 => manager.post_call(Server.stages.move(seen, :draft))
         else => ann.post_call(Server.practice.run(id, []))

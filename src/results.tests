@@ -1,9 +1,8 @@
 import test_tabs { css, role }
 import server/scenarios { TestClient, kill, start, wait }
 import ../share/gate { load, rule }
-import ./exercises
 import ./helpers/accounts { id_of, invited, signed_in }
-import ./helpers/actions { move_to, next_round, try_rules }
+import ./helpers/actions { move_to, next_round, setup_of, try_rules }
 import ./helpers/fixtures { monday_exercise, monday_solution, small_exercise }
 import ./loads
 import ./main { play }
@@ -128,7 +127,7 @@ test "a trainee can't read the results, even their own, or the loads" {
     ann_id = id_of(manager, "ann")
     expect ann.send(Server.results.of_exercise(id)) fails e and e.kind is :forbidden
     expect ann.send(Server.results.of_trainee(id, ann_id)) fails e and e.kind is :forbidden
-    expect ann.send(Server.exercises.setup(id)) fails e and e.kind is :forbidden
+    expect setup_of(ann, id) fails e and e.kind is :forbidden
   })
 }
 

@@ -1,14 +1,10 @@
-// What both roles see of rounds. Most of these follow the ticket's cases.
+// What both roles see of rounds.
 import test_tabs { css }
 import server/scenarios { kill, start, wait }
-import ../share/gate { load, rule }
+import ../share/gate { Load, load, rule }
 import ./helpers/accounts { invited }
-import ./helpers/actions {
-  as_seen, load_names, move_to, next_round, set_yard_rules, try_rules, yard_rules_of,
-}
-import ./helpers/fixtures {
-  Class, anns_rules, bos_rules, class_that_passed, class_with_waiting_loads, small_yard_rules,
-}
+import ./helpers/actions { load_names, move_to, next_round, set_yard_rules, setup_of, try_rules, yard_rules_of }
+import ./helpers/fixtures { Class, anns_rules, bos_rules, class_that_passed, class_with_waiting_loads, formwork, lintels, small_yard_rules }
 import ./helpers/screens { add_rule, click_all, gap_counts, gaps_shown, run_again }
 import ./home
 import ./loads
@@ -36,7 +32,7 @@ test "a manager is asked before a round starts, and then everyone is working on 
     expect tab.has_text(css("dialog"), "This puts 2 waiting loads in play")
     expect not tab.has_text(css("dialog"), "for good")
     tab.click("Cancel")
-    expect as_seen(manager, id).value.round == 1
+    expect setup_of(manager, id).round == 1
     tab.click("Start round 2")
     tab.click("Start it")
     expect tab.texts(css(".round")) == ["Round 2"] and not tab.is_visible("Start round 3")
@@ -59,14 +55,14 @@ test "a manager is asked before a round starts, and then everyone is working on 
 test "a round is refused while a waiting load disagrees, and starts once that's mended" {
   play(() => {
     Class { manager, id, .. } = class_that_passed()
-    manager.send(Server.loads.add(id, load("Formwork", ["wood", "steel"], :accept)))
+    manager.send(Server.loads.add(id, Load { ..formwork(), verdict: :accept }))
     tab = manager.open_tab("/manage/{id}?tab=loads")
     click_all(tab, ["Start round 2", "Start it"])
     expect tab.has_text(css("#notices"), "would sort “Formwork”, but its verdict is accept")
     tab.click("Edit Formwork")
     tab.click(css("dialog input[value=sort]"))
     click_all(tab, ["Save", "Start round 2", "Start it"])
-    expect as_seen(manager, id).value.round == 2
+    expect setup_of(manager, id).round == 2
   })
 }
 
@@ -86,13 +82,13 @@ test "a second manager who confirms on an older screen starts no further round" 
 
     // Once the page has heard that nothing is waiting, it takes its question back, and says so.
     if is_more_waiting or delay == 0s { tab.click("Start it") }
-    expect as_seen(manager, id).value.round == 2 and tab.has_text(css("#notices"), "changed")
+    expect setup_of(manager, id).round == 2 and tab.has_text(css("#notices"), "changed")
 
     if is_more_waiting {
       wait(5s)
       tab.click("Start round 3")
       tab.click("Start it")
-      expect as_seen(manager, id).value.round == 3
+      expect setup_of(manager, id).round == 3
     }
   })
 }
@@ -145,7 +141,7 @@ test "a trainee's unrun edits stay through a new round" {
   })
 }
 
-// The end of the fourth case.
+// Ann has mended her checklist and passed again, Cy has passed unchanged, and Bo hasn't yet.
 fn class_in_round_two() -> Class {
   class = class_with_waiting_loads()
   next_round(class.manager, class.id)
@@ -196,7 +192,7 @@ test "the results fit a laptop's screen, with the gaps" {
   })
 }
 
-// The end of the fifth case.
+// The yard's rules now sort steel, the exercise is closed, and Lintels to be sorted are waiting.
 fn class_with_lintels() -> Class {
   class = class_in_round_two()
   Class { manager, id, cy, .. } = class
@@ -206,7 +202,7 @@ fn class_with_lintels() -> Class {
   set_yard_rules(manager, id, sorting("steel"))
   expect (cy.send(Server.practice.sheet(id)), cy.send(Server.home.cards())) == sent
   move_to(manager, id, :closed)
-  manager.send(Server.loads.add(id, load("Lintels", ["steel"], :sort)))
+  manager.send(Server.loads.add(id, Load { ..lintels(), verdict: :sort }))
   class
 }
 

@@ -2,15 +2,11 @@
 import calls { Edit, Seen }
 import tasks
 import server/scenarios { anonymous }
-import ../share/gate { load, rule }
+import ../share/gate { Load, load, rule }
 import ./exercises
 import ./helpers/accounts { invited }
-import ./helpers/actions {
-  as_seen, load_names, move_to, next_round, set_yard_rules, try_rules, versions_of,
-}
-import ./helpers/fixtures {
-  Class, anns_rules, bos_rules, class_with_waiting_loads, small_exercise, small_yard_rules,
-}
+import ./helpers/actions { as_seen, load_names, move_to, next_round, set_yard_rules, setup_of, try_rules, versions_of }
+import ./helpers/fixtures { Class, anns_rules, bos_rules, class_with_waiting_loads, formwork, small_exercise, small_yard_rules, stud_wall }
 import ./loads
 import ./main { play }
 import ./practice
@@ -33,8 +29,8 @@ test "a round puts all the waiting loads in play, and a checklist may then be ru
     expect versions_of(ann, id).map(it => (it.round, it.has_passed()))
       == [(1, false), (1, false), (1, true), (2, false)]
 
-    stud_wall = copy as_seen(manager, id).value.loads[3]
-    expect manager.send(Server.loads.remove(id, Seen.of(stud_wall))) fails e
+    in_play = copy setup_of(manager, id).loads[3]
+    expect manager.send(Server.loads.remove(id, Seen.of(in_play))) fails e
       and e.message.contains("a load in play")
   })
 }
@@ -57,18 +53,18 @@ test "a round needs an open exercise, and a waiting load that the yard's rules g
     move_to(manager, id, :open)
     expect next_round(manager, id) fails e and e.message.starts_with("Add a load")
     manager.send(Server.loads.add(id, load("Shed", ["wood"], :sort)))
-    manager.send(Server.loads.add(id, load("Formwork", ["wood", "steel"], :accept)))
-    before = as_seen(manager, id).value
+    manager.send(Server.loads.add(id, Load { ..formwork(), verdict: :accept }))
+    before = setup_of(manager, id)
     expect next_round(manager, id) fails e and e.message.contains("“Formwork”")
-    expect as_seen(manager, id).value == before
+    expect setup_of(manager, id) == before
 
     set_yard_rules(manager, id, none)
     move_to(manager, id, :closed)
     expect next_round(manager, id) fails e and e.message.contains("only in an open exercise")
     move_to(manager, id, :open)
-    expect as_seen(manager, id).value.round == 1
+    expect setup_of(manager, id).round == 1
     next_round(manager, id)
-    expect as_seen(manager, id).value.round == 2
+    expect setup_of(manager, id).round == 2
   })
 }
 
@@ -76,14 +72,14 @@ test "a round isn't started if the loads or the yard's rules have changed since 
   play(() => {
     Class { manager, id, .. } = class_with_waiting_loads()
     seen = as_seen(manager, id)
-    formwork = seen.value.waiting[1]
+    saved = seen.value.waiting[1]
     match each("add", "edit", "remove", "replace", "clear") {
       "add" => manager.send(Server.loads.add(id, load("Beams", ["steel"], :accept)))
       "edit" => {
-        change = Edit.of(formwork.load, load("Formwork", ["wood"], :sort))
-        _ = manager.send(Server.loads.update(id, formwork.id, change))
+        change = Edit.of(saved.load, Load { ..formwork(), features: ["wood"] })
+        _ = manager.send(Server.loads.update(id, saved.id, change))
       }
-      "remove" => manager.send(Server.loads.remove(id, Seen.of(formwork)))
+      "remove" => manager.send(Server.loads.remove(id, Seen.of(saved)))
       "replace" => set_yard_rules(manager, id, small_yard_rules() + [rule([], :sort)])
       else => set_yard_rules(manager, id, none)
     }
@@ -96,7 +92,7 @@ test "if two managers start a round as a trainee runs, one starts, and the run i
   play(() => {
     simulate(only: [], () => {
       ((manager, id), ann) = (small_exercise(), invited("ann"))
-      manager.send(Server.loads.add(id, load("Stud wall", ["wood", "plaster"], :refuse)))
+      manager.send(Server.loads.add(id, stud_wall()))
       seen = as_seen(manager, id)
       replies = tasks.map_index(3, i => match i {
         1 => ann.post_call(Server.practice.run(id, anns_rules()))
@@ -104,7 +100,7 @@ test "if two managers start a round as a trainee runs, one starts, and the run i
       })
 
       expect replies.count(reply => reply.status() == 200) == 2
-      expect as_seen(manager, id).value.round == 2
+      expect setup_of(manager, id).round == 2
       version = copy versions_of(ann, id)[0]
       expect version.has_passed() == (version.round == 1)
     })
@@ -121,7 +117,7 @@ test "a copy, or an unstarted exercise that's put back to draft, has every load 
     move_to(manager, id, :draft)
     draft_id = each(id, copy_id)
     move_to(manager, draft_id, :open)
-    setup = as_seen(manager, draft_id).value
+    setup = setup_of(manager, draft_id)
     expect setup.round == 1 and setup.loads.map(it => it.round) == [1, 1, 1, 1, 1]
   })
 }
@@ -153,6 +149,6 @@ test "only a manager can read, save or clear the yard's rules, or start a round"
       expect replies.all(reply => reply.status() == status)
     }
 
-    expect as_seen(manager, id).value == seen.value
+    expect setup_of(manager, id) == seen.value
   })
 }

@@ -3,7 +3,7 @@ import test_tabs { css }
 import server/scenarios
 import ../share/gate { load }
 import ./features
-import ./helpers/actions { as_seen, move_to }
+import ./helpers/actions { as_seen, move_to, setup_of }
 import ./helpers/fixtures { empty_draft, monday_exercise }
 import ./home
 import ./loads
@@ -46,7 +46,7 @@ test "once it's open or closed, nothing changes an exercise's features or its lo
   play(() => {
     (manager, id) = monday_exercise()
     move_to(manager, id, each(:open, :closed))
-    bricks = copy as_seen(manager, id).value.loads[0]
+    bricks = copy setup_of(manager, id).loads[0]
     refusals = [
       manager.post_call(Server.loads.update(id, bricks.id, Edit.of(bricks.load, bricks.load))),
       manager.post_call(Server.loads.remove(id, Seen.of(bricks))),

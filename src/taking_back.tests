@@ -4,13 +4,8 @@ import server/scenarios { anonymous }
 import ../share/gate { rule }
 import ./exercises
 import ./helpers/accounts { invited }
-import ./helpers/actions {
-  as_seen, load_names, move_to, next_round, set_yard_rules, start_round_with, take_back, try_rules,
-  versions_of,
-}
-import ./helpers/fixtures {
-  anns_rules, formwork, lintels, small_exercise, small_without_yard_rules, stud_wall,
-}
+import ./helpers/actions { as_seen, load_names, move_to, next_round, set_yard_rules, setup_of, start_round_with, take_back, try_rules, versions_of }
+import ./helpers/fixtures { anns_rules, formwork, lintels, small_exercise, small_without_yard_rules, stud_wall }
 import ./loads
 import ./main { play }
 import ./practice
@@ -28,15 +23,15 @@ test "taking back a round leaves the exercise as it was before that round starte
       manager.send(Server.loads.add(it, formwork()))
     }
 
-    before = as_seen(manager, id).value
+    before = setup_of(manager, id)
     for it in [id, other_id] { next_round(manager, it) }
     expect try_rules(invited("ann"), other_id, []) == "Bricks"
-    (stage, other) = (each(state.Stage.open, state.Stage.closed), as_seen(manager, other_id).value)
+    (stage, other) = (each(state.Stage.open, state.Stage.closed), setup_of(manager, other_id))
     move_to(manager, id, stage)
     take_back(manager, id)
-    after = as_seen(manager, id).value
+    after = setup_of(manager, id)
     expect after == exercises.Setup { ..before, stage, moves: after.moves }
-    expect as_seen(manager, other_id).value == other
+    expect setup_of(manager, other_id) == other
   })
 }
 
@@ -62,10 +57,10 @@ test "a round isn't taken back once a trainee has run a checklist in it, whateve
     // A later round can still go, since nobody has run in that.
     start_round_with(manager, id, [formwork()])
     take_back(manager, id)
-    before = as_seen(manager, id).value
+    before = setup_of(manager, id)
     expect take_back(manager, id) fails e
       and e.message.starts_with("A trainee has run a checklist in round 2")
-    expect as_seen(manager, id).value == before
+    expect setup_of(manager, id) == before
   })
 }
 
@@ -114,7 +109,7 @@ test "if two managers take back a round as a trainee runs, it goes once, or stay
         manager.post_call(Server.stages.take_back_round(seen))
       })
 
-      (round, version) = (as_seen(manager, id).value.round, copy versions_of(ann, id)[0])
+      (round, version) = (setup_of(manager, id).round, copy versions_of(ann, id)[0])
       accepted = replies.count(reply => reply.status() == 200)
       expect version.round == round
       expect (round, accepted, version.has_passed()) is ((2, 2, true) | (3, 1, false))
@@ -131,7 +126,7 @@ test "only a manager can take back a round" {
       expect outsider.post_call(Server.stages.take_back_round(seen)).status() == status
     }
 
-    expect as_seen(manager, id).value.round == 2
+    expect setup_of(manager, id).round == 2
     expect load_names(manager, id) == (["Bricks", "Fence", "Ceiling", "Lintels"], [])
   })
 }

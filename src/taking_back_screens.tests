@@ -1,14 +1,10 @@
-// What both roles see when a round is taken back. These follow the ticket's cases.
+// What both roles see when a round is taken back.
 import test_tabs { BrowserTab, css }
 import server/scenarios { TestClient, kill, start, wait }
 import ../share/gate { Load, rule }
 import ./helpers/accounts { invited }
-import ./helpers/actions {
-  as_seen, set_yard_rules, start_round_with, take_back, try_rules, yard_rules_of,
-}
-import ./helpers/fixtures {
-  anns_rules, formwork, lintels, small_without_yard_rules, small_yard_rules, stud_wall,
-}
+import ./helpers/actions { set_yard_rules, setup_of, start_round_with, take_back, try_rules, yard_rules_of }
+import ./helpers/fixtures { anns_rules, formwork, lintels, small_without_yard_rules, small_yard_rules, stud_wall }
 import ./helpers/screens { add_rule, click_all, run_again }
 import ./loads
 import ./main { play }
@@ -48,7 +44,7 @@ test "a manager is asked before a round is taken back, and then a trainee has he
     click_all(office, ["More", "Take back round 2"])
     expect office.has_text(css("dialog"), "2 loads will wait again")
     office.click("Cancel")
-    expect as_seen(manager, id).value.round == 2
+    expect setup_of(manager, id).round == 2
 
     click_all(office, ["More", "Take back round 2", "Take it back"])
     expect office.texts(css(".load-name")) == ["Stud wall", "Lintels", "Bricks", "Fence", "Ceiling"]
@@ -127,7 +123,7 @@ test "of two managers who confirm, only the first takes back a round, and round 
     first.click("Take it back")
     wait(each(0s, 5s))
     second.click("Take it back")
-    expect second.has_text(css("#notices"), "changed") and as_seen(manager, id).value.round == 2
+    expect second.has_text(css("#notices"), "changed") and setup_of(manager, id).round == 2
 
     click_all(first, ["Close exercise", "More", "Take back round 2", "Take it back", "More"])
     expect first.texts(css(".stage, .round")) == ["Closed"]
@@ -156,7 +152,7 @@ test "the yard's rules stay, and no longer have to agree with a load that's take
     tab.visit("/manage/{id}?tab=loads")
     expect tab.texts(css("tr:has(.disagreement) .load-name")) == ["Stud wall"]
     click_all(tab, ["Start round 2", "Start it"])
-    expect tab.has_text(css("#notices"), "“Stud wall”") and as_seen(manager, id).value.round == 1
+    expect tab.has_text(css("#notices"), "“Stud wall”") and setup_of(manager, id).round == 1
   })
 }
 
@@ -170,6 +166,6 @@ test "a take-back whose reply is lost takes back only one round" {
     tab.set_network(:lost_reply(1))
     tab.click("Take it back")
     wait(1m)
-    expect tab.texts(css(".round")) == ["Round 2"] and as_seen(manager, id).value.round == 2
+    expect tab.texts(css(".round")) == ["Round 2"] and setup_of(manager, id).round == 2
   })
 }

@@ -2,11 +2,11 @@
 import calls { Edit, Seen }
 import test_tabs { css }
 import server/scenarios
-import ../share/gate { load, rule }
+import ../share/gate { Load, load, rule }
 import ./exercises
 import ./helpers/accounts { invited }
-import ./helpers/actions { load_names, move_to, set_yard_rules, try_rules, yard_rules_of }
-import ./helpers/fixtures { small_exercise, small_yard_rules }
+import ./helpers/actions { load_names, move_to, set_yard_rules, setup_of, try_rules, yard_rules_of }
+import ./helpers/fixtures { lintels, small_exercise, small_yard_rules, stud_wall }
 import ./helpers/screens { add_rule }
 import ./loads
 import ./main { play }
@@ -41,8 +41,8 @@ test "a load that's added once it's opened waits, and can be edited or removed" 
 test "waiting loads are listed first, until the manager sorts the table" with test_tabs {
   play(() => {
     (manager, id) = small_exercise()
-    manager.send(Server.loads.add(id, load("Stud wall", ["wood", "plaster"], :refuse)))
-    manager.send(Server.loads.add(id, load("Lintels", ["steel"], :accept)))
+    manager.send(Server.loads.add(id, stud_wall()))
+    manager.send(Server.loads.add(id, lintels()))
     tab = manager.open_tab("/manage/{id}?tab=loads")
     expect tab.texts(css(".load-name")) == ["Stud wall", "Lintels", "Bricks", "Fence", "Ceiling"]
     tab.click("Load")
@@ -68,7 +68,7 @@ test "the loads are still listed if the column that sorted them goes" with test_
 test "a waiting load judges nobody, even in Try it" with test_tabs {
   play(() => {
     ((manager, id), ann) = (small_exercise(), invited("ann"))
-    manager.send(Server.loads.add(id, load("Stud wall", ["wood", "plaster"], :refuse)))
+    manager.send(Server.loads.add(id, stud_wall()))
     expect try_rules(ann, id, [rule(["wood"], :sort), rule(["no plaster"], :accept)]) is none
 
     tab = manager.open_tab("/manage/{id}?tab=try_out")
@@ -82,9 +82,9 @@ test "a waiting load judges nobody, even in Try it" with test_tabs {
 test "a waiting load can't contradict one in play, or another that's waiting" {
   play(() => {
     (manager, id) = small_exercise()
-    manager.send(Server.loads.add(id, load("Stud wall", ["wood", "plaster"], :refuse)))
+    manager.send(Server.loads.add(id, stud_wall()))
     manager.send(Server.loads.add(id, load("Beams", ["steel"], :accept)))
-    beams = copy manager.send(Server.exercises.setup(id)).waiting[1]
+    beams = copy setup_of(manager, id).waiting[1]
     (clash, twin) = each(
       (load("Lath", ["plaster", "wood"], :sort), "Stud wall"),
       (load("Shed", ["wood"], :refuse), "Fence"),
@@ -115,7 +115,7 @@ test "waiting loads count toward the 60, which are all listed however they're so
 test "a waiting load that disagrees blocks neither closing, reopening nor new yard's rules" {
   play(() => {
     (manager, id) = small_exercise()
-    manager.send(Server.loads.add(id, load("Lintels", ["steel"], :sort)))
+    manager.send(Server.loads.add(id, Load { ..lintels(), verdict: :sort }))
     move_to(manager, id, :closed)
     set_yard_rules(manager, id, [rule(["steel"], :refuse)] + small_yard_rules())
     move_to(manager, id, :open)
@@ -126,7 +126,7 @@ test "a waiting load that disagrees blocks neither closing, reopening nor new ya
 test "a copy, or an exercise that's put back to draft, keeps its waiting loads as its own" {
   play(() => {
     (manager, id) = small_exercise()
-    manager.send(Server.loads.add(id, load("Lintels", ["steel"], :sort)))
+    manager.send(Server.loads.add(id, Load { ..lintels(), verdict: :sort }))
     copy_id = manager.send(Server.exercises.duplicate(id))
     move_to(manager, id, :draft)
     draft_id = each(id, copy_id)
@@ -134,8 +134,8 @@ test "a copy, or an exercise that's put back to draft, keeps its waiting loads a
     expect yard_rules_of(manager, draft_id) == small_yard_rules()
     expect move_to(manager, draft_id, :open) fails e and e.message.contains("“Lintels”")
 
-    lintels = copy manager.send(Server.exercises.setup(draft_id)).loads[3]
-    manager.send(Server.loads.remove(draft_id, Seen.of(lintels)))
+    disagreeing = copy setup_of(manager, draft_id).loads[3]
+    manager.send(Server.loads.remove(draft_id, Seen.of(disagreeing)))
     move_to(manager, draft_id, :open)
     expect load_names(manager, draft_id) == (["Bricks", "Fence", "Ceiling"], [])
   })

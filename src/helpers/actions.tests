@@ -15,18 +15,19 @@ import ../yard_rules
 
 // ## A manager reads
 
-pub fn as_seen(manager: TestClient, id: Str) -> Seen<Setup> {
-  Seen.of(manager.send(Server.exercises.setup(id)))
-}
+pub fn setup_of(manager: TestClient, id: Str) -> Setup { manager.send(Server.exercises.setup(id)) }
+
+// For a call that's refused if the exercise has changed since.
+pub fn as_seen(manager: TestClient, id: Str) -> Seen<Setup> { Seen.of(setup_of(manager, id)) }
 
 // Returns the names of a draft's loads or those in play, and of those that are waiting.
 pub fn load_names(manager: TestClient, id: Str) -> (List<Text>, List<Text>) {
-  setup = manager.send(Server.exercises.setup(id))
+  setup = setup_of(manager, id)
   (setup.loads.map(it => Text(it.load.name)), setup.waiting.map(it => Text(it.load.name)))
 }
 
 pub fn yard_rules_of(manager: TestClient, id: Str) -> Checklist? {
-  manager.send(Server.exercises.setup(id)).yard_rules
+  setup_of(manager, id).yard_rules
 }
 
 // ## A manager changes

@@ -60,7 +60,7 @@ pub fn bos_rules() -> Checklist {
 
 pub data Class { manager: TestClient, id: Text, ann: TestClient, bo: TestClient, cy: TestClient }
 
-// The ticket's first case, in which all three trainees pass "Small".
+// All three trainees have passed Small. Ann needed two examples, and only Cy's pass has no gaps.
 pub fn class_that_passed() -> Class {
   ((manager, id), ann, bo, cy) = (small_exercise(), invited("ann"), invited("bo"), invited("cy"))
   expect try_rules(ann, id, [rule([], :accept)]) == "Fence"
@@ -71,11 +71,11 @@ pub fn class_that_passed() -> Class {
   Class { manager, id, ann, bo, cy }
 }
 
-// The end of the ticket's second case, with Stud wall and Formwork waiting.
+// The same, with two loads waiting. Ann's pass gets the first wrong, and Bo's gets both wrong.
 pub fn class_with_waiting_loads() -> Class {
   class = class_that_passed()
-  class.manager.send(Server.loads.add(class.id, load("Stud wall", ["wood", "plaster"], :refuse)))
-  class.manager.send(Server.loads.add(class.id, load("Formwork", ["wood", "steel"], :sort)))
+  class.manager.send(Server.loads.add(class.id, stud_wall()))
+  class.manager.send(Server.loads.add(class.id, formwork()))
   class
 }
 
@@ -95,7 +95,7 @@ pub fn monday_exercise(stage: Stage = :open) -> (TestClient, Text) {
     load("Bricks", [], :accept),
     load("Fence", ["wood"], :sort),
     Load { ..load("Ceiling", ["plaster"], :refuse), reason: "Gypsum spoils the batch." },
-    load("Stud wall", ["wood", "plaster"], :refuse),
+    stud_wall(),
     load("Stray skip", ["missing paperwork"], :refuse),
   ] {
     manager.send(Server.loads.add(id, it))
