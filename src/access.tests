@@ -6,7 +6,9 @@ import server/two_worlds
 import ../share/gate { load, rule }
 import ./exercises
 import ./helpers/accounts { id_of, invited, signed_in }
-import ./helpers/actions { as_seen, move_to, next_round, set_yard_rules, setup_of, take_back, try_rules }
+import ./helpers/actions {
+  as_seen, move_to, next_round, set_yard_rules, setup_of, take_back, try_rules,
+}
 import ./helpers/fixtures { monday_exercise, monday_solution }
 import ./home
 import ./loads

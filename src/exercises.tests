@@ -135,3 +135,14 @@ test "Try it says what a trainee's first run does, however the features change" 
     expect tab.texts(css("#result h2")) == [revealed else "This checklist would pass"]
   })
 }
+
+test "a copy's title says that it's a copy, if there's room" {
+  play(() => {
+    manager = signed_in("admin")
+    (size, ending) = each((73, " (copy)"), (74, ""))
+    title = "é".repeat(size)
+    id = manager.send(Server.exercises.create(Details { title }))
+    copy_id = manager.send(Server.exercises.duplicate(id))
+    expect setup_of(manager, copy_id).details.title == "{title}{ending}"
+  })
+}

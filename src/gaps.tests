@@ -6,7 +6,9 @@ import ./exercises
 import ./features
 import ./helpers/accounts { invited, signed_in }
 import ./helpers/actions { move_to, set_yard_rules, setup_of, try_rules }
-import ./helpers/fixtures { bos_rules, class_that_passed, empty_draft, sample_yard_rules, small_yard_rules, stud_wall }
+import ./helpers/fixtures {
+  bos_rules, class_that_passed, empty_draft, sample_yard_rules, small_yard_rules, stud_wall,
+}
 import ./helpers/screens { gap_counts, gaps_shown }
 import ./loads
 import ./main { play }

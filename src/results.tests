@@ -7,6 +7,7 @@ import ./helpers/fixtures { monday_exercise, monday_solution, small_exercise }
 import ./loads
 import ./main { play }
 import ./people
+import ./practice
 
 with scenarios
 
@@ -165,5 +166,25 @@ test "no screen of an exercise has a tooltip, but for a time or a mark in a trai
 
     expect tab.is_visible("Monday's loads")
     expect tab.count(css("main [title]:not(time, .trail *)")) == 0
+  })
+}
+
+test "a trainee who becomes a manager stays in the results, and a former manager joins them" {
+  play(() => {
+    ((admin, id), ann, mo) = (small_exercise(), invited("ann"), invited("mo", :manager))
+    _ = try_rules(ann, id, [rule([], :accept)])
+    expect admin.send(Server.results.of_exercise(id)).map(it => it.name) == ["ann"]
+
+    admin.send(Server.people.set_role(id_of(admin, "ann"), :manager))
+    admin.send(Server.people.set_role(id_of(admin, "mo"), :trainee))
+    results = admin.send(Server.results.of_exercise(id))
+    expect results.map(it => it.name) == ["ann", "mo"]
+    expect results.map(it => it.standing) == [
+      Standing { status: :working, versions: 1, examples: 1, shortest: none },
+      Standing { status: :not_started, versions: 0, examples: 0, shortest: none },
+    ]
+    expect ann.send(Server.practice.run(id, [])) fails e and e.kind is :forbidden
+    expect setup_of(mo, id) fails e and e.kind is :forbidden
+    expect try_rules(mo, id, []) == "Bricks"
   })
 }

@@ -3,8 +3,14 @@ import test_tabs { css }
 import server/scenarios { kill, start, wait }
 import ../share/gate { Load, load, rule }
 import ./helpers/accounts { invited }
-import ./helpers/actions { load_names, move_to, next_round, set_yard_rules, setup_of, try_rules, yard_rules_of }
-import ./helpers/fixtures { Class, anns_rules, bos_rules, class_that_passed, class_with_waiting_loads, formwork, lintels, small_yard_rules }
+import ./helpers/actions {
+  load_names, move_to, next_round, set_yard_rules, setup_of, start_round_with, try_rules,
+  yard_rules_of,
+}
+import ./helpers/fixtures {
+  Class, anns_rules, bos_rules, class_that_passed, class_with_waiting_loads, formwork, lintels,
+  small_exercise, small_yard_rules,
+}
 import ./helpers/screens { add_rule, click_all, gap_counts, gaps_shown, run_again }
 import ./home
 import ./loads
@@ -249,5 +255,33 @@ test "a copy starts again from a draft, with every load and the yard's rules" {
     click_all(tab, ["Open to trainees", "Open it", "Trainees"])
     expect tab.texts(css(".stage, .round")) == ["Open"]
     expect gap_counts(tab) == ([], []) and tab.count(css(".no-yard-rules")) == 1
+  })
+}
+
+test "a trainee isn't told to run again while the exercise is closed, and is once it's reopened" {
+  play(() => {
+    ((manager, id), ann) = (small_exercise(), invited("ann"))
+    expect try_rules(ann, id, small_yard_rules()) is none
+    expect try_rules(ann, id, [rule([], :accept)]) == "Fence"
+    tab = ann.open_tab("/exercises/{id}")
+    expect tab.texts(css("header .badge")) == ["Passed"]
+    expect tab.texts(css(".stats > div"))[0] == "Examples needed 0"
+
+    start_round_with(manager, id, [lintels()])
+    move_to(manager, id, :closed)
+    wait(5s)
+    expect tab.texts(css("header .badge")) == ["Round 2", "Working on it", "Passed round 1"]
+    expect tab.texts(css(".stats > div")) == ["Examples so far 1", "Versions 2"]
+    expect tab.texts(css(".alert"))
+      == ["The manager has closed this exercise, so nothing more can be run."]
+    for number in [1, 2] {
+      tab.click(css("[role=tab]", showing: "Version {number}"))
+      expect tab.is_visible("Version {number}, in round 1")
+      expect tab.count(css("#editor")) == 0 and not tab.is_visible("Put this version in the editor")
+    }
+
+    move_to(manager, id, :open)
+    wait(5s)
+    expect tab.texts(css(".alert")) == [run_again] and tab.is_enabled("Run the checklist")
   })
 }

@@ -5,8 +5,13 @@ import server/scenarios { anonymous }
 import ../share/gate { Load, load, rule }
 import ./exercises
 import ./helpers/accounts { invited }
-import ./helpers/actions { as_seen, load_names, move_to, next_round, set_yard_rules, setup_of, try_rules, versions_of }
-import ./helpers/fixtures { Class, anns_rules, bos_rules, class_with_waiting_loads, formwork, small_exercise, small_yard_rules, stud_wall }
+import ./helpers/actions {
+  as_seen, load_names, move_to, next_round, set_yard_rules, setup_of, try_rules, versions_of,
+}
+import ./helpers/fixtures {
+  Class, anns_rules, bos_rules, class_with_waiting_loads, formwork, small_exercise,
+  small_yard_rules, stud_wall,
+}
 import ./loads
 import ./main { play }
 import ./practice

@@ -4,8 +4,13 @@ import server/scenarios { anonymous }
 import ../share/gate { rule }
 import ./exercises
 import ./helpers/accounts { invited }
-import ./helpers/actions { as_seen, load_names, move_to, next_round, set_yard_rules, setup_of, start_round_with, take_back, try_rules, versions_of }
-import ./helpers/fixtures { anns_rules, formwork, lintels, small_exercise, small_without_yard_rules, stud_wall }
+import ./helpers/actions {
+  as_seen, load_names, move_to, next_round, set_yard_rules, setup_of, start_round_with, take_back,
+  try_rules, versions_of,
+}
+import ./helpers/fixtures {
+  anns_rules, formwork, lintels, small_exercise, small_without_yard_rules, stud_wall,
+}
 import ./loads
 import ./main { play }
 import ./practice

@@ -3,8 +3,12 @@ import test_tabs { BrowserTab, css }
 import server/scenarios { TestClient, kill, start, wait }
 import ../share/gate { Load, rule }
 import ./helpers/accounts { invited }
-import ./helpers/actions { set_yard_rules, setup_of, start_round_with, take_back, try_rules, yard_rules_of }
-import ./helpers/fixtures { anns_rules, formwork, lintels, small_without_yard_rules, small_yard_rules, stud_wall }
+import ./helpers/actions {
+  set_yard_rules, setup_of, start_round_with, take_back, try_rules, yard_rules_of,
+}
+import ./helpers/fixtures {
+  anns_rules, formwork, lintels, small_without_yard_rules, small_yard_rules, stud_wall,
+}
 import ./helpers/screens { add_rule, click_all, run_again }
 import ./loads
 import ./main { play }

@@ -83,6 +83,27 @@ test "Try it marks an unfinished rule, and judges no load until it's finished" {
   })
 }
 
+test "no rule is said to be hidden by one that's unfinished, until its words are deleted" {
+  play(() => {
+    (_, id) = small_exercise()
+    tab = invited("ann").open_tab("/exercises/{id}")
+    add_rule(tab, [], "Accept")
+    add_rule(tab, ["wood"], "Sort")
+    warning = "Rule 2 is never reached, since rule 1 takes its loads first."
+    expect tab.texts(css(".rule-hint")) == [warning]
+    tab.type("Features of rule 1", "plas")
+    tab.press("tab")
+    expect marked(tab) == ["1"] and tab.count(css(".rule-hint")) == 0
+    tab.type("Features of rule 1", "")
+    tab.press("tab")
+    expect marked(tab).is_empty() and tab.texts(css(".rule-hint")) == [warning]
+
+    // More words in rule 2 could only narrow it, so it's still never reached.
+    tab.type("Features of rule 2", "plas")
+    expect tab.texts(css(".rule-hint")) == [warning]
+  })
+}
+
 test "words alone are an edit, which outlasts a link, and isn't replaced or left unasked" {
   play(() => {
     ((manager, id), ann) = (small_exercise(), invited("ann"))

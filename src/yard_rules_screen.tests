@@ -2,6 +2,7 @@
 import test_tabs { css }
 import server/scenarios { wait }
 import ../share/gate { rule }
+import ./features
 import ./helpers/actions { set_yard_rules, yard_rules_of }
 import ./helpers/fixtures { empty_draft, small_exercise, small_yard_rules }
 import ./helpers/screens { add_rule }
@@ -115,5 +116,29 @@ test "a draft's load that disagrees with the yard's rules is saved and marked, a
     set_yard_rules(manager, id, none)
     wait(5s)
     expect tab.count(css(".disagreement")) == 0
+  })
+}
+
+test "an unsaved rule about a feature that's removed stays, and has to go before anything is saved" {
+  play(() => {
+    (manager, id) = small_exercise(:draft)
+    tab = manager.open_tab("/manage/{id}?tab=yard_rules")
+    add_rule(tab, ["steel"], "Refuse")
+    manager.send(Server.features.remove(id, "steel"))
+    wait(5s)
+    warning = "“steel” is no longer one of this exercise's features."
+    expect tab.texts(css(".editor .chip")) == ["plaster ×", "wood ×", "steel ×"]
+    expect tab.texts(css("main .alert")) == [warning] and tab.count(css(".example")) == 0
+    tab.click("Save the yard's rules")
+    expect tab.has_text(css("#notices"), warning)
+    expect yard_rules_of(manager, id) == small_yard_rules()
+
+    // Words that aren't picked don't hide the warning.
+    tab.type("Features of rule 4", "plas")
+    expect tab.texts(css("main .alert")) == [warning]
+
+    tab.click("Remove rule 4")
+    expect tab.count(css("main .alert")) == 0 and tab.is_visible("These are saved.")
+    expect tab.texts(css(".example .load-name")) == ["Bricks", "Fence", "Ceiling"]
   })
 }

@@ -1,5 +1,7 @@
 // The people in a scene, and their sign-ins.
-import server/scenarios { Checkpoint, TestClient, anonymous, as_user, becomes_true, checkpoint, last_as_reply }
+import server/scenarios {
+  Checkpoint, TestClient, anonymous, as_user, becomes_true, checkpoint, last_as_reply,
+}
 import ../account
 import ../people
 import ../reset
