@@ -38,9 +38,7 @@ export mutation move(staff: Staff, edit db: State, seen: Seen<Setup>, stage: Sta
   exercise.stage = stage
   exercise.moves += 1
   if stage == :draft {
-    db.put_loads(id, current.waiting)
-    _ = db.waiting.remove_range(:under(id))
-    _ = db.load_rounds.remove_range(:under(id))
+    db.gather_for_draft(id)
     exercise.round = 1
   }
 
@@ -63,8 +61,7 @@ export mutation start_round(staff: Staff, edit db: State, seen: Seen<Setup>) {
 
   var exercise = access.exercise(db, staff, id)
   exercise.round += 1
-  db.put_in_play(id, current.waiting, exercise.round)
-  _ = db.waiting.remove_range(:under(id))
+  db.put_in_play(id, exercise.round)
   db.exercises.put(id, exercise)
 
   // A refusal undoes all of the above.
