@@ -27,16 +27,22 @@ pub State is saved_state.Stored {
     )
     proved require kept_managers
 
-    kept_fixed = tx.keeps_rule(
-      "only a draft's loads and features can change, though a round's loads come and go with it",
-      only_drafts_change(before, after),
+    kept_features = tx.keeps_rule(
+      "only a draft's features can change",
+      features_change_only_in_drafts(before, after),
     )
-    proved require kept_fixed
+    proved require kept_features
 
-    kept_rounds = tx.keeps_rule(
-      "rounds come in order, and a load keeps its round",
-      rounds_go_in_order(before, after),
+    kept_loads = tx.keeps_rule(
+      "a load in play comes and goes only with its round, or as its exercise goes back to a draft",
+      loads_in_play_stay_fixed(before, after),
     )
+    proved require kept_loads
+
+    kept_order = tx.keeps_rule("rounds come and go in order", rounds_go_in_order(before, after))
+    proved require kept_order
+
+    kept_rounds = tx.keeps_rule("a load keeps its round", loads_keep_their_rounds(before, after))
     proved require kept_rounds
 
     kept_runs = tx.keeps_rule(
@@ -82,18 +88,72 @@ pub State is saved_state.Stored {
   }
 }
 
-// One that goes back to being a draft takes in its waiting loads as it does so.
-fn only_drafts_change(before: State, after: State) -> Bool {
-  after.loads.all_changes(before.loads, (key, was, _) => {
-    before.stage_of(key.0) == :draft
-      or after.stage_of(key.0) == :draft
-      or (was is none and is_for_new_round(before, after, key))
-      or is_taken_back(before, after, key)
+// ## Exercises and their loads
+
+fn features_change_only_in_drafts(before: State, after: State) -> Bool {
+  after.exercises.all_changes(before.exercises, (_, was, now) => {
+    previous = was else return true
+    previous.stage == :draft or now?.features == previous.features
   })
-    and after.exercises.all_changes(before.exercises, (_, was, now) => {
-      previous = was else return true
-      previous.stage == :draft or now?.features == previous.features
-    })
+}
+
+fn loads_in_play_stay_fixed(before: State, after: State) -> Bool {
+  after.loads.all_changes(before.loads, (key, was, _) => {
+    if before.stage_of(key.0) == :draft { return true }  // A draft's loads aren't in play.
+
+    goes_back_to_draft = after.stage_of(key.0) == :draft
+    comes_with_its_round = was is none and is_for_new_round(before, after, key)
+    goes_back_to_draft or comes_with_its_round or is_taken_back(before, after, key)
+  })
+}
+
+fn stays_opened(before: State, after: State) -> Bool {
+  after.exercises.all_changes(before.exercises, (id, _, now) => {
+    now?.stage is some(:open | :closed) or before.stage_of(id) == :draft or not after.is_started(id)
+  })
+}
+
+fn all_can_be_passed(before: State, after: State) -> Bool {
+  after.exercises.all_changes(before.exercises, (id, _, now) => {
+    exercise = now else return true
+    loads = after.loads_in(id, private_rows.read_as(managers)).map(saved => saved.load)
+    exercise.stage == :draft or passing.can_be_passed(exercise.features, loads)
+  })
+}
+
+// ## Rounds
+
+fn rounds_go_in_order(before: State, after: State) -> Bool {
+  after.exercises.all_changes(before.exercises, (id, _, now) => {
+    exercise = now else return true
+    round = before.round_of(id)
+    if exercise.round == round { return true }
+
+    starts_over_as_draft = exercise.stage == :draft and exercise.round == 1
+    starts_the_next = before.stage_of(id) == :open and exercise.round - 1 == round
+    takes_one_back = round > 1 and exercise.round == round - 1
+    starts_over_as_draft or starts_the_next or takes_one_back
+  })
+}
+
+fn loads_keep_their_rounds(before: State, after: State) -> Bool {
+  after.load_rounds.all_changes(before.load_rounds, (key, _, now) => {
+    if now is none {
+      return after.stage_of(key.0) == :draft or is_taken_back(before, after, key)
+    }
+
+    not before.loads.has(key) and is_for_new_round(before, after, key)
+  })
+}
+
+// Otherwise a version's score could change, or one round's runs be judged on different loads.
+fn only_unrun_rounds_go_back(before: State, after: State) -> Bool {
+  after.exercises.all_changes(before.exercises, (id, _, _) => {
+    round = before.round_of(id)
+    after.round_of(id) >= round
+      or after.stage_of(id) == :draft
+      or (not after.is_run_in(id, round) and after.added_in(id, round).is_empty())
+  })
 }
 
 // Whether this change starts a round, and lists the load as one that it puts in play.
@@ -111,57 +171,7 @@ fn is_taken_back(before: State, after: State, key: (Text, Text)) -> Bool {
     and after.waiting.get(key) == before.loads.get(key)
 }
 
-fn rounds_go_in_order(before: State, after: State) -> Bool {
-  after.exercises.all_changes(before.exercises, (id, _, now) => {
-    exercise = now else return true
-    exercise.round == before.round_of(id)
-      or (exercise.stage == :draft and exercise.round == 1)
-      or (before.stage_of(id) == :open and exercise.round - 1 == before.round_of(id))
-      or (before.round_of(id) > 1 and exercise.round == before.round_of(id) - 1)
-  })
-    and after.load_rounds.all_changes(before.load_rounds, (key, _, now) => {
-      if now is none {
-        return after.stage_of(key.0) == :draft or is_taken_back(before, after, key)
-      }
-
-      not before.loads.has(key) and is_for_new_round(before, after, key)
-    })
-}
-
-// Otherwise a version's score could change, or one round's runs be judged on different loads.
-fn only_unrun_rounds_go_back(before: State, after: State) -> Bool {
-  after.exercises.all_changes(before.exercises, (id, _, _) => {
-    round = before.round_of(id)
-    after.round_of(id) >= round
-      or after.stage_of(id) == :draft
-      or (not after.is_run_in(id, round) and after.added_in(id, round).is_empty())
-  })
-}
-
-fn stays_opened(before: State, after: State) -> Bool {
-  after.exercises.all_changes(before.exercises, (id, _, now) => {
-    now?.stage is some(:open | :closed) or before.stage_of(id) == :draft or not after.is_started(id)
-  })
-}
-
-fn only_own_runs(before: State, after: State, user_id: Str, is_manager: Bool) -> Bool {
-  after.versions.all_changes(before.versions, (key, _, now) => {
-    (exercise_id, trainee_id, number) = key
-    not is_manager
-      and trainee_id == user_id
-      and now?.owner == trainee_id
-      and before.stage_of(exercise_id) == :open
-      and number == before.versions.count_under((exercise_id, trainee_id)) + 1
-  })
-}
-
-fn all_can_be_passed(before: State, after: State) -> Bool {
-  after.exercises.all_changes(before.exercises, (id, _, now) => {
-    exercise = now else return true
-    loads = after.loads_in(id, private_rows.read_as(managers)).map(saved => saved.load)
-    exercise.stage == :draft or passing.can_be_passed(exercise.features, loads)
-  })
-}
+// ## The yard's rules
 
 // They could come to disagree if the rules change, an exercise is opened or a round starts.
 fn yard_rules_stay_right(before: State, after: State) -> Bool {
@@ -177,6 +187,19 @@ fn State.has_right_yard_rules(self, exercise_id: Str) -> Bool {
   rules = @yard_rules_in(exercise_id, reader) else return true
   @stage_of(exercise_id) == :draft
     or @loads_in(exercise_id, reader).all(saved => judging.outcome(rules, saved.load) == :right)
+}
+
+// ## Versions
+
+fn only_own_runs(before: State, after: State, user_id: Str, is_manager: Bool) -> Bool {
+  after.versions.all_changes(before.versions, (key, _, now) => {
+    (exercise_id, trainee_id, number) = key
+    not is_manager
+      and trainee_id == user_id
+      and now?.owner == trainee_id
+      and before.stage_of(exercise_id) == :open
+      and number == before.versions.count_under((exercise_id, trainee_id)) + 1
+  })
 }
 
 // A new version holds just what the judge picks, given all that its trainee has been shown so far.
