@@ -2,9 +2,10 @@
 import test_tabs { css, role }
 import server/scenarios { TestClient, wait }
 import ./helpers/actions { yard_rules_of }
-import ./helpers/fixtures { small_exercise, small_yard_rules }
+import ./helpers/fixtures { lintels, small_exercise, small_yard_rules }
 import ./helpers/screens { add_rule, click_all }
 import ./home
+import ./loads
 import ./main { play }
 
 with scenarios, test_tabs
@@ -65,5 +66,24 @@ test "nothing in the menu loses an edit that's made while its call is on its way
     tab.click("Remove rule 1")
     wait(20s)
     expect tab.texts(css(".editor .chip")) == ["wood ×"]
+  })
+}
+
+test "another manager's change doesn't stop a copy, and leaving the screen stops only the move" {
+  play(() => {
+    (manager, id) = small_exercise()
+    tab = manager.open_tab("/manage/{id}?tab=yard_rules")
+    click_all(tab, ["Remove rule 1", "More", "Copy to a new draft"])
+    manager.send(Server.loads.add(id, lintels()))
+    wait(5s)
+    tab.click("Discard and copy")
+    expect tab.texts(css("h1")) == ["Small (copy)"] and tab.count(css(".load-name")) == 4
+
+    tab.set_network(:late_request(5s))
+    click_all(tab, ["More", "Copy to a new draft"])
+    tab.set_network(:ok)
+    tab.click("People")
+    wait(20s)
+    expect tab.address() == "/people" and exercise_ids(manager).size == 3
   })
 }

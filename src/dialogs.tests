@@ -131,3 +131,35 @@ test "a form that she opens while her own opening is on its way stays too" {
     expect setup_of(manager, id).waiting.map(it => it.load) == [pallets]
   })
 }
+
+test "any form keeps her on Loads as her opening lands, and one that has gone doesn't" {
+  set_time_limit(5m)
+  play(() => {
+    (manager, id) = small_exercise(:draft)
+    tab = manager.open_tab("/")
+    tab.click(css("a", showing: "Small"))
+
+    // This form goes with its screen, and is never closed.
+    tab.click("Add a load")
+    tab.back()
+    tab.click(css("a", showing: "Small"))
+
+    presses: List<Str> = each(["Add a load"], ["Rename wood"], ["More", "Edit title and briefing"])
+    tab.set_network(:late_request(5s))
+    click_all(tab, ["Open to trainees", "Open it"])
+    click_all(tab, presses)
+    is_still_open = each(false, true)
+    if not is_still_open { tab.click("Cancel") }
+    wait(20s)
+    expect section(tab) == if is_still_open { "Loads" } else { "Trainees" }
+
+    // Closing it later moves nobody.
+    if is_still_open {
+      tab.click("Cancel")
+      expect section(tab) == "Loads"
+    }
+
+    tab.click("Trainees")
+    expect section(tab) == "Trainees"
+  })
+}
