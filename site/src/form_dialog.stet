@@ -2,8 +2,18 @@
 import form_state
 import widgets/dialog
 
+var open_count = 0
+
+pub live is_any_open = @open_count > 0
+
 // `form_id` is the id of the form that's in it.
 pub view FormDialog(form_id: Str, label: Str, on.close, children: view()) {
+  task count_as_open {
+    @open_count += 1
+    on_exit(() => @open_count -= 1)
+    await sleep(forever)
+  }
+
   // Escape or a click outside may be a slip, as a press of Cancel isn't.
   action dismiss() {
     skip if running
@@ -23,5 +33,3 @@ pub view FormDialog(form_id: Str, label: Str, on.close, children: view()) {
 
   <dialog.Dialog aria-label={label} on.close={dismiss()}>children()</dialog.Dialog>
 }
-
-pub fn is_open() -> Bool { not Window.find("dialog form", "id").is_empty() }

@@ -8,45 +8,19 @@ import ../../src/results
 import ./browser_use
 import ./exercise_buttons { ExerciseButtons }
 import ./feature_list { FeatureList }
-import ./form_dialog
 import ./layout { BackLink, Shell }
 import ./lines { Line }
 import ./load_table { LoadTable }
+import ./manage_tabs { Section, manage_tabs }
 import ./results_table { ResultsTable }
 import ./tags { RoundBadge, StageBadge }
 import ./try_out { TryOut }
 import ./yard_rules_editor { Unsaved, YardRulesEditor }
 
-table Section | label: Str {
-  trainees    | "Trainees"
-  loads       | "Loads"
-  yard_rules  | "Yard's rules"
-  try_out     | "Try it"
-}
-
 view ManageScreen(id: Text, edit tab: Section? = none) at "/manage/{id}" in Shell {
   live setup = await Server.exercises.setup(id)
   live trainees = await Server.results.of_exercise(id)
-  live sections = Section.all.filter(it => it != :trainees or @setup.stage != :draft)
-
-  // Loads stands in for Trainees in a draft. It goes on doing so until this manager moves on, so
-  // that another's opening doesn't close a form.
-  var stays_on_loads = false
-  live section = match @tab else :trainees {
-    :trainees if @setup.stage == :draft or @stays_on_loads => Section.loads
-    chosen => chosen
-  }
-
-  task stay_on_loads {
-    run while @setup.stage == :draft and not @stays_on_loads
-
-    @stays_on_loads = true
-  }
-
-  fn select(chosen: Section) {
-    @tab = chosen
-    @stays_on_loads = false
-  }
+  live sections = manage_tabs(@setup.stage, @tab, on.pick: @tab = value)
 
   // These are kept here so that they last while the loads are edited.
   var trial_lines = List<Line>()
@@ -106,21 +80,21 @@ view ManageScreen(id: Text, edit tab: Section? = none) at "/manage/{id}" in Shel
     <ExerciseButtons
       setup={@setup}
       is_started={@trainees.any(it => it.standing.versions > 0)}
-      on.opened={@stays_on_loads = form_dialog.is_open()}
+      on.opened={@sections.follow_own_opening()}
       on.duplicate={duplicate()}
     />
   </header>
   <tabs.Tabs
     id="sections"
     aria-label="Sections"
-    items={@sections}
-    selected={@section}
-    on.select={select(value)}
+    items={@sections.offered}
+    selected={@sections.shown}
+    on.select={@sections.pick(value)}
   >
     view label(listed) { {listed.label} }
   </tabs.Tabs>
   <tabs.Panel id="sections" class="stack">
-    match @section {
+    match @sections.shown {
       :trainees => <ResultsTable setup={@setup} trainees={@trainees}/>
       :loads => <div class="with-aside">
         <LoadTable setup={@setup} trainees={@trainees}/>
