@@ -5,7 +5,7 @@ import ../share/gate { rule }
 import ./features
 import ./helpers/actions { set_yard_rules, yard_rules_of }
 import ./helpers/fixtures { empty_draft, small_exercise, small_yard_rules }
-import ./helpers/screens { add_rule }
+import ./helpers/screens { add_rule, click_all }
 import ./main { play }
 
 with scenarios, test_tabs
@@ -140,5 +140,19 @@ test "an unsaved rule about a feature that's removed stays, and has to go before
     tab.click("Remove rule 4")
     expect tab.count(css("main .alert")) == 0 and tab.is_visible("These are saved.")
     expect tab.texts(css(".example .load-name")) == ["Bricks", "Fence", "Ceiling"]
+  })
+}
+
+test "a slow save or clearing doesn't erase what's edited after a visit to another tab" {
+  play(() => {
+    (manager, id) = small_exercise(:draft)
+    tab = manager.open_tab("/manage/{id}?tab=yard_rules")
+    presses: List<Str> =
+      each(["Remove rule 3", "Save the yard's rules"], ["Clear the yard's rules", "Clear"])
+    tab.set_network(:late_request(5s))
+    click_all(tab, presses)
+    click_all(tab, ["Loads", "Yard's rules", "Remove rule 1"])
+    wait(20s)
+    expect tab.texts(css(".editor .chip")) == ["wood ×"]
   })
 }

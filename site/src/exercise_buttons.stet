@@ -4,11 +4,15 @@ import icons { Icon }
 import router
 import widgets/dialog
 import widgets/menus { Menu, MenuItem }
+import widgets/toasts
 import ../../src/exercises { Setup }
 import ../../src/stages
 import ./details_forms { DetailsDialog }
+import ./lines { Line }
 
-pub view ExerciseButtons(setup: Setup, is_started: Bool, on.opened, on.duplicate) {
+// `at_risk` gives the edits to the yard's rules that leaving would lose. It's a function because an
+// action keeps the parameters that it began with, and a copy has to look again after its wait.
+pub view ExerciseButtons(setup: Setup, is_started: Bool, at_risk: fn() -> List<Line>?, on.opened) {
   live decision = calls.deciding_on(setup)
   var is_describing = false
 
@@ -46,6 +50,33 @@ pub view ExerciseButtons(setup: Setup, is_started: Bool, on.opened, on.duplicate
     }
   }
 
+  action duplicate() {
+    skip if running
+
+    given_up = at_risk()
+    if given_up is not none {
+      agreed = await dialog.confirm(
+        "Copy without saving the yard's rules?",
+        "The copy gets only what's saved, and your edits will be lost.",
+        accept: "Discard and copy",
+        decline: "Keep my edits",
+        is_destructive: true,
+      )
+      if not agreed { return }
+    }
+
+    copy_id = await Server.exercises.duplicate(setup.id)
+
+    // Anything that was edited while the call was on its way stays.
+    if at_risk() is not none and at_risk() != given_up {
+      toasts.show("The copy is under Exercises. It doesn't have your edits.")
+      return
+    }
+
+    toasts.show("You're now in the copy. Trainees won't see it until you open it.")
+    router.push("/manage/{copy_id}")
+  }
+
   action delete() {
     skip if running
 
@@ -76,7 +107,7 @@ pub view ExerciseButtons(setup: Setup, is_started: Bool, on.opened, on.duplicate
     <Menu aria-label="More" class="icon">
       view label() { <Icon name={icons.ellipsis}/> }
       <MenuItem on.click={@is_describing = true}>"Edit title and briefing"</MenuItem>
-      <MenuItem on.click={on.duplicate()}>"Copy to a new draft"</MenuItem>
+      <MenuItem on.click={duplicate()}>"Copy to a new draft"</MenuItem>
       if setup.round > 1 {
         <MenuItem on.click={take_back_round()}>"Take back round {setup.round}"</MenuItem>
       }

@@ -9,11 +9,7 @@ import ./example_list { ExampleList }
 import ./lines { Line, lines_of, rules_of, rules_to_send, shows }
 import ./rule_list { RuleList }
 import ./try_out { loads_heading }
-
-// Edits that haven't been saved, and what the yard's rules were when they began.
-pub data Unsaved { was: Checklist?, lines: List<Line> }
-
-pub fn Unsaved.differs_from(self, saved: Checklist?) -> Bool { not shows(@lines, saved) }
+import ./unsaved_yard_rules { Unsaved }
 
 pub view YardRulesEditor(setup: Setup, edit unsaved: Unsaved?) {
   live saved = setup.yard_rules
