@@ -3,11 +3,11 @@ import icons { Icon }
 import extra/sortable
 import ../../share/gate { Feature, Rule, Verdict }
 import ./condition_picker { ConditionPicker }
-import ./lines { Line }
+import ./lines { Line, shadows }
 import ./tags { FeatureTags, VerdictBadge }
 
 pub view ChecklistEditor(lines: List<Line>, features: [Feature], on.change: List<Line>) {
-  live picked = lines.map(line => line.rule)
+  live shadowed_by = shadows(lines)
   live board = sortable.board(
     [lines],
     line => line.id,
@@ -31,12 +31,6 @@ pub view ChecklistEditor(lines: List<Line>, features: [Feature], on.change: List
     on.change(moved)
   }
 
-  // An unfinished rule may ask more than has been picked, so it isn't blamed.
-  fn shadowed_by(at: Size) -> Size? {
-    earlier = try gate.shadowed_by(@picked, at)
-    if lines[earlier].is_unfinished() { none } else { earlier }
-  }
-
   <div id="editor" class="editor" class.moving={@board.holding is not none} tabindex="-1">
     <p class="feature-key">
       <span class="muted">"Look out for"</span><FeatureTags features={features}/>
@@ -48,7 +42,7 @@ pub view ChecklistEditor(lines: List<Line>, features: [Feature], on.change: List
           number={at + 1}
           line={line}
           features={features}
-          shadowed_by={shadowed_by(at)}
+          shadowed_by={@shadowed_by[at]}
           on.change={put(value)}
           on.remove={on.change(lines.filter(other => other.id != line.id))}
         />

@@ -1,4 +1,5 @@
-// A checklist while it's being edited.
+// A checklist while it's being edited. A line's `rule` leaves out any words that aren't picked, so
+// only this file makes a checklist of lines.
 import calls
 import json { Json }
 import ../../share/gate { Condition, Feature, Rule }
@@ -15,6 +16,8 @@ pub fn lines_of(rules: [Rule]) -> List<Line> {
 
 pub fn Line.is_unfinished(self) -> Bool { not @typed.is_blank() }
 
+pub const how_to_finish = "Pick a feature from its list, or delete the words."
+
 // Returns the number of the first rule that's unfinished.
 pub fn first_unfinished(lines: [Line]) -> Int? {
   claim if result is some(number) {
@@ -28,7 +31,7 @@ pub fn first_unfinished(lines: [Line]) -> Int? {
 
 // Returns the checklist that the editor shows, or none while a rule is unfinished.
 pub fn rules_of(lines: [Line]) -> List<Rule>? {
-  if first_unfinished(lines) is none { lines.map(line => line.rule) } else { none }
+  if first_unfinished(lines) is none { picked_so_far(lines) } else { none }
 }
 
 // The same for running or saving, with a refusal in place of none.
@@ -40,18 +43,34 @@ pub fn rules_to_send(lines: [Line]) -> List<Rule> {
   }
 
   if first_unfinished(lines) is some(number) {
-    fail calls.invalid(
-      "Rule {number} is unfinished. Pick a feature from its list, or delete the words."
-    )
+    fail calls.invalid("Rule {number} is unfinished. {how_to_finish}")
   }
 
-  lines.map(line => line.rule)
+  picked_so_far(lines)
 }
 
 // Whether the editor shows these rules, and nothing more.
 pub fn shows(lines: [Line], rules: [Rule]?) -> Bool {
   rules_of(lines) is some(shown) and rules == shown
 }
+
+// Returns why these can't be run with an exercise's features. It goes by what's been picked, even
+// in an unfinished rule, since picking more would mend nothing.
+pub fn objection_to(lines: [Line], features: [Feature]) -> Text? {
+  gate.objection(picked_so_far(lines), features)
+}
+
+// Returns, for each line, the position of an earlier one that takes all its loads. Picking more
+// only narrows a rule. So an unfinished one can already be shadowed, but isn't blamed for another.
+pub fn shadows(lines: [Line]) -> List<Size?> {
+  rules = picked_so_far(lines)
+  List.filled_by(rules.size, at => {
+    earlier = try gate.shadowed_by(rules, at)
+    if lines[earlier].is_unfinished() { none } else { earlier }
+  })
+}
+
+fn picked_so_far(lines: [Line]) -> List<Rule> { lines.map(line => line.rule) }
 
 // Such as "wood" or "no steel". The server keeps features from reading like one another.
 pub fn words_for(condition: Condition) -> Text {

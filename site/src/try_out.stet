@@ -1,16 +1,15 @@
 // Lets a manager see an exercise as a trainee would. It all runs in the page, and nothing is saved.
-import ../../share/gate
 import ../../share/judging
 import ../../src/exercises { Setup }
 import ./checklist_editor { ChecklistEditor }
 import ./example_list { ExampleList }
-import ./lines { Line, first_unfinished, rules_of }
+import ./lines { Line, first_unfinished, how_to_finish, objection_to, rules_of }
 import ./result_panel { Mistake }
 
 pub view TryOut(setup: Setup, edit lines: List<Line>) {
   live rules = rules_of(@lines)
   live loads = setup.loads.map(saved => saved.load)
-  live objection = gate.objection(@lines.map(line => line.rule), setup.features)
+  live objection = objection_to(@lines, setup.features)
 
   <div class="workbench">
     <section class="stack">
@@ -26,7 +25,7 @@ pub view TryOut(setup: Setup, edit lines: List<Line>) {
       } else if first_unfinished(@lines) is some(number) {
         <div class="ticket-body">
           <h2>"Waiting for rule {number}"</h2>
-          <p>"Pick a feature from its list, or delete the words."</p>
+          <p>{how_to_finish}</p>
         </div>
       } else if @rules is some(rules) and judging.load_to_reveal(rules, @loads, []) is some(load) {
         <Mistake load={load} rules={rules} heading="Shown on a first run"/>

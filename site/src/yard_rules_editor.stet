@@ -6,7 +6,7 @@ import ../../src/exercises { Setup }
 import ../../src/yard_rules
 import ./checklist_editor { ChecklistEditor }
 import ./example_list { ExampleList }
-import ./lines { Line, lines_of, rules_of, rules_to_send, shows }
+import ./lines { Line, lines_of, objection_to, rules_of, rules_to_send, shows }
 import ./rule_list { RuleList }
 import ./try_out { loads_heading }
 import ./unsaved_yard_rules { Unsaved }
@@ -17,7 +17,7 @@ pub view YardRulesEditor(setup: Setup, edit unsaved: Unsaved?) {
   live rules = rules_of(@lines)
   live is_new = not shows(@lines, @saved)
   live is_stale = @is_new and @unsaved is some(edits) and edits.was != @saved
-  live objection = gate.objection(@lines.map(line => line.rule), setup.features)
+  live objection = objection_to(@lines, setup.features)
 
   fn began_from() -> Checklist? {
     if @is_new and @unsaved is some(edits) { edits.was } else { @saved }
