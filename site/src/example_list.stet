@@ -1,6 +1,7 @@
 // Loads whose verdicts are known, each with what a checklist does to it.
 import icons { Icon }
 import ../../share/gate { Load, Rule }
+import ../../share/judging
 import ./result_panel { decided_by, mistake_name }
 import ./tags { FeatureTags, VerdictBadge }
 
@@ -11,7 +12,7 @@ pub view ExampleList(heading: Str, loads: [Load], rules: [Rule]?) {
       <h2>{heading}</h2>
       <p role="status">
         if rules is some(finished) {
-          right = loads.count(load => gate.decide(finished, load.features) == load.verdict)
+          right = loads.count(load => judging.outcome(finished, load) == :right)
           "As it stands, the checklist gets {right} of {loads.size} right."
         } else {
           "They're tried once every rule is finished."
@@ -29,7 +30,7 @@ pub view ExampleCards(loads: [Load], rules: [Rule]?) {
 }
 
 view ExampleCard(load: Load, rules: [Rule]?) {
-  live is_wrong = rules is some(finished) and gate.decide(finished, load.features) != load.verdict
+  live is_wrong = rules is some(finished) and judging.outcome(finished, load) != :right
 
   <li class="example" class.wrong={@is_wrong} class.untried={rules is none}>
     <span class="load-name">{load.name}</span>

@@ -5,6 +5,7 @@ import icons { Icon }
 import extra/data_table
 import widgets/dialog
 import ../../share/gate { Checklist, Load, Verdict }
+import ../../share/judging
 import ../../src/exercises { Setup }
 import ../../src/loads
 import ../../src/results { TraineeResult }
@@ -95,9 +96,9 @@ fn columns_for(setup: Setup) -> List<data_table.Column> {
 
 view Disagreement(load: Load, yard_rules: Checklist?) {
   rules = yard_rules else return
-  given = gate.decide(rules, load.features)
 
-  if given != load.verdict {
+  if judging.outcome(rules, load) != :right {
+    given = gate.decide(rules, load.features)
     <span class="disagreement">
       <Icon name={icons.triangle_alert}/>
       "Disagrees with the yard's rules, which {given.name} it"
