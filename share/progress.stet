@@ -26,7 +26,7 @@ pub fn Version.outcome(self) -> Outcome {
 }
 
 // Returns each load that these versions revealed, once, in the order that they first came up.
-pub fn examples(versions: [Version]) -> List<Load> {
+pub fn revealed_loads(versions: [Version]) -> List<Load> {
   claim every load: Load {
     result.has(load) == any version in versions { version.revealed == load }
   }
@@ -47,9 +47,9 @@ pub fn examples(versions: [Version]) -> List<Load> {
 
 pub type Status = not_started | working | passed
 
-// All but `versions` go by the current round. `examples` stops counting at its first pass, and
-// `shortest` is the fewest rules that have passed in it. For someone who has passed only in earlier
-// rounds, `passed_earlier` is the latest of those.
+// All but `versions` go by the current round. `examples` counts the loads revealed before its first
+// pass, and `shortest` is the fewest rules that have passed in it. For someone who has passed only
+// in earlier rounds, `passed_earlier` is the latest of those.
 pub data Standing {
   status: Status,
   versions: Int,
@@ -69,14 +69,14 @@ pub fn standing(versions: [Version], round: Int) -> Standing {
 
   // Until they pass this round, every load that they've been shown counts.
   claim if every version in versions { not is_pass_of(version, round) } {
-    result.examples == examples(versions).size
+    result.examples == revealed_loads(versions).size
   }
 
   // Whatever comes after its first pass, the count is that of the loads revealed before it.
   claim every at in 0..versions.size {
     if is_pass_of(versions[at], round)
         and every earlier in 0..at { not is_pass_of(versions[earlier], round) } {
-      result.examples == examples(versions[..at]).size
+      result.examples == revealed_loads(versions[..at]).size
     }
   }
 
@@ -113,7 +113,7 @@ pub fn standing(versions: [Version], round: Int) -> Standing {
       :passed
     },
     versions: versions.size,
-    examples: examples(versions[..(first_pass else versions.size)]).size,
+    examples: revealed_loads(versions[..(first_pass else versions.size)]).size,
     shortest: versions.filter(it => it.has_passed_in(round)).map(it => Int(it.rules.size)).min(),
     passed_earlier: if first_pass is none {
       versions.last_where(version => version.has_passed())?.round

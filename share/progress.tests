@@ -17,7 +17,7 @@ test "someone who has run nothing hasn't started" {
 
 test "a load that's revealed twice is one example" {
   versions = [version(1, "Fence"), version(2, "Shed"), version(2, "Fence")]
-  expect examples(versions).map(it => it.name) == ["Fence", "Shed"]
+  expect revealed_loads(versions).map(it => it.name) == ["Fence", "Shed"]
   expect standing(versions, 1)
     == Standing { status: :working, versions: 3, examples: 2, shortest: none }
 }

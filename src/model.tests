@@ -300,7 +300,7 @@ fn expect_managers_view(manager: TestClient, id: Str, yard: Yard, all_runs: [Lis
     expect results[who].standing == plain_standing(runs, yard.rounds.size)
     expect results[who].trail == runs.map(run => run.mark)
     shown = runs.filter_map(run => run.shown)
-    expect Set.of(results[who].examples) == Set.of(shown.map(at => saved[at].id))
+    expect Set.of(results[who].revealed_ids) == Set.of(shown.map(at => saved[at].id))
     work = manager.send(Server.results.of_trainee(id, results[who].id))
     expect work.versions.map(it => it.rules) == runs.map(run => real_rules(run.rules))
   }

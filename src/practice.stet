@@ -64,7 +64,7 @@ export mutation run(user: User, edit db: State, edit tx: Tx, id: Text, rules: Ch
     )
   }
 
-  revealed = access.judge(db, id, rules, seen: progress.examples(earlier))
+  revealed = access.judge(db, id, rules, seen: progress.revealed_loads(earlier))
   number = db.versions.count_under((id, tx.user_id)) + 1
   version = Version { rules, revealed, run_at: tx.now, round: exercise.round }
   db.versions.insert((id, tx.user_id, number), Private(tx.user_id, version))

@@ -1,5 +1,6 @@
 // What managers see of the trainees' work.
 import calls
+import json { Json }
 import server/backend { Request, Staff, User }
 import server/members { Member }
 import ../share/gaps { GapCount }
@@ -11,7 +12,7 @@ import ./exercises { Setup }
 import ./roles
 import ./state { database, State }
 
-// `trail` has what came of each version, and `examples` the ids of the loads that were revealed.
+// `trail` has what came of each version, and `revealed_ids` the loads that the trainee was shown.
 // `gaps` are those of the latest pass in any round, if there is one, and there are yard's rules.
 pub data TraineeResult {
   key id: Text,
@@ -19,10 +20,13 @@ pub data TraineeResult {
   email: Text,
   standing: Standing,
   trail: List<Outcome>,
-  examples: List<Text>,
+  revealed_ids: List<Text>,
   gaps: GapCount?,
   last_run: Moment?,
 }
+
+// A page that was loaded before the field was renamed still reads it by this name.
+pub TraineeResult is Json { revealed_ids as "examples" }
 
 // Lists everyone who has started the exercise, and every other trainee who can sign in.
 export query of_exercise(staff: Staff, request: Request, id: Text) -> List<TraineeResult> {
@@ -41,7 +45,7 @@ fn is_active_trainee(member: Member) -> Bool {
 
 fn result_of(db: State, member: Member, versions: [Version], setup: Setup) -> TraineeResult {
   // Of loads that are exactly alike, only the one that was added first is ever revealed.
-  examples = progress.examples(versions)
+  revealed_ids = progress.revealed_loads(versions)
     .filter_map(load => setup.loads.first_where(it => it.load == load)?.id)
   TraineeResult {
     id: member.id,
@@ -49,7 +53,7 @@ fn result_of(db: State, member: Member, versions: [Version], setup: Setup) -> Tr
     email: member.name,
     standing: progress.standing(versions, setup.round),
     trail: versions.map(version => version.outcome()),
-    examples,
+    revealed_ids,
     gaps: latest_gaps(versions, setup),
     last_run: versions.last()?.run_at,
   }

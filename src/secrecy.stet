@@ -146,7 +146,7 @@ pub fn run_tells_only_its_load(
   // With the same loads and the same earlier versions, the judge picks the same load.
   prove if difference is not :loads(_, _)
       and access.versions(one, user, id, tx.user_id) returns earlier
-      and progress.examples(earlier) returns seen
+      and progress.revealed_loads(earlier) returns seen
       and access.judge(one, id, rules, seen) returns picked
       and access.judge(other, id, rules, seen) returns other_picked {
     identical(picked, other_picked)

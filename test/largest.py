@@ -144,6 +144,7 @@ try:
     assert revealed == [loads[run % 60] for run in range(199)] + [None]
     [result] = manager("results/of_exercise", id=id)
     assert result["standing"] == {"status": "passed", "versions": 200, "examples": 60, "shortest": 60}
+    assert len(set(result["examples"])) == 60
     assert result["gaps"] == {"all": 2048, "wrongly_accepted": 0}
     assert [saved["round"] for saved in manager("exercises/setup", id=id)["loads"]] == list(range(1, 61))
     copy = manager("exercises/setup", id=manager("exercises/duplicate", id=id))

@@ -9,7 +9,7 @@ import ./manage_screen
 import ./people_screen
 import ./practice_screen
 import ./reset_screens
-import ./trainee_screen
+import ./manage_trainee_screen
 import ./sign_in { Welcome }
 
 // The page's settings, which an ordinary app leaves as they are.

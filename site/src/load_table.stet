@@ -25,7 +25,7 @@ fn LoadRow.new(saved: SavedLoad, is_waiting: Bool, trainees: [TraineeResult]) ->
     name: load.name,
     features: load.features.join(" "),
     verdict: load.verdict,
-    reveals: if is_waiting { none } else { trainees.count(it => it.examples.has(saved.id)) },
+    reveals: if is_waiting { none } else { trainees.count(it => it.revealed_ids.has(saved.id)) },
   }
 }
 

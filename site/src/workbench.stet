@@ -13,7 +13,7 @@ pub view Workbench(sheet: Sheet, edits: List<Line>?, on.edit: List<Line>?, on.ra
   live lines = edits else lines_of(@latest else [])
   live is_new = not shows(@lines, @latest)
   live is_new_round = sheet.versions.last() is some(version) and version.round < sheet.round
-  live examples = progress.examples(sheet.versions).reversed()
+  live revealed = progress.revealed_loads(sheet.versions).reversed()
 
   action run() {
     skip if running
@@ -54,7 +54,7 @@ pub view Workbench(sheet: Sheet, edits: List<Line>?, on.edit: List<Line>?, on.ra
     </section>
     <ResultPanel versions={sheet.versions} round={sheet.round}/>
   </div>
-  if not @examples.is_empty() {
-    <ExampleList heading="Loads you've been shown" loads={@examples} rules={rules_of(@lines)}/>
+  if not @revealed.is_empty() {
+    <ExampleList heading="Loads you've been shown" loads={@revealed} rules={rules_of(@lines)}/>
   }
 }

@@ -209,7 +209,7 @@ fn all_are_judged_fairly(before: State, after: State) -> Bool {
     trainee = private_rows.read_as(key.1)
     version = stored.read(trainee) else return false
     loads = before.loads_in(key.0, private_rows.read_as(managers)).map(saved => saved.load)
-    seen = progress.examples(before.versions_in(key.0, trainee))
+    seen = progress.revealed_loads(before.versions_in(key.0, trainee))
     version.round == before.round_of(key.0)
       and version.revealed == judging.load_to_reveal(version.rules, loads, seen)
   })

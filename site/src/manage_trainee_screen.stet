@@ -13,7 +13,10 @@ import ./standing_figures { StandingFigures, StatusBadge }
 import ./tags { RoundBadge }
 import ./version_history { VersionHistory }
 
-view TraineeScreen(id: Text, trainee_id: Text) at "/manage/{id}/trainees/{trainee_id}" in Shell {
+view ManageTraineeScreen(
+  id: Text,
+  trainee_id: Text,
+) at "/manage/{id}/trainees/{trainee_id}" in Shell {
   live setup = await Server.exercises.setup(id)
   live work = await Server.results.of_trainee(id, trainee_id)
   live standing = progress.standing(@work.versions, @setup.round)

@@ -1,4 +1,4 @@
-// What a trainee does and sees through the page.
+// What a trainee does and sees on their screen for an exercise.
 import test_tabs { BrowserTab, css, role }
 import server/scenarios { wait }
 import ../share/gate { rule }
