@@ -9,7 +9,7 @@ import server/verbs { Verbs }
 import ./helpers/accounts { invited }  // so that stet eval has it
 import ./mail_settings
 
-// Put any settings that the server needs here, as in "LIMIT=5".
+// Every scene's server has an admin, and a simulated mail relay.
 fn scene_settings() -> List<Text> {
   [
     "ADMIN_EMAIL=admin@example.com",

@@ -4,7 +4,7 @@ import calls
 
 pub type Role = trainee | manager | admin
 
-// The gap is for roles that you add later, since a saved rank can't change its meaning.
+// These numbers are saved with each account, so none can change its meaning.
 pub table Role.rank(self) -> Int {
   :trainee => 0
   :manager => 1

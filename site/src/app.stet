@@ -6,13 +6,13 @@ import ./layout { Layout }
 import ./account_screen
 import ./home_screen
 import ./manage_screen
+import ./manage_trainee_screen
 import ./people_screen
 import ./practice_screen
 import ./reset_screens
-import ./manage_trainee_screen
 import ./sign_in { Welcome }
 
-// The page's settings, which an ordinary app leaves as they are.
+// The page uses Stet's default settings.
 const config = site.Config {}
 
 // This takes a screen's place if there's no such address, or if a query that the screen awaits is
