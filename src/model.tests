@@ -1,5 +1,5 @@
-// Plays generated exercises on the server and on a plain model. The model is written from SPEC.md
-// and NOTES.md, and uses none of the server's functions, so keep it that way.
+// Plays generated exercises on the server and on a plain model. The model is written from SPEC.md,
+// README.md and NOTES.md, and uses none of the server's functions, so keep it that way.
 import calls { Edit }
 import server/scenarios { TestClient, kill, start }
 import ../share/gaps { GapCount }
