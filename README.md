@@ -55,7 +55,7 @@ The server waits 25 minutes from the last report of use, and a tab repeats its r
 
 ## What's proved, and what's only tested
 
-`stet prove` checks the proofs, which cover every input. `stet test` runs the tests, which cover the inputs that they try. `sh .ci/run` does both in full, and takes over ten minutes.
+`stet prove` checks the proofs, which cover every input. `stet test` runs the tests, which cover the inputs that they try. `sh .ci/run` does both in full, and takes about ten minutes.
 
 In short, the judging, a trainee's figures, the gaps, most rules about saved data, and what a trainee is sent are proved, with the exceptions below. Everything that the page draws is only tested, and so is whether a screen hands those functions the right data. All the proofs take the server library's word for who is calling and for how rows are stored, and they say nothing of a call that panics.
 

@@ -238,6 +238,7 @@ fn set_up_users(name: Str) -> Customer {
   expect signed_out.post("/_calls/sign_out", "").status() == 204
   (clerk, leaver) = (invited("clerk-{name}", :manager), invited("left-{name}", :manager))
   leaver_id = id_of(admin, "left-{name}")
+  promote_someone(admin, "new-{name}")
   id = copy user.send(Server.home.cards())[0].id
   move_to(admin, id, :closed)
   move_to(admin, id, :open)
@@ -269,4 +270,10 @@ fn edit_a_copy(manager: TestClient, original_id: Str, name: Str) {
   take_back(manager, id)
   next_round(manager, id)
   move_to(manager, id, :draft)
+}
+
+// Gives the searches a change of role to copy, for someone on whom no other check depends.
+fn promote_someone(admin: TestClient, name: Str) {
+  _ = invited(name)
+  admin.send(Server.people.set_role(id_of(admin, name), :manager))
 }
